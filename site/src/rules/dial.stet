@@ -1,0 +1,110 @@
+// Which price band each hour of the day is in.
+import json { Json }
+import ./day { Hour }
+
+pub table Band | label: Str {
+  peak         | "Peak"
+  day          | "Day"
+  sun          | "Sun"
+  night        | "Night"
+}
+
+pub Band is Json
+
+// There's one place for each hour, so no hour can be left out or be in two bands.
+pub data Dial { bands: List<Band> } where bands.size == day.hours
+pub Dial is Json
+
+pub type Length = Int where 0 <= it <= day.hours
+
+// Some hours in a row that share a band. They may run past midnight.
+pub data Stretch { band: Band, start: Hour, length: Length }
+
+pub fn Stretch.end(self) -> Hour { day.hour(@start + @length) }
+
+pub fn Stretch.covers(self, hour: Hour) -> Bool { day.hour(hour - @start) < @length }
+
+pub fn Dial.all_day(band: Band) -> Dial { Dial { bands: List.filled(day.hours, band) } }
+
+pub fn Dial.band_at(self, hour: Int) -> Band { @bands[day.hour(hour)] }
+
+// Whether one band ends and another begins as this hour strikes.
+pub fn Dial.has_edge(self, hour: Hour) -> Bool { @band_at(hour - 1) != @band_at(hour) }
+
+// The arcs that the clock shows, beginning at the day's first edge.
+pub fn Dial.stretches(self) -> List<Stretch> {
+  // Every hour is in exactly one arc, and that arc has the hour's own band.
+  claim every hour: Hour { result.count(stretch => stretch.covers(hour)) == 1 }
+  claim every stretch in result {
+    every hour: Hour {
+      if stretch.covers(hour) { stretch.band == @bands[hour] }
+    }
+  }
+
+  first = @first_edge()
+  var stretches = List<Stretch>(), done = 0
+  while done < day.hours {
+    invariant every hour: Hour {
+      stretches.count(arc => arc.covers(hour)) == if day.hour(hour - first) < done { 1 } else { 0 }
+    }
+
+    stretch = @stretch_from(day.hour(first + done), day.hours - done)
+    stretches.push(stretch)
+    done += stretch.length
+  }
+
+  stretches
+}
+
+fn Dial.first_edge(self) -> Hour {
+  for hour in 0..day.hours {
+    if @has_edge(hour) { return hour }
+  }
+
+  0
+}
+
+fn Dial.stretch_from(self, start: Hour, longest: Length) -> Stretch {
+  require longest >= 1
+  claim result.start == start and 1 <= result.length <= longest
+  claim every hour: Hour {
+    if result.covers(hour) { result.band == @bands[hour] }
+  }
+
+  band = @bands[start]
+  var length = 1
+  while length < longest and @band_at(start + length) == band { length += 1 }
+  Stretch { band, start, length }
+}
+
+pub fn Dial.painted(self, stretch: Stretch) -> Dial {
+  claim every hour: Hour {
+    result.bands[hour] == if stretch.covers(hour) { stretch.band } else { @bands[hour] }
+  }
+
+  Dial {
+    bands: List.filled_by(day.hours, hour => if stretch.covers(hour) {
+      stretch.band
+    } else {
+      @bands[hour]
+    }),
+  }
+}
+
+// Moves an edge clockwise, or back if `hours` is negative. The band behind it takes over every
+// hour that it passes.
+pub fn Dial.with_edge_moved(self, edge: Hour, hours: Int) -> Dial {
+  length = min(hours.abs(), day.hours)
+  if hours > 0 {
+    @painted(Stretch { band: @band_at(edge - 1), start: edge, length })
+  } else {
+    @painted(Stretch { band: @band_at(edge), start: day.hour(edge - length), length })
+  }
+}
+
+// Carries a whole stretch round the clock. The band behind it fills the hours that it leaves.
+pub fn Dial.with_stretch_moved(self, stretch: Stretch, hours: Int) -> Dial {
+  trailing_edge = if hours > 0 { stretch.start } else { stretch.end() }
+  closed_up = @with_edge_moved(trailing_edge, hours.clamp(-stretch.length, stretch.length))
+  closed_up.painted(Stretch { ..stretch, start: day.hour(stretch.start + hours) })
+}
