@@ -7,6 +7,11 @@ pub const quarters = 96
 pub type Hour = Int where 0 <= it < hours
 pub type Quarter = Int where 0 <= it < quarters
 
+// The watt-hours that a meter counts in each quarter of an hour.
+pub type Readings = List<Int> where it.size == quarters
+
+pub fn no_readings() -> Readings { List.filled(quarters, 0) }
+
 // The hour that the clock shows this many hours after midnight, or before it.
 pub fn hour(count: Int) -> Hour { count.floor_mod(hours) }
 
