@@ -40,6 +40,14 @@ pub fn Run.add_to(self, edit readings: Readings) {
   for step, drawn in @program { readings[day.quarter(@start() + step)] += drawn }
 }
 
+pub fn Run.remove_from(self, edit readings: Readings) {
+  claim every quarter in 0..day.quarters {
+    readings[quarter] == (old readings)[quarter] - @use_at(quarter)
+  }
+
+  for step, drawn in @program { readings[day.quarter(@start() + step)] -= drawn }
+}
+
 // What it would cost if it started after this delay.
 pub fn Run.cost_after(self, delay: Quarter, rates: Rates) -> Int {
   claim result == range_list(0, @program.size)
@@ -54,3 +62,17 @@ pub fn Run.cost_after(self, delay: Quarter, rates: Rates) -> Int {
 }
 
 pub fn Run.cost(self, rates: Rates) -> Int { @cost_after(@delay, rates) }
+
+// Whether it would stay within `limit`, on top of what else is drawn, if it started after this
+// delay.
+pub fn Run.fits_after(self, delay: Quarter, others: Readings, limit: Int) -> Bool {
+  claim result == every step, drawn in @program {
+    others[(@earliest + delay + step) % day.quarters] + drawn <= limit
+  }
+
+  for step, drawn in @program {
+    if others[(@earliest + delay + step) % day.quarters] + drawn > limit { return false }
+  }
+
+  true
+}

@@ -1,0 +1,53 @@
+// A household, and what its meter reads through the day.
+import ./day { Readings }
+import ./run { Run }
+import ./tariff { Rates }
+
+pub table Group | label: Str      | singular: Str {
+  retirees      | "Retirees"      | "Retired"
+  families      | "Families"      | "Family"
+  night_workers | "Night workers" | "Night worker"
+}
+
+// Which time a household takes when several are equally cheap.
+pub type Timing = nearest | staggered
+
+pub data Household {
+  key id: u16,
+  name: Text,
+  group: Group,
+  // The lights, cooking and so on, which happen when they happen.
+  base: Readings,
+  runs: List<Run>,
+  // The most power that its contract allows. An Italian meter cuts the supply above that.
+  contract_watts: u16,
+  is_flexible: Bool,
+  // A saving smaller than this, in millionths of a euro, isn't worth moving a run for.
+  least_saving: Size,
+  timing: Timing,
+}
+
+// The most watt-hours that it may draw in a quarter of an hour.
+pub fn Household.limit(self) -> Int { @contract_watts / 4 }
+
+pub spec fn Household.use_at(self, quarter: Int) -> Int {
+  @base[quarter] + @runs.sum(run => run.use_at(quarter))
+}
+
+pub fn Household.energy(self) -> Int { @base.sum() + @runs.sum(run => run.energy()) }
+
+pub fn Household.readings(self) -> Readings {
+  claim every quarter in 0..day.quarters { result[quarter] == @use_at(quarter) }
+  claim result.sum() == @energy()
+
+  var readings: Readings = @base
+  for run in @runs { run.add_to(edit readings) }
+  readings
+}
+
+// A household is billed from its meter, which doesn't know one appliance from another.
+pub fn Household.daily_cost(self, rates: Rates) -> Int {
+  claim result == tariff.daily_cost(@base, rates) + @runs.sum(run => run.cost(rates))
+
+  tariff.daily_cost(@readings(), rates)
+}

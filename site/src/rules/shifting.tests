@@ -1,0 +1,65 @@
+import ./sketches { home_with, run_of, tariff_of }
+import ./tariff
+
+fn cheap_nights() -> Rates { tariff_of("nnnnnnndddddddddddppppdn").rates() }
+
+fn evening_washer() -> Household { home_with([run_of(:washer, 17, 20, 5)]) }
+
+fn starts(response: Response) -> List<Int> { response.home.runs.map(run => Int(run.start())) }
+
+test "a run moves to the nearest of the cheapest times" {
+  response = respond(evening_washer(), cheap_nights())
+  expect starts(response) == [23 * 4] and response.decisions == [:moved]
+  expect evening_washer().daily_cost(cheap_nights()) - response.home.daily_cost(cheap_nights())
+    == 600_000
+}
+
+test "a run goes no later than its household allows, even if only part of it gets the low price" {
+  run = Run { ..run_of(:washer, 20, 20, 23), longest_delay: 10 }
+  expect starts(respond(home_with([run]), cheap_nights())) == [22 * 4 + 2]
+}
+
+test "a run can move earlier" {
+  expect starts(respond(home_with([run_of(:washer, 9, 19, 20)]), cheap_nights())) == [17 * 4]
+}
+
+test "nothing moves for an equal price, even with staggered timers" {
+  home = Household { ..evening_washer(), timing: each(household.Timing.nearest, :staggered) }
+  expect respond(home, tariff.flat.rates()) == Response { home, decisions: [:already_cheapest] }
+}
+
+test "a household that isn't flexible keeps its habits" {
+  home = Household { ..evening_washer(), is_flexible: false }
+  expect respond(home, cheap_nights()) == Response { home, decisions: [:not_flexible] }
+}
+
+test "a saving has to be worth the bother" {
+  content = Household { ..evening_washer(), least_saving: 600_000 }
+  fussy = Household { ..evening_washer(), least_saving: 600_001 }
+  expect respond(content, cheap_nights()).decisions == [:moved]
+  expect respond(fussy, cheap_nights())
+    == Response { home: fussy, decisions: [:not_worth_it(600_000)] }
+}
+
+test "two runs take turns if together they would trip the meter" {
+  home = home_with([run_of(:washer, 17, 19, 5), run_of(:dishwasher, 21, 21, 5)])
+  expect starts(respond(home, cheap_nights())) == [23 * 4, 0]
+  expect starts(respond(Household { ..home, contract_watts: 4400 }, cheap_nights()))
+    == [23 * 4, 23 * 4]
+}
+
+test "a run stays if every cheaper time would trip the meter" {
+  home = home_with([run_of(:washer, 20, 20, 22), run_of(:dishwasher, 22, 22, 22)])
+  expect respond(home, cheap_nights())
+    == Response { home, decisions: [:over_limit, :already_cheapest] }
+}
+
+test "staggered timers use every one of the cheapest times, and no other" {
+  chosen = Set.of(List.filled_by(500, id => {
+    starts(
+      respond(Household { ..evening_washer(), id: u16(id), timing: :staggered }, cheap_nights())
+    )[0]
+  }))
+
+  expect chosen == Set.of(List.filled_by(25, step => (23 * 4 + step) % 96))
+}
