@@ -10,6 +10,8 @@ pub type Quarter = Int where 0 <= it < quarters
 // The watt-hours that a meter counts in each quarter of an hour.
 pub type Readings = List<Int> where it.size == quarters
 
+pub spec fn all_quarters() -> List<Int> { range_list(0, quarters) }
+
 pub fn no_readings() -> Readings { List.filled(quarters, 0) }
 
 // The hour that the clock shows this many hours after midnight, or before it.

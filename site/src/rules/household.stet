@@ -46,8 +46,14 @@ pub fn Household.readings(self) -> Readings {
 }
 
 // A household is billed from its meter, which doesn't know one appliance from another.
-pub fn Household.daily_cost(self, rates: Rates) -> Int {
-  claim result == tariff.daily_cost(@base, rates) + @runs.sum(run => run.cost(rates))
+pub spec fn Household.exact_cost(self, rates: Rates) -> Int {
+  day.all_quarters().sum(at => @use_at(at) * rates[at])
+}
 
-  tariff.daily_cost(@readings(), rates)
+pub fn Household.daily_cost(self, rates: Rates) -> Int {
+  claim result == @exact_cost(rates)
+
+  readings = @readings()
+  proof sum_same(day.all_quarters(), at => readings[at] * rates[at], at => @use_at(at) * rates[at])
+  tariff.daily_cost(readings, rates)
 }

@@ -25,9 +25,12 @@ pub fn Run.start(self) -> Quarter { day.quarter(@earliest + @delay) }
 pub fn Run.energy(self) -> Int { @program.sum(drawn => Int(drawn)) }
 
 // The watt-hours that it draws at a time of day.
-pub spec fn Run.use_at(self, quarter: Int) -> Int {
+pub spec fn Run.use_at(self, quarter: Int) -> Int { @partial_use_at(quarter, @program.size) }
+
+// The same, counting only the first `steps` of its program.
+pub spec fn Run.partial_use_at(self, quarter: Int, steps: Int) -> Int {
   step = (quarter - @start()).floor_mod(day.quarters)
-  if step < @program.size { Int(@program[step]) } else { 0 }
+  if step < min(steps, @program.size) { Int(@program[step]) } else { 0 }
 }
 
 pub fn Run.add_to(self, edit readings: Readings) {
@@ -48,10 +51,14 @@ pub fn Run.remove_from(self, edit readings: Readings) {
   for step, drawn in @program { readings[day.quarter(@start() + step)] -= drawn }
 }
 
-// What it would cost if it started after this delay.
-pub fn Run.cost_after(self, delay: Quarter, rates: Rates) -> Int {
-  claim result == range_list(0, @program.size)
+// What it would cost if it started after this delay, in numbers that can't overflow.
+pub spec fn Run.exact_cost(self, delay: Int, rates: Rates) -> Int {
+  range_list(0, @program.size)
     .sum(step => Int(@program[step]) * rates[(@earliest + delay + step) % day.quarters])
+}
+
+pub fn Run.cost_after(self, delay: Quarter, rates: Rates) -> Int {
+  claim result == @exact_cost(delay, rates)
 
   var cost = 0
   for step, drawn in @program {

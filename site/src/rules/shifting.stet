@@ -1,6 +1,7 @@
 // How a household moves its runs when the prices change.
 import ./day { Quarter, Readings }
 import ./household { Household }
+import ./lemmas
 import ./run { Run }
 import ./tariff { Rates }
 
@@ -18,8 +19,19 @@ pub fn respond(usual: Household, rates: Rates) -> Response {
   claim every index, run in usual.runs { is_same_or_cheaper(run, result.home.runs[index], rates) }
   claim usual.is_flexible or result.home == usual
 
+  // The meter counts the same energy, the bill falls if anything moved, and no move trips the
+  // meter.
+  claim result.home.energy() == usual.energy()
+  claim result.home == usual or result.home.exact_cost(rates) < usual.exact_cost(rates)
+  claim has_no_new_overload(usual, result.home)
+
   var home = usual, decisions = List<Decision>()
-  for index in 0..usual.runs.size { decisions.push(reconsider(edit home, index, rates)) }
+  for index in 0..usual.runs.size {
+    invariant home == usual or home.exact_cost(rates) < usual.exact_cost(rates)
+
+    decisions.push(reconsider(edit home, index, rates))
+  }
+
   Response { home, decisions }
 }
 
@@ -31,8 +43,26 @@ spec fn is_same_or_cheaper(before: Run, after: Run, rates: Rates) -> Bool {
     and (after.delay == before.delay or after.cost(rates) < before.cost(rates))
 }
 
+spec fn has_no_new_overload(before: Household, after: Household) -> Bool {
+  every quarter in 0..day.quarters {
+    after.use_at(quarter) <= max(before.limit(), before.use_at(quarter))
+  }
+}
+
 fn reconsider(edit home: Household, index: Size, rates: Rates) -> Decision {
   require index < home.runs.size
+  claim home == Household { ..old home, runs: home.runs } and home.runs.size == old home.runs.size
+  claim every other, run in old home.runs { other == index or home.runs[other] == run }
+  claim is_same_or_cheaper(old home.runs[index], home.runs[index], rates)
+  claim home.is_flexible or home == old home
+  claim home.energy() == old home.energy()
+  claim if result is :moved {
+    home.exact_cost(rates) < old home.exact_cost(rates)
+  } else {
+    home == old home
+  }
+
+  claim has_no_new_overload(old home, home)
 
   if not home.is_flexible { return :not_flexible }
   run = home.runs[index]
@@ -45,7 +75,9 @@ fn reconsider(edit home: Household, index: Size, rates: Rates) -> Decision {
 
   saving = run.cost(rates) - run.cost_after(delay, rates)
   if saving < home.least_saving { return :not_worth_it(saving) }
+  proof lemmas.costs_add_up(home.base, home.runs, rates)
   home.runs[index].delay = delay
+  proof lemmas.costs_add_up(home.base, home.runs, rates)
   :moved
 }
 
@@ -63,6 +95,11 @@ fn cheapest_delay(home: Household, run: Run, others: Readings, rates: Rates) -> 
 
   var best: Quarter = run.delay, lowest = run.cost(rates)
   for delay in 0..=run.longest_delay {
+    invariant lowest == run.cost_after(best, rates)
+    invariant every tried in 0..delay {
+      if run.fits_after(tried, others, home.limit()) { lowest <= run.cost_after(tried, rates) }
+    }
+
     cost = run.cost_after(delay, rates)
     wins_tie =
       cost == lowest and best != run.delay and dislike(home, run, delay) < dislike(home, run, best)

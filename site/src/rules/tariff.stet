@@ -66,8 +66,13 @@ pub fn Tariff.rates(self) -> Rates {
   List.filled_by(day.quarters, quarter => @price(@dial.bands[quarter / 4]).units)
 }
 
+// What a day's readings cost, in numbers that can't overflow.
+pub spec fn exact_cost(readings: Readings, rates: Rates) -> Int {
+  day.all_quarters().sum(quarter => readings[quarter] * rates[quarter])
+}
+
 pub fn daily_cost(readings: Readings, rates: Rates) -> Int {
-  claim result == range_list(0, day.quarters).sum(quarter => readings[quarter] * rates[quarter])
+  claim result == exact_cost(readings, rates)
 
   var cost = 0
   for quarter in 0..day.quarters { cost += readings[quarter] * rates[quarter] }
