@@ -34,7 +34,7 @@ pub spec fn Household.use_at(self, quarter: Int) -> Int {
   @base[quarter] + @runs.sum(run => run.use_at(quarter))
 }
 
-pub fn Household.energy(self) -> Int { @base.sum() + @runs.sum(run => run.energy()) }
+pub spec fn Household.energy(self) -> Int { @base.sum() + @runs.sum(run => run.energy()) }
 
 pub fn Household.readings(self) -> Readings {
   claim every quarter in 0..day.quarters { result[quarter] == @use_at(quarter) }

@@ -22,7 +22,7 @@ pub data Run {
 
 pub fn Run.start(self) -> Quarter { day.quarter(@earliest + @delay) }
 
-pub fn Run.energy(self) -> Int { @program.sum(drawn => Int(drawn)) }
+pub spec fn Run.energy(self) -> Int { @program.sum(drawn => Int(drawn)) }
 
 // The watt-hours that it draws at a time of day.
 pub spec fn Run.use_at(self, quarter: Int) -> Int { @partial_use_at(quarter, @program.size) }

@@ -9,7 +9,8 @@ test "a run carries on past midnight" {
   var readings: Readings = day.no_readings()
   late_wash().add_to(edit readings)
   expect (readings[95], readings[0], readings[1]) == (500, 100, 200)
-  expect readings.sum() == 800 and late_wash().energy() == 800
+  expect readings.sum() == 800
+  claim late_wash().energy() == 800
 }
 
 test "a run that crosses an edge pays each band for its own part" {

@@ -10,7 +10,7 @@ import ./tariff
 pub type Percent = Int where 0 <= it <= 100
 
 // What the pricing team takes to be true of the town.
-pub data Assumptions { flexible: Percent = 60, with_cars: Percent = 20, is_staggered: Bool = false }
+pub data Assumptions { flexible: Percent = 60, with_cars: Percent = 25, is_staggered: Bool = false }
 pub Assumptions is Json
 
 // A household becomes flexible, or buys its car, once that percentage is above its rank. So raising

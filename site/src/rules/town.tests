@@ -24,7 +24,7 @@ test "nobody's usual day trips their meter" {
 
 test "a home without a car uses about the 2,700 kWh a year that's typical in Italy" {
   homes = households(residents(), Assumptions { with_cars: 0 })
-  expect 2400 <= homes.sum(home => home.energy()) * 365 / 1000 / homes.size <= 3000
+  expect 2400 <= homes.sum(home => home.readings().sum()) * 365 / 1000 / homes.size <= 3000
 }
 
 test "a night worker's car can't be charged while they're at work" {

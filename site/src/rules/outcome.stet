@@ -1,0 +1,108 @@
+// What a tariff does to the town, compared with today's flat price.
+import ./demand { Demand }
+import ./household { Group, Household }
+import ./shifting
+import ./tariff { Tariff, flat, micros_per_euro }
+
+// The town on today's flat price. It's worked out once, however many tariffs are tried.
+pub type Today {
+  pub readonly homes: List<Household>,
+  pub readonly demand: Demand,
+  pub readonly bills: List<Int>,
+} where bills.size == homes.size
+
+pub fn Today.new(take homes: List<Household>) -> Today {
+  (demand, bills) = (Demand.of(homes), yearly_bills(homes, flat))
+  Today { homes, demand, bills }
+}
+
+// A household's bill for a year, in millionths of a euro.
+pub data Bill { key id: u16, group: Group, today: Int, change: Int }
+
+pub data Outcome { before: Demand, after: Demand, bills: List<Bill>, runs: Int, runs_moved: Int }
+
+pub fn Today.try_tariff(self, tariff: Tariff) -> Outcome {
+  claim result.after.total.sum() == @homes.sum(home => home.energy())
+
+  shifted = shift(@homes, tariff)
+  var bills = List<Bill>(), runs_moved = 0
+  for index, bill in yearly_bills(shifted, tariff) {
+    home = @homes[index]
+    bills.push(Bill {
+      id: home.id,
+      group: home.group,
+      today: @bills[index],
+      change: bill - @bills[index],
+    })
+
+    for place, run in home.runs {
+      if shifted[index].runs[place].delay != run.delay { runs_moved += 1 }
+    }
+  }
+
+  runs = @homes.sum(home => home.runs.size)
+  Outcome { before: @demand, after: Demand.of(shifted), bills, runs, runs_moved }
+}
+
+// This is quicker than a whole outcome, for a search that tries many tariffs.
+pub fn Today.revenue_change(self, tariff: Tariff) -> Int {
+  yearly_bills(shift(@homes, tariff), tariff).sum() - @bills.sum()
+}
+
+fn shift(homes: [Household], tariff: Tariff) -> List<Household> {
+  claim result.size == homes.size
+  claim result.sum(home => home.energy()) == homes.sum(home => home.energy())
+
+  rates = tariff.rates()
+  var shifted = List<Household>()
+  for home in homes { shifted.push(shifting.respond(home, rates).home) }
+  shifted
+}
+
+fn yearly_bills(homes: [Household], tariff: Tariff) -> List<Int> {
+  rates = tariff.rates()
+  homes.map(home => tariff.yearly_bill(home.daily_cost(rates)))
+}
+
+pub type Verdict = no_better | flatter | new_lower_peak | new_higher_peak
+
+// A peak is new if the day's highest demand comes at a time that the tariff added to.
+pub fn Outcome.verdict(self) -> Verdict {
+  // A tariff is never called flatter, or its peak lower, unless all of the day is below today's
+  // peak.
+  claim (result is :flatter | :new_lower_peak)
+    == every reading in @after.total { reading < @before.peak().watt_hours }
+
+  (old_peak, peak) = (@before.peak(), @after.peak())
+  if peak.watt_hours > old_peak.watt_hours { return :new_higher_peak }
+  if peak.watt_hours == old_peak.watt_hours { return :no_better }
+  if peak.watt_hours > @before.total[peak.at] { :new_lower_peak } else { :flatter }
+}
+
+pub type Trend = down | level | up
+
+// A change that would show as €0 a year counts as none.
+pub fn trend_of(change: Int) -> Trend {
+  if change.abs() * 2 < micros_per_euro { :level } else if change < 0 { :down } else { :up }
+}
+
+// Some bills, added up. For the whole town, `today` and `change` are the utility's revenue.
+pub data Tally { households: Int, saving: Int, paying_more: Int, today: Int, change: Int }
+
+pub fn Tally.of(bills: [Bill]) -> Tally {
+  Tally {
+    households: bills.size,
+    saving: bills.count(bill => trend_of(bill.change) is :down),
+    paying_more: bills.count(bill => trend_of(bill.change) is :up),
+    today: bills.sum(bill => bill.today),
+    change: bills.sum(bill => bill.change),
+  }
+}
+
+pub fn Tally.average_change(self) -> Int {
+  if @households == 0 { 0 } else { @change / @households }
+}
+
+pub fn Outcome.bills_of(self, group: Group) -> List<Bill> {
+  @bills.filter(bill => bill.group == group)
+}

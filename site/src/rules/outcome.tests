@@ -1,0 +1,71 @@
+import ./demand { Peak }
+import ./sketches { home_with, run_of, tariff_of }
+import ./town
+
+fn cheap_nights() -> Tariff { tariff_of("nnnnnnndddddddddddppppdn") }
+
+// The family washes at 20:00, and will move that. The retiree charges then, and won't.
+fn hamlet() -> Today {
+  retiree = Household {
+    ..home_with([run_of(:car, 20, 20, 5)]),
+    id: 1,
+    group: :retirees,
+    is_flexible: false,
+  }
+
+  Today([home_with([run_of(:washer, 17, 20, 5)]), retiree])
+}
+
+test "bills and revenue match a sum by hand" {
+  // Each uses 11.6 kWh a day, which costs €2.90 today. On the new tariff the steady 400 W costs
+  // €2.16, and a run €0.20 at night or €0.80 at the peak. The fee rises by €24 a year.
+  dearer_fee = Tariff { ..cheap_nights(), fee: 12 }
+  outcome = hamlet().try_tariff(dearer_fee)
+  expect outcome.bills == [
+    Bill { id: 0, group: :families, today: 1_178_500_000, change: -173_100_000 },
+    Bill { id: 1, group: :retirees, today: 1_178_500_000, change: 45_900_000 },
+  ]
+
+  tally = Tally.of(outcome.bills)
+  expect tally == Tally {
+    households: 2,
+    saving: 1,
+    paying_more: 1,
+    today: 2_357_000_000,
+    change: -127_200_000,
+  }
+
+  expect tally.average_change() == -63_600_000
+  expect hamlet().revenue_change(dearer_fee) == -127_200_000
+  expect outcome.bills_of(:retirees) == [outcome.bills[1]]
+  expect Tally.of(outcome.bills_of(:night_workers)).average_change() == 0
+}
+
+test "demand follows the runs that moved" {
+  outcome = hamlet().try_tariff(cheap_nights())
+  expect (outcome.runs, outcome.runs_moved) == (2, 1)
+  expect outcome.before.peak() == Peak { at: 80, watt_hours: 1200 }
+  expect outcome.after.evening_peak() == Peak { at: 80, watt_hours: 700 }
+  expect (outcome.after.washing[80], outcome.after.washing[92], outcome.after.cars[80])
+    == (0, 500, 500)
+  expect outcome.verdict() == :flatter
+  expect hamlet().try_tariff(flat).verdict() == :no_better
+}
+
+test "runs that were spread over the evening pile up when the night price begins" {
+  spread = Today([home_with([run_of(:washer, 17, 18, 5)]), home_with([run_of(:car, 20, 20, 5)])])
+  outcome = spread.try_tariff(cheap_nights())
+  expect outcome.verdict() == :new_higher_peak
+  expect outcome.after.peak() == Peak { at: 92, watt_hours: 1200 }
+  expect outcome.after.evening_peak().watt_hours == 200
+}
+
+test "a new peak may still be lower than the old one" {
+  together = Today([home_with([run_of(:washer, 12, 20, 20)]), home_with([run_of(:car, 20, 20, 5)])])
+  expect together.try_tariff(cheap_nights()).verdict() == :new_lower_peak
+}
+
+test "today's peak is in the evening, however many have cars" {
+  today = Today(town.households(town.residents(), town.Assumptions { with_cars: each(0, 20, 100) }))
+  expect today.demand.peak() == today.demand.evening_peak()
+}
