@@ -1,0 +1,70 @@
+// The town's demand through the day, against today's.
+import ../rules/day { Quarter }
+import ../rules/outcome { Outcome }
+import ../rules/tariff { Tariff }
+import ../words
+import ./plot { across }
+
+// The lines across the chart are 200 kW apart, which is this many watt-hours in a quarter hour.
+const grid_step = 50_000
+
+pub view DemandChart(outcome: Outcome, tariff: Tariff) {
+  var pointed_at: Quarter? = none
+
+  // There's room above today's peak for a new one, so the scale seldom jumps during a drag.
+  live peak = outcome.after.peak()
+  live highest = max(outcome.before.peak().watt_hours * 5 / 4, @peak.watt_hours * 9 / 8)
+  live top = @highest.ceil_div(grid_step / 2) * (grid_step / 2)
+
+  fn height(watt_hours: Int) -> F64 { (F64(watt_hours) * 100.0 / F64(@top)).round_to(2) }
+
+  <div
+    id="demand"
+    class="chart"
+    on.pointermove={
+      @pointed_at = (event.x * F64(day.quarters) / event.width).to_int_clamped(0, day.quarters - 1)
+    }
+    on.pointerleave={@pointed_at = none}
+  >
+    <plot.Bands tariff={tariff}/>
+    for level in grid_step..@top by grid_step {
+      <div class="gridline" style.bottom="{height(level)}%">
+        <span>{words.kilowatts(level)}</span>
+      </div>
+    }
+    <plot.Layers
+      before={outcome.before.total}
+      after={outcome.after}
+      top={@top}
+      label="The town's demand through the day"
+    />
+    <plot.TimeAxis/>
+    <div
+      class="flag"
+      style.left="{across(@peak.at)}%"
+      style.bottom="{height(@peak.watt_hours)}%"
+      style.translate="{-across(@peak.at)}%"
+    >
+      "{words.kilowatts(@peak.watt_hours)} at {words.time(@peak.at)}"
+    </div>
+    if @pointed_at is some(at) { <Readout outcome={outcome} at={at}/> }
+  </div>
+  <ul class="legend">
+    <li class="load-base">"Lights, cooking, the rest"</li>
+    <li class="load-washer">"Washing"</li>
+    <li class="load-car">"Car charging"</li>
+    <li class="line">"Today, on the flat price"</li>
+  </ul>
+}
+
+view Readout(outcome: Outcome, at: Quarter) {
+  <div class="cursor" style.left="{across(at)}%" style.width="{across(1)}%">
+    <div id="readout" class.on-left={at > day.quarters / 2}>
+      <strong>"{words.time(at)}–{words.time(at + 1)}"</strong>
+      <p>"Today " <b>{words.kilowatts(outcome.before.total[at])}</b></p>
+      <p>"This tariff " <b>{words.kilowatts(outcome.after.total[at])}</b></p>
+      <p class="muted">"of which washing " <b>{words.kilowatts(outcome.after.washing[at])}</b></p>
+      <p class="muted">"and cars " <b>{words.kilowatts(outcome.after.cars[at])}</b></p>
+    </div>
+  </div>
+}

@@ -1,0 +1,42 @@
+h2 {
+  display: flex;
+  align-items: center;
+  gap: 0.75rem;
+  font-size: clamp(1.2rem, 2.1vw, 1.7rem);
+}
+
+h2 :global(svg) {
+  flex: none;
+  box-sizing: content-box;
+  width: 1.25rem;
+  height: 1.25rem;
+  padding: 0.5rem;
+  border-radius: 50%;
+  color: var(--tone);
+  background: color-mix(in srgb, var(--tone) 14%, transparent);
+}
+
+.verdict-no_better { --tone: var(--muted-foreground) }
+.verdict-flatter { --tone: var(--success) }
+.verdict-new_lower_peak { --tone: var(--warning) }
+.verdict-new_higher_peak { --tone: var(--destructive) }
+
+.figures { display: grid; grid-template-columns: repeat(4, 1fr); gap: 1rem; margin: 0 }
+.figures > div { padding-left: 0.85rem; border-left: 2px solid var(--border) }
+dt, dd { margin: 0; font-size: 0.82rem; color: var(--trend, var(--muted-foreground)) }
+
+.figure {
+  color: var(--foreground);
+  font-size: 1.6rem;
+  font-weight: 650;
+  font-variant-numeric: tabular-nums;
+  line-height: 1.3;
+  white-space: nowrap;
+}
+
+.figure small { font-size: 0.9rem; font-weight: 400 }
+
+@media (width < 1100px) {
+  .figures { grid-template-columns: 1fr 1fr }
+  .figure { font-size: 1.35rem }
+}

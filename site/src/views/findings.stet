@@ -1,0 +1,60 @@
+// The answer in a sentence, and the four figures behind it.
+import icons { Icon }
+import ../rules/outcome { Outcome, Tally, trend_of }
+import ../words
+
+pub view Findings(outcome: Outcome) {
+  live old_peak = outcome.before.peak().watt_hours
+  live old_evening = outcome.before.evening_peak().watt_hours
+  live peak = outcome.after.peak()
+  live town = Tally.of(outcome.bills)
+
+  <h2 id="verdict" class="verdict-{outcome.verdict().name}" aria-live="polite">
+    match outcome.verdict() {
+      :no_better => <Icon name={icons.equal}/>
+      :flatter => <Icon name={icons.trending_down}/>
+      :new_lower_peak | :new_higher_peak => <Icon name={icons.triangle_alert}/>
+    }
+    {words.headline(outcome)}
+  </h2>
+  <dl class="figures">
+    <PeakFigure
+      id="evening-peak"
+      label="Evening peak, 18–22"
+      before={@old_evening}
+      after={outcome.after.evening_peak().watt_hours}
+    />
+    <PeakFigure
+      id="day-peak"
+      label="Day's peak, at {words.time(@peak.at)}"
+      before={@old_peak}
+      after={@peak.watt_hours}
+    />
+    <div id="revenue">
+      <dt>
+        match trend_of(@town.change) {
+          :up => "Revenue gained a year"
+          :level => "Revenue unchanged"
+          :down => "Revenue lost a year"
+        }
+      </dt>
+      <dd class="figure">{words.signed_euros(@town.change)}</dd>
+      <dd>"{words.signed_percent(@town.change, @town.today)} on {words.euros(@town.today)}"</dd>
+    </div>
+    <div id="savers">
+      <dt>"Households that save"</dt>
+      <dd class="figure">"{@town.saving}" <small>" of {@town.households}"</small></dd>
+      <dd>"{@town.paying_more.with_noun("pays", "pay")} more"</dd>
+    </div>
+  </dl>
+}
+
+view PeakFigure(label: Str, before: Int, after: Int, ...div) {
+  <div ...>
+    <dt>{label}</dt>
+    <dd class="figure">{words.kilowatts(after)}</dd>
+    <dd class.trend-down={after < before} class.trend-up={after > before}>
+      "{words.signed_percent(after - before, before)} on {words.kilowatts(before)}"
+    </dd>
+  </div>
+}

@@ -1,0 +1,60 @@
+// How the page writes its numbers and its findings.
+import ./rules/day
+import ./rules/dial { Stretch }
+import ./rules/outcome { Outcome }
+import ./rules/tariff { micros_per_euro }
+
+pub fn time(quarters: Int) -> Text {
+  quarter = day.quarter(quarters)
+  "{(quarter / 4).zero_pad(2)}:{(quarter % 4 * 15).zero_pad(2)}"
+}
+
+pub fn hours(stretch: Stretch) -> Text {
+  if stretch.length == day.hours { return "all day" }
+  "{stretch.start.zero_pad(2)}–{stretch.end().zero_pad(2)}"
+}
+
+// The power that draws this much in a quarter of an hour.
+pub fn kilowatts(watt_hours: Int) -> Text { "{rounded(watt_hours, 250).with_commas()} kW" }
+
+pub fn euros(micros: Int) -> Text { "€{rounded(micros, micros_per_euro).with_commas()}" }
+
+pub fn signed_euros(micros: Int) -> Text {
+  sign(rounded(micros, micros_per_euro)) + euros(micros.abs())
+}
+
+pub fn percent(part: Int, whole: Int) -> Text { "{rounded(part * 100, whole)}%" }
+
+pub fn signed_percent(change: Int, whole: Int) -> Text {
+  tenths = rounded(change * 1000, whole)
+  "{sign(tenths)}{tenths.abs() / 10}.{tenths.abs() % 10}%"
+}
+
+fn sign(number: Int) -> Text {
+  if number > 0 { "+" } else if number < 0 { "−" } else { "" }
+}
+
+// A half rounds away from zero, so that a gain and the same loss look alike.
+pub fn rounded(amount: Int, unit: Int) -> Int {
+  size = (amount.abs() * 2 + unit) / (unit * 2)
+  if amount < 0 { -size } else { size }
+}
+
+pub fn headline(outcome: Outcome) -> Text {
+  peak_time = time(outcome.after.peak().at)
+  match outcome.verdict() {
+    :no_better if outcome.runs_moved == 0 => "Nobody moves, so the evening peak stays."
+    :no_better => "Some runs move, but the peak is as high as ever."
+    :flatter => "The evening peak falls, and nothing overtakes it."
+    :new_lower_peak => "A new peak appears at {peak_time}, lower than today's."
+    :new_higher_peak => "A new peak appears at {peak_time}, higher than today's."
+  }
+}
+
+expect time(0) == "00:00" and time(83) == "20:45" and time(97) == "00:15"
+expect kilowatts(312_625) == "1,251 kW"
+expect signed_euros(-1_234_500_000) == "−€1,235" and signed_euros(500_000) == "+€1"
+expect signed_euros(-499_999) == "€0"
+expect percent(2, 3) == "67%"
+expect signed_percent(-1, 200) == "−0.5%" and signed_percent(5, 4) == "+125.0%"
+expect signed_percent(-1, 9000) == "0.0%"
