@@ -8,7 +8,8 @@
   --paper: light-dark(#f5f1e8, #111116);
 }
 
-body { background: var(--paper) }
+html, body { background: var(--paper) }
+h2 { font-family: var(--font-heading); font-size: 1.4rem }
 h1, h2, h3, p { margin: 0 }
 
 .band-peak { --band: #cf4520; --on-band: #fff }
@@ -30,6 +31,7 @@ h1, h2, h3, p { margin: 0 }
 .masthead h1 { width: 24rem; font-size: 2rem; letter-spacing: -0.01em }
 .masthead p { color: var(--muted-foreground) }
 .masthead strong { display: block; color: var(--foreground) }
+main { display: grid; grid-template-columns: 24rem minmax(0, 1fr); align-items: start; gap: 1rem }
 .results { display: grid; grid-template-columns: minmax(0, 1fr); gap: 1rem }
 
 .panel {
@@ -41,6 +43,11 @@ h1, h2, h3, p { margin: 0 }
   border-radius: 1rem;
   background: var(--card);
 }
+
+/* The tariff stays beside whichever results are being read. */
+.editor { position: sticky; top: 0.5rem; max-height: calc(100vh - 1rem); gap: 0.7rem; padding: 1rem; overflow-y: auto }
+
+.hint { color: var(--muted-foreground); font-size: 0.8rem }
 
 .legend {
   display: flex;
@@ -56,6 +63,13 @@ h1, h2, h3, p { margin: 0 }
 .legend li { display: flex; align-items: center; gap: 0.4rem; margin: 0 }
 .legend li::before { content: ""; width: 0.9rem; height: 0.7rem; border-radius: 3px; background: var(--load) }
 .legend .line::before { height: 2px; background: var(--foreground) }
+
+@media (width < 900px) {
+  .page { padding-inline: 0.6rem }
+  .panel { padding: 1rem 0.8rem }
+  main { grid-template-columns: minmax(0, 1fr) }
+  .editor { position: static; max-height: none }
+}
 
 @media (prefers-reduced-motion: reduce) {
   * { transition: none !important }

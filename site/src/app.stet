@@ -1,11 +1,12 @@
 // Peak and Night Prices: design a time-of-use tariff, and watch a town respond to it.
 import ./rules/tariff { flat }
+import ./views/clock { BandClock }
 import ./views/demand_chart { DemandChart }
 import ./views/findings { Findings }
 import ./workbench
 
 view Page() {
-  <div class="page">
+  <div class="page" on.keydown.escape={workbench.cancel_drag()}>
     <header class="masthead">
       <h1>"Peak and Night Prices"</h1>
       <p>
@@ -14,6 +15,9 @@ view Page() {
       </p>
     </header>
     <main>
+      <section class="panel editor" aria-label="Your tariff">
+        <BandClock/>
+      </section>
       <div class="results">
         <section class="panel" aria-labelledby="verdict">
           <Findings outcome={workbench.outcome}/>

@@ -1,4 +1,4 @@
-// Ways for page tests to read back what's drawn.
+// Ways for page tests to read back what's drawn, and to find their way round the clock.
 import test_tabs { BrowserTab, css }
 
 // The readings that one of a chart's stepped outlines shows.
@@ -10,3 +10,30 @@ pub fn plotted(tab: BrowserTab, selector: Str) -> List<Int> {
 }
 
 pub fn figure(tab: BrowserTab, id: Str) -> List<Text> { tab.texts(css("#{id} > *")) }
+
+// The initial of each hour's band, as the clock colors it.
+pub fn bands(tab: BrowserTab) -> Text {
+  classes = List.filled_by(
+    24,
+    hour => tab.attribute(css("#clock > .hour:nth-of-type({hour + 1})"), "class") else "",
+  )
+  classes.map(names => (names.cut_text("band-").1 else "?").first_bytes(1)).join("")
+}
+
+// Where a time is on the clock's ring, in the drawing's own units.
+pub fn on_ring(time: F64) -> (F64, F64) {
+  angle = (time * 15.0).to_radians()
+  (152.0 * angle.sin(), -152.0 * angle.cos())
+}
+
+pub fn point_at_time(tab: BrowserTab, time: F64) {
+  (x, y) = on_ring(time)
+  tab.point_at(css("#clock"), x, y)
+}
+
+// Presses at the first time and passes through the others, without letting go.
+pub fn sweep(tab: BrowserTab, times: [F64]) {
+  point_at_time(tab, times[0])
+  tab.pointer_down()
+  for time in times[1..] { point_at_time(tab, time) }
+}

@@ -2,7 +2,7 @@
 import ./rules/day
 import ./rules/dial { Stretch }
 import ./rules/outcome { Outcome }
-import ./rules/tariff { micros_per_euro }
+import ./rules/tariff { Price, micros_per_euro }
 
 pub fn time(quarters: Int) -> Text {
   quarter = day.quarter(quarters)
@@ -16,6 +16,8 @@ pub fn hours(stretch: Stretch) -> Text {
 
 // The power that draws this much in a quarter of an hour.
 pub fn kilowatts(watt_hours: Int) -> Text { "{rounded(watt_hours, 250).with_commas()} kW" }
+
+pub fn price(cents: Price) -> Text { "{cents.text().without_trailing_zeros()}c" }
 
 pub fn euros(micros: Int) -> Text { "€{rounded(micros, micros_per_euro).with_commas()}" }
 
@@ -55,6 +57,7 @@ expect time(0) == "00:00" and time(83) == "20:45" and time(97) == "00:15"
 expect kilowatts(312_625) == "1,251 kW"
 expect signed_euros(-1_234_500_000) == "−€1,235" and signed_euros(500_000) == "+€1"
 expect signed_euros(-499_999) == "€0"
+expect price(20) == "20c" and price(0) == "0c" and price(12.5) == "12.5c"
 expect percent(2, 3) == "67%"
 expect signed_percent(-1, 200) == "−0.5%" and signed_percent(5, 4) == "+125.0%"
 expect signed_percent(-1, 9000) == "0.0%"

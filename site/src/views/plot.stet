@@ -42,7 +42,7 @@ pub view Bands(tariff: Tariff) {
         style.left="{across(start)}%"
         style.width="{across(length)}%"
       >
-        <span><b>"{tariff.price(stretch.band).text().without_trailing_zeros()}c"</b></span>
+        <span><b>{words.price(tariff.price(stretch.band))}</b></span>
       </div>
     }
   }

@@ -1,0 +1,85 @@
+import test_tabs { css, open_blank_tab, open_tab }
+import ../model
+import ../reading { bands, on_ring, plotted, point_at_time, sweep }
+import ../rules/examples
+import ../rules/sketches { dial_of }
+import ../rules/tariff { Tariff }
+
+with test_tabs
+
+const at_first = "nnnnnnndddddddddddppppnn"
+
+test "dragging a handle resizes its band, and the demand follows before it's let go" {
+  tab = open_tab("/")
+  expect bands(tab) == at_first
+  sweep(tab, [22.0, 23.0, 1.0])
+  later = Tariff { ..examples.all[0].tariff, dial: dial_of("pnnnnnndddddddddddpppppp") }
+  expect plotted(tab, "#demand .load-car")
+    == model.demand(model.usual_homes().map(home => model.shifted(home, later)))
+  tab.pointer_up()
+  point_at_time(tab, 4.0)
+  expect bands(tab) == "pnnnnnndddddddddddpppppp"
+}
+
+test "dragging a band moves all of it" {
+  tab = open_tab("/")
+  sweep(tab, [20.0, 19.0, 18.0])
+  tab.pointer_up()
+  expect bands(tab) == "nnnnnnndddddddddppppnnnn"
+}
+
+test "a band that isn't on the clock can be painted on" {
+  tab = open_tab("/")
+  tab.click("Paint Sun")
+  sweep(tab, [11.5, 14.5])
+  tab.pointer_up()
+  expect bands(tab) == "nnnnnnnddddssssdddppppnn"
+  expect tab.texts(css(".caption .price")) == ["24c", "16c", "24c", "36c", "14c"]
+}
+
+test "Escape abandons a drag" {
+  tab = open_tab("/")
+  sweep(tab, [18.0, 15.0])
+  expect bands(tab) != at_first
+  tab.press("escape")
+  point_at_time(tab, 13.0)
+  tab.pointer_up()
+  expect bands(tab) == at_first
+}
+
+test "a second finger can't take over a drag, and an interrupted touch changes nothing" {
+  tab = open_blank_tab()
+  tab.add_touch_screen()
+  tab.visit("/")
+  (first, second, target) = (on_ring(18.0), on_ring(7.0), on_ring(16.0))
+  tab.finger_down(css("#clock"), first.0, first.1)
+  tab.finger_down(css("#clock"), second.0, second.1, finger: 2)
+  tab.finger_up(finger: 2)
+  tab.finger_move(css("#clock"), on_ring(17.0).0, on_ring(17.0).1)
+  tab.finger_move(css("#clock"), target.0, target.1)
+  expect bands(tab) == "nnnnnnndddddddddppppppnn"
+  tab.cancel_touch()
+  expect bands(tab) == at_first
+}
+
+test "the keyboard can resize, move and paint" {
+  tab = open_tab("/")
+  tab.press_in("Start of Peak", "left")
+  tab.press("left")
+  expect bands(tab) == "nnnnnnndddddddddppppppnn"
+  tab.press("shift+right")
+  expect bands(tab) == "nnnnnnnddddddddddppppppn"
+  expect tab.is_focused("Start of Peak")
+  tab.click("Paint Sun")
+  tab.press_in("Make 12–13 Sun", "enter")
+  expect bands(tab) == "nnnnnnndddddsddddppppppn"
+}
+
+test "the face counts the runs that moved" {
+  usual = model.usual_homes()
+  moved = usual.sum(
+    home => model.shifted(home, examples.all[0].tariff).runs.count(run => not home.runs.has(run))
+  )
+  runs = usual.sum(home => home.runs.size)
+  expect open_tab("/").texts(css("#runs-moved text")) == ["{moved}", "of {runs} runs", "moved"]
+}
