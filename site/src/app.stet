@@ -1,8 +1,10 @@
 // Peak and Night Prices: design a time-of-use tariff, and watch a town respond to it.
+import widgets/toasts
 import ./rules/tariff { flat }
 import ./views/clock { BandClock }
 import ./views/demand_chart { DemandChart }
 import ./views/findings { Findings }
+import ./views/prices { Prices }
 import ./workbench
 
 view Page() {
@@ -17,6 +19,7 @@ view Page() {
     <main>
       <section class="panel editor" aria-label="Your tariff">
         <BandClock/>
+        <Prices/>
       </section>
       <div class="results">
         <section class="panel" aria-labelledby="verdict">
@@ -25,5 +28,6 @@ view Page() {
         </section>
       </div>
     </main>
+    <toasts.ToastList/>
   </div>
 }

@@ -37,3 +37,8 @@ pub fn sweep(tab: BrowserTab, times: [F64]) {
   tab.pointer_down()
   for time in times[1..] { point_at_time(tab, time) }
 }
+
+pub fn enter(tab: BrowserTab, field: Str, text: Str) {
+  tab.type(field, text)
+  tab.press("enter")
+}

@@ -1,8 +1,9 @@
 // How the page writes its numbers and its findings.
 import ./rules/day
 import ./rules/dial { Stretch }
+import ./rules/lever { Lever }
 import ./rules/outcome { Outcome }
-import ./rules/tariff { Price, micros_per_euro }
+import ./rules/tariff { Cents, Euros, micros_per_euro }
 
 pub fn time(quarters: Int) -> Text {
   quarter = day.quarter(quarters)
@@ -17,7 +18,11 @@ pub fn hours(stretch: Stretch) -> Text {
 // The power that draws this much in a quarter of an hour.
 pub fn kilowatts(watt_hours: Int) -> Text { "{rounded(watt_hours, 250).with_commas()} kW" }
 
-pub fn price(cents: Price) -> Text { "{cents.text().without_trailing_zeros()}c" }
+pub fn price(cents: Cents) -> Text { "{cents.text().without_trailing_zeros()}c" }
+
+pub fn setting(lever: Lever, units: Int) -> Text {
+  if lever is :fee { "€{Euros.units(units)}" } else { price(Cents.units(units)) }
+}
 
 pub fn euros(micros: Int) -> Text { "€{rounded(micros, micros_per_euro).with_commas()}" }
 

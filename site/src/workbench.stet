@@ -2,6 +2,7 @@
 import ./rules/dial { Band, Dial }
 import ./rules/examples
 import ./rules/gesture { Drag }
+import ./rules/lever { Lever }
 import ./rules/outcome { Today }
 import ./rules/town { Assumptions }
 
@@ -17,6 +18,8 @@ pub fn set_dial(dial: Dial) {
   finish_gesture()
   @tariff.dial = dial
 }
+
+pub fn slide(lever: Lever, setting: Int) { @tariff = lever.set_in(@tariff, setting) }
 
 pub fn begin_drag(time: F64, brush: Band?) {
   @drag = Drag(@tariff.dial, time, brush)

@@ -15,8 +15,8 @@ pub const max_price: Cents = 80
 pub const max_fee: Euros = 50
 
 // A price is for a kWh, and the fee is for a month.
-pub type Price = Cents where 0 <= it <= max_price, "A price is from 0 to 80 cents."
-pub type Fee = Euros where 0 <= it <= max_fee, "The fee is from 0 to 50 euros."
+pub type Price = Cents where 0 <= it <= max_price
+pub type Fee = Euros where 0 <= it <= max_fee
 
 pub data Prices { peak: Price, day: Price, sun: Price, night: Price }
 pub Prices is Json
