@@ -9,3 +9,9 @@ input { width: 100%; min-width: 0; min-height: 1.9rem; margin: 0 }
 input[type="range"] { --ring: var(--band) }
 .amount { padding: 0 0.4rem; font-variant-numeric: tabular-nums; text-align: right }
 .amount:invalid { outline: 2px solid var(--destructive) }
+
+/* The lever that breaks even can't be set by hand, but it's the one to watch. */
+.amount:disabled { border-color: transparent; color: var(--foreground); background: var(--selected); font-weight: 700; opacity: 1 }
+
+.balancer { grid-template-columns: auto 1fr; align-items: center; gap: 0.75rem }
+.alert { padding: 0.4rem 0.7rem; font-size: 0.8rem }

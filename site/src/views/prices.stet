@@ -1,5 +1,6 @@
 // A slider and a field for each band's price, and for the fixed fee.
 import widgets/toasts
+import ../rules/balance { Obstacle }
 import ../rules/lever { Lever }
 import ../rules/tariff { Cents, Euros }
 import ../words
@@ -9,9 +10,28 @@ pub view Prices() {
   <div class="levers">
     for lever in Lever.all { <LeverRow lever={lever}/> }
   </div>
+  <label class="balancer">
+    "Break even by adjusting"
+    <select value={workbench.balancer} on.change={workbench.set_balancer(value)}>
+      <option value="">"Nothing"</option>
+      for lever in Lever.all { <option value={lever.name}>{lever.label}</option> }
+    </select>
+  </label>
+  if workbench.balancer is some(lever) and workbench.obstacle is some(obstacle) {
+    <p class="alert warning" role="status">{explain(obstacle, lever)}</p>
+  }
+}
+
+fn explain(obstacle: Obstacle, lever: Lever) -> Text {
+  match obstacle {
+    :has_no_hours => "{lever.label} applies to no hours, so it can't change revenue."
+    :short_at_highest => "{lever.label} is at its limit, and revenue still falls short."
+    :over_at_zero => "{lever.label} is at zero, and revenue is still above today's."
+  }
 }
 
 view LeverRow(lever: Lever) {
+  live is_following = workbench.balancer == lever
   live setting = lever.setting(workbench.tariff)
   live stretches = workbench.tariff.dial.stretches().filter(stretch => stretch.band == lever.band)
 
@@ -42,6 +62,7 @@ view LeverRow(lever: Lever) {
       }
     </div>
     <input
+      disabled={@is_following}
       type="range"
       aria-label="{lever.label} slider"
       aria-valuetext={words.setting(lever, @setting)}
@@ -54,6 +75,7 @@ view LeverRow(lever: Lever) {
     />
     if lever.band is some(band) {
       <input
+        disabled={@is_following}
         class="amount"
         inputmode="decimal"
         aria-label={lever.label}
@@ -63,6 +85,7 @@ view LeverRow(lever: Lever) {
       <small>"c/kWh"</small>
     } else {
       <input
+        disabled={@is_following}
         class="amount"
         inputmode="decimal"
         aria-label={lever.label}

@@ -38,3 +38,31 @@ test "a fee that's too high says what's allowed" {
   tab.focus("Day price")
   expect tab.screen().contains("Fixed fee can be from 0 to €50.00.")
 }
+
+test "the fee can follow the prices, and stays put when it's let off" {
+  tab = open_tab("/")
+
+  // The €17,693 that's lost is €2.457 on each of 7,200 monthly bills.
+  tab.type("Break even by adjusting", "Fixed fee")
+  expect tab.value("Fixed fee") == "12.46" and tab.is_disabled("Fixed fee slider")
+  expect figure(tab, "revenue")[1] == "+€19"
+  for field in ["Peak price", "Day price", "Night price"] { enter(tab, field, "24") }
+
+  // Energy brings in €502,588 at 25 cents, so a cent is worth €2.792 on each bill.
+  expect tab.value("Fixed fee") == "12.79"
+  tab.type("Break even by adjusting", "Nothing")
+  enter(tab, "Day price", "30")
+  expect tab.value("Fixed fee") == "12.79" and tab.is_enabled("Fixed fee")
+}
+
+test "a price can follow the fee, until it runs out of room" {
+  tab = open_tab("/")
+  tab.type("Break even by adjusting", "Night price")
+  enter(tab, "Fixed fee", "12.46")
+  expect tab.value("Night price") == "14.0" and tab.count(css(".editor .alert")) == 0
+  enter(tab, "Fixed fee", "50")
+  expect tab.value("Night price") == "0.0"
+  expect tab.is_visible("Night price is at zero, and revenue is still above today's.")
+  tab.type("Break even by adjusting", "Sun price")
+  expect tab.is_visible("Sun price applies to no hours, so it can't change revenue.")
+}
