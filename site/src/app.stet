@@ -1,5 +1,8 @@
 // Peak and Night Prices: design a time-of-use tariff, and watch a town respond to it.
+import icons { Icon }
+import widgets/shortcuts { Command }
 import widgets/toasts
+import widgets/tooltips
 import ./rules/tariff { flat }
 import ./views/clock { BandClock }
 import ./views/demand_chart { DemandChart }
@@ -7,15 +10,26 @@ import ./views/findings { Findings }
 import ./views/prices { Prices }
 import ./workbench
 
+type Shortcut = undo | redo
+
+const commands: List<Command<Shortcut>> = [
+  Command { id: :undo, label: "Undo", keys: "mod+z" },
+  Command { id: :redo, label: "Redo", keys: "mod+shift+z" },
+]
+
 view Page() {
-  <div class="page" on.keydown.escape={workbench.cancel_drag()}>
-    <header class="masthead">
-      <h1>"Peak and Night Prices"</h1>
-      <p>
-        "{workbench.today.homes.size} made-up Italian households pay a flat {flat.prices.day.to_int(:down)}c a kWh and €{flat.fee.to_int(:down)} a month. "
-        <strong>"Can you flatten their evening peak without making a new one?"</strong>
-      </p>
-    </header>
+  var listener = shortcuts.Listener()
+
+  fn press(event: KeyEvent) {
+    match @listener.press(event, commands) {
+      some(:undo) => workbench.go_back()
+      some(:redo) => workbench.go_forward()
+      none => if event.key == "Escape" { workbench.cancel_drag() }
+    }
+  }
+
+  <div class="page" on.keydown={press(event)}>
+    <Masthead/>
     <main>
       <section class="panel editor" aria-label="Your tariff">
         <BandClock/>
@@ -29,5 +43,36 @@ view Page() {
       </div>
     </main>
     <toasts.ToastList/>
+    <tooltips.Tooltips/>
   </div>
+}
+
+view Masthead() {
+  <header class="masthead">
+    <h1>"Peak and Night Prices"</h1>
+    <p>
+      "{workbench.today.homes.size} made-up Italian households pay a flat {flat.prices.day.to_int(:down)}c a kWh and €{flat.fee.to_int(:down)} a month. "
+      <strong>"Can you flatten their evening peak without making a new one?"</strong>
+    </p>
+    <div class="row">
+      <button
+        class="ghost icon"
+        aria-label="Undo"
+        data-tip="Undo"
+        disabled={not workbench.can_undo}
+        on.click={workbench.go_back()}
+      >
+        <Icon name={icons.undo_2}/>
+      </button>
+      <button
+        class="ghost icon"
+        aria-label="Redo"
+        data-tip="Redo"
+        disabled={not workbench.can_redo}
+        on.click={workbench.go_forward()}
+      >
+        <Icon name={icons.redo_2}/>
+      </button>
+    </div>
+  </header>
 }

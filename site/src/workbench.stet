@@ -1,4 +1,7 @@
 // The tariff that's on the clock, and what it does to the town.
+import json { Json }
+import storage
+import extra/undo
 import ./rules/balance { Balanced }
 import ./rules/dial { Band, Dial }
 import ./rules/examples
@@ -10,10 +13,18 @@ import ./rules/town { Assumptions }
 
 // What the person has set. If there's a `balancer`, that lever follows the others.
 data Draft { tariff: Tariff, balancer: Lever? = none }
+Draft is Json
+
+// Each tab has a draft of its own, and begins with the one that was changed last.
+live stored = storage.slot("draft", Draft { tariff: examples.all[0].tariff })
+var draft = @stored.value
+var history = undo.History<Draft>.new()
+
+// A whole drag or slide is one step to undo, so this lags behind the draft until that's over.
+var settled = @stored.value
+var drag: Drag? = none
 
 var residents = town.residents()
-var draft = Draft { tariff: examples.all[0].tariff }
-var drag: Drag? = none
 
 pub live today = Today(town.households(@residents, Assumptions {}))
 
@@ -27,14 +38,21 @@ pub live outcome = @today.try_tariff(@tariff)
 pub live balancer = @draft.balancer
 pub live obstacle = @balanced.obstacle
 pub live is_dragging = @drag is not none
+pub live can_undo = @history.can_undo()
+pub live can_redo = @history.can_redo()
 
 pub fn set_dial(dial: Dial) {
-  finish_gesture()
-  @draft.tariff.dial = dial
+  change_to(Draft { ..@draft, tariff: Tariff { ..@draft.tariff, dial } })
 }
 
 // The lever that was following stays where it has got to.
-pub fn set_balancer(lever: Lever?) { @draft = Draft { tariff: @tariff, balancer: lever } }
+pub fn set_balancer(lever: Lever?) { change_to(Draft { tariff: @tariff, balancer: lever }) }
+
+fn change_to(take next: Draft) {
+  finish_gesture()
+  @draft = next
+  finish_gesture()
+}
 
 pub fn slide(lever: Lever, setting: Int) { @draft.tariff = lever.set_in(@draft.tariff, setting) }
 
@@ -57,4 +75,25 @@ pub fn cancel_drag() {
   if @drag.take() is some(canceled) { @draft.tariff.dial = canceled.before }
 }
 
-pub fn finish_gesture() { @drag = none }
+pub fn finish_gesture() {
+  @drag = none
+  if @draft != @settled {
+    @history.record(@settled)
+    settle()
+  }
+}
+
+pub fn go_back() {
+  finish_gesture()
+  if @history.undo(edit @draft) { settle() }
+}
+
+pub fn go_forward() {
+  finish_gesture()
+  if @history.redo(edit @draft) { settle() }
+}
+
+fn settle() {
+  @settled = @draft
+  @stored.set(@draft)
+}

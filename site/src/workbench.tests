@@ -1,0 +1,66 @@
+import test_tabs { open_blank_tab, open_tab }
+import ./reading { bands, enter, point_at_time, sweep }
+
+with test_tabs
+
+const at_first = "nnnnnnndddddddddddppppnn"
+
+test "a whole drag is one step to undo and redo" {
+  tab = open_tab("/")
+  sweep(tab, [18.0, 17.0, 16.0, 15.0])
+  tab.pointer_up()
+  tab.click("Undo")
+  expect bands(tab) == at_first and tab.is_disabled("Undo")
+  tab.click("Redo")
+  expect bands(tab) == "nnnnnnnddddddddpppppppnn" and tab.is_disabled("Redo")
+}
+
+test "a whole slide is one step too" {
+  tab = open_tab("/")
+  tab.point_at("Peak price slider", 20.0, 14.0)
+  tab.pointer_down()
+  for x in [40.0, 80.0, 100.0] { tab.point_at("Peak price slider", x, 14.0) }
+  tab.pointer_up()
+  expect tab.value("Peak price") != "36.0"
+  tab.press("ctrl+z")
+  expect tab.value("Peak price") == "36.0" and tab.is_disabled("Undo")
+}
+
+test "a drag that ends where it began leaves nothing to undo" {
+  tab = open_tab("/")
+  sweep(tab, [18.0, 15.0, 18.0])
+  tab.pointer_up()
+  expect tab.is_disabled("Undo")
+}
+
+test "undoing in the middle of a drag ends it" {
+  tab = open_tab("/")
+  enter(tab, "Peak price", "50.5")
+  sweep(tab, [18.0, 15.0])
+  tab.press("ctrl+z")
+  point_at_time(tab, 12.0)
+  tab.pointer_up()
+  expect bands(tab) == at_first and tab.value("Peak price") == "50.5"
+}
+
+test "the draft comes back after a reload, without what was undone" {
+  tab = open_tab("/")
+  enter(tab, "Peak price", "50.5")
+  tab.type("Break even by adjusting", "Fixed fee")
+  enter(tab, "Day price", "5")
+  tab.click("Undo")
+  tab.reload()
+  expect (tab.value("Peak price"), tab.value("Day price")) == ("50.5", "24.0")
+  expect tab.is_disabled("Fixed fee")
+}
+
+test "a stored draft that's missing an hour is set aside" {
+  tab = open_blank_tab()
+  whole = json.encode(Draft { tariff: examples.all[1].tariff })
+  tab.store(:local, "draft", whole)
+  tab.visit("/")
+  expect bands(tab) == "nnnnnnnndddddddddddnnnnn"
+  tab.store(:local, "draft", whole.replace(`["night",`, "["))
+  tab.reload()
+  expect bands(tab) == at_first
+}
