@@ -4,6 +4,7 @@ import widgets/shortcuts { Command }
 import widgets/toasts
 import widgets/tooltips
 import ./rules/tariff { flat }
+import ./views/assumptions { TownControls }
 import ./views/clock { BandClock }
 import ./views/demand_chart { DemandChart }
 import ./views/findings { Findings }
@@ -40,6 +41,7 @@ view Page() {
           <Findings outcome={workbench.outcome}/>
           <DemandChart outcome={workbench.outcome} tariff={workbench.tariff}/>
         </section>
+        <TownControls/>
       </div>
     </main>
     <toasts.ToastList/>

@@ -25,8 +25,10 @@ var settled = @stored.value
 var drag: Drag? = none
 
 var residents = town.residents()
+live stored_assumptions = storage.slot("assumptions", Assumptions {})
 
-pub live today = Today(town.households(@residents, Assumptions {}))
+pub live assumptions = @stored_assumptions.value
+pub live today = Today(town.households(@residents, @assumptions))
 
 live balanced = match @draft.balancer {
   some(lever) => balance.break_even(@today, @draft.tariff, lever)
@@ -40,6 +42,8 @@ pub live obstacle = @balanced.obstacle
 pub live is_dragging = @drag is not none
 pub live can_undo = @history.can_undo()
 pub live can_redo = @history.can_redo()
+
+pub fn assume(chosen: Assumptions) { @stored_assumptions.set(chosen) }
 
 pub fn set_dial(dial: Dial) {
   change_to(Draft { ..@draft, tariff: Tariff { ..@draft.tariff, dial } })

@@ -1,0 +1,30 @@
+import test_tabs { css, open_tab }
+import ../model
+import ../reading { figure, plotted }
+import ../rules/examples
+
+with test_tabs
+
+test "if nobody is flexible, nothing moves" {
+  tab = open_tab("/")
+  tab.type("Flexible households", "0")
+  expect tab.texts(css("#verdict")) == ["Nobody moves, so the evening peak stays."]
+}
+
+test "more cars change today's demand as well as the new one, even after a reload" {
+  tab = open_tab("/")
+  tab.type("Homes with an electric car", "80")
+  tab.type("Flexible households", "30")
+  tab.reload()
+  usual = model.usual_homes(Assumptions { flexible: 30, with_cars: 80 })
+  homes = usual.map(home => model.shifted(home, examples.all[0].tariff))
+  expect plotted(tab, "#demand .today") == model.demand(usual)
+  expect plotted(tab, "#demand .load-car") == model.demand(homes)
+}
+
+test "staggered timers remove the new peak" {
+  tab = open_tab("/")
+  tab.click("Staggered timers")
+  expect tab.texts(css("#verdict")) == ["The evening peak falls, and nothing overtakes it."]
+  expect figure(tab, "day-peak")[1] == figure(tab, "evening-peak")[1]
+}
