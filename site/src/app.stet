@@ -9,6 +9,7 @@ import ./views/clock { BandClock }
 import ./views/demand_chart { DemandChart }
 import ./views/findings { Findings }
 import ./views/prices { Prices }
+import ./views/who_saves { WhoSaves }
 import ./workbench
 
 type Shortcut = undo | redo
@@ -20,6 +21,11 @@ const commands: List<Command<Shortcut>> = [
 
 view Page() {
   var listener = shortcuts.Listener()
+
+  // The first household to be shown is one with plenty to move.
+  var chosen: u16 = workbench.today.homes.first_where(
+    home => home.group is :families and home.is_flexible and home.runs.size == 3
+  )?.id else 0
 
   fn press(event: KeyEvent) {
     match @listener.press(event, commands) {
@@ -42,6 +48,7 @@ view Page() {
           <DemandChart outcome={workbench.outcome} tariff={workbench.tariff}/>
         </section>
         <TownControls/>
+        <WhoSaves chosen={edit @chosen}/>
       </div>
     </main>
     <toasts.ToastList/>

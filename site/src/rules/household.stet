@@ -27,6 +27,8 @@ pub data Household {
   timing: Timing,
 }
 
+pub fn Household.has_car(self) -> Bool { @runs.any(run => run.appliance is :car) }
+
 // The most watt-hours that it may draw in a quarter of an hour.
 pub fn Household.limit(self) -> Int { @contract_watts / 4 }
 

@@ -106,3 +106,6 @@ pub fn Tally.average_change(self) -> Int {
 pub fn Outcome.bills_of(self, group: Group) -> List<Bill> {
   @bills.filter(bill => bill.group == group)
 }
+
+// Puts the best off first.
+pub fn ranked(bills: [Bill]) -> List<Bill> { bills.sorted_by(bill => bill.change) }
