@@ -8,6 +8,7 @@ import ./views/assumptions { TownControls }
 import ./views/clock { BandClock }
 import ./views/demand_chart { DemandChart }
 import ./views/findings { Findings }
+import ./views/one_home { OneHome }
 import ./views/prices { Prices }
 import ./views/who_saves { WhoSaves }
 import ./workbench
@@ -49,6 +50,7 @@ view Page() {
         </section>
         <TownControls/>
         <WhoSaves chosen={edit @chosen}/>
+        <OneHome usual={workbench.today.homes[@chosen]} tariff={workbench.tariff}/>
       </div>
     </main>
     <toasts.ToastList/>

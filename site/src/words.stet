@@ -18,7 +18,14 @@ pub fn hours(stretch: Stretch) -> Text {
 // The power that draws this much in a quarter of an hour.
 pub fn kilowatts(watt_hours: Int) -> Text { "{rounded(watt_hours, 250).with_commas()} kW" }
 
-pub fn price(cents: Cents) -> Text { "{cents.text().without_trailing_zeros()}c" }
+pub fn kilowatt_hours(watt_hours: Int) -> Text { "{(F64(watt_hours) / 1000.0).to_fixed(1)} kWh" }
+
+// This rounds down, so a saving that's too small to bother with never reads as if it were enough.
+pub fn cents(micros: Int) -> Text {
+  if micros < 1000 { "under 0.1c" } else { price(Cents.units(micros / 1000)) }
+}
+
+pub fn price(amount: Cents) -> Text { "{amount.text().without_trailing_zeros()}c" }
 
 pub fn setting(lever: Lever, units: Int) -> Text {
   if lever is :fee { "€{Euros.units(units)}" } else { price(Cents.units(units)) }
@@ -63,6 +70,7 @@ expect kilowatts(312_625) == "1,251 kW"
 expect signed_euros(-1_234_500_000) == "−€1,235" and signed_euros(500_000) == "+€1"
 expect signed_euros(-499_999) == "€0"
 expect price(20) == "20c" and price(0) == "0c" and price(12.5) == "12.5c"
+expect cents(49_999) == "4.9c" and cents(999) == "under 0.1c"
 expect percent(2, 3) == "67%"
 expect signed_percent(-1, 200) == "−0.5%" and signed_percent(5, 4) == "+125.0%"
 expect signed_percent(-1, 9000) == "0.0%"

@@ -1,7 +1,7 @@
 // A household, and what its meter reads through the day.
 import ./day { Readings }
 import ./run { Run }
-import ./tariff { Rates }
+import ./tariff { Rates, Tariff }
 
 pub table Group | label: Str      | singular: Str {
   retirees      | "Retirees"      | "Retired"
@@ -58,4 +58,8 @@ pub fn Household.daily_cost(self, rates: Rates) -> Int {
   readings = @readings()
   proof sum_same(day.all_quarters(), at => readings[at] * rates[at], at => @use_at(at) * rates[at])
   tariff.daily_cost(readings, rates)
+}
+
+pub fn Household.yearly_bill(self, charged: Tariff) -> Int {
+  charged.yearly_bill(@daily_cost(charged.rates()))
 }

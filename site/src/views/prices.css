@@ -13,5 +13,6 @@ input[type="range"] { --ring: var(--band) }
 /* The lever that breaks even can't be set by hand, but it's the one to watch. */
 .amount:disabled { border-color: transparent; color: var(--foreground); background: var(--selected); font-weight: 700; opacity: 1 }
 
-.balancer { grid-template-columns: auto 1fr; align-items: center; gap: 0.75rem }
+.balancer { display: flex; align-items: center; gap: 0.75rem; white-space: nowrap }
+.balancer select { flex: 1; min-width: 0 }
 .alert { padding: 0.4rem 0.7rem; font-size: 0.8rem }

@@ -73,7 +73,7 @@ view LeverRow(lever: Lever) {
       on.input={workbench.slide(lever, value)}
       on.change={workbench.finish_gesture()}
     />
-    if lever.band is some(band) {
+    if lever is not :fee {
       <input
         disabled={@is_following}
         class="amount"

@@ -1,0 +1,78 @@
+import test_tabs { BrowserTab, css, open_tab }
+import ../model
+import ../reading { enter, plotted }
+import ../rules/examples
+import ../rules/household { Group }
+
+with test_tabs
+
+const cheap_nights = examples.all[0].tariff
+
+fn change_for(home: Household) -> Int {
+  model.bill(model.shifted(home, cheap_nights), cheap_nights) - model.bill(home, flat)
+}
+
+fn best_off_first(group: Group) -> List<Household> {
+  changes =
+    model.usual_homes().filter(home => home.group == group).map(home => (change_for(home), home))
+  changes.sorted_by(pair => pair.0).map(pair => pair.1)
+}
+
+fn expect_shown(tab: BrowserTab, usual: Household) {
+  shifted = model.shifted(usual, cheap_nights)
+  bills = [
+    model.bill(usual, flat),
+    model.bill(usual, cheap_nights),
+    model.bill(shifted, cheap_nights),
+  ]
+  expect tab.texts(css("#home h2")) == ["{usual.name}'s day"]
+  expect tab.texts(css("#home dd")) == bills.map(words.euros)
+  expect plotted(tab, "#home path.today") == model.meter(usual)
+  expect plotted(tab, "#home path.load-car") == model.meter(shifted)
+}
+
+test "a click at the far left picks the night worker who saves most" {
+  tab = open_tab("/")
+  tab.point_at("Night workers, from best off to worst", 2.0, 50.0)
+  tab.pointer_down()
+  tab.pointer_up()
+  expect_shown(tab, best_off_first(:night_workers)[0])
+  expect tab.count(css("#group-night_workers .chosen")) == 1 and tab.count(css(".chosen")) == 1
+}
+
+test "the keyboard steps through a group, and stops at its end" {
+  tab = open_tab("/")
+  tab.press_in("Retirees, from best off to worst", "end")
+  tab.press("right")
+  tab.press("left")
+  expect_shown(tab, best_off_first(:retirees)[198])
+}
+
+test "each run says what became of it" {
+  tab = open_tab("/")
+
+  // The car's 2.25 kWh of day and 3 kWh of peak get cheaper by 10 and 22 cents, and so does the
+  // 0.91 kWh of the wash that was in the peak. The wash waits for the dishwasher to heat its water.
+  expect tab.texts(css("#home .runs p")) == [
+    "Car charger, 5.3 kWh. Moves from 17:15 to 22:00, and saves 88.5c a day.",
+    "Washing machine, 1.0 kWh. Moves from 20:45 to 22:30, and saves 20c a day.",
+    "Dishwasher, 1.1 kWh. Stays at 22:00, since no time that suits is cheaper.",
+  ]
+
+  expect tab.attribute(css("li.load-car .running"), "style") == "left: 91.667%; width: 7.292%;"
+  expect tab.attribute(css("li.load-car .usual"), "style") == "left: 71.875%; width: 7.292%;"
+  expect tab.is_visible("Family · 5,363 kWh a year · moves a run to save 10c or more")
+  enter(tab, "Peak price", "24")
+  expect tab.texts(css("li.load-washer p"))
+    == ["Washing machine, 1.0 kWh. Stays at 20:45, since 9.1c isn't worth the bother."]
+  tab.type("Flexible households", "0")
+  expect tab.texts(css("li.load-washer p"))
+    == ["Washing machine, 1.0 kWh. Stays at 20:45, whatever it costs."]
+}
+
+test "a household that loses its car stays on show" {
+  tab = open_tab("/")
+  tab.type("Homes with an electric car", "0")
+  expect tab.is_visible("Davide Fontana's day") and tab.is_visible("3 kW limit")
+  expect tab.count(css("#home .lane")) == 2
+}
