@@ -30,7 +30,8 @@ h1, h2, h3, p { margin: 0 }
 .masthead { display: flex; flex-wrap: wrap; align-items: center; gap: 0.4rem 1rem }
 .masthead h1 { width: 24rem; font-size: 2rem; letter-spacing: -0.01em }
 .masthead .row { --gap: 0.3rem }
-.masthead p { flex: 1 1 22rem; color: var(--muted-foreground) }
+.masthead select { width: 10rem }
+.masthead > p { flex: 1 1 22rem; color: var(--muted-foreground) }
 .masthead strong { display: block; color: var(--foreground) }
 main { display: grid; grid-template-columns: 24rem minmax(0, 1fr); align-items: start; gap: 1rem }
 .results { display: grid; grid-template-columns: minmax(0, 1fr); gap: 1rem }

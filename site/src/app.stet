@@ -10,6 +10,7 @@ import ./views/demand_chart { DemandChart }
 import ./views/findings { Findings }
 import ./views/one_home { OneHome }
 import ./views/prices { Prices }
+import ./views/saving { SaveButton, TariffPicker }
 import ./views/who_saves { WhoSaves }
 import ./workbench
 
@@ -84,6 +85,8 @@ view Masthead() {
       >
         <Icon name={icons.redo_2}/>
       </button>
+      <TariffPicker/>
+      <SaveButton/>
     </div>
   </header>
 }

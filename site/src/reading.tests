@@ -42,3 +42,8 @@ pub fn enter(tab: BrowserTab, field: Str, text: Str) {
   tab.type(field, text)
   tab.press("enter")
 }
+
+pub fn save_as(tab: BrowserTab, name: Str) {
+  tab.click("Save tariff")
+  enter(tab, "Name", name)
+}

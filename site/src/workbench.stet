@@ -49,6 +49,9 @@ pub fn set_dial(dial: Dial) {
   change_to(Draft { ..@draft, tariff: Tariff { ..@draft.tariff, dial } })
 }
 
+// No lever follows in a tariff that's just been opened, or it wouldn't be what was saved.
+pub fn open(saved: Tariff) { change_to(Draft { tariff: saved }) }
+
 // The lever that was following stays where it has got to.
 pub fn set_balancer(lever: Lever?) { change_to(Draft { tariff: @tariff, balancer: lever }) }
 

@@ -1,0 +1,34 @@
+// The tariffs that someone has saved. Names that differ only in case or spacing count as one.
+import json { Json }
+import unicode
+import ./examples { Named }
+
+pub type Shelf { pub readonly saved: List<Named> }
+pub Shelf is Json
+
+pub type NameUse = free | blank | example | already_saved
+
+pub fn Shelf.new() -> Shelf { Shelf { saved: [] } }
+
+pub fn Shelf.use_of(self, name: Str) -> NameUse {
+  if tidy(name).is_empty() { return :blank }
+  if examples.all.any(example => is_called(example, name)) { return :example }
+  if @saved.any(named => is_called(named, name)) { :already_saved } else { :free }
+}
+
+// A tariff of the same name is replaced.
+pub fn Shelf.put(edit self, take named: Named) {
+  match @saved.find_where(other => is_called(other, named.name)) {
+    some(place) => @saved[place] = named
+    none => @saved.push(named)
+  }
+}
+
+pub fn Shelf.remove(edit self, name: Str) { @saved.retain(named => not is_called(named, name)) }
+
+fn is_called(named: Named, name: Str) -> Bool {
+  unicode.name_key(tidy(named.name)) == unicode.name_key(tidy(name))
+}
+
+// A page shows several spaces as one, so two names that differed by those would look the same.
+pub fn tidy(name: Str) -> Text { unicode.trim(name).words().list().join(" ") }

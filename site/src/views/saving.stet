@@ -1,0 +1,56 @@
+// The controls that open a tariff, and that save the one on the clock.
+import widgets/dialog
+import widgets/toasts
+import ../library
+
+pub view TariffPicker() {
+  <select
+    aria-label="Open a tariff"
+    value={library.open_name else ""}
+    on.change={library.open(value)}
+  >
+    if library.open_name is none { <option value="">"Unsaved tariff"</option> }
+    for named in library.all { <option value={named.name}>{named.name}</option> }
+  </select>
+}
+
+pub view SaveButton() {
+  var is_naming = false
+
+  <button class="primary" on.click={@is_naming = true}>"Save tariff"</button>
+  if @is_naming { <SaveDialog on.close={@is_naming = false}/> }
+}
+
+view SaveDialog(on.close) {
+  var name = ""
+
+  live name_use = library.shelf.use_of(@name)
+  live can_save = @name_use is :free | :already_saved
+
+  fn submit() {
+    if not @can_save { return }
+    library.save_as(@name)
+    toasts.show("It's in the comparison, at the foot of the page.", kind: :success)
+    on.close()
+  }
+
+  <dialog.Dialog aria-label="Save this tariff" on.close={on.close()}>
+    <form on.submit={submit()}>
+      <h2>"Save this tariff"</h2>
+      <label>"Name" <input autofocus maxlength="40" value={edit @name}/></label>
+      <p class="hint" role="status">
+        match @name_use {
+          :free | :blank => "Its bands, prices and fee are kept in this browser."
+          :example => "One of the examples has that name. Choose another."
+          :already_saved => "You've saved a tariff by that name, and this will replace it."
+        }
+      </p>
+      <footer>
+        <button type="button" on.click={on.close()}>"Cancel"</button>
+        <button class="primary" disabled={not @can_save}>
+          if @name_use is :already_saved { "Replace" } else { "Save" }
+        </button>
+      </footer>
+    </form>
+  </dialog.Dialog>
+}

@@ -1,0 +1,65 @@
+import test_tabs { BrowserTab, css, open_tab }
+import ../reading { bands, enter, save_as }
+
+with test_tabs
+
+fn choices(tab: BrowserTab) -> List<Text> { tab.texts(css(".masthead option")) }
+
+test "opening a tariff gives just what was saved, and Undo brings back the unsaved one" {
+  tab = open_tab("/")
+  tab.type("Break even by adjusting", "Fixed fee")
+  expect tab.value("Open a tariff") == ""
+  tab.type("Open a tariff", "Solar noon")
+  expect bands(tab) == "dddddddddddsssssddppppdd" and tab.value("Fixed fee") == "12.00"
+  tab.click("Undo")
+  expect tab.value("Fixed fee") == "12.46" and tab.value("Open a tariff") == ""
+}
+
+test "a saved tariff keeps the fee that broke even, over a reload" {
+  tab = open_tab("/")
+  tab.type("Break even by adjusting", "Fixed fee")
+  save_as(tab, "  Più equa ")
+  tab.type("Open a tariff", "High fee")
+  tab.reload()
+  tab.type("Open a tariff", "Più equa")
+  expect tab.value("Fixed fee") == "12.46"
+}
+
+test "saving under the same name warns, and then replaces" {
+  tab = open_tab("/")
+  save_as(tab, "Più equa")
+  enter(tab, "Peak price", "50.5")
+  tab.click("Save tariff")
+  tab.type("Name", "PIÙ  EQUA")
+  tab.click("Replace")
+  expect choices(tab).size == 7 and tab.value("Open a tariff") == "PIÙ EQUA"
+}
+
+test "a blank name or an example's can't be saved, and a canceled form starts afresh" {
+  tab = open_tab("/")
+  tab.click("Save tariff")
+  enter(tab, "Name", each("  ", "cheap nights"))
+  expect tab.is_disabled("Save")
+  tab.click("Cancel")
+  expect choices(tab).size == 6
+  tab.click("Save tariff")
+  expect tab.value("Name") == ""
+}
+
+test "two names for one tariff can each be chosen" {
+  tab = open_tab("/")
+  save_as(tab, "Copy")
+  expect tab.value("Open a tariff") == "Copy"
+  tab.type("Open a tariff", "Cheap nights")
+  expect tab.value("Open a tariff") == "Cheap nights"
+}
+
+test "two tabs that are both saving keep each other's tariffs, and their own drafts" {
+  (first, second) = (open_tab("/"), open_tab("/"))
+  enter(first, "Peak price", "50.5")
+  first.click("Save tariff")
+  save_as(second, "Second")
+  enter(first, "Name", "First")
+  expect choices(first)[..2] == ["First", "Second"] and choices(second) == choices(first)
+  expect second.value("Peak price") == "36.0"
+}
