@@ -1,11 +1,13 @@
 // Peak and Night Prices: design a time-of-use tariff, and watch a town respond to it.
 import icons { Icon }
+import widgets/dialog
 import widgets/shortcuts { Command }
 import widgets/toasts
 import widgets/tooltips
 import ./rules/tariff { flat }
 import ./views/assumptions { TownControls }
 import ./views/clock { BandClock }
+import ./views/comparison { Comparison }
 import ./views/demand_chart { DemandChart }
 import ./views/findings { Findings }
 import ./views/one_home { OneHome }
@@ -52,8 +54,10 @@ view Page() {
         <TownControls/>
         <WhoSaves chosen={edit @chosen}/>
         <OneHome usual={workbench.today.homes[@chosen]} tariff={workbench.tariff}/>
+        <Comparison/>
       </div>
     </main>
+    <dialog.ConfirmDialog/>
     <toasts.ToastList/>
     <tooltips.Tooltips/>
   </div>

@@ -1,8 +1,13 @@
 // The tariffs that can be opened: those that are saved in this browser, and the examples.
 import storage
 import ./rules/examples { Named }
+import ./rules/scorecard { Scorecard }
 import ./rules/shelf { Shelf, tidy }
+import ./rules/tariff { Tariff }
 import ./workbench
+
+// This stands for an unsaved tariff, since nothing can be saved under it.
+pub const no_name = ""
 
 live stored = storage.slot("tariffs", Shelf())
 
@@ -21,10 +26,21 @@ pub live open_name: Text? = if @matching.has(@last_opened) {
   @matching.first()
 }
 
+// The saved tariffs are scored by themselves, so that a drag doesn't run them all again.
+live saved_scorecards =
+  @all.map(named => Scorecard.of(named.name, workbench.today.try_tariff(named.tariff)))
+
+pub live scorecards: List<Scorecard> = if @open_name is none {
+  [Scorecard.of(no_name, workbench.outcome)] + @saved_scorecards
+} else {
+  @saved_scorecards
+}
+
+pub fn find(name: Str) -> Tariff? { @all.first_where(named => named.name == name)?.tariff }
+
 pub fn open(name: Str) {
-  found = @all.first_where(named => named.name == name) else return
+  workbench.open(find(name) else return)
   @last_opened = name
-  workbench.open(found.tariff)
 }
 
 pub fn save_as(name: Str) {

@@ -3,7 +3,7 @@ import ./rules/day
 import ./rules/dial { Stretch }
 import ./rules/lever { Lever }
 import ./rules/outcome { Outcome }
-import ./rules/tariff { Cents, Euros, micros_per_euro }
+import ./rules/tariff { Cents, Euros, Tariff, micros_per_euro }
 
 pub fn time(quarters: Int) -> Text {
   quarter = day.quarter(quarters)
@@ -26,6 +26,14 @@ pub fn cents(micros: Int) -> Text {
 }
 
 pub fn price(amount: Cents) -> Text { "{amount.text().without_trailing_zeros()}c" }
+
+// The range of prices leaves out any band that has no hours.
+pub fn terms(tariff: Tariff) -> Text {
+  prices = tariff.dial.bands.map(band => tariff.price(band)).sorted()
+  (low, high) = (prices[0], prices[prices.size - 1])
+  range = if low == high { price(low) } else { "{price(low)}–{price(high)}" }
+  "{range}, €{tariff.fee} fee"
+}
 
 pub fn setting(lever: Lever, units: Int) -> Text {
   if lever is :fee { "€{Euros.units(units)}" } else { price(Cents.units(units)) }

@@ -1,0 +1,110 @@
+// All the tariffs side by side, each tried on the town as it's now set.
+import icons { Icon }
+import extra/data_table
+import widgets/dialog
+import ../library
+import ../rules/outcome { trend_of }
+import ../rules/scorecard { GroupScore, Scorecard }
+import ../words
+import ../workbench
+import ./polar
+
+pub view Comparison() {
+  live columns = [
+    data_table.column("name", "Tariff", cell_class: "wrap"),
+    data_table.column("peak", "Day's peak"),
+    data_table.column("revenue", "Revenue"),
+    data_table.column("retirees.average", "Retirees"),
+    data_table.column("families.average", "Families"),
+    data_table.column("night_workers.average", "Night workers"),
+    data_table.actions_column("Actions"),
+  ]
+
+  live table = data_table.table(library.scorecards, card => card.name, @columns)
+
+  <section id="comparison" class="panel">
+    <header>
+      <hgroup>
+        <h2>"Compare tariffs"</h2>
+        <p>
+          "Each is tried on the town as it's set above. A group's figure is its average change in a year's bill."
+        </p>
+      </hgroup>
+    </header>
+    <data_table.Table table={@table} label="Tariffs" class="in-pane">
+      view cell(card, field) { <Cell card={card} field={field}/> }
+    </data_table.Table>
+    if @table.page_count > 1 or library.scorecards.size > 10 { <data_table.Footer table={@table}/> }
+    if library.shelf.saved.is_empty() {
+      <p class="hint">"You haven't saved a tariff yet. When you do, it joins these examples."</p>
+    }
+  </section>
+}
+
+view Cell(card: Scorecard, field: Str) {
+  match field {
+    "name" => <Title name={card.name}/>
+    "peak" => <div class="pair">
+      <b>{words.kilowatts(card.peak)}</b>
+      time = words.time(card.peak_at)
+      match card.verdict {
+        :no_better => <small>"same, {time}"</small>
+        :flatter => <small class="success">"lower, {time}"</small>
+        :new_lower_peak => <small class="warning">"new, {time}"</small>
+        :new_higher_peak => <small class="danger">"higher, {time}"</small>
+      }
+    </div>
+    "revenue" => <div class="pair">
+      <b>{words.signed_euros(card.revenue)}</b>
+      <small>{words.signed_percent(card.revenue, workbench.today.bills.sum())}</small>
+    </div>
+    "retirees.average" => <GroupCell score={card.retirees}/>
+    "families.average" => <GroupCell score={card.families}/>
+    "night_workers.average" => <GroupCell score={card.night_workers}/>
+    else => if library.shelf.use_of(card.name) is :already_saved {
+      <DeleteButton name={card.name}/>
+    }
+  }
+}
+
+view Title(name: Str) {
+  is_unsaved = name == library.no_name
+  tariff = if is_unsaved { workbench.tariff } else { library.find(name) else return }
+
+  <div class="title" class.is-open={is_unsaved or library.open_name == name}>
+    <svg viewBox="-20 -20 40 40" aria-hidden="true">
+      for hour, band in tariff.dial.bands key hour {
+        <path class="band-{band.name}" d={polar.wedge(hour, 10.0, 19.0)}/>
+      }
+    </svg>
+    <div class="pair">
+      if is_unsaved {
+        <em>"Unsaved tariff"</em>
+      } else {
+        <button class="link" aria-label="Open {name}" on.click={library.open(name)}>{name}</button>
+      }
+      <small>{words.terms(tariff)}</small>
+    </div>
+  </div>
+}
+
+view GroupCell(score: GroupScore) {
+  <div class="pair">
+    <b class="trend-{trend_of(score.average).name}">{words.signed_euros(score.average)}</b>
+    <small>"{words.percent(score.saving, score.households)} save"</small>
+  </div>
+}
+
+view DeleteButton(name: Str) {
+  <button class="ghost icon" aria-label="Delete {name}" on.click={ask_to_delete(name)}>
+    <Icon name={icons.trash_2}/>
+  </button>
+}
+
+action ask_to_delete(name: Text) {
+  skip if running
+
+  if await dialog.confirm("Delete “{name}”?", accept: "Delete", is_destructive: true) {
+    library.delete(name)
+  }
+}

@@ -1,0 +1,79 @@
+import test_tabs { BrowserTab, css, open_tab }
+import ../model
+import ../reading { bands, enter, save_as }
+import ../rules/examples
+import ../rules/household { Group, Household }
+import ../rules/tariff { Tariff, flat }
+import ../rules/town { Assumptions }
+
+with test_tabs
+
+fn names(tab: BrowserTab) -> List<Text> {
+  tab.texts(css("#comparison .title .pair > :first-child"))
+}
+
+fn row(tab: BrowserTab, index: Int) -> List<Text> {
+  tab.texts(css("#comparison .pair > *"))[index * 12..(index + 1) * 12]
+}
+
+fn changes(usual: [Household], shifted: [Household], tariff: Tariff) -> List<Int> {
+  shifted.map(home => model.bill(home, tariff) - model.bill(usual[home.id], flat))
+}
+
+test "each example's figures match the model, on the town as it's set" {
+  set_time_limit(120s)
+  tab = open_tab("/")
+  tab.type("Homes with an electric car", "40")
+  usual = model.usual_homes(Assumptions { with_cars: 40 })
+  for index, example in examples.all {
+    homes = usual.map(home => model.shifted(home, example.tariff))
+    shown = row(tab, index)
+    expect shown[2] == words.kilowatts(model.demand(homes).max() else 0)
+    expect shown[4] == words.signed_euros(changes(usual, homes, example.tariff).sum())
+    for group in Group.all {
+      amounts = changes(usual, homes.filter(home => home.group == group), example.tariff)
+      savers = words.percent(amounts.count(amount => amount <= -500_000), amounts.size)
+      expect shown[6 + Int(group) * 2] == words.signed_euros(amounts.sum() / amounts.size)
+      expect shown[7 + Int(group) * 2] == "{savers} save"
+    }
+  }
+}
+
+test "a row gives its tariff's terms, and says what became of the peak" {
+  tab = open_tab("/")
+  expect row(tab, 0)[..6]
+    == ["Cheap nights", "14c–36c, €10.00 fee", "830 kW", "higher, 22:15", "−€17,693", "−3.1%"]
+  expect row(tab, 5)[..4] == ["Today's flat price", "25c, €10.00 fee", "687 kW", "same, 20:30"]
+  expect row(tab, 2)[3].starts_with("new, 22:") and row(tab, 3)[3].starts_with("lower, 20:")
+}
+
+test "the tariff on the clock is compared before it's saved, and only once afterward" {
+  tab = open_tab("/")
+  enter(tab, "Fixed fee", "15")
+  unsaved = row(tab, 0)
+  expect (unsaved[0], unsaved[4], unsaved[6]) == ("Unsaved tariff", "+€18,307", "+€18")
+  save_as(tab, "Mine")
+  expect names(tab).size == 7 and names(tab)[0] == "Mine" and row(tab, 0)[1..] == unsaved[1..]
+}
+
+test "the table sorts by a group, and a name opens its tariff" {
+  tab = open_tab("/")
+  tab.click(css("#comparison th button", text: "Retirees"))
+  expect names(tab)[..2] == ["Solar noon", "Cheap nights"] and names(tab)[5] == "High fee"
+  tab.click("Open Solar noon")
+  expect bands(tab) == "dddddddddddsssssddppppdd"
+  expect tab.texts(css(".is-open button")) == ["Solar noon"]
+}
+
+test "deleting asks first, and leaves the tariff on the clock" {
+  tab = open_tab("/")
+  enter(tab, "Peak price", "50.5")
+  save_as(tab, "Mine")
+  tab.click("Delete Mine")
+  tab.click("Cancel")
+  expect names(tab)[0] == "Mine"
+  tab.click("Delete Mine")
+  tab.click("Delete")
+  tab.reload()
+  expect names(tab)[..2] == ["Unsaved tariff", "Cheap nights"] and tab.value("Peak price") == "50.5"
+}
