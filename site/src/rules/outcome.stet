@@ -66,16 +66,22 @@ fn yearly_bills(homes: [Household], tariff: Tariff) -> List<Int> {
 
 pub type Verdict = no_better | flatter | new_lower_peak | new_higher_peak
 
-// A peak is new if the day's highest demand comes at a time that the tariff added to.
+// A peak is new if the day's highest demand has left the evening, or is one that the tariff raised.
 pub fn Outcome.verdict(self) -> Verdict {
   // A tariff is never called flatter, or its peak lower, unless all of the day is below today's
   // peak.
   claim (result is :flatter | :new_lower_peak)
     == every reading in @after.total { reading < @before.peak().watt_hours }
 
+  // Nor is it called flatter if some other time has overtaken the evening.
+  claim if result is :flatter {
+    every reading in @after.total { reading <= @after.evening_peak().watt_hours }
+  }
+
   (old_peak, peak) = (@before.peak(), @after.peak())
   if peak.watt_hours > old_peak.watt_hours { return :new_higher_peak }
   if peak.watt_hours == old_peak.watt_hours { return :no_better }
+  if peak.watt_hours > @after.evening_peak().watt_hours { return :new_lower_peak }
   if peak.watt_hours > @before.total[peak.at] { :new_lower_peak } else { :flatter }
 }
 

@@ -65,7 +65,14 @@ test "a new peak may still be lower than the old one" {
   expect together.try_tariff(cheap_nights()).verdict() == :new_lower_peak
 }
 
+test "a morning that's left standing above the evening is a new peak" {
+  morning = home_with([run_of(:car, 8, 8, 8)])
+  (early, late) = (home_with([run_of(:washer, 12, 20, 20)]), home_with([run_of(:car, 20, 20, 5)]))
+  outcome = Today([morning, early, late]).try_tariff(cheap_nights())
+  expect outcome.after.peak().at == 8 * 4 and outcome.verdict() == :new_lower_peak
+}
+
 test "today's peak is in the evening, however many have cars" {
-  today = Today(town.households(town.residents(), town.Assumptions { with_cars: each(0, 20, 100) }))
+  today = Today(town.households(town.residents(), town.Assumptions { with_cars: 5 * each(0..=20) }))
   expect today.demand.peak() == today.demand.evening_peak()
 }
