@@ -5,7 +5,7 @@
 
 :root {
   --font-heading: "Iowan Old Style", "Palatino Linotype", Palatino, Georgia, serif;
-  --paper: light-dark(#f5f1e8, #111116);
+  --paper: light-dark(#f5f1e8, #100e0c);
 }
 
 html, body { background: var(--paper) }
@@ -52,6 +52,7 @@ main { display: grid; grid-template-columns: 24rem minmax(0, 1fr); align-items: 
 .editor { position: sticky; top: 0.5rem; max-height: calc(100vh - 1rem); gap: 0.7rem; padding: 1rem; overflow-y: auto }
 
 .hint { color: var(--muted-foreground); font-size: 0.8rem }
+.small-print { display: grid; grid-template-columns: repeat(auto-fit, minmax(13rem, 1fr)); gap: 0.8rem 2rem; padding: 0.25rem 1.25rem }
 
 .legend {
   display: flex;

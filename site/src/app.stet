@@ -9,7 +9,7 @@ import ./views/assumptions { TownControls }
 import ./views/clock { BandClock }
 import ./views/comparison { Comparison }
 import ./views/demand_chart { DemandChart }
-import ./views/findings { Findings }
+import ./views/findings { Findings, Glance }
 import ./views/one_home { OneHome }
 import ./views/prices { Prices }
 import ./views/saving { SaveButton, TariffPicker }
@@ -44,6 +44,7 @@ view Page() {
     <main>
       <section class="panel editor" aria-label="Your tariff">
         <BandClock/>
+        <Glance outcome={workbench.outcome}/>
         <Prices/>
       </section>
       <div class="results">
@@ -55,6 +56,7 @@ view Page() {
         <WhoSaves chosen={edit @chosen}/>
         <OneHome usual={workbench.today.homes[@chosen]} tariff={workbench.tariff}/>
         <Comparison/>
+        <SmallPrint/>
       </div>
     </main>
     <dialog.ConfirmDialog/>
@@ -93,4 +95,21 @@ view Masthead() {
       <SaveButton/>
     </div>
   </header>
+}
+
+view SmallPrint() {
+  <footer class="small-print hint">
+    <p>
+      <strong>"A run is one wash or one charge. "</strong>
+      "It moves whole, uses the same energy wherever it goes, and only moves to lower its household's bill."
+    </p>
+    <p>
+      <strong>"Households have limits. "</strong>
+      "Each has hours that suit it, a saving that's worth its while, and a meter that cuts out above 3 kW, or 6 kW with a car."
+    </p>
+    <p>
+      <strong>"This isn't a forecast. "</strong>
+      "The readings are invented, a year is one weekday 365 times, and nobody uses less when prices rise."
+    </p>
+  </footer>
 }

@@ -1,9 +1,10 @@
 // The figures that are written out here were worked out from the model in model.tests.
 import test_tabs { css, open_tab }
 import ./model
-import ./reading { figure, plotted }
+import ./reading { enter, figure, plotted }
 import ./rules/examples
 import ./rules/household { Household }
+import ./words
 
 with test_tabs
 
@@ -35,7 +36,44 @@ test "pointing at the chart reads out that quarter of an hour" {
   tab = open_tab("/")
   tab.point_at(css("#demand"), tab.bounding_box(css("#demand")).width * 89.5 / 96.0, 100.0)
   expect tab.texts(css("#readout strong")) == ["22:15–22:30"]
-  expect tab.texts(css("#readout p"))[1] == "This tariff 830 kW"
+  [today, total, no_cars, base] = ["today", "load-car", "load-washer", "load-base"].map(
+    layer => plotted(tab, "#demand .{layer}")[89]
+  )[..] else panic("there are four")
+  expect tab.texts(css("#readout b"))
+    == [today, total, no_cars - base, total - no_cars].map(words.kilowatts)
   tab.hover(css("h1"))
   expect tab.count(css("#readout")) == 0
+}
+
+test "the page copes with free power, and with the dearest that there is" {
+  tab = open_tab("/")
+  tab.type("Open a tariff", "Today's flat price")
+  for field in ["Day price", "Fixed fee"] { enter(tab, field, "0") }
+  expect figure(tab, "revenue")[1..] == ["−€574,588", "−100.0% on €574,588"]
+
+  // Energy brings in €502,587.75 at 25 cents, so 55 cents more is 2.2 times that. The fee adds
+  // €288,000.
+  enter(tab, "Day price", "80")
+  enter(tab, "Fixed fee", "50")
+  expect figure(tab, "revenue")[1] == "+€1,393,693"
+  tab.type("Homes with an electric car", "100")
+  expect tab.count(css(".dot.trend-up")) == 600
+}
+
+test "the page fits any window, and a narrow one has the verdict by the clock" {
+  tab = open_tab("/")
+  for width in [340, 390, 768, 910, 1100, 1440] {
+    tab.resize(width, 800)
+    expect not tab.overflows_horizontally(css("html"))
+    expect tab.is_visible("A new peak appears at 22:15, higher than today's. Revenue: −3.1%.")
+      == (width < 900)
+  }
+}
+
+test "random use doesn't break the page" {
+  set_time_limit(120s)
+  tab = open_tab("/")
+  tab.run_random_steps(80)
+  tab.reload()
+  expect tab.count(css("#clock .hour")) == 24
 }

@@ -1,10 +1,10 @@
-.clock { position: relative; width: 100%; max-width: clamp(17rem, 100vh - 29.5rem, 24rem); margin: auto; user-select: none }
+.clock { position: relative; width: 100%; max-width: clamp(18.5rem, 100vh - 27.5rem, 24rem); margin: auto; user-select: none }
 #clock { display: block; width: 100%; border-radius: 50%; overflow: visible; outline: none; touch-action: none }
 text { text-anchor: middle; dominant-baseline: central; pointer-events: none }
 
 .hour { fill: var(--band); stroke: color-mix(in srgb, var(--band) 82%, var(--card)); cursor: grab; transition: fill 0.12s }
 .numeral { fill: var(--muted-foreground); font-size: 13px }
-.caption { fill: var(--on-band); font-size: 11px }
+.caption { fill: var(--on-band); font-size: 12px }
 .caption .price { font-size: 14px; font-weight: 700 }
 
 .handle { cursor: grab; outline: none }

@@ -16,3 +16,4 @@
 }
 
 section :global(tr:has(.is-open)) { --row-background: var(--selected) }
+section { --background: var(--card) }

@@ -34,7 +34,7 @@ pub view Comparison() {
     <data_table.Table table={@table} label="Tariffs" class="in-pane">
       view cell(card, field) { <Cell card={card} field={field}/> }
     </data_table.Table>
-    if @table.page_count > 1 or library.scorecards.size > 10 { <data_table.Footer table={@table}/> }
+    if @table.page_count > 1 { <data_table.Footer table={@table}/> }
     if library.shelf.saved.is_empty() {
       <p class="hint">"You haven't saved a tariff yet. When you do, it joins these examples."</p>
     }

@@ -1,4 +1,4 @@
-.chart { position: relative; height: clamp(13rem, 36vh, 22rem); margin: 1.6rem 0.4rem 1rem 3.6rem }
+.chart { position: relative; height: clamp(13rem, min(36vh, 50vw), 22rem); margin: 1.6rem 0.4rem 1rem 3.6rem }
 .gridline { position: absolute; inset-inline: 0; border-top: 1px solid var(--border) }
 
 .gridline span {
@@ -33,13 +33,13 @@
 #readout {
   position: absolute;
   inset: 0.5rem auto auto calc(100% + 0.4rem);
+  width: max-content;
   padding: 0.5rem 0.7rem;
   border: 1px solid var(--border);
   border-radius: 0.5rem;
   background: var(--popover);
   box-shadow: 0 4px 14px #0002;
   font-size: 0.8rem;
-  white-space: nowrap;
 }
 
 #readout.on-left { inset-inline: auto calc(100% + 0.4rem) }

@@ -63,8 +63,8 @@ view Readout(outcome: Outcome, at: Quarter) {
       <strong>"{words.time(at)}–{words.time(at + 1)}"</strong>
       <p>"Today " <b>{words.kilowatts(outcome.before.total[at])}</b></p>
       <p>"This tariff " <b>{words.kilowatts(outcome.after.total[at])}</b></p>
-      <p class="muted">"of which washing " <b>{words.kilowatts(outcome.after.washing[at])}</b></p>
-      <p class="muted">"and cars " <b>{words.kilowatts(outcome.after.cars[at])}</b></p>
+      <p class="muted">"Washing " <b>{words.kilowatts(outcome.after.washing[at])}</b></p>
+      <p class="muted">"Cars " <b>{words.kilowatts(outcome.after.cars[at])}</b></p>
     </div>
   </div>
 }

@@ -40,3 +40,19 @@ dt, dd { margin: 0; font-size: 0.82rem; color: var(--trend, var(--muted-foregrou
   .figures { grid-template-columns: 1fr 1fr }
   .figure { font-size: 1.35rem }
 }
+
+/* Its height is fixed, so that the sliders below it stay under the finger. */
+#glance {
+  height: 3.2rem;
+  align-content: center;
+  padding-inline: 0.7rem;
+  border-radius: 0.6rem;
+  color: var(--tone);
+  background: color-mix(in srgb, var(--tone) 10%, transparent);
+  font-weight: 600;
+  text-align: center;
+}
+
+@media (width >= 900px) {
+  #glance { display: none }
+}

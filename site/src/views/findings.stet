@@ -49,6 +49,15 @@ pub view Findings(outcome: Outcome) {
   </dl>
 }
 
+// On a phone the findings are out of sight while the tariff is edited, so this goes by the clock.
+pub view Glance(outcome: Outcome) {
+  town = Tally.of(outcome.bills)
+
+  <p id="glance" class="verdict-{outcome.verdict().name}">
+    "{words.headline(outcome)} Revenue: {words.signed_percent(town.change, town.today)}."
+  </p>
+}
+
 view PeakFigure(label: Str, before: Int, after: Int, ...div) {
   <div ...>
     <dt>{label}</dt>

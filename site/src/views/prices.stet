@@ -1,6 +1,7 @@
 // A slider and a field for each band's price, and for the fixed fee.
 import widgets/toasts
 import ../rules/balance { Obstacle }
+import ../rules/dial { Stretch }
 import ../rules/lever { Lever }
 import ../rules/tariff { Cents, Euros }
 import ../words
@@ -50,13 +51,8 @@ view LeverRow(lever: Lever) {
   <div id="lever-{lever.name}" class="lever band-{lever.name}">
     <div class="name">
       if lever.band is some(band) {
-        hours = if @stretches.is_empty() {
-          "no hours"
-        } else {
-          @stretches.map(words.hours).join(", ")
-        }
         <strong>{band.label}</strong>
-        <small title={hours}>{hours}</small>
+        <small>{describe_hours(@stretches)}</small>
       } else {
         <strong>{lever.label}</strong>
       }
@@ -95,4 +91,13 @@ view LeverRow(lever: Lever) {
       <small>"€/month"</small>
     }
   </div>
+}
+
+// There's only room to list two stretches.
+fn describe_hours(stretches: [Stretch]) -> Text {
+  match stretches.size {
+    0 => "no hours"
+    1..=2 => stretches.map(words.hours).join(", ")
+    else => "{stretches.sum(stretch => stretch.length)} hours"
+  }
 }

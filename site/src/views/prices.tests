@@ -3,8 +3,11 @@ import ../reading { enter, figure }
 
 with test_tabs
 
-test "each band lists its hours" {
-  expect open_tab("/").texts(css(".lever .name small")) == ["18–22", "07–18", "no hours", "22–07"]
+test "each band lists its hours, or counts them if they're scattered" {
+  tab = open_tab("/")
+  expect tab.texts(css(".lever .name small")) == ["18–22", "07–18", "no hours", "22–07"]
+  tab.type("Open a tariff", "Gentle nudge")
+  expect tab.texts(css(".lever .name small")) == ["19–22", "11 hours", "11–15", "01–07"]
 }
 
 test "five euros more on the fee brings in €36,000, and moves nobody" {
