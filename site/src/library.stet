@@ -43,10 +43,12 @@ pub fn open(name: Str) {
   @last_opened = name
 }
 
-pub fn save_as(name: Str) {
+// Returns false if the browser wouldn't keep it, which the slot's own notice explains.
+pub fn save_as(name: Str) -> Bool {
   named = Named { name: tidy(name), tariff: workbench.tariff }
   @last_opened = named.name
   @stored.change(it => it.put(named))
+  not @stored.has_failed
 }
 
 pub fn delete(name: Str) { @stored.change(it => it.remove(name)) }

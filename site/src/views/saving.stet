@@ -29,8 +29,10 @@ view SaveDialog(on.close) {
 
   fn submit() {
     if not @can_save { return }
-    library.save_as(@name)
-    toasts.show("It's in the comparison, at the foot of the page.", kind: :success)
+    if library.save_as(@name) {
+      toasts.show("Saved, and added to the comparison below.", kind: :success)
+    }
+
     on.close()
   }
 

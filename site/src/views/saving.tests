@@ -63,3 +63,12 @@ test "two tabs that are both saving keep each other's tariffs, and their own dra
   expect choices(first)[..2] == ["First", "Second"] and choices(second) == choices(first)
   expect second.value("Peak price") == "36.0"
 }
+
+test "the page only says that it has saved when it has" {
+  is_full = each(false, true)
+  tab = open_tab("/")
+  tab.set_storage_full(is_full)
+  save_as(tab, "Mine")
+  expect tab.screen().contains("Saved, and added") == not is_full
+  expect tab.screen().contains("couldn't be saved") == is_full
+}
