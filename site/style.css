@@ -48,6 +48,8 @@ main { display: grid; grid-template-columns: 24rem minmax(0, 1fr); align-items: 
 
 .panel > header { display: flex; flex-wrap: wrap; align-items: start; justify-content: space-between; gap: 0.6rem 1rem }
 
+.panel hgroup { flex: 1 1 20rem }
+
 /* The tariff stays beside whichever results are being read. */
 .editor { position: sticky; top: 0.5rem; max-height: calc(100vh - 1rem); gap: 0.7rem; padding: 1rem; overflow-y: auto }
 

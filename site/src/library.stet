@@ -36,7 +36,13 @@ pub live scorecards: List<Scorecard> = if @open_name is none {
   @saved_scorecards
 }
 
-pub fn find(name: Str) -> Tariff? { @all.first_where(named => named.name == name)?.tariff }
+pub fn find(name: Str) -> Tariff? {
+  if name == no_name {
+    workbench.tariff
+  } else {
+    @all.first_where(named => named.name == name)?.tariff
+  }
+}
 
 pub fn open(name: Str) {
   workbench.open(find(name) else return)

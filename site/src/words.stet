@@ -15,8 +15,12 @@ pub fn hours(stretch: Stretch) -> Text {
   "{stretch.start.zero_pad(2)}–{stretch.end().zero_pad(2)}"
 }
 
-// The power that draws this much in a quarter of an hour.
-pub fn kilowatts(watt_hours: Int) -> Text { "{rounded(watt_hours, 250).with_commas()} kW" }
+// A kilowatt draws this much in a quarter of an hour.
+pub const watt_hours_per_kilowatt = 250
+
+pub fn kilowatts(watt_hours: Int) -> Text {
+  "{rounded(watt_hours, watt_hours_per_kilowatt).with_commas()} kW"
+}
 
 pub fn kilowatt_hours(watt_hours: Int) -> Text { "{(F64(watt_hours) / 1000.0).to_fixed(1)} kWh" }
 

@@ -1,8 +1,10 @@
 // All the tariffs side by side, each tried on the town as it's now set.
+import browser
 import icons { Icon }
 import extra/data_table
 import widgets/dialog
 import ../library
+import ../report
 import ../rules/outcome { trend_of }
 import ../rules/scorecard { GroupScore, Scorecard }
 import ../words
@@ -30,6 +32,7 @@ pub view Comparison() {
           "Each is tried on the town as it's set above. A group's figure is its average change in a year's bill."
         </p>
       </hgroup>
+      <button on.click={download()}><Icon name={icons.download}/>"Download CSV"</button>
     </header>
     <data_table.Table table={@table} label="Tariffs" class="in-pane">
       view cell(card, field) { <Cell card={card} field={field}/> }
@@ -39,6 +42,15 @@ pub view Comparison() {
       <p class="hint">"You haven't saved a tariff yet. When you do, it joins these examples."</p>
     }
   </section>
+}
+
+fn download() {
+  sheet = report.to_csv(
+    library.scorecards,
+    workbench.assumptions,
+    card => library.find(card.name) else panic("each scorecard has a tariff"),
+  )
+  Files.download(File([sheet], "tariffs.csv"))
 }
 
 view Cell(card: Scorecard, field: Str) {
@@ -69,7 +81,7 @@ view Cell(card: Scorecard, field: Str) {
 
 view Title(name: Str) {
   is_unsaved = name == library.no_name
-  tariff = if is_unsaved { workbench.tariff } else { library.find(name) else return }
+  tariff = library.find(name) else return
 
   <div class="title" class.is-open={is_unsaved or library.open_name == name}>
     <svg viewBox="-20 -20 40 40" aria-hidden="true">

@@ -1,3 +1,4 @@
+import csv
 import test_tabs { BrowserTab, css, open_tab }
 import ../model
 import ../reading { bands, enter, save_as }
@@ -76,4 +77,15 @@ test "deleting asks first, and leaves the tariff on the clock" {
   tab.click("Delete")
   tab.reload()
   expect names(tab)[..2] == ["Unsaved tariff", "Cheap nights"] and tab.value("Peak price") == "50.5"
+}
+
+test "the download has each tariff's figures, its town and its price for every hour" {
+  tab = open_tab("/")
+  save_as(tab, `Notte, "bis"`)
+  tab.click("Download CSV")
+  rows = csv.rows(tab.downloads()[0].text(), ',')
+  expect rows.size == 8 and rows[1][0] == `Notte, "bis"`
+  expect rows[2][..12].join(" ") == "Cheap nights 830 22:15 -17693 -42 -12 -59 60 25 no 10.00 14.0"
+  expect rows[0][28..30] == ["17:00 (c/kWh)", "18:00 (c/kWh)"]
+  expect rows[2][28..] == ["24.0", "36.0", "36.0", "36.0", "36.0", "14.0", "14.0"]
 }

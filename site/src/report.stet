@@ -1,0 +1,56 @@
+// The comparison as a spreadsheet, with each tariff's price for every hour.
+import csv
+import ./rules/scorecard { Scorecard }
+import ./rules/tariff { Tariff, micros_per_euro }
+import ./rules/town { Assumptions }
+import ./words { rounded }
+
+pub fn to_csv(
+  cards: [Scorecard],
+  assumptions: Assumptions,
+  tariff_for: fn(Scorecard) -> Tariff,
+) -> Text {
+  var sheet = csv.Writer.for_people(',', [:words])
+  for index, card in cards {
+    cells = results(card) + setting(assumptions) + terms(tariff_for(card))
+    if index == 0 { sheet.write_row(cells.map(cell => cell.0)) }
+    sheet.write_row(cells.map(cell => cell.1))
+  }
+
+  // Without this mark, Excel garbles accents.
+  "\u{feff}{sheet.take_text()}"
+}
+
+// Each cell comes with its column's heading.
+type Cells = List<(Text, Text)>
+
+fn results(card: Scorecard) -> Cells {
+  [
+    ("Tariff", if card.name.is_empty() { "Unsaved tariff" } else { card.name }),
+    ("Peak (kW)", "{rounded(card.peak, words.watt_hours_per_kilowatt)}"),
+    ("Peak at", words.time(card.peak_at)),
+    ("Revenue change (€/year)", euros(card.revenue)),
+    ("Retirees' average change (€/year)", euros(card.retirees.average)),
+    ("Families' average change (€/year)", euros(card.families.average)),
+    ("Night workers' average change (€/year)", euros(card.night_workers.average)),
+  ]
+}
+
+fn setting(assumptions: Assumptions) -> Cells {
+  [
+    ("Flexible (%)", "{assumptions.flexible}"),
+    ("With cars (%)", "{assumptions.with_cars}"),
+    ("Staggered timers", if assumptions.is_staggered { "yes" } else { "no" }),
+  ]
+}
+
+fn terms(tariff: Tariff) -> Cells {
+  var cells: Cells = [("Fixed fee (€/month)", "{tariff.fee}")]
+  for hour, band in tariff.dial.bands {
+    cells.push(("{words.time(hour * 4)} (c/kWh)", "{tariff.price(band)}"))
+  }
+
+  cells
+}
+
+fn euros(micros: Int) -> Text { "{rounded(micros, micros_per_euro)}" }
