@@ -30,6 +30,11 @@ test "each layer of the chart matches the model" {
   expect plotted(tab, "#demand .load-base")
     == model.demand(homes.map(home => Household { ..home, runs: [] }))
   expect tab.texts(css("#demand .tint")) == ["24c", "36c", "14c", "14c"]
+  expect tab.attribute(css("#demand .band-peak"), "style") == "left: 75%; width: 16.667%;"
+
+  // The top of the chart is 1,000 kW, for its shapes and for its grid.
+  expect tab.attribute(css("#demand svg"), "viewBox") == "0 -250000 96 250000"
+  expect tab.attribute(css("#demand .gridline", text: "600 kW"), "style") == "bottom: 60%;"
 }
 
 test "pointing at the chart reads out that quarter of an hour" {

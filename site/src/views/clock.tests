@@ -1,4 +1,4 @@
-import test_tabs { css, open_blank_tab, open_tab }
+import test_tabs { BrowserTab, css, open_blank_tab, open_tab }
 import ../model
 import ../reading { bands, on_ring, plotted, point_at_time, sweep }
 import ../rules/examples
@@ -82,4 +82,21 @@ test "the face counts the runs that moved" {
   )
   runs = usual.sum(home => home.runs.size)
   expect open_tab("/").texts(css("#runs-moved text")) == ["{moved}", "of {runs} runs", "moved"]
+}
+
+// The time of day at which one of the face's loops reaches farthest out.
+fn farthest_time(tab: BrowserTab, selector: Str) -> F64? {
+  path = try tab.attribute(css(selector), "d")
+  points = path.replace("M", "").replace("Z", "").split('L').list().filter_map(pair => {
+    (x, y) = pair.cut(' ')
+    some((try x.to_float(), try (try y).to_float()))
+  })
+
+  (x, y) = try points.max_by(point => point.0.hypot(point.1))
+  polar.time_at(x, y).round_to(1)
+}
+
+test "the face's loops point to the middle of each peak's quarter of an hour" {
+  tab = open_tab("/")
+  expect farthest_time(tab, ".face .before") == 20.6 and farthest_time(tab, ".face .after") == 22.4
 }

@@ -14,3 +14,14 @@ test "each group's figures and dots match the model's" {
     == [78, 16, 106]
   expect tab.count(css(".dot.rigid")) == 240 and tab.count(css(".dot[r='4.2']")) == 150
 }
+
+test "a dot is where the axis says that its change is" {
+  tab = open_tab("/")
+  expect tab.texts(css(".group ~ .axis span"))
+    == ["−€500", "−€100", "−€25", "€0", "+€25", "+€100", "+€500"]
+  expect tab.attribute(css(".group ~ .axis span:first-child"), "style") == "left: 3%;"
+
+  // The best off family saves €486.50, and 50 − 47 × asinh(486.5 / 30) / asinh(500 / 30) is 3.37.
+  tab.press_in("Families, from best off to worst", "home")
+  expect tab.attribute(css(".chosen"), "cx") == "3.37%"
+}
