@@ -1,10 +1,26 @@
 // A household decides by what one run costs, but it's billed from its meter, a quarter of an hour
 // at a time. These lemmas show that the two ways of counting agree.
 import ./day { Readings }
+import ./household { Household }
 import ./run { Run }
 import ./tariff { Rates }
 
-pub proof fn costs_add_up(base: Readings, runs: [Run], rates: Rates) {
+// Changing one run changes the metered bill by the change in that run's cost.
+pub proof fn bill_follows_run(before: Household, after: Household, index: Size, rates: Rates) {
+  require index < before.runs.size and after.runs.size == before.runs.size
+  require after.base == before.base
+    and after.runs == before.runs.with_item_at(index, after.runs[index])
+
+  spec was = before.runs[index]
+  spec now = after.runs[index]
+  claim after.exact_cost(rates) - before.exact_cost(rates)
+    == now.exact_cost(now.delay, rates) - was.exact_cost(was.delay, rates)
+
+  costs_add_up(before.base, before.runs, rates)
+  costs_add_up(after.base, after.runs, rates)
+}
+
+proof fn costs_add_up(base: Readings, runs: [Run], rates: Rates) {
   claim day.all_quarters().sum(at => (base[at] + runs.sum(run => run.use_at(at))) * rates[at])
     == tariff.exact_cost(base, rates) + runs.sum(run => run.exact_cost(run.delay, rates))
 

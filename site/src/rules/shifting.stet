@@ -75,9 +75,11 @@ fn reconsider(edit home: Household, index: Size, rates: Rates) -> Decision {
 
   saving = run.cost(rates) - run.cost_after(delay, rates)
   if saving < home.least_saving { return :not_worth_it(saving) }
-  proof lemmas.costs_add_up(home.base, home.runs, rates)
+
+  // The metered bill falls by just what the run saves.
+  spec before = home
   home.runs[index].delay = delay
-  proof lemmas.costs_add_up(home.base, home.runs, rates)
+  proof lemmas.bill_follows_run(before, home, index, rates)
   :moved
 }
 
