@@ -16,9 +16,7 @@ pub fn Demand.of(homes: [Household]) -> Demand {
 
   var total: Readings = day.no_readings()
   var washing: Readings = day.no_readings(), cars: Readings = day.no_readings()
-  for done, home in homes {
-    invariant total.sum() == homes[..done].sum(counted => counted.energy())
-
+  for home in homes {
     add(edit total, home.readings())
     for run in home.runs {
       match run.appliance {

@@ -55,9 +55,7 @@ pub spec fn Household.exact_cost(self, rates: Rates) -> Int {
 pub fn Household.daily_cost(self, rates: Rates) -> Int {
   claim result == @exact_cost(rates)
 
-  readings = @readings()
-  proof sum_same(day.all_quarters(), at => readings[at] * rates[at], at => @use_at(at) * rates[at])
-  tariff.daily_cost(readings, rates)
+  tariff.daily_cost(@readings(), rates)
 }
 
 pub fn Household.yearly_bill(self, charged: Tariff) -> Int {

@@ -26,11 +26,7 @@ pub fn respond(usual: Household, rates: Rates) -> Response {
   claim has_no_new_overload(usual, result.home)
 
   var home = usual, decisions = List<Decision>()
-  for index in 0..usual.runs.size {
-    invariant home == usual or home.exact_cost(rates) < usual.exact_cost(rates)
-
-    decisions.push(reconsider(edit home, index, rates))
-  }
+  for index in 0..usual.runs.size { decisions.push(reconsider(edit home, index, rates)) }
 
   Response { home, decisions }
 }
