@@ -24,6 +24,8 @@ test "a whole slide is one step too" {
   expect tab.value("Peak price") != "36.0"
   tab.press("ctrl+z")
   expect tab.value("Peak price") == "36.0" and tab.is_disabled("Undo")
+  tab.press("ctrl+shift+z")
+  expect tab.value("Peak price") != "36.0"
 }
 
 test "a drag that ends where it began leaves nothing to undo" {

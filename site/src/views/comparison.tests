@@ -1,5 +1,5 @@
 import csv
-import test_tabs { BrowserTab, css, open_tab }
+import test_tabs { BrowserTab, css, open_tab, wait }
 import ../model
 import ../reading { bands, enter, save_as }
 import ../rules/examples
@@ -77,6 +77,15 @@ test "deleting asks first, and leaves the tariff on the clock" {
   tab.click("Delete")
   tab.reload()
   expect names(tab)[..2] == ["Unsaved tariff", "Cheap nights"] and tab.value("Peak price") == "50.5"
+}
+
+test "deleting one tariff leaves the others" {
+  tab = open_tab("/")
+  for name in ["One", "Two", "Three"] { save_as(tab, name) }
+  wait(10s)  // The toasts may cover the button.
+  tab.click("Delete Two")
+  tab.click("Delete")
+  expect names(tab)[..3] == ["Three", "One", "Cheap nights"]
 }
 
 test "the download has each tariff's figures, its town and its price for every hour" {

@@ -61,6 +61,8 @@ test "each run says what became of it" {
 
   expect tab.attribute(css("li.load-car .running"), "style") == "left: 91.667%; width: 7.292%;"
   expect tab.attribute(css("li.load-car .usual"), "style") == "left: 71.875%; width: 7.292%;"
+  expect tab.attribute(css("li.load-car .allowed + .allowed"), "style")
+    == "left: 0%; width: 27.083%;"
   expect tab.is_visible("Family · 5,363 kWh a year · moves a run to save 10c or more")
   enter(tab, "Peak price", "24")
   expect tab.texts(css("li.load-washer p"))
