@@ -15,5 +15,12 @@
   overflow-wrap: anywhere;
 }
 
+section :global(tr) { --row-background: var(--card) }
+section :global(thead th) { background: var(--card) }
 section :global(tr:has(.is-open)) { --row-background: var(--selected) }
-section { --background: var(--card) }
+
+/* In a narrow table each row is a card, with one line for each figure. */
+@container (width < 600px) {
+  .pair { display: flex; align-items: baseline; gap: 0.5rem; padding: 0 }
+  .title .pair { display: grid; gap: 0 }
+}

@@ -32,7 +32,6 @@ pub fn Scale.ticks(self) -> List<Int> {
 // `x` and `y` are in percent.
 pub data Dot { key id: u16, change: Int, x: F64, y: F64 }
 
-// The dots stay in the bills' order, so each one can glide to its next place.
 pub fn dots(bills: [Bill], scale: Scale) -> List<Dot> {
   var placed = bills.map(bill => Dot {
     id: bill.id,

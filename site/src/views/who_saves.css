@@ -14,7 +14,6 @@ h3 { font-size: 1rem }
 svg { display: block; width: 100%; height: 6.25rem; overflow: visible; cursor: pointer }
 line { stroke: var(--border) }
 .zero { stroke: var(--muted-foreground) }
-circle { transition: cx 0.3s ease-out, cy 0.3s ease-out }
 .dot { fill: currentColor; fill-opacity: 0.8; stroke: currentColor }
 .dot.rigid { fill-opacity: 0 }
 .chosen { fill: none; stroke: var(--foreground); stroke-width: 2.5 }
