@@ -26,7 +26,15 @@ h1, h2, h3, p { margin: 0 }
 .trend-level { --trend: var(--muted-foreground); color: var(--trend) }
 .trend-up { --trend: var(--destructive); color: var(--trend) }
 
-.page { display: grid; grid-template-columns: minmax(0, 1fr); gap: 1rem; max-width: 92rem; margin: auto; padding: 1rem 1.5rem 2.5rem }
+.page {
+  display: grid;
+  grid-template-columns: minmax(0, 1fr);
+  gap: 1rem;
+  max-width: 92rem;
+  margin: auto;
+  padding: 1rem 1.5rem 2.5rem;
+}
+
 .masthead { display: flex; flex-wrap: wrap; align-items: center; gap: 0.4rem 1rem }
 .masthead h1 { width: 24rem; font-size: 2rem; letter-spacing: -0.01em }
 .masthead .row { --gap: 0.3rem }
@@ -46,15 +54,36 @@ main { display: grid; grid-template-columns: 24rem minmax(0, 1fr); align-items: 
   background: var(--card);
 }
 
-.panel > header { display: flex; flex-wrap: wrap; align-items: start; justify-content: space-between; gap: 0.6rem 1rem }
+.panel > header {
+  display: flex;
+  flex-wrap: wrap;
+  align-items: start;
+  justify-content: space-between;
+  gap: 0.6rem 1rem;
+}
 
 .panel hgroup { flex: 1 1 20rem }
 
 /* The tariff stays beside whichever results are being read. */
-.editor { position: sticky; top: 0.5rem; max-height: calc(100vh - 1rem); gap: 0.7rem; padding: 1rem; overflow-y: auto }
+.editor-column { grid-row: span 2; align-self: stretch }
+
+.editor {
+  position: sticky;
+  top: 0.5rem;
+  max-height: calc(100vh - 1rem);
+  gap: 0.7rem;
+  padding: 1rem;
+  overflow-y: auto;
+}
 
 .hint { color: var(--muted-foreground); font-size: 0.8rem }
-.small-print { display: grid; grid-template-columns: repeat(auto-fit, minmax(13rem, 1fr)); gap: 0.8rem 2rem; padding: 0.25rem 1.25rem }
+
+.small-print {
+  display: grid;
+  grid-template-columns: repeat(auto-fit, minmax(13rem, 1fr));
+  gap: 0.8rem 2rem;
+  padding: 0.25rem 1.25rem;
+}
 
 .legend {
   display: flex;
@@ -68,8 +97,22 @@ main { display: grid; grid-template-columns: 24rem minmax(0, 1fr); align-items: 
 }
 
 .legend li { display: flex; align-items: center; gap: 0.4rem; margin: 0 }
-.legend li::before { content: ""; width: 0.9rem; height: 0.7rem; border-radius: 3px; background: var(--load) }
+
+.legend li::before {
+  content: "";
+  width: 0.9rem;
+  height: 0.7rem;
+  border-radius: 3px;
+  background: var(--load);
+}
+
 .legend .line::before { height: 2px; background: var(--foreground) }
+
+/* The comparison needs the whole width here, to keep its columns side by side. */
+@media (width < 1280px) {
+  .editor-column { grid-row: 1 }
+  .lower { grid-column: 1 / -1 }
+}
 
 @media (width < 900px) {
   .page { padding-inline: 0.6rem }

@@ -42,11 +42,7 @@ view Page() {
   <div class="page" on.keydown={press(event)}>
     <Masthead/>
     <main>
-      <section class="panel editor" aria-label="Your tariff">
-        <BandClock/>
-        <Glance outcome={workbench.outcome}/>
-        <Prices/>
-      </section>
+      <div class="editor-column"><Editor/></div>
       <div class="results">
         <section class="panel" aria-labelledby="verdict">
           <Findings outcome={workbench.outcome}/>
@@ -55,6 +51,8 @@ view Page() {
         <TownControls/>
         <WhoSaves chosen={edit @chosen}/>
         <OneHome usual={workbench.today.homes[@chosen]} tariff={workbench.tariff}/>
+      </div>
+      <div class="results lower">
         <Comparison/>
         <SmallPrint/>
       </div>
@@ -95,6 +93,14 @@ view Masthead() {
       <SaveButton/>
     </div>
   </header>
+}
+
+view Editor() {
+  <section class="panel editor" aria-label="Your tariff">
+    <BandClock/>
+    <Glance outcome={workbench.outcome}/>
+    <Prices/>
+  </section>
 }
 
 view SmallPrint() {

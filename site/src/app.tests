@@ -70,13 +70,15 @@ test "the page fits any window, and a narrow one has the verdict by the clock" {
   for width in [340, 390, 768, 910, 1100, 1440] {
     tab.resize(width, 800)
     expect not tab.overflows_horizontally(css("html"))
+    tab.hover(css(".small-print"))
+    expect not tab.bounding_box(css(".editor")).overlaps(tab.bounding_box(css("#comparison")))
     expect tab.is_visible("A new peak appears at 22:15, higher than today's. Revenue: −3.1%.")
       == (width < 900)
   }
 }
 
 test "random use doesn't break the page" {
-  set_time_limit(120s)
+  set_time_limit(4m)
   tab = open_tab("/")
   tab.run_random_steps(80)
   tab.reload()

@@ -20,7 +20,7 @@ section :global(thead th) { background: var(--card) }
 section :global(tr:has(.is-open)) { --row-background: var(--selected) }
 
 /* In a narrow table each row is a card, with one line for each figure. */
-@container (width < 600px) {
+@container (width < 700px) {
   .pair { display: flex; align-items: baseline; gap: 0.5rem; padding: 0 }
   .title .pair { display: grid; gap: 0 }
 }

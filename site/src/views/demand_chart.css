@@ -1,4 +1,9 @@
-.chart { position: relative; height: clamp(13rem, min(36vh, 50vw), 22rem); margin: 1.6rem 0.4rem 1rem 3.6rem }
+.chart {
+  position: relative;
+  height: clamp(13rem, min(36vh, 50vw), 22rem);
+  margin: 1.6rem 0.4rem 1rem 3.6rem;
+}
+
 .gridline { position: absolute; inset-inline: 0; border-top: 1px solid var(--border) }
 
 .gridline span {

@@ -19,8 +19,21 @@ dd { margin: 0; font-size: 1.3rem; font-weight: 650; font-variant-numeric: tabul
 }
 
 section { --allowed: color-mix(in srgb, var(--foreground) 13%, transparent) }
-.lane { position: relative; height: 1.1rem; margin-top: 0.2rem; background: linear-gradient(var(--border) 0 0) center / 100% 1px no-repeat }
-.lane span { position: absolute; inset-block: 0; border-radius: 3px; transition: left 0.3s ease-out, width 0.3s ease-out }
+
+.lane {
+  position: relative;
+  height: 1.1rem;
+  margin-top: 0.2rem;
+  background: linear-gradient(var(--border) 0 0) center / 100% 1px no-repeat;
+}
+
+.lane span {
+  position: absolute;
+  inset-block: 0;
+  border-radius: 3px;
+  transition: left 0.3s ease-out, width 0.3s ease-out;
+}
+
 .allowed, .legend .allowed-key::before { background: var(--allowed) }
 .usual, .legend .usual-key::before { border: 1.5px solid var(--foreground) }
 .running { background: var(--load) }

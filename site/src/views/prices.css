@@ -1,9 +1,30 @@
 .levers { display: grid; gap: 0.25rem; padding-top: 0.7rem; border-top: 1px solid var(--border) }
-.lever { display: grid; grid-template-columns: 5.6rem minmax(0, 1fr) 3.6rem 2.9rem; align-items: center; gap: 0.4rem }
+
+.lever {
+  display: grid;
+  grid-template-columns: 5.6rem minmax(0, 1fr) 3.6rem 2.9rem;
+  align-items: center;
+  gap: 0.4rem;
+}
+
 .band-fee { --band: var(--muted-foreground) }
 
-.name { display: grid; align-content: center; height: 2rem; padding-left: 0.5rem; border-left: 4px solid var(--band); line-height: 1.15 }
-small { overflow: hidden; color: var(--muted-foreground); font-size: 0.72rem; text-overflow: ellipsis; white-space: nowrap }
+.name {
+  display: grid;
+  align-content: center;
+  height: 2rem;
+  padding-left: 0.5rem;
+  border-left: 4px solid var(--band);
+  line-height: 1.15;
+}
+
+small {
+  overflow: hidden;
+  color: var(--muted-foreground);
+  font-size: 0.72rem;
+  text-overflow: ellipsis;
+  white-space: nowrap;
+}
 
 input { width: 100%; min-width: 0; min-height: 1.9rem; margin: 0 }
 input[type="range"] { --ring: var(--band) }
@@ -11,7 +32,13 @@ input[type="range"] { --ring: var(--band) }
 .amount:invalid { outline: 2px solid var(--destructive) }
 
 /* The lever that breaks even can't be set by hand, but it's the one to watch. */
-.amount:disabled { border-color: transparent; color: var(--foreground); background: var(--selected); font-weight: 700; opacity: 1 }
+.amount:disabled {
+  border-color: transparent;
+  color: var(--foreground);
+  background: var(--selected);
+  font-weight: 700;
+  opacity: 1;
+}
 
 .balancer { display: flex; align-items: center; gap: 0.75rem; white-space: nowrap }
 .balancer select { flex: 1; min-width: 0 }

@@ -18,10 +18,24 @@ line { stroke: var(--border) }
 .dot.rigid { fill-opacity: 0 }
 .chosen { fill: none; stroke: var(--foreground); stroke-width: 2.5 }
 
-.axis { position: relative; height: 1.2rem; margin-left: var(--summary-width); color: var(--muted-foreground); font-size: 0.72rem }
+.axis {
+  position: relative;
+  height: 1.2rem;
+  margin-left: var(--summary-width);
+  color: var(--muted-foreground);
+  font-size: 0.72rem;
+}
+
 .axis span { position: absolute; top: 0.25rem; translate: -50%; white-space: nowrap }
 
-.legend li::before { width: 6px; height: 6px; border: 1px solid; border-radius: 50%; background: currentColor }
+.legend li::before {
+  width: 6px;
+  height: 6px;
+  border: 1px solid;
+  border-radius: 50%;
+  background: currentColor;
+}
+
 .legend .rigid::before { background: none }
 .legend .with-car::before { width: 10px; height: 10px }
 
