@@ -30,7 +30,11 @@ pub data Household {
 pub fn Household.has_car(self) -> Bool { @runs.any(run => run.appliance is :car) }
 
 // The most watt-hours that it may draw in a quarter of an hour.
-pub fn Household.limit(self) -> Int { @contract_watts / 4 }
+pub fn Household.limit(self) -> Int {
+  claim result * 4 <= @contract_watts < (result + 1) * 4
+
+  @contract_watts / 4
+}
 
 pub spec fn Household.use_at(self, quarter: Int) -> Int {
   @base[quarter] + @runs.sum(run => run.use_at(quarter))

@@ -39,9 +39,12 @@ spec fn is_same_or_cheaper(before: Run, after: Run, rates: Rates) -> Bool {
     and (after.delay == before.delay or after.cost(rates) < before.cost(rates))
 }
 
+// A watt-hour in a quarter of an hour is 4 watts. This reads the contract itself, so that a slip in
+// `Household.limit` can't change the rule along with the code.
 spec fn has_no_new_overload(before: Household, after: Household) -> Bool {
   every quarter in 0..day.quarters {
-    after.use_at(quarter) <= max(before.limit(), before.use_at(quarter))
+    after.use_at(quarter) * 4 <= before.contract_watts
+      or after.use_at(quarter) <= before.use_at(quarter)
   }
 }
 

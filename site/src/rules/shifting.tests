@@ -46,6 +46,7 @@ test "two runs take turns if together they would trip the meter" {
   expect starts(respond(home, cheap_nights())) == [23 * 4, 0]
   expect starts(respond(Household { ..home, contract_watts: 4400 }, cheap_nights()))
     == [23 * 4, 23 * 4]
+  expect starts(respond(Household { ..home, contract_watts: 4399 }, cheap_nights())) == [23 * 4, 0]
 }
 
 test "a run stays if every cheaper time would trip the meter" {

@@ -16,9 +16,10 @@ test "the percentages are exact in each group" {
   }
 }
 
-test "nobody's usual day trips their meter" {
+test "nobody's usual day trips their meter, which allows 3 kW, or 6 kW with a car" {
   for home in households(residents(), Assumptions { with_cars: each(0, 100) }) {
-    expect home.readings().all(reading => 0 < reading <= home.limit())
+    expect home.contract_watts == if home.has_car() { 6000 } else { 3000 }
+    expect home.readings().all(reading => 0 < reading * 4 <= home.contract_watts)
   }
 }
 
