@@ -1,6 +1,7 @@
 // A household decides by what one run costs, but it's billed from its meter, a quarter of an hour
 // at a time. These lemmas show that the two ways of counting agree.
-import ./day { Readings }
+import ./choices { turn_of }
+import ./day { Quarter, Readings }
 import ./household { Household }
 import ./run { Run }
 import ./tariff { Rates }
@@ -58,5 +59,20 @@ proof fn steps_are_metered(run: Run, rates: Rates, steps: Size) {
       at => run.partial_use_at(at, steps) * rates[at],
       at => run.partial_use_at(at, steps - 1) * rates[at],
     )
+  }
+}
+
+// The code finds what else is drawn by taking one run off the meter's readings.
+pub proof fn room_is_metered(home: Household, index: Size, others: Readings, delay: Quarter) {
+  require index < home.runs.size
+  require every at in 0..day.quarters {
+    others[at] == home.use_at(at) - home.runs[index].use_at(at)
+  }
+
+  spec turn = turn_of(home, home, index)
+  claim turn.has_room(delay) == home.runs[index].would_fit(delay, others, home.limit())
+
+  prove every at in 0..day.quarters {
+    others[at] == home.base[at] + turn.others.sum(other => other.use_at(at))
   }
 }

@@ -72,10 +72,14 @@ pub fn Run.cost(self, rates: Rates) -> Int { @cost_after(@delay, rates) }
 
 // Whether it would stay within `limit`, on top of what else is drawn, if it started after this
 // delay.
-pub fn Run.fits_after(self, delay: Quarter, others: Readings, limit: Int) -> Bool {
-  claim result == every step, drawn in @program {
+pub spec fn Run.would_fit(self, delay: Int, others: Readings, limit: Int) -> Bool {
+  every step, drawn in @program {
     others[(@earliest + delay + step) % day.quarters] + drawn <= limit
   }
+}
+
+pub fn Run.fits_after(self, delay: Quarter, others: Readings, limit: Int) -> Bool {
+  claim result == @would_fit(delay, others, limit)
 
   for step, drawn in @program {
     if others[(@earliest + delay + step) % day.quarters] + drawn > limit { return false }

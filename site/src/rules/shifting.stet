@@ -1,4 +1,5 @@
 // How a household moves its runs when the prices change.
+import ./choices { is_better, is_response, is_same_run, turn_of }
 import ./day { Quarter, Readings }
 import ./household { Household }
 import ./lemmas
@@ -25,18 +26,38 @@ pub fn respond(usual: Household, rates: Rates) -> Response {
   claim result.home == usual or result.home.exact_cost(rates) < usual.exact_cost(rates)
   claim has_no_new_overload(usual, result.home)
 
+  // A run does move when that fits and is worth it, and the reason given for each run is true.
+  claim is_response(usual, result.home, rates)
+  claim every index, run in usual.runs {
+    (result.decisions[index] is :moved) == (result.home.runs[index].delay != run.delay)
+      and turn_of(usual, result.home, index).bears_out(result.decisions[index], rates)
+  }
+
   var home = usual, decisions = List<Decision>()
-  for index in 0..usual.runs.size { decisions.push(reconsider(edit home, index, rates)) }
+  for index in 0..usual.runs.size {
+    invariant home == Household { ..usual, runs: home.runs }
+      and home.runs.size == usual.runs.size
+      and decisions.size == index
+    invariant every later in index..usual.runs.size { home.runs[later] == usual.runs[later] }
+    invariant every done in 0..index {
+      turn_of(usual, home, done).chooses(home.runs[done].delay, rates)
+        and turn_of(usual, home, done).bears_out(decisions[done], rates)
+        and (decisions[done] is :moved) == (home.runs[done].delay != usual.runs[done].delay)
+    }
+
+    spec before = home
+    prove turn_of(before, before, index) == turn_of(usual, before, index)
+    decisions.push(reconsider(edit home, index, rates))
+    prove every done in 0..=index { turn_of(usual, home, done) == turn_of(usual, before, done) }
+  }
 
   Response { home, decisions }
 }
 
 spec fn is_same_or_cheaper(before: Run, after: Run, rates: Rates) -> Bool {
-  after.appliance == before.appliance
-    and after.program == before.program
-    and after.earliest == before.earliest
-    and after.longest_delay == before.longest_delay
-    and (after.delay == before.delay or after.cost(rates) < before.cost(rates))
+  is_same_run(before, after)
+    and (after.delay == before.delay
+      or after.exact_cost(after.delay, rates) < before.exact_cost(before.delay, rates))
 }
 
 // A watt-hour in a quarter of an hour is 4 watts. This reads the contract itself, so that a slip in
@@ -63,10 +84,21 @@ fn reconsider(edit home: Household, index: Size, rates: Rates) -> Decision {
 
   claim has_no_new_overload(old home, home)
 
+  spec turn = turn_of(old home, old home, index)
+  claim turn.chooses(home.runs[index].delay, rates)
+  claim turn.bears_out(result, rates)
+  claim (result is :moved) == (home.runs[index].delay != old home.runs[index].delay)
+
   if not home.is_flexible { return :not_flexible }
   run = home.runs[index]
   var others: Readings = home.readings()
   run.remove_from(edit others)
+  prove every delay in 0..=run.longest_delay {
+    turn_of(home, home, index).has_room(delay) == run.would_fit(delay, others, home.limit())
+  } by {
+    lemmas.room_is_metered(home, index, others, delay)
+  }
+
   delay = cheapest_delay(home, run, others, rates)
   if delay == run.delay {
     return if has_cheaper_time(run, rates) { :over_limit } else { :already_cheapest }
@@ -86,19 +118,32 @@ fn reconsider(edit home: Household, index: Size, rates: Rates) -> Decision {
 fn cheapest_delay(home: Household, run: Run, others: Readings, rates: Rates) -> Quarter {
   claim result <= run.longest_delay
   claim result == run.delay
-    or (run.fits_after(result, others, home.limit())
-      and run.cost_after(result, rates) < run.cost(rates))
+    or (run.would_fit(result, others, home.limit())
+      and run.exact_cost(result, rates) < run.exact_cost(run.delay, rates))
   claim every delay in 0..=run.longest_delay {
-    if run.fits_after(delay, others, home.limit()) {
-      run.cost_after(result, rates) <= run.cost_after(delay, rates)
+    if run.would_fit(delay, others, home.limit()) {
+      run.exact_cost(result, rates) <= run.exact_cost(delay, rates)
+    }
+  }
+
+  claim every delay in 0..=run.longest_delay {
+    if result != run.delay and delay != result and run.would_fit(delay, others, home.limit()) {
+      is_better(home, run, rates, result, delay)
     }
   }
 
   var best: Quarter = run.delay, lowest = run.cost(rates)
   for delay in 0..=run.longest_delay {
-    invariant lowest == run.cost_after(best, rates)
+    invariant lowest == run.exact_cost(best, rates)
     invariant every tried in 0..delay {
-      if run.fits_after(tried, others, home.limit()) { lowest <= run.cost_after(tried, rates) }
+      if run.would_fit(tried, others, home.limit()) { lowest <= run.exact_cost(tried, rates) }
+    }
+
+    invariant best == run.delay or best < delay
+    invariant every tried in 0..delay {
+      if best != run.delay and tried != best and run.would_fit(tried, others, home.limit()) {
+        is_better(home, run, rates, best, tried)
+      }
     }
 
     cost = run.cost_after(delay, rates)
@@ -113,6 +158,8 @@ fn cheapest_delay(home: Household, run: Run, others: Readings, rates: Rates) -> 
 }
 
 fn has_cheaper_time(run: Run, rates: Rates) -> Bool {
+  claim result == any delay in 0..=run.longest_delay { choices.saving(run, delay, rates) > 0 }
+
   usual_cost = run.cost(rates)
   for delay in 0..=run.longest_delay {
     if run.cost_after(delay, rates) < usual_cost { return true }
@@ -126,9 +173,12 @@ fn has_cheaper_time(run: Run, rates: Rates) -> Bool {
 fn dislike(home: Household, run: Run, delay: Quarter) -> Int {
   match home.timing {
     :nearest => (delay - run.delay).abs()
-    :staggered => scramble(u32(home.id) * 100 + u32(delay))
+    :staggered => lot(home.id, delay)
   }
 }
+
+// The number that a household with staggered timers draws for a time. The lowest wins.
+pub fn lot(id: u16, delay: Quarter) -> Int { scramble(u32(id) * 100 + u32(delay)) }
 
 // This is the last step of MurmurHash3. It stands in for chance, and gives the same town each time.
 fn scramble(number: u32) -> u32 {

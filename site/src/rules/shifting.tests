@@ -55,6 +55,17 @@ test "a run stays if every cheaper time would trip the meter" {
     == Response { home, decisions: [:over_limit, :already_cheapest] }
 }
 
+test "a run isn't looked at again when the one that was in its way moves" {
+  home = home_with([run_of(:washer, 20, 20, 22), run_of(:dishwasher, 22, 22, 23)])
+  response = respond(home, cheap_nights())
+  expect starts(response) == [20 * 4, 23 * 4] and response.decisions == [:over_limit, :moved]
+}
+
+test "of two times that are as cheap and as near, a run takes the earlier" {
+  rates = tariff_of("ddddddddddddddddddpppddd").rates()
+  expect starts(respond(home_with([run_of(:washer, 12, 19, 23)]), rates)) == [17 * 4]
+}
+
 test "staggered timers use every one of the cheapest times, and no other" {
   chosen = Set.of(List.filled_by(500, id => {
     starts(

@@ -1,0 +1,114 @@
+// What a household should do with its runs, said without the code that searches for it.
+import ./day { Quarter }
+import ./household { Household }
+import ./run { Run }
+import ./shifting { Decision }
+import ./tariff { Rates }
+
+// Whether `after` is what the household makes of its `usual` day, at these rates.
+pub spec fn is_response(usual: Household, after: Household, rates: Rates) -> Bool {
+  opaque
+
+  after == Household { ..usual, runs: after.runs }
+    and after.runs.size == usual.runs.size
+    and every index, run in usual.runs {
+      is_same_run(run, after.runs[index])
+        and turn_of(usual, after, index).chooses(after.runs[index].delay, rates)
+    }
+}
+
+// They differ at most in when they start.
+pub spec fn is_same_run(before: Run, after: Run) -> Bool {
+  after.appliance == before.appliance
+    and after.program == before.program
+    and after.earliest == before.earliest
+    and after.longest_delay == before.longest_delay
+}
+
+// How things stand when a household comes to one of its runs.
+pub spec data Turn { home: Household, run: Run, others: [Run] }
+
+// The runs before this one have settled by then, and the later ones are still at their usual times.
+pub spec fn turn_of(usual: Household, after: Household, index: Int) -> Turn {
+  Turn {
+    home: Household { ..usual, runs: [] },
+    run: usual.runs[index],
+    others: after.runs[..index] + usual.runs[index + 1..],
+  }
+}
+
+// A run stays if no move is worth making, and otherwise goes to the best time that has room.
+pub spec fn Turn.chooses(self, chosen: Quarter, rates: Rates) -> Bool {
+  opaque
+
+  if chosen == @run.delay {
+    every delay in 0..=@run.longest_delay { not @is_worth_moving(delay, rates) }
+  } else {
+    @is_worth_moving(chosen, rates) and every delay in 0..=@run.longest_delay {
+      if delay != chosen and @has_room(delay) { is_better(@home, @run, rates, chosen, delay) }
+    }
+  }
+}
+
+// Whether a decision, which the page turns into a sentence, tells the truth.
+pub spec fn Turn.bears_out(self, decision: Decision, rates: Rates) -> Bool {
+  opaque
+
+  match decision {
+    :moved => @home.is_flexible
+    :not_flexible => not @home.is_flexible
+    :already_cheapest => every delay in 0..=@run.longest_delay { saving(@run, delay, rates) <= 0 }
+    :over_limit => (any delay in 0..=@run.longest_delay { saving(@run, delay, rates) > 0 })
+      and every delay in 0..=@run.longest_delay {
+        if saving(@run, delay, rates) > 0 { not @has_room(delay) }
+      }
+    :not_worth_it(most) => 0 < most < @home.least_saving
+      and (any delay in 0..=@run.longest_delay {
+        @has_room(delay) and saving(@run, delay, rates) == most
+      })
+      and every delay in 0..=@run.longest_delay {
+        if @has_room(delay) { saving(@run, delay, rates) <= most }
+      }
+  }
+}
+
+pub spec fn Turn.is_worth_moving(self, delay: Int, rates: Rates) -> Bool {
+  @home.is_flexible
+    and @has_room(delay)
+    and saving(@run, delay, rates) >= max(@home.least_saving, 1)
+}
+
+// Whether the home would keep within its contracted power from the run's start to its finish.
+pub spec fn Turn.has_room(self, delay: Int) -> Bool {
+  opaque
+
+  every step, drawn in @run.program {
+    at = (@run.earliest + delay + step) % day.quarters
+    (@home.base[at] + @others.sum(other => other.use_at(at)) + drawn) * 4 <= @home.contract_watts
+  }
+}
+
+pub spec fn saving(run: Run, delay: Int, rates: Rates) -> Int {
+  run.exact_cost(run.delay, rates) - run.exact_cost(delay, rates)
+}
+
+// The cheaper time is better. A tie goes by the household's timing, and then to the earlier.
+pub spec fn is_better(
+  home: Household,
+  run: Run,
+  rates: Rates,
+  one: Quarter,
+  other: Quarter,
+) -> Bool {
+  lead = saving(run, one, rates) - saving(run, other, rates)
+  if lead != 0 { return lead > 0 }
+  if rank(home, run, one) == rank(home, run, other) { return one < other }
+  rank(home, run, one) < rank(home, run, other)
+}
+
+pub spec fn rank(home: Household, run: Run, delay: Quarter) -> Int {
+  match home.timing {
+    :nearest => max(delay - run.delay, run.delay - delay)
+    :staggered => shifting.lot(home.id, delay)
+  }
+}
