@@ -78,6 +78,17 @@ pub fn Outcome.verdict(self) -> Verdict {
     every reading in @after.total { reading <= @after.evening_peak().watt_hours }
   }
 
+  // A higher peak is always reported, and a lower one is new unless it's the evening's and the
+  // tariff didn't raise it.
+  spec highest = @after.peak()
+  claim (result is :new_higher_peak)
+    == any reading in @after.total { reading > @before.peak().watt_hours }
+  claim if result is :flatter | :new_lower_peak {
+    (result is :flatter)
+      == (highest.watt_hours == @after.evening_peak().watt_hours
+        and @after.total[highest.at] <= @before.total[highest.at])
+  }
+
   (old_peak, peak) = (@before.peak(), @after.peak())
   if peak.watt_hours > old_peak.watt_hours { return :new_higher_peak }
   if peak.watt_hours == old_peak.watt_hours { return :no_better }

@@ -72,6 +72,13 @@ test "a morning that's left standing above the evening is a new peak" {
   expect outcome.after.peak().at == 8 * 4 and outcome.verdict() == :new_lower_peak
 }
 
+test "a lower peak that the tariff made within the evening is new too" {
+  homes = [home_with([run_of(:washer, 18, 20, 20)]), home_with([run_of(:car, 20, 20, 21)])]
+  outcome = Today(homes).try_tariff(tariff_of("ddddddddddddddddddddpddd"))
+  expect outcome.after.peak() == Peak { at: 19 * 4, watt_hours: 700 }
+  expect outcome.verdict() == :new_lower_peak
+}
+
 test "today's peak is in the evening, however many have cars" {
   today = Today(town.households(town.residents(), town.Assumptions { with_cars: 5 * each(0..=20) }))
   expect today.demand.peak() == today.demand.evening_peak()
