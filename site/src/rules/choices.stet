@@ -17,6 +17,28 @@ pub spec fn is_response(usual: Household, after: Household, rates: Rates) -> Boo
     }
 }
 
+// The one day that `is_response` allows, so that other claims can name it.
+pub spec fn response_to(usual: Household, rates: Rates) -> Household {
+  opaque
+
+  after_turns(usual, rates, usual.runs.size)
+}
+
+spec fn after_turns(usual: Household, rates: Rates, turns: Size) -> Household {
+  require turns <= usual.runs.size
+  claim result == Household { ..usual, runs: result.runs } and result.runs.size == usual.runs.size
+
+  if turns == 0 { return usual }
+  so_far = after_turns(usual, rates, turns - 1)
+  run = turn_of(usual, so_far, turns - 1).outcome(rates)
+  Household { ..usual, runs: so_far.runs.with_item_at(turns - 1, run) }
+}
+
+spec fn Turn.outcome(self, rates: Rates) -> Run {
+  delays = range_list(0, @run.longest_delay + 1)
+  Run { ..@run, delay: delays.first_where(delay => @chooses(delay, rates)) else @run.delay }
+}
+
 // They differ at most in when they start.
 pub spec fn is_same_run(before: Run, after: Run) -> Bool {
   after.appliance == before.appliance
@@ -110,5 +132,35 @@ pub spec fn rank(home: Household, run: Run, delay: Quarter) -> Int {
   match home.timing {
     :nearest => max(delay - run.delay, run.delay - delay)
     :staggered => shifting.lot(home.id, delay)
+  }
+}
+
+// These rules leave nothing open, so a household responds alike wherever the page asks.
+pub proof fn response_is_unique(usual: Household, after: Household, rates: Rates) {
+  require is_response(usual, after, rates)
+  claim after == response_to(usual, rates)
+
+  turns_agree(usual, after, rates, usual.runs.size)
+}
+
+proof fn turns_agree(usual: Household, after: Household, rates: Rates, turns: Size) {
+  require is_response(usual, after, rates) and turns <= usual.runs.size
+  claim after_turns(usual, rates, turns).runs[..turns] == after.runs[..turns]
+
+  if turns > 0 {
+    turns_agree(usual, after, rates, turns - 1)
+    prove turn_of(usual, after_turns(usual, rates, turns - 1), turns - 1)
+      == turn_of(usual, after, turns - 1)
+    choice_is_unique(turn_of(usual, after, turns - 1), after.runs[turns - 1], rates)
+  }
+}
+
+proof fn choice_is_unique(turn: Turn, chosen: Run, rates: Rates) {
+  require is_same_run(turn.run, chosen) and turn.chooses(chosen.delay, rates)
+  claim turn.outcome(rates) == chosen
+
+  prove range_list(0, turn.run.longest_delay + 1)[chosen.delay] == chosen.delay
+  prove every delay in 0..=turn.run.longest_delay {
+    if turn.chooses(delay, rates) { delay == chosen.delay }
   }
 }

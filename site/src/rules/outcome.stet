@@ -1,4 +1,5 @@
 // What a tariff does to the town, compared with today's flat price.
+import ./choices { response_to }
 import ./demand { Demand }
 import ./household { Group, Household }
 import ./shifting
@@ -10,8 +11,12 @@ pub type Today {
   pub readonly demand: Demand,
   pub readonly bills: List<Int>,
 } where bills.size == homes.size
+  claim @demand.is_drawn_by(@homes)
+  claim @bills == @homes.map(home => home.exact_bill(flat))
 
 pub fn Today.new(take homes: List<Household>) -> Today {
+  claim result.homes == old homes
+
   (demand, bills) = (Demand.of(homes), yearly_bills(homes, flat))
   Today { homes, demand, bills }
 }
@@ -21,8 +26,38 @@ pub data Bill { key id: u16, group: Group, today: Int, change: Int }
 
 pub data Outcome { before: Demand, after: Demand, bills: List<Bill>, runs: Int, runs_moved: Int }
 
+// A household responds to the very prices that it's then billed at.
+pub spec fn new_bill(home: Household, tariff: Tariff) -> Int {
+  response_to(home, tariff.quoted_rates()).exact_bill(tariff)
+}
+
+pub spec fn exact_change(home: Household, tariff: Tariff) -> Int {
+  new_bill(home, tariff) - home.exact_bill(flat)
+}
+
+// The revenue that a tariff gains in a year, or loses if it's negative.
+pub spec fn Today.exact_gain(self, tariff: Tariff) -> Int {
+  @homes.sum(home => exact_change(home, tariff))
+}
+
 pub fn Today.try_tariff(self, tariff: Tariff) -> Outcome {
+  spec responses = @homes.map(home => response_to(home, tariff.quoted_rates()))
+  claim result.before.is_drawn_by(@homes) and result.after.is_drawn_by(responses)
   claim result.after.total.sum() == @homes.sum(home => home.energy())
+
+  claim result.runs == @homes.sum(home => home.runs.size)
+  claim result.runs_moved
+    == @homes.sum(home => moves(home, response_to(home, tariff.quoted_rates())))
+
+  // Each household has one bill, and their changes add up to the revenue.
+  claim result.bills.size == @homes.size
+  claim every index, home in @homes { is_bill_for(result.bills[index], home, tariff) }
+  claim result.bills.sum(bill => bill.change) == @exact_gain(tariff)
+
+  // Nobody would have been better off keeping to their habits.
+  claim every index, bill in result.bills {
+    bill.today + bill.change <= @homes[index].exact_bill(tariff)
+  }
 
   shifted = shift(@homes, tariff)
   var bills = List<Bill>(), runs_moved = 0
@@ -35,22 +70,47 @@ pub fn Today.try_tariff(self, tariff: Tariff) -> Outcome {
       change: bill - @bills[index],
     })
 
-    for place, run in home.runs {
-      if shifted[index].runs[place].delay != run.delay { runs_moved += 1 }
-    }
+    runs_moved += count_moves(home, shifted[index])
   }
 
   runs = @homes.sum(home => home.runs.size)
   Outcome { before: @demand, after: Demand.of(shifted), bills, runs, runs_moved }
 }
 
+spec fn moves(usual: Household, after: Household) -> Int {
+  range_list(0, min(usual.runs.size, after.runs.size))
+    .count(place => after.runs[place].delay != usual.runs[place].delay)
+}
+
+fn count_moves(usual: Household, after: Household) -> Int {
+  claim result == moves(usual, after)
+
+  var count = 0
+  for place, run in usual.runs {
+    if after.runs[place].delay != run.delay { count += 1 }
+  }
+
+  count
+}
+
+spec fn is_bill_for(bill: Bill, home: Household, tariff: Tariff) -> Bool {
+  bill.id == home.id
+    and bill.group == home.group
+    and bill.today == home.exact_bill(flat)
+    and bill.change == exact_change(home, tariff)
+}
+
 // This is quicker than a whole outcome, for a search that tries many tariffs.
 pub fn Today.revenue_change(self, tariff: Tariff) -> Int {
+  claim result == @exact_gain(tariff)
+
   yearly_bills(shift(@homes, tariff), tariff).sum() - @bills.sum()
 }
 
 fn shift(homes: [Household], tariff: Tariff) -> List<Household> {
   claim result.size == homes.size
+  claim result == homes.map(home => response_to(home, tariff.quoted_rates()))
+  claim every index, home in homes { result[index].exact_bill(tariff) <= home.exact_bill(tariff) }
   claim result.sum(home => home.energy()) == homes.sum(home => home.energy())
 
   rates = tariff.rates()
@@ -60,6 +120,8 @@ fn shift(homes: [Household], tariff: Tariff) -> List<Household> {
 }
 
 fn yearly_bills(homes: [Household], tariff: Tariff) -> List<Int> {
+  claim result == homes.map(home => home.exact_bill(tariff))
+
   rates = tariff.rates()
   homes.map(home => tariff.yearly_bill(home.daily_cost(rates)))
 }

@@ -28,6 +28,7 @@ pub fn respond(usual: Household, rates: Rates) -> Response {
 
   // A run does move when that fits and is worth it, and the reason given for each run is true.
   claim is_response(usual, result.home, rates)
+  claim result.home == choices.response_to(usual, rates)
   claim every index, run in usual.runs {
     (result.decisions[index] is :moved) == (result.home.runs[index].delay != run.delay)
       and turn_of(usual, result.home, index).bears_out(result.decisions[index], rates)
@@ -51,6 +52,7 @@ pub fn respond(usual: Household, rates: Rates) -> Response {
     prove every done in 0..=index { turn_of(usual, home, done) == turn_of(usual, before, done) }
   }
 
+  proof choices.response_is_unique(usual, home, rates)
   Response { home, decisions }
 }
 

@@ -58,7 +58,18 @@ pub fn Tariff.set_price(edit self, band: Band, price: Price) {
   }
 }
 
+// The rates as the tariff quotes them. This leaves `price` alone, so that a slip there is caught.
+pub spec fn Tariff.quoted_rates(self) -> Rates {
+  day.all_quarters().map(quarter => match @dial.bands[quarter / 4] {
+    :peak => @prices.peak.units
+    :day => @prices.day.units
+    :sun => @prices.sun.units
+    :night => @prices.night.units
+  })
+}
+
 pub fn Tariff.rates(self) -> Rates {
+  claim result == @quoted_rates()
   claim every hour in 0..24 {
     every part in 0..4 { result[hour * 4 + part] == @price(@dial.bands[hour]).units }
   }
