@@ -62,6 +62,9 @@ fn sign(number: Int) -> Text {
 
 // A half rounds away from zero, so that a gain and the same loss look alike.
 pub fn rounded(amount: Int, unit: Int) -> Int {
+  spec excess = if amount < 0 { amount - result * unit } else { result * unit - amount }
+  claim if unit > 0 { -unit < excess * 2 <= unit }
+
   size = (amount.abs() * 2 + unit) / (unit * 2)
   if amount < 0 { -size } else { size }
 }

@@ -162,6 +162,8 @@ pub type Trend = down | level | up
 
 // A change that would show as €0 a year counts as none.
 pub fn trend_of(change: Int) -> Trend {
+  claim (result is :down) == (change <= -500_000) and (result is :up) == (change >= 500_000)
+
   if change.abs() * 2 < micros_per_euro { :level } else if change < 0 { :down } else { :up }
 }
 
@@ -169,6 +171,12 @@ pub fn trend_of(change: Int) -> Trend {
 pub data Tally { households: Int, saving: Int, paying_more: Int, today: Int, change: Int }
 
 pub fn Tally.of(bills: [Bill]) -> Tally {
+  claim result.today == bills.sum(bill => bill.today)
+    and result.change == bills.sum(bill => bill.change)
+  claim result.saving == bills.count(bill => bill.change <= -500_000)
+  claim result.paying_more == bills.count(bill => bill.change >= 500_000)
+  claim result.households == bills.size
+
   Tally {
     households: bills.size,
     saving: bills.count(bill => trend_of(bill.change) is :down),
@@ -179,6 +187,8 @@ pub fn Tally.of(bills: [Bill]) -> Tally {
 }
 
 pub fn Tally.average_change(self) -> Int {
+  claim if @households > 0 { (@change - result * @households).abs() < @households }
+
   if @households == 0 { 0 } else { @change / @households }
 }
 

@@ -1,6 +1,8 @@
 // What a tariff comes to, in the few numbers that tariffs are compared by.
 import fields
-import ./outcome { Outcome, Tally, Verdict }
+import ./household { Group }
+import ./outcome { Bill, Outcome, Tally, Today, Verdict }
+import ./tariff { Tariff }
 
 // Sums of money are changes from today, for a year, in millionths of a euro.
 pub data Scorecard {
@@ -20,6 +22,14 @@ pub data GroupScore { average: Int, saving: Int, households: Int }
 pub GroupScore is fields.Fields
 
 pub fn Scorecard.of(name: Str, outcome: Outcome) -> Scorecard {
+  claim result.name == name and result.verdict == outcome.verdict()
+  claim outcome.after.total.get(result.peak_at) == result.peak
+  claim every reading in outcome.after.total { reading <= result.peak }
+  claim result.revenue == outcome.bills.sum(bill => bill.change)
+  claim result.retirees.sums_up(outcome.bills, :retirees)
+  claim result.families.sums_up(outcome.bills, :families)
+  claim result.night_workers.sums_up(outcome.bills, :night_workers)
+
   peak = outcome.after.peak()
   Scorecard {
     name,
@@ -35,4 +45,20 @@ pub fn Scorecard.of(name: Str, outcome: Outcome) -> Scorecard {
 
 fn GroupScore.of(tally: Tally) -> GroupScore {
   GroupScore { average: tally.average_change(), saving: tally.saving, households: tally.households }
+}
+
+spec fn GroupScore.sums_up(self, bills: [Bill], group: Group) -> Bool {
+  members = bills.filter(bill => bill.group == group)
+  @households == members.size
+    and @saving == members.count(bill => bill.change <= -500_000)
+    and @average
+      == if members.is_empty() { 0 } else { members.sum(bill => bill.change) / members.size }
+}
+
+// Breaking even, the findings and the comparison each work out the revenue, and get one answer.
+pub proof fn revenues_agree(today: Today, tariff: Tariff, name: Str) {
+  spec gain = today.exact_gain(tariff)
+  claim if today.revenue_change(tariff) returns change { change == gain }
+  claim if Tally.of(today.try_tariff(tariff).bills) returns tally { tally.change == gain }
+  claim if Scorecard.of(name, today.try_tariff(tariff)) returns card { card.revenue == gain }
 }
