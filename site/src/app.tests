@@ -1,9 +1,12 @@
 // The figures that are written out here were worked out from the model in model.tests.
-import test_tabs { css, open_tab }
+import random
+import test_tabs { BrowserTab, css, open_tab }
 import ./model
-import ./reading { enter, figure, plotted }
+import ./reading { enter, figure, open_with, plotted }
 import ./rules/examples
-import ./rules/household { Household }
+import ./rules/household { Group, Household }
+import ./rules/sketches { draw_assumptions, draw_tariff }
+import ./rules/tariff { Tariff, flat }
 import ./words
 
 with test_tabs
@@ -18,10 +21,7 @@ test "the first screen shows that cheap nights make a new peak" {
   expect tab.texts(css("#demand .flag")) == ["830 kW at 22:15"]
 }
 
-test "each layer of the chart matches the model" {
-  tab = open_tab("/")
-  usual = model.usual_homes()
-  homes = usual.map(home => model.shifted(home, examples.all[0].tariff))
+fn expect_layers(tab: BrowserTab, usual: [Household], homes: [Household]) {
   carless =
     homes.map(home => Household { ..home, runs: home.runs.filter(run => run.appliance != :car) })
   expect plotted(tab, "#demand .today") == model.demand(usual)
@@ -29,12 +29,57 @@ test "each layer of the chart matches the model" {
   expect plotted(tab, "#demand .load-washer") == model.demand(carless)
   expect plotted(tab, "#demand .load-base")
     == model.demand(homes.map(home => Household { ..home, runs: [] }))
+}
+
+test "each layer of the chart matches the model" {
+  tab = open_tab("/")
+  usual = model.usual_homes()
+  expect_layers(tab, usual, usual.map(home => model.shifted(home, examples.all[0].tariff)))
   expect tab.texts(css("#demand .tint")) == ["24c", "36c", "14c", "14c"]
   expect tab.attribute(css("#demand .band-peak"), "style") == "left: 75%; width: 16.667%;"
 
   // The top of the chart is 1,000 kW, for its shapes and for its grid.
   expect tab.attribute(css("#demand svg"), "viewBox") == "0 -250000 96 250000"
   expect tab.attribute(css("#demand .gridline", text: "600 kW"), "style") == "bottom: 60%;"
+}
+
+fn expect_peaks(tab: BrowserTab, demand: [Int]) {
+  peak = demand.max() else 0
+  expect figure(tab, "day-peak")[..2]
+    == ["Day's peak, at {words.time(demand.find(peak) else 0)}", words.kilowatts(peak)]
+  expect figure(tab, "evening-peak")[1] == words.kilowatts(demand[72..88].max() else 0)
+}
+
+fn expect_bills(tab: BrowserTab, usual: [Household], homes: [Household], tariff: Tariff) {
+  changes = homes.map(home => model.bill(home, tariff) - model.bill(usual[home.id], flat))
+  today = usual.sum(home => model.bill(home, flat))
+  expect figure(tab, "revenue")[1..] == [
+    words.signed_euros(changes.sum()),
+    "{words.signed_percent(changes.sum(), today)} on {words.euros(today)}",
+  ]
+  expect figure(tab, "savers")[1] == "{changes.count(change => change <= -500_000)} of 600"
+  for group in Group.all {
+    amounts = homes.filter(home => home.group == group).map(home => changes[home.id])
+    savers = amounts.count(amount => amount <= -500_000).with_noun("saves", "save")
+    losers = amounts.count(amount => amount >= 500_000).with_noun("pays", "pay")
+    expect tab.texts(css("#group-{group.name} .summary p")) == [
+      "{words.signed_euros(amounts.sum() / amounts.size)} on average",
+      "{savers}, {losers} more",
+    ]
+  }
+}
+
+test "the chart and the figures match the model, on random tariffs and towns" {
+  set_time_limit(4m)
+  var rng = random.new(u64(each(0..60)))
+  tariff = draw_tariff(edit rng)
+  assumptions = draw_assumptions(edit rng)
+  tab = open_with(tariff, assumptions)
+  usual = model.usual_homes(assumptions)
+  homes = usual.map(home => model.shifted(home, tariff))
+  expect_layers(tab, usual, homes)
+  expect_peaks(tab, model.demand(homes))
+  expect_bills(tab, usual, homes, tariff)
 }
 
 test "pointing at the chart reads out that quarter of an hour" {

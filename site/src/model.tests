@@ -1,6 +1,8 @@
 // A slow, plain model of the town, which the page's figures are compared with. It takes the same
-// households, but shares none of the code that moves, meters or bills them.
+// households and the lots that their staggered timers draw, but shares none of the code that moves,
+// meters or bills them.
 import ./rules/household { Household }
+import ./rules/shifting { lot }
 import ./rules/tariff { Tariff }
 import ./rules/town { Assumptions }
 
@@ -32,8 +34,7 @@ pub fn bill(home: Household, tariff: Tariff) -> Int {
   total
 }
 
-// Tries each run at every time that's allowed, and works out the whole bill afresh for each. It
-// doesn't know about staggered timers.
+// Tries each run at every time that's allowed, and works out the whole bill afresh for each.
 pub fn shifted(take usual: Household, tariff: Tariff) -> Household {
   if not usual.is_flexible { return usual }
   var home = usual
@@ -42,7 +43,9 @@ pub fn shifted(take usual: Household, tariff: Tariff) -> Household {
     best = List
         .filled_by(run.longest_delay + 1, delay => with_delay(home, index, delay))
         .filter(choice => meter(choice).all(reading => reading * 4 <= choice.contract_watts))
-        .min_by(choice => (bill(choice, tariff), (choice.runs[index].delay - run.delay).abs()))
+        .min_by(
+          choice => (bill(choice, tariff), tie_rank(home, run.delay, choice.runs[index].delay))
+        )
       else panic("the usual time is always allowed")
     if bill_now - bill(best, tariff) >= 365 * home.least_saving { home = best }
   }
@@ -53,4 +56,8 @@ pub fn shifted(take usual: Household, tariff: Tariff) -> Household {
 fn with_delay(take home: Household, index: Int, delay: Int) -> Household {
   home.runs[index].delay = delay
   home
+}
+
+fn tie_rank(home: Household, usual_delay: Int, delay: Int) -> Int {
+  if home.timing is :staggered { lot(home.id, delay) } else { (delay - usual_delay).abs() }
 }

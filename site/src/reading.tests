@@ -1,5 +1,17 @@
 // Ways for page tests to read back what's drawn, and to find their way round the clock.
-import test_tabs { BrowserTab, css }
+import json
+import test_tabs { BrowserTab, css, open_blank_tab }
+import ./rules/tariff { Tariff }
+import ./rules/town { Assumptions }
+
+// Opens the page as if it had been left with this tariff and town.
+pub fn open_with(tariff: Tariff, assumptions: Assumptions) -> BrowserTab {
+  tab = open_blank_tab()
+  tab.store(:local, "draft", `{"tariff":` + json.encode(tariff) + "}")
+  tab.store(:local, "assumptions", json.encode(assumptions))
+  tab.visit("/")
+  tab
+}
 
 // The readings that one of a chart's stepped outlines shows.
 pub fn plotted(tab: BrowserTab, selector: Str) -> List<Int> {

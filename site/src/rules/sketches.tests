@@ -1,9 +1,11 @@
 // Short ways for tests to write their data.
+import random { Rng }
 import ./day { Hour }
-import ./dial { Band, Dial }
+import ./dial { Band, Dial, Stretch }
 import ./household { Household }
 import ./run { Appliance, Run }
-import ./tariff { Prices, Tariff }
+import ./tariff { Cents, Euros, Prices, Tariff }
+import ./town { Assumptions }
 
 // Reads a dial from the initial of each hour's band.
 pub fn dial_of(initials: Str) -> Dial {
@@ -45,5 +47,27 @@ pub fn home_with(runs: List<Run>) -> Household {
     is_flexible: true,
     least_saving: 0,
     timing: :nearest,
+  }
+}
+
+// Stet's own generated values lean toward the ends of their ranges, where few households hesitate.
+// So these two draw evenly, and half of the tariffs have prices within 6 cents of each other.
+pub fn draw_tariff(edit rng: Rng) -> Tariff {
+  var tariff = tariff_of("nnnnnnnddddssssdddppppnn")
+  (low, high) = if rng.chance(0.5) { (200, 260) } else { (0, 800) }
+  for band in Band.all {
+    tariff.dial = tariff.dial.painted(Stretch { band, start: rng.below(24), length: rng.below(7) })
+    tariff.set_price(band, Cents.units(rng.between(low, high)))
+  }
+
+  tariff.fee = Euros.units(rng.between(0, 2500))
+  tariff
+}
+
+pub fn draw_assumptions(edit rng: Rng) -> Assumptions {
+  Assumptions {
+    flexible: 5 * rng.between(0, 20),
+    with_cars: 5 * rng.between(0, 20),
+    is_staggered: rng.chance(0.5),
   }
 }

@@ -27,4 +27,7 @@ test "staggered timers remove the new peak" {
   tab.click("Staggered timers")
   expect tab.texts(css("#verdict")) == ["The evening peak falls, and nothing overtakes it."]
   expect figure(tab, "day-peak")[1] == figure(tab, "evening-peak")[1]
+  usual = model.usual_homes(Assumptions { is_staggered: true })
+  expect plotted(tab, "#demand .load-car")
+    == model.demand(usual.map(home => model.shifted(home, examples.all[0].tariff)))
 }
