@@ -5,7 +5,7 @@ import ./model
 import ./reading { enter, figure, open_with, plotted }
 import ./rules/examples
 import ./rules/household { Group, Household }
-import ./rules/sketches { draw_assumptions, draw_tariff }
+import ./rules/sketches { draw_assumptions, draw_tariff, tariff_of }
 import ./rules/tariff { Tariff, flat }
 import ./words
 
@@ -19,6 +19,23 @@ test "the first screen shows that cheap nights make a new peak" {
   expect figure(tab, "revenue") == ["Revenue lost a year", "−€17,693", "−3.1% on €574,588"]
   expect figure(tab, "savers") == ["Households that save", "335 of 600", "249 pay more"]
   expect tab.texts(css("#demand .flag")) == ["830 kW at 22:15"]
+}
+
+test "a dear morning moves some runs, but none out of the evening" {
+  tab = open_with(tariff_of("dddddddddpdddddddddddddd"))
+  expect tab.texts(css("#verdict")) == ["Some runs move, but the peak is as high as ever."]
+  expect figure(tab, "day-peak") == ["Day's peak, at 20:30", "687 kW", "0.0% on 687 kW"]
+}
+
+test "solar noon makes a new peak that's lower than today's" {
+  usual = model.usual_homes()
+  demand = model.demand(usual.map(home => model.shifted(home, examples.all[2].tariff)))
+  peak = demand.max() else 0
+  expect demand.find(peak) == 22 * 4 + 1 and peak < (model.demand(usual).max() else 0)
+
+  tab = open_tab("/")
+  tab.type("Open a tariff", "Solar noon")
+  expect tab.texts(css("#verdict")) == ["A new peak appears at 22:15, lower than today's."]
 }
 
 fn expect_layers(tab: BrowserTab, usual: [Household], homes: [Household]) {
@@ -74,7 +91,7 @@ test "the chart and the figures match the model, on random tariffs and towns" {
   var rng = random.new(u64(each(0..60)))
   tariff = draw_tariff(edit rng)
   assumptions = draw_assumptions(edit rng)
-  tab = open_with(tariff, assumptions)
+  tab = open_with(tariff, assumptions: assumptions)
   usual = model.usual_homes(assumptions)
   homes = usual.map(home => model.shifted(home, tariff))
   expect_layers(tab, usual, homes)

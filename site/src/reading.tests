@@ -5,7 +5,7 @@ import ./rules/tariff { Tariff }
 import ./rules/town { Assumptions }
 
 // Opens the page as if it had been left with this tariff and town.
-pub fn open_with(tariff: Tariff, assumptions: Assumptions) -> BrowserTab {
+pub fn open_with(tariff: Tariff, assumptions: Assumptions = Assumptions {}) -> BrowserTab {
   tab = open_blank_tab()
   tab.store(:local, "draft", `{"tariff":` + json.encode(tariff) + "}")
   tab.store(:local, "assumptions", json.encode(assumptions))

@@ -98,3 +98,14 @@ test "the download has each tariff's figures, its town and its price for every h
   expect rows[0][28..30] == ["17:00 (c/kWh)", "18:00 (c/kWh)"]
   expect rows[2][28..] == ["24.0", "36.0", "36.0", "36.0", "36.0", "14.0", "14.0"]
 }
+
+test "the download follows the town, and has the tariff that isn't saved yet" {
+  tab = open_tab("/")
+  tab.click("Staggered timers")
+  tab.type("Flexible households", "85")
+  enter(tab, "Peak price", "50.5")
+  tab.click("Download CSV")
+  unsaved = csv.rows(tab.downloads()[0].text(), ',')[1]
+  expect unsaved[0] == "Unsaved tariff" and "{unsaved[1]} kW" == row(tab, 0)[2]
+  expect unsaved[7..10] == ["85", "25", "yes"] and unsaved[29] == "50.5"
+}

@@ -1,8 +1,9 @@
 import test_tabs { BrowserTab, css, open_tab }
 import ../model
-import ../reading { enter, plotted }
+import ../reading { enter, open_with, plotted }
 import ../rules/examples
 import ../rules/household { Group }
+import ../rules/sketches { tariff_of }
 
 with test_tabs
 
@@ -70,6 +71,20 @@ test "each run says what became of it" {
   tab.type("Flexible households", "0")
   expect tab.texts(css("li.load-washer p"))
     == ["Washing machine, 1.0 kWh. Stays at 20:45, whatever it costs."]
+}
+
+test "a run says when the meter kept it from a cheaper time" {
+  tab = open_with(tariff_of("ddddddddddddddddddddddsd"))
+  tab.press_in("Families, from best off to worst", "home")
+
+  // From 22:00, the dishwasher would heat its water along with the wash, while the car charges.
+  // That's 1.7, 1.8 and 3 kW.
+  expect tab.is_visible("6 kW limit")
+  expect tab.texts(css("#home .runs p")) == [
+    "Car charger, 9.0 kWh. Moves from 19:15 to 20:00, and saves 22.5c a day.",
+    "Washing machine, 1.0 kWh. Moves from 20:45 to 22:15, and saves 7.2c a day.",
+    "Dishwasher, 1.1 kWh. Stays at 21:45, since a cheaper time would have tripped the meter.",
+  ]
 }
 
 test "a household that loses its car stays on show" {

@@ -69,3 +69,12 @@ test "a price can follow the fee, until it runs out of room" {
   tab.type("Break even by adjusting", "Sun price")
   expect tab.is_visible("Sun price applies to no hours, so it can't change revenue.")
 }
+
+test "a price that can't make up for the others stops at its limit, and says so" {
+  tab = open_tab("/")
+  tab.type("Break even by adjusting", "Peak price")
+  for field in ["Day price", "Night price", "Fixed fee"] { enter(tab, field, "0") }
+  expect tab.value("Peak price") == "80.0" and figure(tab, "revenue")[0] == "Revenue lost a year"
+  expect tab.texts(css(".editor .alert"))
+    == ["Peak price is at its limit, and revenue still falls short."]
+}
