@@ -4,6 +4,7 @@ import widgets/dialog
 import widgets/shortcuts { Command }
 import widgets/toasts
 import widgets/tooltips
+import ./library
 import ./rules/tariff { flat }
 import ./views/assumptions { TownControls }
 import ./views/clock { BandClock }
@@ -15,6 +16,9 @@ import ./views/prices { Prices }
 import ./views/saving { SaveButton, TariffPicker }
 import ./views/who_saves { WhoSaves }
 import ./workbench
+
+// A saved tariff can't be brought back, so no handler deletes one without asking.
+claim before library.delete(_) { dialog.confirm returned true }
 
 type Shortcut = undo | redo
 

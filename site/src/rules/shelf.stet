@@ -18,13 +18,20 @@ pub fn Shelf.use_of(self, name: Str) -> NameUse {
 
 // A tariff of the same name is replaced.
 pub fn Shelf.put(edit self, take named: Named) {
+  claim @saved.has(old named)
+  claim every other in old @saved { is_called(other, old named.name) or @saved.has(other) }
+
   match @saved.find_where(other => is_called(other, named.name)) {
     some(place) => @saved[place] = named
     none => @saved.push(named)
   }
 }
 
-pub fn Shelf.remove(edit self, name: Str) { @saved.retain(named => not is_called(named, name)) }
+pub fn Shelf.remove(edit self, name: Str) {
+  claim every other in old @saved { @saved.has(other) == not is_called(other, name) }
+
+  @saved.retain(named => not is_called(named, name))
+}
 
 fn is_called(named: Named, name: Str) -> Bool {
   unicode.name_key(tidy(named.name)) == unicode.name_key(tidy(name))
