@@ -1,12 +1,13 @@
 // Sets one lever so that a tariff brings in what today's does, once the households have responded.
 import ./lever { Lever }
 import ./outcome { Today }
+import ./sweep
 import ./tariff { Tariff }
 
 // Why a lever can't do that.
 pub type Obstacle = has_no_hours | short_at_highest | over_at_zero
 
-// If there's an obstacle, `tariff` is as near as the lever can get.
+// If there's an obstacle, `tariff` has the lever where that says, or as it was if it has no hours.
 pub data Balanced { tariff: Tariff, obstacle: Obstacle? = none }
 
 pub fn break_even(today: Today, tariff: Tariff, lever: Lever) -> Balanced {
@@ -20,36 +21,26 @@ pub fn break_even(today: Today, tariff: Tariff, lever: Lever) -> Balanced {
     return Balanced { tariff, obstacle: :has_no_hours }
   }
 
-  var losing = trial(today, tariff, lever, 0)
-  var gaining = trial(today, tariff, lever, lever.highest())
-  if losing.change > 0 {
+  // Revenue can fall as a price rises and drives runs away, so it may pass today's several times.
+  // That's why every setting is compared.
+  changes = sweep.revenue_changes(today, tariff, lever)
+  if changes.all(change => change > 0) {
     return Balanced { tariff: lever.set_in(tariff, 0), obstacle: :over_at_zero }
   }
 
-  if gaining.change < 0 {
-    return Balanced { tariff: lever.set_in(tariff, gaining.setting), obstacle: :short_at_highest }
+  if changes.all(change => change < 0) {
+    return Balanced { tariff: lever.set_in(tariff, lever.highest()), obstacle: :short_at_highest }
   }
 
-  while losing.change < 0 and gaining.setting - losing.setting > 1 {
-    next = trial(today, tariff, lever, guess_between(losing, gaining))
-    if next.change > 0 { gaining = next } else { losing = next }
+  Balanced { tariff: lever.set_in(tariff, nearest_to_zero(changes)) }
+}
+
+// A tie goes to the lower setting.
+fn nearest_to_zero(changes: [Int]) -> Int {
+  var nearest = 0
+  for setting, change in changes {
+    if change.abs() < changes[nearest].abs() { nearest = setting }
   }
 
-  nearest = if gaining.change < -losing.change { gaining } else { losing }
-  Balanced { tariff: lever.set_in(tariff, nearest.setting) }
-}
-
-// The change in revenue at one setting.
-data Trial { setting: Int, change: Int }
-
-fn trial(today: Today, tariff: Tariff, lever: Lever, setting: Int) -> Trial {
-  Trial { setting, change: today.revenue_change(lever.set_in(tariff, setting)) }
-}
-
-// Each trial runs the whole town, in the middle of a drag. Revenue is nearly a straight line, so
-// following that line takes far fewer trials than halving the range would.
-fn guess_between(losing: Trial, gaining: Trial) -> Int {
-  width = gaining.setting - losing.setting
-  step = width * -losing.change / (gaining.change - losing.change)
-  losing.setting + step.clamp(1, width - 1)
+  nearest
 }

@@ -1,6 +1,6 @@
 import ./examples
 import ./sketches { home_with, run_of, tariff_of }
-import ./tariff { flat }
+import ./tariff { Cents, Euros, Prices, flat }
 import ./town
 
 fn cheap_nights() -> Tariff { tariff_of("nnnnnnndddddddddddppppdn") }
@@ -36,6 +36,25 @@ test "no setting comes nearer to today's revenue, in a sample of the town" {
   miss = today.revenue_change(balanced.tariff).abs()
   expect balanced.obstacle is none
   for setting in 0..=lever.highest() {
-    expect miss <= trial(today, balanced.tariff, lever, setting).change.abs()
+    expect miss <= today.revenue_change(lever.set_in(balanced.tariff, setting)).abs()
   }
+}
+
+// Between 25.3 and 26.1 cents, the cars that leave the peak cost about as much as a higher price
+// brings in. So revenue goes up and down, and passes today's several times. These answers come from
+// trying all 801 prices.
+test "the nearest price is found where revenue falls as the price rises" {
+  today =
+    Today(town.households(town.residents(), town.Assumptions { flexible: 100, with_cars: 100 }))
+  tariff = Tariff {
+    ..examples.all[0].tariff,
+    prices: Prices { peak: 36, day: 25, sun: 16, night: 24 },
+  }
+
+  expect [258, 259].map(price => today.revenue_change(Lever.peak.set_in(tariff, price)) / 1_000_000)
+    == [-8383, -8630]
+
+  (fee, price) = each((1116, 258), (1117, 258), (1120, 259), (1123, 253), (1125, 254), (1129, 255))
+  balanced = break_even(today, Tariff { ..tariff, fee: Euros.units(fee) }, :peak)
+  expect balanced.tariff.prices.peak == Cents.units(price) and balanced.obstacle is none
 }

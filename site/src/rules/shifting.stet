@@ -93,6 +93,7 @@ fn reconsider(edit home: Household, index: Size, rates: Rates) -> Decision {
 
   if not home.is_flexible { return :not_flexible }
   run = home.runs[index]
+  if not has_cheaper_time(run, rates) { return :already_cheapest }
   var others: Readings = home.readings()
   run.remove_from(edit others)
   prove every delay in 0..=run.longest_delay {
@@ -102,9 +103,7 @@ fn reconsider(edit home: Household, index: Size, rates: Rates) -> Decision {
   }
 
   delay = cheapest_delay(home, run, others, rates)
-  if delay == run.delay {
-    return if has_cheaper_time(run, rates) { :over_limit } else { :already_cheapest }
-  }
+  if delay == run.delay { return :over_limit }
 
   saving = run.cost(rates) - run.cost_after(delay, rates)
   if saving < home.least_saving { return :not_worth_it(saving) }

@@ -24,8 +24,8 @@ pub Prices is Json
 pub data Tariff { dial: Dial, prices: Prices, fee: Fee }
 pub Tariff is Json
 
-// What a watt-hour costs in each quarter of an hour.
-pub type Rates = List<Int> where it.size == day.quarters
+// What a watt-hour costs in each quarter of an hour. A browser multiplies u16s faster than Ints.
+pub type Rates = List<u16> where it.size == day.quarters
 
 // What everyone pays today, which each new tariff is measured against.
 pub const flat = Tariff {
@@ -61,10 +61,10 @@ pub fn Tariff.set_price(edit self, band: Band, price: Price) {
 // The rates as the tariff quotes them. This leaves `price` alone, so that a slip there is caught.
 pub spec fn Tariff.quoted_rates(self) -> Rates {
   day.all_quarters().map(quarter => match @dial.bands[quarter / 4] {
-    :peak => @prices.peak.units
-    :day => @prices.day.units
-    :sun => @prices.sun.units
-    :night => @prices.night.units
+    :peak => u16(@prices.peak.units)
+    :day => u16(@prices.day.units)
+    :sun => u16(@prices.sun.units)
+    :night => u16(@prices.night.units)
   })
 }
 
@@ -74,7 +74,7 @@ pub fn Tariff.rates(self) -> Rates {
     every part in 0..4 { result[hour * 4 + part] == @price(@dial.bands[hour]).units }
   }
 
-  List.filled_by(day.quarters, quarter => @price(@dial.bands[quarter / 4]).units)
+  List.filled_by(day.quarters, quarter => u16(@price(@dial.bands[quarter / 4]).units))
 }
 
 // What a day's readings cost, in numbers that can't overflow.

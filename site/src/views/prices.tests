@@ -78,3 +78,21 @@ test "a price that can't make up for the others stops at its limit, and says so"
   expect tab.texts(css(".editor .alert"))
     == ["Peak price is at its limit, and revenue still falls short."]
 }
+
+test "a price breaks even at the best setting, even where a higher one brings in less" {
+  tab = open_tab("/")
+  for share in ["Flexible households", "Homes with an electric car"] { tab.type(share, "100") }
+  enter(tab, "Day price", "25")
+  enter(tab, "Night price", "24")
+
+  // The model in model.tests gives −€8,383.47 and −€8,630.09.
+  for (price, revenue) in [("25.8", "−€8,383"), ("25.9", "−€8,630")] {
+    enter(tab, "Peak price", price)
+    expect figure(tab, "revenue")[1] == revenue
+  }
+
+  // €1.17 more on each of 7,200 monthly bills is €8,424, which leaves €40.53 over.
+  tab.type("Break even by adjusting", "Peak price")
+  enter(tab, "Fixed fee", "11.17")
+  expect tab.value("Peak price") == "25.8" and figure(tab, "revenue")[1] == "+€41"
+}
