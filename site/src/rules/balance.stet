@@ -1,7 +1,7 @@
 // Sets one lever so that a tariff brings in what today's does, once the households have responded.
 import ./lever { Lever }
 import ./outcome { Today }
-import ./sweep
+import ./sweep { gain_at }
 import ./tariff { Tariff }
 
 // Why a lever can't do that.
@@ -15,6 +15,24 @@ pub fn break_even(today: Today, tariff: Tariff, lever: Lever) -> Balanced {
   claim result.tariff.dial == tariff.dial
   claim every other: Lever {
     other == lever or other.setting(result.tariff) == other.setting(tariff)
+  }
+
+  // No setting comes nearer to today's revenue, and a tie goes to the lower one.
+  claim if result.obstacle is none {
+    miss = today.exact_gain(result.tariff).abs()
+    every setting in 0..=lever.highest() {
+      other_miss = gain_at(today, tariff, lever, setting).abs()
+      miss < other_miss or (miss == other_miss and lever.setting(result.tariff) <= setting)
+    }
+  }
+
+  // An obstacle is reported just when it's real, and the lever is left where that says.
+  claim result.obstacle == obstacle_for(today, tariff, lever)
+  claim match result.obstacle {
+    some(:has_no_hours) => result.tariff == tariff
+    some(:over_at_zero) => lever.setting(result.tariff) == 0
+    some(:short_at_highest) => lever.setting(result.tariff) == lever.highest()
+    none => true
   }
 
   if lever.band is some(band) and not tariff.dial.bands.has(band) {
@@ -35,8 +53,28 @@ pub fn break_even(today: Today, tariff: Tariff, lever: Lever) -> Balanced {
   Balanced { tariff: lever.set_in(tariff, nearest_to_zero(changes)) }
 }
 
-// A tie goes to the lower setting.
+spec fn obstacle_for(today: Today, tariff: Tariff, lever: Lever) -> Obstacle? {
+  if lever is not :fee and (every band in tariff.dial.bands { lever.band != band }) {
+    return :has_no_hours
+  }
+
+  if (every setting in 0..=lever.highest() { gain_at(today, tariff, lever, setting) > 0 }) {
+    return :over_at_zero
+  }
+
+  if (every setting in 0..=lever.highest() { gain_at(today, tariff, lever, setting) < 0 }) {
+    return :short_at_highest
+  }
+
+  none
+}
+
 fn nearest_to_zero(changes: [Int]) -> Int {
+  require not changes.is_empty()
+  claim 0 <= result < changes.size
+  claim every change in changes { changes[result].abs() <= change.abs() }
+  claim every earlier in 0..result { changes[result].abs() < changes[earlier].abs() }
+
   var nearest = 0
   for setting, change in changes {
     if change.abs() < changes[nearest].abs() { nearest = setting }

@@ -21,7 +21,7 @@ pub proof fn bill_follows_run(before: Household, after: Household, index: Size, 
   costs_add_up(after.base, after.runs, rates)
 }
 
-proof fn costs_add_up(base: Readings, runs: [Run], rates: Rates) {
+pub proof fn costs_add_up(base: Readings, runs: [Run], rates: Rates) {
   claim day.all_quarters().sum(at => (base[at] + runs.sum(run => run.use_at(at))) * rates[at])
     == tariff.exact_cost(base, rates) + runs.sum(run => run.exact_cost(run.delay, rates))
 

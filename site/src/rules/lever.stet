@@ -1,7 +1,7 @@
 // The five numbers in a tariff, seen alike, so that any of them can be traded against the others.
 import json { Json }
 import ./dial { Band }
-import ./tariff { Cents, Euros, Tariff, max_fee, max_price }
+import ./tariff { Cents, Euros, Prices, Tariff, max_fee, max_price }
 
 pub table Lever | band: Band? | label: Str {
   peak          | :peak       | "Peak price"
@@ -22,8 +22,23 @@ pub fn Lever.highest(self) -> Int {
   if self is :fee { max_fee.units } else { max_price.units }
 }
 
+// The tariff with this lever at a setting.
+pub spec fn Lever.applied(self, tariff: Tariff, setting: Int) -> Tariff {
+  require 0 <= setting <= @highest()
+
+  prices = tariff.prices
+  match self {
+    :peak => Tariff { ..tariff, prices: Prices { ..prices, peak: Cents.units(setting) } }
+    :day => Tariff { ..tariff, prices: Prices { ..prices, day: Cents.units(setting) } }
+    :sun => Tariff { ..tariff, prices: Prices { ..prices, sun: Cents.units(setting) } }
+    :night => Tariff { ..tariff, prices: Prices { ..prices, night: Cents.units(setting) } }
+    :fee => Tariff { ..tariff, fee: Euros.units(setting) }
+  }
+}
+
 pub fn Lever.set_in(self, take tariff: Tariff, setting: Int) -> Tariff {
   require 0 <= setting <= @highest()
+  claim result == @applied(old tariff, setting)
   claim result.dial == old tariff.dial
   claim every lever: Lever {
     lever.setting(result) == if lever == self { setting } else { lever.setting(old tariff) }

@@ -1,0 +1,197 @@
+// A ramp has a tariff's rates at each setting of one price. These lemmas show why a sweep along one
+// can skip most of them.
+import ./choices { Turn, response_to, saving, turn_of }
+import ./day { Quarter, Readings }
+import ./household { Household }
+import ./run { Run }
+import ./tariff { Rates }
+
+pub spec fn on_line(at_zero: Int, at_one: Int, price: Int) -> Int {
+  at_zero + price * (at_one - at_zero)
+}
+
+pub spec fn is_ramp(ramp: [Rates]) -> Bool {
+  ramp.size >= 2 and every price, rates in ramp {
+    every at in 0..day.quarters { rates[at] == on_line(ramp[0][at], ramp[1][at], price) }
+  }
+}
+
+pub spec fn exact_base_cost(homes: [Household], rates: Rates) -> Int {
+  homes.sum(home => tariff.exact_cost(home.base, rates))
+}
+
+pub spec fn exact_runs_cost(runs: [Run], rates: Rates) -> Int {
+  runs.sum(run => run.exact_cost(run.delay, rates))
+}
+
+// A household that does the same at two prices does so at any price between them.
+pub proof fn response_holds_between(
+  usual: Household,
+  after: Household,
+  ramp: [Rates],
+  low: Size,
+  price: Size,
+  high: Size,
+) {
+  require is_ramp(ramp) and low <= price <= high < ramp.size
+  require choices.is_response(usual, after, ramp[low])
+    and choices.is_response(usual, after, ramp[high])
+  claim response_to(usual, ramp[price]) == after
+
+  prove every index in 0..usual.runs.size {
+    turn_of(usual, after, index).chooses(after.runs[index].delay, ramp[price])
+  } by {
+    choice_holds_between(
+      turn_of(usual, after, index),
+      after.runs[index].delay,
+      ramp,
+      low,
+      price,
+      high,
+    )
+  }
+
+  choices.response_is_unique(usual, after, ramp[price])
+}
+
+proof fn choice_holds_between(
+  turn: Turn,
+  chosen: Quarter,
+  ramp: [Rates],
+  low: Size,
+  price: Size,
+  high: Size,
+) {
+  require is_ramp(ramp) and low <= price <= high < ramp.size
+  require turn.chooses(chosen, ramp[low]) and turn.chooses(chosen, ramp[high])
+  claim turn.chooses(chosen, ramp[price])
+
+  prove every delay in 0..=turn.run.longest_delay {
+    is_between(
+      lead(turn.run, chosen, delay, ramp[low]),
+      lead(turn.run, chosen, delay, ramp[price]),
+      lead(turn.run, chosen, delay, ramp[high]),
+    )
+  } by {
+    lead_is_between(turn.run, chosen, delay, ramp, low, price, high)
+  }
+}
+
+// How much cheaper one time is than another.
+spec fn lead(run: Run, one: Int, other: Int, rates: Rates) -> Int {
+  run.exact_cost(other, rates) - run.exact_cost(one, rates)
+}
+
+spec fn is_between(first: Int, middle: Int, last: Int) -> Bool {
+  first <= middle <= last or last <= middle <= first
+}
+
+proof fn lead_is_between(
+  run: Run,
+  one: Quarter,
+  other: Quarter,
+  ramp: [Rates],
+  low: Size,
+  price: Size,
+  high: Size,
+) {
+  require is_ramp(ramp) and low <= price <= high < ramp.size
+  claim is_between(
+    lead(run, one, other, ramp[low]),
+    lead(run, one, other, ramp[price]),
+    lead(run, one, other, ramp[high]),
+  )
+
+  spec at_zero = lead(run, one, other, ramp[0])
+  spec at_one = lead(run, one, other, ramp[1])
+  prove every at in 0..ramp.size {
+    lead(run, one, other, ramp[at]) == on_line(at_zero, at_one, at)
+  } by {
+    run_is_on_line(run, one, ramp, at)
+    run_is_on_line(run, other, ramp, at)
+  }
+
+  line_never_turns(at_zero, at_one, low, price, high)
+}
+
+proof fn line_never_turns(at_zero: Int, at_one: Int, low: Int, price: Int, high: Int) {
+  require low <= price <= high
+  claim is_between(
+    on_line(at_zero, at_one, low),
+    on_line(at_zero, at_one, price),
+    on_line(at_zero, at_one, high),
+  )
+}
+
+proof fn reading_is_on_line(reading: Int, at: Quarter, ramp: [Rates], price: Size) {
+  require is_ramp(ramp) and price < ramp.size
+  claim reading * ramp[price][at] == on_line(reading * ramp[0][at], reading * ramp[1][at], price)
+
+  prove ramp[price][at] == on_line(ramp[0][at], ramp[1][at], price)
+}
+
+spec fn cost_of_steps(run: Run, delay: Size, steps: Size, rates: Rates) -> Int {
+  range_list(0, min(steps, run.program.size))
+    .sum(step => Int(run.program[step]) * rates[(run.earliest + delay + step) % day.quarters])
+}
+
+proof fn steps_are_on_line(run: Run, delay: Size, steps: Size, ramp: [Rates], price: Size) {
+  require is_ramp(ramp) and price < ramp.size and steps <= run.program.size
+
+  spec at_zero = cost_of_steps(run, delay, steps, ramp[0])
+  spec at_one = cost_of_steps(run, delay, steps, ramp[1])
+  claim cost_of_steps(run, delay, steps, ramp[price]) == on_line(at_zero, at_one, price)
+
+  if steps > 0 {
+    steps_are_on_line(run, delay, steps - 1, ramp, price)
+    reading_is_on_line(
+      Int(run.program[steps - 1]),
+      (run.earliest + delay + steps - 1) % day.quarters,
+      ramp,
+      price,
+    )
+  }
+}
+
+proof fn run_is_on_line(run: Run, delay: Size, ramp: [Rates], price: Size) {
+  require is_ramp(ramp) and price < ramp.size
+  claim run.exact_cost(delay, ramp[price])
+    == on_line(run.exact_cost(delay, ramp[0]), run.exact_cost(delay, ramp[1]), price)
+
+  steps_are_on_line(run, delay, run.program.size, ramp, price)
+}
+
+pub proof fn runs_are_on_line(runs: [Run], ramp: [Rates], price: Size) {
+  require is_ramp(ramp) and price < ramp.size
+  claim exact_runs_cost(runs, ramp[price])
+    == on_line(exact_runs_cost(runs, ramp[0]), exact_runs_cost(runs, ramp[1]), price)
+
+  last = runs.last() else return
+  runs_are_on_line(runs[..runs.size - 1], ramp, price)
+  run_is_on_line(last, last.delay, ramp, price)
+}
+
+spec fn cost_until(readings: Readings, end: Size, rates: Rates) -> Int {
+  range_list(0, min(end, day.quarters)).sum(at => readings[at] * rates[at])
+}
+
+proof fn readings_are_on_line(readings: Readings, end: Size, ramp: [Rates], price: Size) {
+  require is_ramp(ramp) and price < ramp.size and end <= day.quarters
+  claim cost_until(readings, end, ramp[price])
+    == on_line(cost_until(readings, end, ramp[0]), cost_until(readings, end, ramp[1]), price)
+
+  if end > 0 {
+    readings_are_on_line(readings, end - 1, ramp, price)
+    reading_is_on_line(readings[end - 1], end - 1, ramp, price)
+  }
+}
+
+pub proof fn bases_are_on_line(homes: [Household], ramp: [Rates], price: Size) {
+  require is_ramp(ramp) and price < ramp.size
+  claim exact_base_cost(homes, ramp[price])
+    == on_line(exact_base_cost(homes, ramp[0]), exact_base_cost(homes, ramp[1]), price)
+
+  last = homes.last() else return
+  bases_are_on_line(homes[..homes.size - 1], ramp, price)
+  readings_are_on_line(last.base, day.quarters, ramp, price)
+}
