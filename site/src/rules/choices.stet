@@ -149,8 +149,6 @@ proof fn turns_agree(usual: Household, after: Household, rates: Rates, turns: Si
 
   if turns > 0 {
     turns_agree(usual, after, rates, turns - 1)
-    prove turn_of(usual, after_turns(usual, rates, turns - 1), turns - 1)
-      == turn_of(usual, after, turns - 1)
     choice_is_unique(turn_of(usual, after, turns - 1), after.runs[turns - 1], rates)
   }
 }
@@ -160,6 +158,8 @@ proof fn choice_is_unique(turn: Turn, chosen: Run, rates: Rates) {
   claim turn.outcome(rates) == chosen
 
   prove range_list(0, turn.run.longest_delay + 1)[chosen.delay] == chosen.delay
+
+  // Two times can't each be better than the other, and a run can't both stay and be worth moving.
   prove every delay in 0..=turn.run.longest_delay {
     if turn.chooses(delay, rates) { delay == chosen.delay }
   }

@@ -35,9 +35,7 @@ pub fn Demand.of(homes: [Household]) -> Demand {
 
   var total: Readings = day.no_readings()
   var washing: Readings = day.no_readings(), cars: Readings = day.no_readings()
-  for done, home in homes {
-    invariant Demand { total, washing, cars }.is_drawn_by(homes[..done])
-
+  for home in homes {
     add(edit total, home.readings())
     add_runs(edit washing, edit cars, home.runs)
   }

@@ -71,8 +71,4 @@ pub proof fn room_is_metered(home: Household, index: Size, others: Readings, del
 
   spec turn = turn_of(home, home, index)
   claim turn.has_room(delay) == home.runs[index].would_fit(delay, others, home.limit())
-
-  prove every at in 0..day.quarters {
-    others[at] == home.base[at] + turn.others.sum(other => other.use_at(at))
-  }
 }

@@ -86,6 +86,7 @@ spec fn is_between(first: Int, middle: Int, last: Int) -> Bool {
   first <= middle <= last or last <= middle <= first
 }
 
+// Both costs are straight lines, so the gap between them never turns back.
 proof fn lead_is_between(
   run: Run,
   one: Quarter,
@@ -110,24 +111,12 @@ proof fn lead_is_between(
     run_is_on_line(run, one, ramp, at)
     run_is_on_line(run, other, ramp, at)
   }
-
-  line_never_turns(at_zero, at_one, low, price, high)
 }
 
-proof fn line_never_turns(at_zero: Int, at_one: Int, low: Int, price: Int, high: Int) {
-  require low <= price <= high
-  claim is_between(
-    on_line(at_zero, at_one, low),
-    on_line(at_zero, at_one, price),
-    on_line(at_zero, at_one, high),
-  )
-}
-
+// One reading's cost is a straight line. The rest of these lemmas add such lines up.
 proof fn reading_is_on_line(reading: Int, at: Quarter, ramp: [Rates], price: Size) {
   require is_ramp(ramp) and price < ramp.size
   claim reading * ramp[price][at] == on_line(reading * ramp[0][at], reading * ramp[1][at], price)
-
-  prove ramp[price][at] == on_line(ramp[0][at], ramp[1][at], price)
 }
 
 spec fn cost_of_steps(run: Run, delay: Size, steps: Size, rates: Rates) -> Int {

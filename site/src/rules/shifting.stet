@@ -47,7 +47,6 @@ pub fn respond(usual: Household, rates: Rates) -> Response {
     }
 
     spec before = home
-    prove turn_of(before, before, index) == turn_of(usual, before, index)
     decisions.push(reconsider(edit home, index, rates))
     prove every done in 0..=index { turn_of(usual, home, done) == turn_of(usual, before, done) }
   }

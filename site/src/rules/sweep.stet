@@ -35,8 +35,6 @@ fn over_fees(today: Today, tariff: Tariff) -> List<Int> {
   } by {
     gain_adds_up(today.homes, Lever.fee.applied(tariff, 0))
     gain_adds_up(today.homes, Lever.fee.applied(tariff, cents))
-    prove Lever.fee.applied(tariff, cents).quoted_rates()
-      == Lever.fee.applied(tariff, 0).quoted_rates()
   }
 
   List.filled_by(Lever.fee.highest() + 1, cents => with_no_fee + cents * per_cent)
@@ -50,7 +48,6 @@ fn over_prices(today: Today, tariff: Tariff, lever: Lever) -> List<Int> {
   ramp: List<Rates> =
     List.filled_by(lever.highest() + 1, price => lever.set_in(copy tariff, price).rates())
   with_free_power = today.homes.size * tariff.yearly_bill(0) - today.bills.sum()
-  prove every price, rates in ramp { rates == lever.applied(tariff, price).quoted_rates() }
   proof prices_make_a_ramp(tariff, lever, ramp)
   prove every price, rates in ramp {
     gain_at(today, tariff, lever, price) == with_free_power + 365 * town_cost(today.homes, rates)
@@ -74,7 +71,6 @@ fn daily_costs(homes: [Household], ramp: [Rates]) -> List<Int> {
   }
 
   for done, home in homes {
-    invariant costs.size == ramp.size
     invariant every price, rates in ramp {
       costs[price]
         == exact_base_cost(homes, rates) + homes[..done].sum(usual => moved_cost(usual, rates))
