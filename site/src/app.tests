@@ -19,6 +19,8 @@ test "the first screen shows that cheap nights make a new peak" {
   expect figure(tab, "revenue") == ["Revenue lost a year", "−€17,693", "−3.1% on €574,588"]
   expect figure(tab, "savers") == ["Households that save", "335 of 600", "249 pay more"]
   expect tab.texts(css("#demand .flag")) == ["830 kW at 22:15"]
+  expect tab.texts(css(".figures .trend-down")) == ["−32.2% on 687 kW"]
+  expect tab.texts(css(".figures .trend-up")) == ["+20.8% on 687 kW"]
 }
 
 test "a dear morning moves some runs, but none out of the evening" {
@@ -58,6 +60,10 @@ test "each layer of the chart matches the model" {
   // The top of the chart is 1,000 kW, for its shapes and for its grid.
   expect tab.attribute(css("#demand svg"), "viewBox") == "0 -250000 96 250000"
   expect tab.attribute(css("#demand .gridline", text: "600 kW"), "style") == "bottom: 60%;"
+
+  // 22:15 is 89 quarters out of 96.
+  expect tab.attribute(css("#demand .axis span", text: "18"), "style") == "left: 75%;"
+  expect (tab.attribute(css("#demand .flag"), "style") else "").starts_with("left: 92.708%;")
 }
 
 fn expect_peaks(tab: BrowserTab, demand: [Int]) {

@@ -100,3 +100,15 @@ test "the face's loops point to the middle of each peak's quarter of an hour" {
   tab = open_tab("/")
   expect farthest_time(tab, ".face .before") == 20.6 and farthest_time(tab, ".face .after") == 22.4
 }
+
+test "an hour and its handle are drawn where the clock's numeral is" {
+  tab = open_tab("/")
+
+  // 18:00 is due left, and 19:00 is 15° farther round. The ring runs from 130 out to 176.
+  numeral = css("#clock .numeral", text: "18")
+  expect tab.attribute(numeral, "x")?.to_float() == -191.0
+  expect tab.attribute(css("#clock > .hour:nth-of-type(19)"), "d")
+    == "M-176 0A176 176 0 0 1 -170 -45.55L-125.57 -33.65A130 130 0 0 0 -130 0Z"
+  expect tab.attribute("Start of Peak", "transform") == "rotate(270)"
+  expect tab.attribute("Start of Peak", "aria-valuetext") == "18:00"
+}

@@ -1,9 +1,11 @@
 import csv
+import json
 import test_tabs { BrowserTab, css, open_tab, wait }
 import ../model
 import ../reading { bands, enter, save_as }
-import ../rules/examples
+import ../rules/examples { Named }
 import ../rules/household { Group, Household }
+import ../rules/shelf { Shelf }
 import ../rules/tariff { Tariff, flat }
 import ../rules/town { Assumptions }
 
@@ -55,6 +57,31 @@ test "the tariff on the clock is compared before it's saved, and only once after
   expect (unsaved[0], unsaved[4], unsaved[6]) == ("Unsaved tariff", "+€18,307", "+€18")
   save_as(tab, "Mine")
   expect names(tab).size == 7 and names(tab)[0] == "Mine" and row(tab, 0)[1..] == unsaved[1..]
+}
+
+test "a group's figure is colored by whether it saves" {
+  tab = open_tab("/")
+  (savings, rises) =
+    (tab.texts(css("#comparison .trend-down")), tab.texts(css("#comparison .trend-up")))
+  expect savings[..3] == ["−€42", "−€12", "−€59"] and savings.all(text => text.starts_with("−"))
+  expect not rises.is_empty() and rises.all(text => text.starts_with("+"))
+}
+
+test "tariffs that don't fit on one page are on the next, and all are downloaded" {
+  tab = open_tab("/")
+  var saved = Shelf()
+  for number in 0..50 { saved.put(Named { name: "Plan {number}", tariff: flat }) }
+  tab.store(:local, "tariffs", json.encode(saved))
+  tab.reload()
+  var seen = names(tab)
+  while tab.is_enabled("Next page") {
+    tab.click("Next page")
+    seen += names(tab)
+  }
+
+  expect seen == (saved.saved.reversed() + examples.all).map(named => named.name)
+  tab.click("Download CSV")
+  expect csv.rows(tab.downloads()[0].text(), ',')[1..].map(cells => cells[0]) == seen
 }
 
 test "the table sorts by a group, and a name opens its tariff" {

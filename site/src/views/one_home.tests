@@ -87,6 +87,13 @@ test "a run says when the meter kept it from a cheaper time" {
   ]
 }
 
+test "a new bill is colored against today's, however much the moves saved" {
+  tab = open_tab("/")
+  expect tab.count(css("#home dd.trend-down")) == 1
+  enter(tab, "Fixed fee", "50")
+  expect tab.count(css("#home dd.trend-up")) == 1
+}
+
 test "a household that loses its car stays on show" {
   tab = open_tab("/")
   tab.type("Homes with an electric car", "0")

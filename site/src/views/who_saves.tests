@@ -1,4 +1,7 @@
 import test_tabs { css, open_tab }
+import ../model
+import ../rules/examples
+import ../rules/tariff { flat }
 
 with test_tabs
 
@@ -13,6 +16,20 @@ test "each group's figures and dots match the model's" {
   expect ["down", "level", "up"].map(trend => tab.count(css("#group-retirees .dot.trend-{trend}")))
     == [78, 16, 106]
   expect tab.count(css(".dot.rigid")) == 240 and tab.count(css(".dot[r='4.2']")) == 150
+}
+
+test "a dot's size and fill belong to the household whose bill it shows" {
+  tab = open_tab("/")
+  tariff = examples.all[0].tariff
+  savers = model.usual_homes().filter(
+    home => model.bill(model.shifted(home, tariff), tariff) - model.bill(home, flat) <= -500_000
+  )
+  for group in Group.all {
+    members = savers.filter(home => home.group == group)
+    dots = "#group-{group.name} .dot.trend-down"
+    expect tab.count(css("{dots}.rigid")) == members.count(home => not home.is_flexible)
+    expect tab.count(css("{dots}[r='4.2']")) == members.count(home => home.has_car())
+  }
 }
 
 test "a dot is where the axis says that its change is" {
