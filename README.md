@@ -17,38 +17,62 @@ server, and what you save stays in your browser.
   to **paint** it onto any hours. Escape abandons a drag, and Ctrl+Z undoes one. On a handle, the
   arrow keys resize, and with Shift they move.
 - Set the prices and the fixed fee. **Break even by adjusting** makes one of them follow the others,
-  so that revenue stays at today's, to the nearest cent of fee or tenth of a cent of price.
+  so that revenue stays at today's, to the nearest cent of fee or tenth of a cent of price. Of two
+  settings that come equally near, it takes the lower.
 - Change how many households are flexible, have cars or stagger their timers.
 - Pick a dot under **Who saves** to see that household's day, and why each run moved or stayed.
 - **Save tariff** adds it to the comparison, which can be sorted and downloaded.
 
 ## The rules, and what's proved
 
-The rules are in site/src/rules. The proofs cover every input for which the code returns, so they
-leave out numbers large enough to overflow.
+The rules are in site/src/rules. The proofs hold for any tariff and any households, whenever the code
+returns. So they leave out numbers large enough to overflow, and don't say that it never panics.
 
-1. **Every hour belongs to exactly one band.** A tariff has one place for each of the 24 hours, and
-   a stored one that doesn't is refused. It's proved that the arcs worked out for the clock cover
-   each hour once, with its own band, and that each quarter of an hour gets its hour's price.
+1. **Every hour belongs to exactly one band.** A tariff has one place for each of the 24 hours. It's
+   proved that the arcs worked out for the clock cover each hour once, with its own band, and that
+   each quarter of an hour gets its hour's price.
 2. **Moving a run never changes its energy or breaks it up.** It's proved that a household changes
    nothing but when its runs start, that its meter counts each run's steps one after another, even
    past midnight, and that both the household and the town use the same energy as before.
 3. **A household moves a run only when that lowers its own bill.** It's proved that each move
-   strictly lowers the cost of the household's metered day, under the new tariff. Its bill may still
-   be higher than on today's flat price.
+   strictly lowers the cost of the household's metered day, that each household in the town responds
+   to the tariff that it's billed on, and that none pays more than if it had moved nothing. Its bill
+   may still be higher than on today's flat price.
 4. **It keeps to its own limits.** A run can't be given a start outside the hours that suit it. It's
-   proved that no move takes a home over its contracted power, and that one that isn't flexible
-   moves nothing.
+   proved that no move takes a home over the watts in its contract, that none is made for less than
+   the saving it asks for, and that a home that isn't flexible moves nothing.
+5. **A run does move when that fits and is worth it.** It's proved that it takes the cheapest time
+   that fits, that a tie goes by the household's timing and then to the earlier time, and that the
+   reason found for staying is true. Each run is judged when its turn comes, so one that would have
+   tripped the meter stays put even if a later run then moves out of its way.
+6. **The figures follow from those moves.** It's proved that demand at each quarter of an hour is
+   what the homes draw then, in all, for washing and for cars, and that a yearly bill is 365 metered
+   days and 12 fees. The revenue gained or lost is proved to be the sum of the changes in those bills,
+   for the findings, the comparison and breaking even alike. The peaks, the verdict, the count of
+   runs that moved, each group's savers and average, and the rounding to a whole euro or kilowatt
+   are proved too.
+7. **Breaking even finds the best setting.** It's proved that no other setting comes nearer to
+   today's revenue, even where a higher price brings in less, and that only the number that you
+   chose is changed. It gives up just when that band has no hours, or every setting falls short, or
+   every one is over. In the last two cases, it leaves the number at its limit or at zero.
+8. **A saved tariff isn't lost by accident.** It's proved that saving or deleting one keeps those
+   with other names in the list, and that the page calls `library.delete` only after a yes in a
+   dialog. That last proof trusts Stet's experimental model of a page.
 
-It's also proved that the search for a run's time finds the cheapest that fits, that a peak is
-called lower just when the whole day is below today's peak, and that breaking even changes only the
-number that you chose.
+**Checked as the page runs:** a stored tariff is refused unless it has 24 hours, and prices and a fee
+that are in range. So is a typed number that's out of range.
 
-**Only tested:** that a household does move when the saving is worth it, and which of several equal
-times it takes; the town's demand at each time of day; yearly bills, revenue and the groups'
-figures; that breaking even finds the right number; dragging, undo and saving; and everything that's
-drawn. Page tests read the figures and charts back, and compare them with a slow, separate model in
-site/src/model.tests. That model leaves out staggered timers, which have tests of their own.
+**Only tested:**
+
+- Everything that's drawn, worded or downloaded. The proofs stop at the numbers, so they don't show
+  that a view is given the right tariff and town, or puts a figure in the right place.
+- The made-up town itself, today's price and fee, and the highest price and fee that can be set.
+- That the lots which staggered timers draw spread the runs out. The proofs take those lots as given.
+- Dragging, undo, keeping things in the browser, and which names count as the same.
+
+Page tests read the figures and charts back, and compare them with a slow, separate model in
+site/src/model.tests. They do so on the examples and on 60 random tariffs and towns, with and without
+staggered timers. The model takes the page's own households, and their lots.
 
 ## What the page assumes
 
@@ -58,7 +82,9 @@ site/src/model.tests. That model leaves out staggered timers, which have tests o
 - A flexible household needs to save from 1 to 15 cents before it moves a run. It goes through its
   runs once, the car first, so it may miss a cheaper way to arrange them all together.
 - The evening is 18:00 to 22:00. A peak is *new* if the day's highest demand is outside the evening,
-  or at a time when the tariff raised demand.
+  or at a time when the tariff raised demand. If several times tie, the earliest is shown, and it
+  isn't counted as outside the evening if the evening is as high. A peak that exactly equals today's
+  is never called new.
 - A saved tariff has its bands, prices and fee. All are compared on the town as it's now set.
 
 ## Stet's parts
