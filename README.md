@@ -49,8 +49,8 @@ returns. So they leave out numbers large enough to overflow, and don't say that 
    what the homes draw then, in all, for washing and for cars, and that a yearly bill is 365 metered
    days and 12 fees. The revenue gained or lost is proved to be the sum of the changes in those bills,
    for the findings, the comparison and breaking even alike. The peaks, the verdict, the count of
-   runs that moved, each group's savers and average, and the rounding to a whole euro or kilowatt
-   are proved too.
+   runs that moved, and each group's savers and average are proved too, and so is rounding to the
+   nearest whole number. Turning the figures into euros, kilowatts and percentages is only tested.
 7. **Breaking even finds the best setting.** It's proved that no other setting comes nearer to
    today's revenue, even where a higher price brings in less, and that only the number that you
    chose is changed. It gives up just when that band has no hours, or every setting falls short, or
