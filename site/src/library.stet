@@ -9,7 +9,10 @@ import ./workbench
 // This stands for an unsaved tariff, since nothing can be saved under it.
 pub const no_name = ""
 
-live stored = storage.slot("tariffs", Shelf())
+// Unlike :local, the :unsent area outlasts a browser that's killed. Earlier versions of the page
+// saved in :local, so the shelf starts with what they left there.
+live stored_earlier = storage.slot("tariffs", Shelf())
+live stored = storage.slot("tariffs", @stored_earlier.value, area: :unsent)
 
 // Two names may have the same tariff, and then this says which of them is meant.
 var last_opened = ""

@@ -1,9 +1,21 @@
-import test_tabs { BrowserTab, css, open_tab }
+import json
+import test_tabs { BrowserTab, css, open_blank_tab, open_tab }
 import ../reading { bands, enter, save_as }
+import ../rules/examples { Named }
+import ../rules/tariff { flat }
 
 with test_tabs
 
 fn choices(tab: BrowserTab) -> List<Text> { tab.texts(css(".masthead option")) }
+
+// Opens the page as if an earlier version had saved a tariff under each of these names.
+fn open_after_upgrade(names: [Str]) -> BrowserTab {
+  saved = names.map(name => Named { name, tariff: flat })
+  tab = open_blank_tab()
+  tab.store(:local, "tariffs", `{"saved":` + json.encode(saved) + "}")
+  tab.visit("/")
+  tab
+}
 
 test "opening a tariff gives just what was saved, and Undo brings back the unsaved one" {
   tab = open_tab("/")
@@ -71,4 +83,19 @@ test "the page only says that it has saved when it has" {
   save_as(tab, "Mine")
   expect tab.screen().contains("Saved, and added") == not is_full
   expect tab.screen().contains("couldn't be saved") == is_full
+}
+
+test "what an earlier version saved is kept when another tariff is added" {
+  tab = open_after_upgrade(["Old"])
+  save_as(tab, "New")
+  tab.reload()
+  expect choices(tab)[..3] == ["New", "Old", "Cheap nights"]
+}
+
+test "what an earlier version saved doesn't come back once it's deleted" {
+  tab = open_after_upgrade(["Old"])
+  tab.click("Delete Old")
+  tab.click("Delete")
+  tab.reload()
+  expect choices(tab)[0] == "Cheap nights"
 }
