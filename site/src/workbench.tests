@@ -66,3 +66,11 @@ test "a stored draft that's missing an hour is set aside" {
   tab.reload()
   expect bands(tab) == at_first
 }
+
+test "a tab's draft outlasts a reload, though another tab has changed its own" {
+  (first, second) = (open_tab("/"), open_tab("/"))
+  enter(first, "Peak price", "50.5")
+  second.type("Open a tariff", "Solar noon")
+  first.reload()
+  expect first.value("Peak price") == "50.5"
+}
