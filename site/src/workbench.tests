@@ -1,4 +1,5 @@
-import test_tabs { open_blank_tab, open_tab }
+import random
+import test_tabs { BrowserTab, open_blank_tab, open_tab }
 import ./reading { bands, enter, point_at_time, sweep }
 
 with test_tabs
@@ -73,4 +74,46 @@ test "a tab's draft outlasts a reload, though another tab has changed its own" {
   second.type("Open a tariff", "Solar noon")
   first.reload()
   expect first.value("Peak price") == "50.5"
+}
+
+// All that a tab shows of its draft.
+fn draft_shown(tab: BrowserTab) -> List<Text> {
+  Lever.all.map(lever => tab.value(lever.label))
+    + [bands(tab), tab.value("Break even by adjusting")]
+}
+
+fn edit_at_random(edit rng: random.Rng, tab: BrowserTab) {
+  match rng.below(4) {
+    0 => tab.type("Peak price slider", "{5 * rng.below(160)}")
+    1 => tab.type("Break even by adjusting", "Fixed fee")
+    2 if tab.is_enabled("Undo") => tab.click("Undo")
+    else => tab.type("Open a tariff", examples.all[rng.below(examples.all.size)].name)
+  }
+}
+
+test "only its own edits change a tab's draft, and a new tab begins with the latest edit" {
+  set_time_limit(120s)
+  var rng = random.new(u64(each(0..4)))
+  var tabs: List<BrowserTab> = [open_tab("/"), open_tab("/"), open_tab("/")]
+  var drafts = tabs.map(tab => draft_shown(tab))
+  var latest = drafts[0]
+  for _ in 0..16 {
+    chosen = rng.below(tabs.size)
+    match rng.below(4) {
+      0 => tabs[chosen].reload()
+      1 => {
+        tabs[chosen].close()
+        tabs[chosen] = open_tab("/")
+        drafts[chosen] = latest
+      }
+      else => {
+        edit_at_random(edit rng, tabs[chosen])
+        edited = draft_shown(tabs[chosen])
+        if edited != drafts[chosen] { latest = edited }
+        drafts[chosen] = edited
+      }
+    }
+
+    expect tabs.map(tab => draft_shown(tab)) == drafts
+  }
 }
