@@ -16,9 +16,13 @@ data Draft { tariff: Tariff, balancer: Lever? = none }
 Draft is Json
 
 // Each tab has a draft of its own, and begins with the one that was changed last.
-live stored = storage.slot("draft", Draft { tariff: examples.all[0].tariff })
+live stored_latest = storage.slot("draft", Draft { tariff: examples.all[0].tariff })
+live stored = storage.slot("draft", @stored_latest.value, area: :session, shows_notice: false)
 var draft = @stored.value
 var history = undo.History<Draft>.new()
+
+// A draft is this tab's own even before it's edited here.
+task keep_first_draft { @stored.set(@draft) }
 
 // A whole drag or slide is one step to undo, so this lags behind the draft until that's over.
 var settled = @stored.value
@@ -103,4 +107,5 @@ pub fn go_forward() {
 fn settle() {
   @settled = @draft
   @stored.set(@draft)
+  @stored_latest.set(@draft)
 }

@@ -1,5 +1,5 @@
 import random
-import test_tabs { BrowserTab, open_blank_tab, open_tab }
+import test_tabs { BrowserTab, css, open_blank_tab, open_tab }
 import ./reading { bands, enter, point_at_time, sweep }
 
 with test_tabs
@@ -63,7 +63,9 @@ test "a stored draft that's missing an hour is set aside" {
   tab.store(:local, "draft", whole)
   tab.visit("/")
   expect bands(tab) == "nnnnnnnndddddddddddnnnnn"
-  tab.store(:local, "draft", whole.replace(`["night",`, "["))
+  damaged = whole.replace(`["night",`, "[")
+  tab.store(:local, "draft", damaged)
+  tab.store(:session, "draft", damaged)
   tab.reload()
   expect bands(tab) == at_first
 }
@@ -76,10 +78,11 @@ test "a tab's draft outlasts a reload, though another tab has changed its own" {
   expect first.value("Peak price") == "50.5"
 }
 
-// All that a tab shows of its draft.
+// Each number in a tab's draft, each band's hours, and the lever that follows.
 fn draft_shown(tab: BrowserTab) -> List<Text> {
   Lever.all.map(lever => tab.value(lever.label))
-    + [bands(tab), tab.value("Break even by adjusting")]
+    + tab.texts(css(".lever .name"))
+    + [tab.value("Break even by adjusting")]
 }
 
 fn edit_at_random(edit rng: random.Rng, tab: BrowserTab) {
