@@ -120,3 +120,18 @@ test "only its own edits change a tab's draft, and a new tab begins with the lat
     expect tabs.map(tab => draft_shown(tab)) == drafts
   }
 }
+
+test "a slide that comes back to where it began keeps the price that it shows" {
+  tab = open_tab("/")
+  enter(tab, "Peak price", "40.2")
+
+  // The slider goes by half cents, so its thumb is at 40, in the middle.
+  middle = tab.bounding_box("Peak price slider").width / 2.0
+  tab.point_at("Peak price slider", middle, 14.0)
+  tab.pointer_down()
+  for x in [middle + 20.0, middle] { tab.point_at("Peak price slider", x, 14.0) }
+  tab.pointer_up()
+  expect tab.value("Peak price") == "40.0"
+  tab.reload()
+  expect tab.value("Peak price") == "40.0"
+}
