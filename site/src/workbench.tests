@@ -1,6 +1,6 @@
 import random
 import test_tabs { BrowserTab, css, open_blank_tab, open_tab }
-import ./reading { bands, enter, point_at_time, sweep }
+import ./reading { bands, enter, on_ring, open_with, point_at_time, sweep }
 
 with test_tabs
 
@@ -134,4 +134,40 @@ test "a slide that comes back to where it began keeps the price that it shows" {
   expect tab.value("Peak price") == "40.0"
   tab.reload()
   expect tab.value("Peak price") == "40.0"
+}
+
+type Ending = mouse_up | finger_up | interrupted
+
+fn drag_through(tab: BrowserTab, target: Str, points: [(F64, F64)], ending: Ending) {
+  if ending is :mouse_up {
+    tab.point_at(target, points[0].0, points[0].1)
+    tab.pointer_down()
+    for (x, y) in points[1..] { tab.point_at(target, x, y) }
+    tab.pointer_up()
+  } else {
+    tab.finger_down(target, points[0].0, points[0].1)
+    for (x, y) in points[1..] { tab.finger_move(target, x, y) }
+    if ending is :finger_up { tab.finger_up() } else { tab.cancel_touch() }
+  }
+}
+
+test "however a drag ends, what it leaves on the screen is kept, and can be undone" {
+  set_time_limit(120s)
+
+  // Both of these are between their sliders' steps, with the thumb in the middle.
+  tab = open_with(Lever.fee.set_in(Lever.peak.set_in(examples.all[0].tariff, 402), 2510))
+  middle = tab.bounding_box("Peak price slider").width / 2.0
+  (target, start, away) = each(
+    ("Peak price slider", (middle, 14.0), (middle + 30.0, 14.0)),
+    ("Fixed fee slider", (middle, 14.0), (middle + 300.0, 14.0)),
+    ("Price bands", on_ring(18.0), on_ring(16.0)),
+  )
+
+  before = draft_shown(tab)
+  points = [start, away, each(away, start)]
+  drag_through(tab, target, points, each(Ending.mouse_up, :finger_up, :interrupted))
+  after = draft_shown(tab)
+  expect tab.is_enabled("Undo") == (after != before)
+  tab.reload()
+  expect draft_shown(tab) == after
 }
