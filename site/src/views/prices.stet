@@ -57,6 +57,7 @@ view LeverRow(lever: Lever) {
         <strong>{lever.label}</strong>
       }
     </div>
+    // A slide gets no change event if it's interrupted, or if it ends where it began.
     <input
       disabled={@is_following}
       type="range"
@@ -68,6 +69,8 @@ view LeverRow(lever: Lever) {
       value={@setting}
       on.input={workbench.slide(lever, value)}
       on.change={workbench.finish_gesture()}
+      on.pointerup={workbench.finish_gesture()}
+      on.pointercancel={workbench.finish_gesture()}
     />
     if lever is not :fee {
       <input
