@@ -118,6 +118,39 @@ test "pointing at the chart reads out that quarter of an hour" {
   expect tab.count(css("#readout")) == 0
 }
 
+fn new_lines(tab: BrowserTab, at_rest: Str) -> List<Text> {
+  tab.screen().lines().filter(line => not at_rest.contains(line)).map(line => "{line}")
+}
+
+test "whatever pointing at a panel reveals, the keyboard can reveal too" {
+  set_time_limit(120s)
+  tab = open_tab("/")
+  tab.resize(1280, 2600)
+  at_rest = tab.screen()
+
+  var by_keys = Set<List<Text>>()
+  while not tab.is_focused("Open Today's flat price") {
+    tab.press("tab")
+    if new_lines(tab, at_rest).is_empty() { continue }
+    tab.press("home")
+    while by_keys.add(new_lines(tab, at_rest)) { tab.press("right") }
+  }
+
+  var by_pointer = List<List<Text>>()
+  frame = tab.bounding_box(css("main"))
+  for panel in tab.bounding_boxes(css(".panel")) {
+    for tenth in 1..10 {
+      (x, y) = (panel.x + panel.width * F64(tenth) / 10.0, panel.y + panel.height / 2.0)
+      tab.point_at(css("main"), x - frame.x, y - frame.y)
+      revealed = new_lines(tab, at_rest)
+      if not revealed.is_empty() { by_pointer.push(revealed) }
+    }
+  }
+
+  expect not by_pointer.is_empty()
+  for revealed in by_pointer { expect by_keys.has(revealed) }
+}
+
 test "the page copes with free power, and with the dearest that there is" {
   tab = open_tab("/")
   tab.type("Open a tariff", "Today's flat price")
