@@ -10,6 +10,7 @@ const grid_step = 50_000
 
 pub view DemandChart(outcome: Outcome, tariff: Tariff) {
   var pointed_at: Quarter? = none
+  live cursor: Quarter = @pointed_at else @peak.at
 
   // There's room above today's peak for a new one, so the scale seldom jumps during a drag.
   live peak = outcome.after.peak()
@@ -18,13 +19,39 @@ pub view DemandChart(outcome: Outcome, tariff: Tariff) {
 
   fn height(watt_hours: Int) -> F64 { (F64(watt_hours) * 100.0 / F64(@top)).round_to(2) }
 
+  fn point(event: PointerEvent) {
+    @pointed_at = (event.x * F64(day.quarters) / event.width).to_int_clamped(0, day.quarters - 1)
+  }
+
+  fn press(event: KeyEvent) {
+    @pointed_at = match event.key {
+      "ArrowRight" | "ArrowUp" => day.quarter(@cursor + 1)
+      "ArrowLeft" | "ArrowDown" => day.quarter(@cursor - 1)
+      "Home" => 0
+      "End" => day.quarters - 1
+      else => return
+    }
+
+    event.prevent_default()
+  }
+
+  // To the keyboard, the chart is a slider that runs through the day.
   <div
     id="demand"
     class="chart"
-    on.pointermove={
-      @pointed_at = (event.x * F64(day.quarters) / event.width).to_int_clamped(0, day.quarters - 1)
-    }
+    role="slider"
+    tabindex="0"
+    aria-label="Demand by time of day"
+    aria-valuemin="0"
+    aria-valuemax={day.quarters - 1}
+    aria-valuenow={@cursor}
+    aria-valuetext={spoken(outcome, @cursor)}
+    on.pointermove={point(event)}
+    on.click={point(event)}
     on.pointerleave={@pointed_at = none}
+    on.focus={@pointed_at = @cursor}
+    on.keydown={press(event)}
+    on.blur={@pointed_at = none}
   >
     <plot.Bands tariff={tariff}/>
     for level in grid_step..@top by grid_step {
@@ -67,4 +94,12 @@ view Readout(outcome: Outcome, at: Quarter) {
       <p class="muted">"Cars " <b>{words.kilowatts(outcome.after.cars[at])}</b></p>
     </div>
   </div>
+}
+
+// The readout, for a screen reader.
+fn spoken(outcome: Outcome, at: Quarter) -> Text {
+  (today, after) = (outcome.before, outcome.after)
+  "{words.time(at)}: today {words.kilowatts(today.total[at])}, "
+    + "this tariff {words.kilowatts(after.total[at])}, "
+    + "washing {words.kilowatts(after.washing[at])}, cars {words.kilowatts(after.cars[at])}"
 }

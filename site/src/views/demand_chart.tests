@@ -11,3 +11,20 @@ test "the keyboard reaches the chart's readout, which opens at the peak" {
   tab.press("tab")
   expect tab.count(css("#readout")) == 0
 }
+
+test "the arrow keys go on past midnight, and a screen reader is told the same figures" {
+  tab = open_tab("/")
+  tab.press_in("Demand by time of day", "end")
+  expect tab.texts(css("#readout strong")) == ["23:45–00:00"]
+  tab.press("right")
+  expect tab.texts(css("#readout b")) == ["83 kW", "228 kW", "3 kW", "141 kW"]
+  expect tab.attribute(css("#demand"), "aria-valuetext")
+    == "00:00: today 83 kW, this tariff 228 kW, washing 3 kW, cars 141 kW"
+}
+
+test "a tap reads out the time under the finger" {
+  tab = open_tab("/")
+  tab.finger_down(css("#demand"), tab.bounding_box(css("#demand")).width * 30.5 / 96.0, 100.0)
+  tab.finger_up()
+  expect tab.texts(css("#readout strong")) == ["07:30–07:45"]
+}
