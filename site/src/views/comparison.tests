@@ -67,6 +67,16 @@ test "a group's figure is colored by whether it saves" {
   expect not rises.is_empty() and rises.all(text => text.starts_with("+"))
 }
 
+test "one retiree who doesn't save, or one family that does, isn't rounded away" {
+  tab = open_tab("/")
+  tab.type("Open a tariff", "Gentle nudge")
+  enter(tab, "Fixed fee", "1")
+  expect tab.is_visible("199 save, 1 pays more") and row(tab, 0)[7] == "99% save"
+  tab.type("Open a tariff", "Office hours")
+  enter(tab, "Fixed fee", "21")
+  expect tab.count(css("#group-families .dot.trend-down")) == 1 and row(tab, 0)[9] == "1% save"
+}
+
 test "tariffs that don't fit on one page are on the next, and all are downloaded" {
   tab = open_tab("/")
   var saved = Shelf()
