@@ -49,7 +49,21 @@ pub fn signed_euros(micros: Int) -> Text {
   sign(rounded(micros, micros_per_euro)) + euros(micros.abs())
 }
 
-pub fn percent(part: Int, whole: Int) -> Text { "{rounded(part * 100, whole)}%" }
+pub fn percent(part: Int, whole: Int) -> Text { "{share(part, whole)}%" }
+
+fn share(part: Int, whole: Int) -> Int {
+  require 0 <= part <= whole and whole > 0
+
+  // People read 0% as nobody, and 100% as everybody.
+  claim (result == 0) == (part == 0) and (result == 100) == (part == whole)
+
+  // Any other share gets the nearest percentage that's left.
+  claim 0 <= result <= 100 and every other in 1..=99 {
+    (result * whole - part * 100).abs() <= (other * whole - part * 100).abs()
+  }
+
+  rounded(part * 100, whole)
+}
 
 pub fn signed_percent(change: Int, whole: Int) -> Text {
   tenths = rounded(change * 1000, whole)
