@@ -62,7 +62,8 @@ fn share(part: Int, whole: Int) -> Int {
     (result * whole - part * 100).abs() <= (other * whole - part * 100).abs()
   }
 
-  rounded(part * 100, whole)
+  nearest = rounded(part * 100, whole)
+  if 0 < part < whole { nearest.clamp(1, 99) } else { nearest }
 }
 
 pub fn signed_percent(change: Int, whole: Int) -> Text {
