@@ -99,3 +99,10 @@ test "what an earlier version saved doesn't come back once it's deleted" {
   tab.reload()
   expect choices(tab)[0] == "Cheap nights"
 }
+
+test "a name that would look the same as another row's can't be saved" {
+  tab = open_tab("/")
+  tab.click("Save tariff")
+  tab.type("Name", each("Unsaved tariff", "Cheap\u{a0}nights", "High fee\u{200b}", "\u{200b}"))
+  expect tab.is_disabled("Save")
+}
