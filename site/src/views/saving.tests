@@ -1,5 +1,7 @@
 import json
+import random
 import test_tabs { BrowserTab, css, open_blank_tab, open_tab }
+import unicode
 import ../reading { bands, enter, save_as }
 import ../rules/examples { Named }
 import ../rules/tariff { flat }
@@ -105,4 +107,34 @@ test "a name that would look the same as another row's can't be saved" {
   tab.click("Save tariff")
   tab.type("Name", each("Unsaved tariff", "Cheap\u{a0}nights", "High fee\u{200b}", "\u{200b}"))
   expect tab.is_disabled("Save")
+}
+
+// Respells a name with any of Unicode's spaces and invisible characters.
+fn disguised(edit rng: random.Rng, name: Str) -> Text {
+  all = List.filled_by(0x10000, code => code + 0x20).filter_map(code => Char.of(code))
+  (spaces, unseen) = (all.filter(char => char.is_space()), all.filter(unicode.is_default_ignorable))
+  var spelled = ""
+  for char in unicode.nfd(" {name} ").chars {
+    spelled.push_char(if char == ' ' { spaces[rng.below(spaces.size)] } else { char })
+    if rng.chance(0.2) { spelled.push_char(unseen[rng.below(unseen.size)]) }
+  }
+
+  if rng.chance(0.5) { unicode.upper(spelled) } else { spelled }
+}
+
+test "no name that's listed, nor a blank one, can be added under another spelling" {
+  set_time_limit(120s)
+  var rng = random.new(u64(each(0..4)))
+  tab = open_tab("/")
+  save_as(tab, "Più equa")
+  enter(tab, "Peak price", "50.5")
+  listed = choices(tab)
+  tab.click("Save tariff")
+  for name in listed + [""] {
+    tab.type("Name", disguised(edit rng, name))
+    expect if name == "Più equa" { tab.is_enabled("Replace") } else { tab.is_disabled("Save") }
+  }
+
+  tab.type("Name", disguised(edit rng, "Piu equa"))
+  expect tab.is_enabled("Save")
 }
