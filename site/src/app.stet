@@ -5,6 +5,7 @@ import widgets/shortcuts { Command }
 import widgets/toasts
 import widgets/tooltips
 import ./library
+import ./rules/shelf { Shelf }
 import ./rules/tariff { flat }
 import ./views/assumptions { TownControls }
 import ./views/clock { BandClock }
@@ -19,6 +20,7 @@ import ./workbench
 
 // A saved tariff can't be brought back, so no handler deletes one without asking.
 claim before library.delete(_) { dialog.confirm returned true }
+claim never uses Shelf.remove except [library.delete]
 
 type Shortcut = undo | redo
 

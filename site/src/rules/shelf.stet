@@ -21,16 +21,22 @@ pub fn Shelf.put(edit self, take named: Named) {
   claim @saved.has(old named)
   claim every other in old @saved { is_called(other, old named.name) or @saved.has(other) }
 
+  // Whichever names count as the same, saving never costs more than one tariff.
+  claim every first, one in old @saved {
+    every second, other in old @saved { first == second or @saved.has(one) or @saved.has(other) }
+  }
+
   match @saved.find_where(other => is_called(other, named.name)) {
     some(place) => @saved[place] = named
     none => @saved.push(named)
   }
 }
 
+// This takes a name just as it was saved.
 pub fn Shelf.remove(edit self, name: Str) {
-  claim every other in old @saved { @saved.has(other) == not is_called(other, name) }
+  claim @saved == (old @saved).filter(other => other.name != name)
 
-  @saved.retain(named => not is_called(named, name))
+  @saved.retain(named => named.name != name)
 }
 
 fn is_called(named: Named, name: Str) -> Bool {

@@ -73,7 +73,7 @@ view Cell(card: Scorecard, field: Str) {
     "retirees.average" => <GroupCell score={card.retirees}/>
     "families.average" => <GroupCell score={card.families}/>
     "night_workers.average" => <GroupCell score={card.night_workers}/>
-    else => if library.shelf.use_of(card.name) is :already_saved {
+    else => if library.shelf.saved.any(named => named.name == card.name) {
       <DeleteButton name={card.name}/>
     }
   }
