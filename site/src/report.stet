@@ -1,6 +1,7 @@
 // The comparison as a spreadsheet, with each tariff's price for every hour.
 import csv
 import ./rules/scorecard { Scorecard }
+import ./rules/shelf { unsaved_label }
 import ./rules/tariff { Tariff, micros_per_euro }
 import ./rules/town { Assumptions }
 import ./words { rounded }
@@ -26,7 +27,7 @@ type Cells = List<(Text, Text)>
 
 fn results(card: Scorecard) -> Cells {
   [
-    ("Tariff", if card.name.is_empty() { "Unsaved tariff" } else { card.name }),
+    ("Tariff", if card.name.is_empty() { unsaved_label } else { card.name }),
     ("Peak (kW)", "{rounded(card.peak, words.watt_hours_per_kilowatt)}"),
     ("Peak at", words.time(card.peak_at)),
     ("Revenue change (€/year)", euros(card.revenue)),

@@ -7,6 +7,7 @@ import ../library
 import ../report
 import ../rules/outcome { trend_of }
 import ../rules/scorecard { GroupScore, Scorecard }
+import ../rules/shelf { unsaved_label }
 import ../words
 import ../workbench
 import ./polar
@@ -91,7 +92,7 @@ view Title(name: Str) {
     </svg>
     <div class="pair">
       if is_unsaved {
-        <em>"Unsaved tariff"</em>
+        <em>{unsaved_label}</em>
       } else {
         <button class="link" aria-label="Open {name}" on.click={library.open(name)}>{name}</button>
       }

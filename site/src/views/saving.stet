@@ -2,6 +2,7 @@
 import widgets/dialog
 import widgets/toasts
 import ../library
+import ../rules/shelf { unsaved_label }
 
 pub view TariffPicker() {
   <select
@@ -9,7 +10,7 @@ pub view TariffPicker() {
     value={library.open_name else ""}
     on.change={library.open(value)}
   >
-    if library.open_name is none { <option value="">"Unsaved tariff"</option> }
+    if library.open_name is none { <option value="">{unsaved_label}</option> }
     for named in library.all { <option value={named.name}>{named.name}</option> }
   </select>
 }
@@ -43,6 +44,7 @@ view SaveDialog(on.close) {
       <p class="hint" role="status">
         match @name_use {
           :free | :blank => "Its bands, prices and fee are kept in this browser."
+          :reserved => "That's what the page calls a tariff until it's saved. Choose another."
           :example => "One of the examples has that name. Choose another."
           :already_saved => "You've saved a tariff by that name, and this will replace it."
         }

@@ -1,6 +1,6 @@
 import json
 import random
-import test_tabs { BrowserTab, css, open_blank_tab, open_tab }
+import test_tabs { BrowserTab, css, open_blank_tab, open_tab, wait }
 import unicode
 import ../reading { bands, enter, save_as }
 import ../rules/examples { Named }
@@ -137,4 +137,16 @@ test "no name that's listed, nor a blank one, can be added under another spellin
 
   tab.type("Name", disguised(edit rng, "Piu equa"))
   expect tab.is_enabled("Save")
+}
+
+test "names that only an earlier version allowed can be replaced and deleted, one at a time" {
+  tab = open_after_upgrade(["Plan\u{200b}", "Plan", "Unsaved tariff"])
+  tab.click("Delete Unsaved tariff")
+  tab.click("Delete")
+  save_as(tab, "Plan")
+  expect choices(tab)[..3] == ["Plan", "Plan\u{200b}", "Cheap nights"]
+  wait(10s)  // The toast may cover the button.
+  tab.click("Delete Plan")
+  tab.click("Delete")
+  expect choices(tab)[..2] == ["Plan\u{200b}", "Cheap nights"]
 }
