@@ -7,9 +7,28 @@ appears, what happens to revenue, and who saves.
 It's written in Stet, whose pages are experimental, and has only been tried in Chromium. There's no
 server, and what you save stays in your browser.
 
-    stet run --watch    # serves it, and prints its address
-    stet test           # runs the tests, some of which need Chromium
-    stet prove          # proves the claims
+    stet run --watch       # serves it, and prints its address
+    stet test --scripts    # runs the tests, some of which need Chromium, and one Python
+    stet prove             # proves the claims
+
+## Questions for the owner
+
+The spec doesn't settle these.
+
+1. **Should a second peak be reported before it overtakes the evening?** Only the day's highest
+   demand can be called new. On Gentle nudge, with every home flexible and staggered timers, 13:00
+   goes from 170 to 420 kW. The evening has 421 kW, so the page says that nothing overtakes it. It
+   could warn at some share of the evening's peak instead.
+2. **How much must a peak change to count?** Any difference does, even one that's too small to show
+   in kilowatts. An evening peak that has only grown is called new as well, as on Office hours.
+3. **Should a household go back over its runs?** It goes through them once. So the page may say that
+   a cheaper time "would have tripped the meter", though the day that it draws has room. On 2,000
+   random tariffs and towns, a second round changed such a reason in 21 and some bill in 42. It moved
+   revenue by at most €215 a year and the peak by about 5 kW, and changed no verdict.
+4. **Should opening a tariff ask before it replaces an unsaved one?** It doesn't. Undo brings the
+   unsaved one back, but only until the page is reloaded.
+5. **Should one damaged tariff hide the other saved ones?** It does, with no notice. No version of the
+   page writes such a tariff. The next save copies the old text to the key "tariffs.unread".
 
 ## Using it
 
@@ -20,8 +39,13 @@ server, and what you save stays in your browser.
   so that revenue stays at today's, to the nearest cent of fee or tenth of a cent of price. Of two
   settings that come equally near, it takes the lower.
 - Change how many households are flexible, have cars or stagger their timers.
+- Point at the demand chart, tap it, or tab to it and use the arrow keys, to read any quarter of an
+  hour.
 - Pick a dot under **Who saves** to see that household's day, and why each run moved or stayed.
-- **Save tariff** adds it to the comparison, which can be sorted and downloaded.
+- **Save tariff** adds it to the comparison, which can be sorted and downloaded. Names that differ
+  only in case, spacing or invisible characters count as one, and "Unsaved tariff" isn't allowed.
+- Each tab keeps its own unsaved tariff over a reload, and a new tab begins with the one that was
+  changed last. Only a saved tariff is sure to outlast a closed tab or a crash.
 
 ## The rules, and what's proved
 
@@ -50,17 +74,22 @@ returns. So they leave out numbers large enough to overflow, and don't say that 
    days and 12 fees. The revenue gained or lost is proved to be the sum of the changes in those bills,
    for the findings, the comparison and breaking even alike. The peaks, the verdict, the count of
    runs that moved, and each group's savers and average are proved too, and so is rounding to the
-   nearest whole number. Turning the figures into euros, kilowatts and percentages is only tested.
+   nearest whole number. The share of a group that saves is proved to be 0% or 100% just when it's
+   nobody or everybody, and otherwise the nearest from 1% to 99%. Turning the other figures into
+   euros, kilowatts and percentages is only tested.
 7. **Breaking even finds the best setting.** It's proved that no other setting comes nearer to
    today's revenue, even where a higher price brings in less, and that only the number that you
    chose is changed. It gives up just when that band has no hours, or every setting falls short, or
    every one is over. In the last two cases, it leaves the number at its limit or at zero.
-8. **A saved tariff isn't lost by accident.** It's proved that saving or deleting one keeps those
-   with other names in the list, and that the page calls `library.delete` only after a yes in a
-   dialog. That last proof trusts Stet's experimental model of a page.
+8. **Saving or deleting a tariff leaves the others.** It's proved that saving replaces at most one,
+   whose name counts as the same, and that deleting removes just the name that it's given. It's also
+   proved that the page deletes only after a yes in a dialog, which trusts Stet's experimental model
+   of a page. Nothing proves that the dialog names the right tariff, or that the stored list is never
+   overwritten as a whole.
 
-**Checked as the page runs:** a stored tariff is refused unless it has 24 hours, and prices and a fee
-that are in range. So is a typed number that's out of range.
+**Checked as the page runs:** a stored tariff has to have 24 hours, and prices and a fee that are in
+range. If it doesn't, it's refused, along with the whole list that it's in. A typed number that's out
+of range is refused too.
 
 **Only tested:**
 
@@ -68,7 +97,8 @@ that are in range. So is a typed number that's out of range.
   that a view is given the right tariff and town, or puts a figure in the right place.
 - The made-up town itself, today's price and fee, and the highest price and fee that can be set.
 - That the lots which staggered timers draw spread the runs out. The proofs take those lots as given.
-- Dragging, undo, keeping things in the browser, and which names count as the same.
+- Dragging, undo, keeping things in the browser, and which names count as the same. test/crash.py
+  kills a real browser, to see that saved tariffs outlast that.
 
 Page tests read the figures and charts back, and compare them with a slow, separate model in
 site/src/model.tests. They do so on the examples and on 60 random tariffs and towns, with and without
