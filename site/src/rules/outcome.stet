@@ -1,5 +1,6 @@
 // What a tariff does to the town, compared with today's flat price.
 import ./choices { response_to }
+import ./day { Quarter }
 import ./demand { Demand }
 import ./household { Group, Household }
 import ./shifting
@@ -140,6 +141,11 @@ pub fn Outcome.verdict(self) -> Verdict {
     every reading in @after.total { reading <= @after.evening_peak().watt_hours }
   }
 
+  // Nor if the tariff has built a second peak, at any time of the day.
+  claim if result is :flatter {
+    every at in 0..day.quarters { not @is_second_peak(at) }
+  }
+
   // A higher peak is always reported, and a lower one is new unless it's the evening's and the
   // tariff didn't raise it.
   spec highest = @after.peak()
@@ -156,6 +162,14 @@ pub fn Outcome.verdict(self) -> Verdict {
   if peak.watt_hours == old_peak.watt_hours { return :no_better }
   if peak.watt_hours > @after.evening_peak().watt_hours { return :new_lower_peak }
   if peak.watt_hours > @before.total[peak.at] { :new_lower_peak } else { :flatter }
+}
+
+// A time outside the evening that the tariff raised by at least a tenth of today's peak, to at
+// least four fifths of the new evening peak.
+spec fn Outcome.is_second_peak(self, at: Quarter) -> Bool {
+  (at < 18 * 4 or at >= 22 * 4)
+    and (@after.total[at] - @before.total[at]) * 10 >= @before.peak().watt_hours
+    and @after.total[at] * 5 >= @after.evening_peak().watt_hours * 4
 }
 
 pub type Trend = down | level | up
