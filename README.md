@@ -15,19 +15,15 @@ server, and what you save stays in your browser.
 
 The spec doesn't settle these.
 
-1. **Should a second peak be reported before it overtakes the evening?** Only the day's highest
-   demand can be called new. On Gentle nudge, with every home flexible and staggered timers, 13:00
-   goes from 170 to 420 kW. The evening has 421 kW, so the page says that nothing overtakes it. It
-   could warn at some share of the evening's peak instead.
-2. **How much must a peak change to count?** Any difference does, even one that's too small to show
+1. **How much must a peak change to count?** Any difference does, even one that's too small to show
    in kilowatts. An evening peak that has only grown is called new as well, as on Office hours.
-3. **Should a household go back over its runs?** It goes through them once. So the page may say that
+2. **Should a household go back over its runs?** It goes through them once. So the page may say that
    a cheaper time "would have tripped the meter", though the day that it draws has room. On 2,000
    random tariffs and towns, a second round changed such a reason in 21 and some bill in 42. It moved
    revenue by at most €215 a year and the peak by about 5 kW, and changed no verdict.
-4. **Should opening a tariff ask before it replaces an unsaved one?** It doesn't. Undo brings the
+3. **Should opening a tariff ask before it replaces an unsaved one?** It doesn't. Undo brings the
    unsaved one back, but only until the page is reloaded.
-5. **Should one damaged tariff hide the other saved ones?** It does, with no notice. No version of the
+4. **Should one damaged tariff hide the other saved ones?** It does, with no notice. No version of the
    page writes such a tariff. The next save copies the old text to the key "tariffs.unread".
 
 ## Using it
@@ -115,6 +111,10 @@ staggered timers. The model takes the page's own households, and their lots.
   or at a time when the tariff raised demand. If several times tie, the earliest is shown, and it
   isn't counted as outside the evening if the evening is as high. A peak that exactly equals today's
   is never called new.
+- Where the verdict would be green, the page warns of any *second peak*. That's a quarter of an hour
+  outside the evening that the tariff raised by at least a tenth of today's peak, to at least four
+  fifths of the new evening peak, in unrounded demand. Of several, it names the highest, and then the
+  earliest.
 - A saved tariff has its bands, prices and fee. All are compared on the town as it's now set.
 
 ## Stet's parts

@@ -85,11 +85,12 @@ pub fn rounded(amount: Int, unit: Int) -> Int {
 }
 
 pub fn headline(outcome: Outcome) -> Text {
-  peak_time = time(outcome.after.peak().at)
+  peak_time = time(outcome.verdict_at())
   match outcome.verdict() {
     :no_better if outcome.runs_moved == 0 => "Nobody moves, so the evening peak stays."
     :no_better => "Some runs move, but the peak is as high as ever."
     :flatter => "The evening peak falls, and nothing overtakes it."
+    :second_peak => "The evening peak falls, but a second peak appears at {peak_time}."
     :new_lower_peak => "A new peak appears at {peak_time}, lower than today's."
     :new_higher_peak => "A new peak appears at {peak_time}, higher than today's."
   }

@@ -1,7 +1,7 @@
 // What a tariff does to the town, compared with today's flat price.
 import ./choices { response_to }
 import ./day { Quarter }
-import ./demand { Demand }
+import ./demand { Demand, evening_end, evening_start }
 import ./household { Group, Household }
 import ./shifting
 import ./tariff { Tariff, flat, micros_per_euro }
@@ -127,13 +127,13 @@ fn yearly_bills(homes: [Household], tariff: Tariff) -> List<Int> {
   homes.map(home => tariff.yearly_bill(home.daily_cost(rates)))
 }
 
-pub type Verdict = no_better | flatter | new_lower_peak | new_higher_peak
+pub type Verdict = no_better | flatter | second_peak | new_lower_peak | new_higher_peak
 
 // A peak is new if the day's highest demand has left the evening, or is one that the tariff raised.
 pub fn Outcome.verdict(self) -> Verdict {
   // A tariff is never called flatter, or its peak lower, unless all of the day is below today's
   // peak.
-  claim (result is :flatter | :new_lower_peak)
+  claim (result is :flatter | :second_peak | :new_lower_peak)
     == every reading in @after.total { reading < @before.peak().watt_hours }
 
   // Nor is it called flatter if some other time has overtaken the evening.
@@ -146,13 +146,17 @@ pub fn Outcome.verdict(self) -> Verdict {
     every at in 0..day.quarters { not @is_second_peak(at) }
   }
 
+  claim if result is :second_peak {
+    any at in 0..day.quarters { @is_second_peak(at) }
+  }
+
   // A higher peak is always reported, and a lower one is new unless it's the evening's and the
   // tariff didn't raise it.
   spec highest = @after.peak()
   claim (result is :new_higher_peak)
     == any reading in @after.total { reading > @before.peak().watt_hours }
-  claim if result is :flatter | :new_lower_peak {
-    (result is :flatter)
+  claim if result is :flatter | :second_peak | :new_lower_peak {
+    (result is :flatter | :second_peak)
       == (highest.watt_hours == @after.evening_peak().watt_hours
         and @after.total[highest.at] <= @before.total[highest.at])
   }
@@ -161,7 +165,43 @@ pub fn Outcome.verdict(self) -> Verdict {
   if peak.watt_hours > old_peak.watt_hours { return :new_higher_peak }
   if peak.watt_hours == old_peak.watt_hours { return :no_better }
   if peak.watt_hours > @after.evening_peak().watt_hours { return :new_lower_peak }
-  if peak.watt_hours > @before.total[peak.at] { :new_lower_peak } else { :flatter }
+  if peak.watt_hours > @before.total[peak.at] { return :new_lower_peak }
+  if @second_peak() is none { :flatter } else { :second_peak }
+}
+
+// The time that the verdict is about.
+pub fn Outcome.verdict_at(self) -> Quarter {
+  claim if @verdict() is :second_peak {
+    @is_highest_second_peak(result, day.quarters)
+  } else {
+    result == @after.peak().at
+  }
+
+  if @verdict() is not :second_peak { return @after.peak().at }
+  @second_peak() else panic("the verdict found one")
+}
+
+fn Outcome.second_peak(self) -> Quarter? {
+  claim match result {
+    some(found) => @is_highest_second_peak(found, day.quarters)
+    none => every at in 0..day.quarters { not @is_second_peak(at) }
+  }
+
+  (old_peak, evening) = (@before.peak().watt_hours, @after.evening_peak().watt_hours)
+  var highest: Quarter? = none
+  for at, reading in @after.total {
+    invariant match highest {
+      some(found) => @is_highest_second_peak(found, at)
+      none => every other in 0..at { not @is_second_peak(other) }
+    }
+
+    if evening_start <= at < evening_end { continue }
+    if (reading - @before.total[at]) * 10 < old_peak or reading * 5 < evening * 4 { continue }
+    if highest is some(earlier) and @after.total[earlier] >= reading { continue }
+    highest = at
+  }
+
+  highest
 }
 
 // A time outside the evening that the tariff raised by at least a tenth of today's peak, to at
@@ -170,6 +210,18 @@ spec fn Outcome.is_second_peak(self, at: Quarter) -> Bool {
   (at < 18 * 4 or at >= 22 * 4)
     and (@after.total[at] - @before.total[at]) * 10 >= @before.peak().watt_hours
     and @after.total[at] * 5 >= @after.evening_peak().watt_hours * 4
+}
+
+// Whether it's the highest before `end`, and the earliest of any that are as high.
+spec fn Outcome.is_highest_second_peak(self, at: Quarter, end: Int) -> Bool {
+  require end <= day.quarters
+
+  at < end and @is_second_peak(at) and every other in 0..end {
+    if @is_second_peak(other) {
+      @after.total[other] < @after.total[at]
+        or (@after.total[other] == @after.total[at] and other >= at)
+    }
+  }
 }
 
 pub type Trend = down | level | up

@@ -48,7 +48,9 @@ test "demand follows the runs that moved" {
   expect outcome.after.evening_peak() == Peak { at: 80, watt_hours: 700 }
   expect (outcome.after.washing[80], outcome.after.washing[92], outcome.after.cars[80])
     == (0, 500, 500)
-  expect outcome.verdict() == :flatter
+
+  // The wash makes 23:00 as high as the evening.
+  expect (outcome.verdict(), outcome.verdict_at()) == (:second_peak, 92)
   expect hamlet().try_tariff(flat).verdict() == :no_better
 }
 
@@ -82,4 +84,35 @@ test "a lower peak that the tariff made within the evening is new too" {
 test "today's peak is in the evening, however many have cars" {
   today = Today(town.households(town.residents(), town.Assumptions { with_cars: 5 * each(0..=20) }))
   expect today.demand.peak() == today.demand.evening_peak()
+}
+
+// Today has 200 kW at 20:00, and 20 kW at other times. The tariff changes just the times given.
+fn with_demand(before: [(Int, Int)], after: [(Int, Int)]) -> Outcome {
+  var usual: day.Readings = List.filled(day.quarters, 5000)
+  usual[80] = 50_000
+  for (at, watt_hours) in before { usual[at] = watt_hours }
+  var shifted: day.Readings = copy usual
+  for (at, watt_hours) in after { shifted[at] = watt_hours }
+  Outcome { before: demand_of(usual), after: demand_of(shifted), bills: [], runs: 0, runs_moved: 0 }
+}
+
+fn demand_of(total: day.Readings) -> Demand {
+  Demand { total, washing: day.no_readings(), cars: day.no_readings() }
+}
+
+test "a second peak may be just a tenth up and four fifths as high, but not a watt-hour less" {
+  expect with_demand([(52, 27_000)], [(80, 40_000), (52, 32_000)]).verdict() == :second_peak
+  expect with_demand([(52, 27_001)], [(80, 40_000), (52, 32_000)]).verdict() == :flatter
+  expect with_demand([], [(80, 40_000), (52, 31_999)]).verdict() == :flatter
+}
+
+test "a second peak is outside the evening" {
+  (at, verdict) =
+    each((71, Verdict.second_peak), (72, :flatter), (87, :flatter), (88, :second_peak))
+  expect with_demand([], [(80, 40_000), (at, 39_000)]).verdict() == verdict
+}
+
+test "of several second peaks, the highest is named, and then the earliest" {
+  outcome = with_demand([], [(80, 40_000), (8, 33_000), (52, 39_000), (92, 39_000)])
+  expect (outcome.verdict(), outcome.verdict_at()) == (:second_peak, 52)
 }

@@ -8,6 +8,7 @@ import ./tariff { Tariff }
 pub data Scorecard {
   name: Text,
   verdict: Verdict,
+  verdict_at: Int,
   peak: Int,
   peak_at: Int,
   revenue: Int,
@@ -23,6 +24,7 @@ pub GroupScore is fields.Fields
 
 pub fn Scorecard.of(name: Str, outcome: Outcome) -> Scorecard {
   claim result.name == name and result.verdict == outcome.verdict()
+  claim result.verdict_at == outcome.verdict_at()
   claim outcome.after.total.get(result.peak_at) == result.peak
   claim every reading in outcome.after.total { reading <= result.peak }
   claim result.revenue == outcome.bills.sum(bill => bill.change)
@@ -34,6 +36,7 @@ pub fn Scorecard.of(name: Str, outcome: Outcome) -> Scorecard {
   Scorecard {
     name,
     verdict: outcome.verdict(),
+    verdict_at: outcome.verdict_at(),
     peak: peak.watt_hours,
     peak_at: peak.at,
     revenue: Tally.of(outcome.bills).change,

@@ -59,10 +59,11 @@ view Cell(card: Scorecard, field: Str) {
     "name" => <Title name={card.name}/>
     "peak" => <div class="pair">
       <b>{words.kilowatts(card.peak)}</b>
-      time = words.time(card.peak_at)
+      time = words.time(card.verdict_at)
       match card.verdict {
         :no_better => <small>"same, {time}"</small>
         :flatter => <small class="success">"lower, {time}"</small>
+        :second_peak => <small class="warning">"second at {time}"</small>
         :new_lower_peak => <small class="warning">"new, {time}"</small>
         :new_higher_peak => <small class="danger">"higher, {time}"</small>
       }

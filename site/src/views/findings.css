@@ -18,7 +18,7 @@ h2 :global(svg) {
 
 .verdict-no_better { --tone: var(--muted-foreground) }
 .verdict-flatter { --tone: var(--success) }
-.verdict-new_lower_peak { --tone: var(--warning) }
+.verdict-second_peak, .verdict-new_lower_peak { --tone: var(--warning) }
 .verdict-new_higher_peak { --tone: var(--destructive) }
 
 .figures { display: grid; grid-template-columns: repeat(4, 1fr); gap: 1rem; margin: 0 }

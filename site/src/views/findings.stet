@@ -13,7 +13,7 @@ pub view Findings(outcome: Outcome) {
     match outcome.verdict() {
       :no_better => <Icon name={icons.equal}/>
       :flatter => <Icon name={icons.trending_down}/>
-      :new_lower_peak | :new_higher_peak => <Icon name={icons.triangle_alert}/>
+      :second_peak | :new_lower_peak | :new_higher_peak => <Icon name={icons.triangle_alert}/>
     }
     {words.headline(outcome)}
   </h2>

@@ -1,3 +1,4 @@
+import csv
 import test_tabs { BrowserTab, css }
 import ../reading { open_with }
 import ../rules/examples
@@ -29,7 +30,7 @@ test "a noon that rises almost to the evening is a second peak" {
 
   // The download still gives the time of the day's peak.
   tab.click("Download CSV")
-  expect tab.downloads()[0].text().contains("Gentle nudge,421,20:")
+  expect csv.rows(tab.downloads()[0].text(), ',')[4][..3] == ["Gentle nudge", "421", "20:30"]
 }
 
 test "a second peak may begin just as the evening ends" {
