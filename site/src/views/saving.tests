@@ -87,6 +87,62 @@ test "the page only says that it has saved when it has" {
   expect tab.screen().contains("couldn't be saved") == is_full
 }
 
+// Each saved tariff's name and terms, as the comparison lists them.
+fn listed(tab: BrowserTab) -> List<Text> {
+  titles = tab.texts(css("#comparison .title .pair > *")).chunks(2).map(title => title.join(": "))
+  titles[..titles.size - examples.all.size].filter(title => not title.starts_with("Unsaved tariff"))
+}
+
+fn downloaded(tab: BrowserTab) -> Text {
+  tab.click("Download CSV")
+  (tab.downloads().last() else panic("nothing was downloaded")).text()
+}
+
+fn delete(tab: BrowserTab, name: Str) {
+  tab.press_in("Delete {name}", "enter")
+  tab.click("Delete")
+}
+
+const notice = "Your changes couldn't be saved on this device."
+
+test "a save, a replacement or a deletion that the browser refuses changes nothing" {
+  set_time_limit(120s)
+  dismisses = each(false, true)
+  tab = open_tab("/")
+  save_as(tab, "Mine")
+  enter(tab, "Peak price", "50.5")
+  sheet = downloaded(tab)
+  tab.set_storage_full(true)
+  for attempt in 0..3 {
+    if attempt < 2 { save_as(tab, ["Other", "Mine"][attempt]) } else { delete(tab, "Mine") }
+    expect tab.screen().lines().count(line => line.contains(notice)) == 1
+    expect listed(tab) == ["Mine: 14c–36c, €10.00 fee"] and downloaded(tab) == sheet
+    expect choices(tab)[..3] == ["Unsaved tariff", "Mine", "Cheap nights"]
+    expect tab.value("Peak price") == "50.5" and tab.value("Open a tariff") == ""
+    if dismisses {
+      wait(10s)
+      if tab.is_visible("Dismiss") { tab.click("Dismiss") }
+      expect not tab.screen().contains(notice)
+    }
+  }
+
+  tab.set_storage_full(false)
+  save_as(tab, "Other")
+  both: List<Text> = ["Other: 14c–50.5c, €10.00 fee", "Mine: 14c–36c, €10.00 fee"]
+  expect listed(tab) == both and not tab.screen().contains(notice)
+  tab.reload()
+  expect listed(tab) == both
+}
+
+test "a refused save doesn't change which name is open" {
+  tab = open_tab("/")
+  save_as(tab, "Copy")
+  tab.type("Open a tariff", "Cheap nights")
+  tab.set_storage_full(true)
+  save_as(tab, each("Copy", "Other"))
+  expect tab.value("Open a tariff") == "Cheap nights"
+}
+
 test "what an earlier version saved is kept when another tariff is added" {
   tab = open_after_upgrade(["Old"])
   save_as(tab, "New")
