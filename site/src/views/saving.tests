@@ -143,6 +143,41 @@ test "a refused save doesn't change which name is open" {
   expect tab.value("Open a tariff") == "Cheap nights"
 }
 
+test "every tab lists just what the browser has kept, before a reload and after it" {
+  set_time_limit(3m)
+  var rng = random.new(u64(each(0..4)))
+  tabs = [open_after_upgrade(["A"]), open_tab("/")]
+  for tab in tabs { tab.type("Open a tariff", "Today's flat price") }
+
+  // Each name that's saved and its fee, oldest first.
+  var kept: List<(Text, Int)> = [("A", 10)]
+  for step in 0..12 {
+    (tab, is_full) = (tabs[rng.below(2)], rng.chance(0.5))
+    (name, fee) = (["A", "B", "C"][rng.below(3)], 11 + step)
+    enter(tab, "Fixed fee", "{fee}")
+    tab.set_storage_full(is_full)
+    place = kept.find_where(entry => entry.0 == name)
+    if place is some(found) and rng.chance(0.5) {
+      delete(tab, name)
+      if not is_full { kept.remove(found) }
+    } else {
+      save_as(tab, name)
+      if not is_full {
+        if place is some(found) { kept[found].1 = fee } else { kept.push((name, fee)) }
+      }
+    }
+
+    if is_full { expect tab.screen().contains(notice) }
+    tab.set_storage_full(false)
+    expected = kept.reversed().map(entry => "{entry.0}: 25c, €{entry.1}.00 fee")
+    for other in tabs { expect listed(other) == expected }
+    if step % 6 == 5 {
+      tab.reload()
+      expect listed(tab) == expected
+    }
+  }
+}
+
 test "what an earlier version saved is kept when another tariff is added" {
   tab = open_after_upgrade(["Old"])
   save_as(tab, "New")
