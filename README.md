@@ -40,6 +40,8 @@ The spec doesn't settle these.
 - Pick a dot under **Who saves** to see that household's day, and why each run moved or stayed.
 - **Save tariff** adds it to the comparison, which can be sorted and downloaded. Names that differ
   only in case, spacing or invisible characters count as one, and "Unsaved tariff" isn't allowed.
+- A tariff that's listed as saved is still there, just as listed, after a reload. If the browser
+  refuses a save, a replacement or a deletion, a notice says so each time, and nothing changes.
 - Each tab keeps its own unsaved tariff over a reload, and a new tab begins with the one that was
   changed last. Only a saved tariff is sure to outlast a closed tab or a crash.
 

@@ -1,5 +1,7 @@
 // The tariffs that can be opened: those that are saved in this browser, and the examples.
+import notices
 import storage
+import widgets/toasts
 import ./rules/examples { Named }
 import ./rules/scorecard { Scorecard }
 import ./rules/shelf { Shelf, tidy }
@@ -13,6 +15,10 @@ pub const no_name = ""
 // saved in :local, so the shelf starts with what they left there.
 live stored_earlier = storage.slot("tariffs", Shelf())
 live stored = storage.slot("tariffs", @stored_earlier.value, area: :unsent)
+
+// A slot holds on to a change that the browser refused, and makes it part of its next one. So
+// `stored` only reads, and this one only writes.
+live writer = storage.slot("tariffs", Shelf(), area: :unsent)
 
 // Two names may have the same tariff, and then this says which of them is meant.
 var last_opened = ""
@@ -52,12 +58,27 @@ pub fn open(name: Str) {
   @last_opened = name
 }
 
-// Returns false if the browser wouldn't keep it, which the slot's own notice explains.
+// Returns false if the browser wouldn't keep it, which a notice explains.
 pub fn save_as(name: Str) -> Bool {
   named = Named { name: tidy(name), tariff: workbench.tariff }
-  @last_opened = named.name
-  @stored.change(it => it.put(named))
-  not @stored.has_failed
+  is_saved = change_shelf(it => it.put(named))
+  if is_saved { @last_opened = named.name }
+  is_saved
 }
 
-pub fn delete(name: Str) { @stored.change(it => it.remove(name)) }
+pub fn delete(name: Str) { _ = change_shelf(it => it.remove(name)) }
+
+fn change_shelf(make_change: fn(edit Shelf)) -> Bool {
+  @stored.read_again()
+  var changed = copy @shelf
+  make_change(edit changed)
+
+  // The slot gives one notice for a run of failures, and doesn't bring it back once it's dismissed.
+  is_silent = @writer.has_failed and not notices.all.any(notice => notice.kind is :unsaved_work)
+  @writer.set(changed)
+  if @writer.has_failed and is_silent {
+    toasts.show("Your changes couldn't be saved on this device.", kind: :error)
+  }
+
+  not @writer.has_failed
+}

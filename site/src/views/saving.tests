@@ -78,6 +78,14 @@ test "two tabs that are both saving keep each other's tariffs, and their own dra
   expect second.value("Peak price") == "36.0"
 }
 
+test "a save keeps another tab's tariff, even if this tab hasn't heard of it" {
+  tab = open_tab("/")
+  other = Named { name: "Other", tariff: flat }
+  tab.store(:unsent, "tariffs", `{"saved":[` + json.encode(other) + "]}", is_heard: false)
+  save_as(tab, "Mine")
+  expect choices(tab)[..3] == ["Mine", "Other", "Cheap nights"]
+}
+
 test "the page only says that it has saved when it has" {
   is_full = each(false, true)
   tab = open_tab("/")
@@ -139,8 +147,19 @@ test "a refused save doesn't change which name is open" {
   save_as(tab, "Copy")
   tab.type("Open a tariff", "Cheap nights")
   tab.set_storage_full(true)
-  save_as(tab, each("Copy", "Other"))
-  expect tab.value("Open a tariff") == "Cheap nights"
+  save_as(tab, each("COPY", "Other"))
+  expect tab.value("Open a tariff") == "Cheap nights" and tab.screen().contains(notice)
+}
+
+test "saving just what's already kept works even with storage full" {
+  tab = open_tab("/")
+  save_as(tab, "Copy")
+  wait(10s)
+  tab.set_storage_full(true)
+  save_as(tab, "Copy")
+  expect tab.screen().contains("Saved, and added") and not tab.screen().contains(notice)
+  tab.reload()
+  expect choices(tab)[0] == "Copy"
 }
 
 test "every tab lists just what the browser has kept, before a reload and after it" {
