@@ -1,6 +1,6 @@
 import csv
 import test_tabs { BrowserTab, css }
-import ../reading { open_with }
+import ../reading { enter, open_with }
 import ../rules/examples
 import ../rules/town { Assumptions }
 
@@ -52,4 +52,34 @@ test "a higher time that the tariff hardly raised isn't the second peak" {
   tab = open_example("Cheap nights", staggered(80))
   expect headline(tab) == "The evening peak falls, but a second peak appears at 23:00."
   expect peak_cell(tab) == ["391 kW", "second at 23:00"]
+}
+
+test "a peak that shows as today's is neither higher nor lower" {
+  tab = open_example("Office hours", staggered(5))
+  expect headline(tab) == "Some runs move, but the peak is as high as ever."
+  expect peak_cell(tab) == ["687 kW", "same, 20:30"]
+  expect tab.count(css(".figures .trend-up, .figures .trend-down")) == 0
+}
+
+test "an evening peak that has only grown isn't new" {
+  tab = open_example("Office hours", Assumptions {})
+  expect headline(tab) == "The evening peak grows."
+  expect peak_cell(tab) == ["802 kW", "higher, 20:15"]
+  expect tab.texts(css("#comparison small.danger")).has("higher, 20:15")
+}
+
+test "a new peak is compared with today's in whole kilowatts" {
+  // These prices give 687.82, 686.58 and 683.82 kW, and today has 687.092 kW.
+  tab = open_example("Cheap nights", Assumptions { flexible: 45 })
+  for (price, height, kilowatts, note) in [
+    ("16.0", "higher than", "688 kW", "higher"),
+    ("16.5", "as high as", "687 kW", "new"),
+    ("17.0", "lower than", "684 kW", "new"),
+  ] {
+    enter(tab, "Night price", price)
+    expect headline(tab) == "A new peak appears at 22:15, {height} today's."
+    expect peak_cell(tab) == [kilowatts, "{note}, 22:15"]
+    expect tab.count(css("#day-peak .trend-up")) == Int(height == "higher than")
+    expect tab.count(css("#day-peak .trend-down")) == Int(height == "lower than")
+  }
 }
