@@ -1,10 +1,11 @@
 // The comparison as a spreadsheet, with each tariff's price for every hour.
 import csv
+import ./rules/rounding { rounded, whole_kilowatts }
 import ./rules/scorecard { Scorecard }
 import ./rules/shelf { unsaved_label }
 import ./rules/tariff { Tariff, micros_per_euro }
 import ./rules/town { Assumptions }
-import ./words { rounded }
+import ./words
 
 pub fn to_csv(
   cards: [Scorecard],
@@ -28,7 +29,7 @@ type Cells = List<(Text, Text)>
 fn results(card: Scorecard) -> Cells {
   [
     ("Tariff", if card.name.is_empty() { unsaved_label } else { card.name }),
-    ("Peak (kW)", "{rounded(card.peak, words.watt_hours_per_kilowatt)}"),
+    ("Peak (kW)", "{whole_kilowatts(card.peak)}"),
     ("Peak at", words.time(card.peak_at)),
     ("Revenue change (€/year)", euros(card.revenue)),
     ("Retirees' average change (€/year)", euros(card.retirees.average)),

@@ -3,6 +3,7 @@ import ./rules/day
 import ./rules/dial { Stretch }
 import ./rules/lever { Lever }
 import ./rules/outcome { Outcome }
+import ./rules/rounding { rounded, whole_kilowatts }
 import ./rules/tariff { Cents, Euros, Tariff, micros_per_euro }
 
 pub fn time(quarters: Int) -> Text {
@@ -15,12 +16,7 @@ pub fn hours(stretch: Stretch) -> Text {
   "{stretch.start.zero_pad(2)}–{stretch.end().zero_pad(2)}"
 }
 
-// A kilowatt draws this much in a quarter of an hour.
-pub const watt_hours_per_kilowatt = 250
-
-pub fn kilowatts(watt_hours: Int) -> Text {
-  "{rounded(watt_hours, watt_hours_per_kilowatt).with_commas()} kW"
-}
+pub fn kilowatts(watt_hours: Int) -> Text { "{whole_kilowatts(watt_hours).with_commas()} kW" }
 
 pub fn kilowatt_hours(watt_hours: Int) -> Text { "{(F64(watt_hours) / 1000.0).to_fixed(1)} kWh" }
 
@@ -73,15 +69,6 @@ pub fn signed_percent(change: Int, whole: Int) -> Text {
 
 fn sign(number: Int) -> Text {
   if number > 0 { "+" } else if number < 0 { "−" } else { "" }
-}
-
-// A half rounds away from zero, so that a gain and the same loss look alike.
-pub fn rounded(amount: Int, unit: Int) -> Int {
-  spec excess = if amount < 0 { amount - result * unit } else { result * unit - amount }
-  claim if unit > 0 { -unit < excess * 2 <= unit }
-
-  size = (amount.abs() * 2 + unit) / (unit * 2)
-  if amount < 0 { -size } else { size }
 }
 
 pub fn headline(outcome: Outcome) -> Text {

@@ -2,6 +2,7 @@
 import ../rules/demand { Demand }
 import ../rules/household { Household }
 import ../rules/outcome { trend_of }
+import ../rules/rounding { rounded }
 import ../rules/run { Run }
 import ../rules/shifting { Decision }
 import ../rules/tariff { Rates, Tariff, days_per_year, flat }
@@ -65,7 +66,7 @@ pub view OneHome(usual: Household, tariff: Tariff) {
 }
 
 fn describe(home: Household) -> Text {
-  yearly = words.rounded(home.readings().sum() * days_per_year, 1000).with_commas()
+  yearly = rounded(home.readings().sum() * days_per_year, 1000).with_commas()
   attitude = if home.is_flexible {
     "moves a run to save {words.cents(home.least_saving)} or more"
   } else {
