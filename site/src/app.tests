@@ -2,7 +2,7 @@
 import random
 import test_tabs { BrowserTab, css, open_tab }
 import ./model
-import ./reading { enter, figure, open_with, plotted }
+import ./reading { enter, figure, headline, open_with, peak_cell, plotted }
 import ./rules/examples
 import ./rules/household { Group, Household }
 import ./rules/sketches { draw_assumptions, draw_tariff, tariff_of }
@@ -103,6 +103,8 @@ test "the chart and the figures match the model, on random tariffs and towns" {
   expect_layers(tab, usual, homes)
   expect_peaks(tab, model.demand(homes))
   expect_bills(tab, usual, homes, tariff)
+  expect (headline(tab), peak_cell(tab)[1])
+    == model.verdict(model.demand(usual), model.demand(homes), homes != usual)
 }
 
 test "pointing at the chart reads out that quarter of an hour" {

@@ -1,6 +1,6 @@
 // A slow, plain model of the town, which the page's figures are compared with. It takes the same
 // households and the lots that their staggered timers draw, but shares none of the code that moves,
-// meters or bills them.
+// meters or bills them, or that gives the verdict.
 import ./rules/household { Household }
 import ./rules/shifting { lot }
 import ./rules/tariff { Tariff }
@@ -51,6 +51,44 @@ pub fn shifted(take usual: Household, tariff: Tariff) -> Household {
   }
 
   home
+}
+
+// The verdict's sentence, and the comparison's note under the day's peak.
+pub fn verdict(before: [Int], after: [Int], has_moves: Bool) -> (Text, Text) {
+  (old_peak, peak) = (before.max() else 0, after.max() else 0)
+  (peak_at, evening) = (after.find(peak) else 0, after[72..88].max() else 0)
+  (at, rise) = (clock_time(peak_at), (peak + 125) / 250 - (old_peak + 125) / 250)
+  if peak > evening or (rise < 0 and peak > before[peak_at]) {
+    height = if rise > 0 { "higher than" } else if rise < 0 { "lower than" } else { "as high as" }
+    note = if rise > 0 { "higher" } else { "new" }
+    return ("A new peak appears at {at}, {height} today's.", "{note}, {at}")
+  }
+
+  if rise > 0 { return ("The evening peak grows.", "higher, {at}") }
+  if rise == 0 {
+    if has_moves {
+      return ("Some runs move, but the peak is as high as ever.", "same, {at}")
+    }
+
+    return ("Nobody moves, so the evening peak stays.", "same, {at}")
+  }
+
+  second = List
+    .filled_by(96, quarter => quarter)
+    .filter(quarter => quarter / 4 is not 18..=21)
+    .filter(quarter => 10 * after[quarter] >= 10 * before[quarter] + old_peak)
+    .filter(quarter => 100 * after[quarter] >= 80 * evening)
+    .min_by(quarter => (-after[quarter], quarter))
+    .map(clock_time)
+  match second {
+    some(time) =>
+      ("The evening peak falls, but a second peak appears at {time}.", "second at {time}")
+    none => ("The evening peak falls, and nothing overtakes it.", "lower, {at}")
+  }
+}
+
+fn clock_time(quarter: Int) -> Text {
+  "{(quarter / 4).zero_pad(2)}:{(quarter % 4 * 15).zero_pad(2)}"
 }
 
 fn with_delay(take home: Household, index: Int, delay: Int) -> Household {

@@ -59,3 +59,12 @@ pub fn save_as(tab: BrowserTab, name: Str) {
   tab.click("Save tariff")
   enter(tab, "Name", name)
 }
+
+pub fn headline(tab: BrowserTab) -> Text { tab.texts(css("#verdict"))[0] }
+
+// What the comparison says of the peak, for the tariff that's on the clock.
+pub fn peak_cell(tab: BrowserTab) -> List<Text> {
+  cells = tab.texts(css("#comparison .pair > *"))
+  name = tab.texts(css("#comparison .is-open .pair > :first-child"))[0]
+  cells[(cells.find(name) else panic("it has no row")) + 2..][..2]
+}

@@ -3,6 +3,7 @@ import ./choices { response_to }
 import ./day { Quarter }
 import ./demand { Demand, evening_end, evening_start }
 import ./household { Group, Household }
+import ./rounding { whole_kilowatts }
 import ./shifting
 import ./tariff { Tariff, flat, micros_per_euro }
 
@@ -131,10 +132,20 @@ pub type Verdict = no_better | flatter | second_peak | new_lower_peak | new_high
 
 // A peak is new if the day's highest demand has left the evening, or is one that the tariff raised.
 pub fn Outcome.verdict(self) -> Verdict {
+  spec highest = @after.peak()
+  spec rise = whole_kilowatts(highest.watt_hours) - whole_kilowatts(@before.peak().watt_hours)
+  spec is_overtaken = any reading in @after.total { reading > @after.evening_peak().watt_hours }
+
+  // Lower, the same and higher go by the kilowatts that are shown.
+  claim (result is :flatter | :second_peak | :new_lower_peak) == (rise < 0)
+  claim (result is :no_better) == (rise == 0 and not is_overtaken)
+  claim (result is :new_higher_peak) == (rise > 0 and is_overtaken)
+
   // A tariff is never called flatter, or its peak lower, unless all of the day is below today's
   // peak.
-  claim (result is :flatter | :second_peak | :new_lower_peak)
-    == every reading in @after.total { reading < @before.peak().watt_hours }
+  claim if result is :flatter | :second_peak | :new_lower_peak {
+    every reading in @after.total { reading < @before.peak().watt_hours }
+  }
 
   // Nor is it called flatter if some other time has overtaken the evening.
   claim if result is :flatter {
@@ -150,11 +161,7 @@ pub fn Outcome.verdict(self) -> Verdict {
     any at in 0..day.quarters { @is_second_peak(at) }
   }
 
-  // A higher peak is always reported, and a lower one is new unless it's the evening's and the
-  // tariff didn't raise it.
-  spec highest = @after.peak()
-  claim (result is :new_higher_peak)
-    == any reading in @after.total { reading > @before.peak().watt_hours }
+  // A lower peak is new unless it's the evening's and the tariff didn't raise it.
   claim if result is :flatter | :second_peak | :new_lower_peak {
     (result is :flatter | :second_peak)
       == (highest.watt_hours == @after.evening_peak().watt_hours

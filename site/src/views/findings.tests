@@ -1,6 +1,6 @@
 import csv
 import test_tabs { BrowserTab, css }
-import ../reading { enter, open_with }
+import ../reading { enter, headline, open_with, peak_cell }
 import ../rules/examples
 import ../rules/town { Assumptions }
 
@@ -12,15 +12,6 @@ fn open_example(name: Str, assumptions: Assumptions) -> BrowserTab {
 }
 
 fn staggered(flexible: Int) -> Assumptions { Assumptions { flexible, is_staggered: true } }
-
-fn headline(tab: BrowserTab) -> Text { tab.texts(css("#verdict"))[0] }
-
-// What the comparison says of the peak, for the tariff that's on the clock.
-fn peak_cell(tab: BrowserTab) -> List<Text> {
-  cells = tab.texts(css("#comparison .pair > *"))
-  name = tab.texts(css("#comparison .is-open .pair > :first-child"))[0]
-  cells[(cells.find(name) else panic("it has no row")) + 2..][..2]
-}
 
 test "a noon that rises almost to the evening is a second peak" {
   tab = open_example("Gentle nudge", staggered(100))
