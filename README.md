@@ -15,15 +15,13 @@ server, and what you save stays in your browser.
 
 The spec doesn't settle these.
 
-1. **How much must a peak change to count?** Any difference does, even one that's too small to show
-   in kilowatts. An evening peak that has only grown is called new as well, as on Office hours.
-2. **Should a household go back over its runs?** It goes through them once. So the page may say that
+1. **Should a household go back over its runs?** It goes through them once. So the page may say that
    a cheaper time "would have tripped the meter", though the day that it draws has room. On 2,000
    random tariffs and towns, a second round changed such a reason in 21 and some bill in 42. It moved
    revenue by at most €215 a year and the peak by about 5 kW, and changed no verdict.
-3. **Should opening a tariff ask before it replaces an unsaved one?** It doesn't. Undo brings the
+2. **Should opening a tariff ask before it replaces an unsaved one?** It doesn't. Undo brings the
    unsaved one back, but only until the page is reloaded.
-4. **Should one damaged tariff hide the other saved ones?** It does, with no notice. No version of the
+3. **Should one damaged tariff hide the other saved ones?** It does, with no notice. No version of the
    page writes such a tariff. The next save copies the old text to the key "tariffs.unread".
 
 ## Using it
@@ -109,10 +107,12 @@ staggered timers. The model takes the page's own households, and their lots.
 - A year is one weekday 365 times. Prices change when people use power, and never how much.
 - A flexible household needs to save from 1 to 15 cents before it moves a run. It goes through its
   runs once, the car first, so it may miss a cheaper way to arrange them all together.
-- The evening is 18:00 to 22:00. A peak is *new* if the day's highest demand is outside the evening,
-  or at a time when the tariff raised demand. If several times tie, the earliest is shown, and it
-  isn't counted as outside the evening if the evening is as high. A peak that exactly equals today's
-  is never called new.
+- Higher, lower and the same compare a peak with today's in whole kW, as shown. That goes for the
+  verdict, the comparison and the colors of the two peaks' figures.
+- The evening is 18:00 to 22:00. The day's peak is *new* if it overtakes the evening, in unrounded
+  demand. If several times tie, the earliest is shown, and the evening isn't overtaken if it's as
+  high. A peak that's lower than today's is also new if the tariff raised demand at that time. A
+  higher one that isn't new is the evening peak growing.
 - Where the verdict would be green, the page warns of any *second peak*. That's a quarter of an hour
   outside the evening that the tariff raised by at least a tenth of today's peak, to at least four
   fifths of the new evening peak, in unrounded demand. Of several, it names the highest, and then the

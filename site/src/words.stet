@@ -78,7 +78,9 @@ pub fn headline(outcome: Outcome) -> Text {
     :no_better => "Some runs move, but the peak is as high as ever."
     :flatter => "The evening peak falls, and nothing overtakes it."
     :second_peak => "The evening peak falls, but a second peak appears at {peak_time}."
+    :higher_evening => "The evening peak grows."
     :new_lower_peak => "A new peak appears at {peak_time}, lower than today's."
+    :new_equal_peak => "A new peak appears at {peak_time}, as high as today's."
     :new_higher_peak => "A new peak appears at {peak_time}, higher than today's."
   }
 }

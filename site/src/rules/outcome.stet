@@ -128,9 +128,17 @@ fn yearly_bills(homes: [Household], tariff: Tariff) -> List<Int> {
   homes.map(home => tariff.yearly_bill(home.daily_cost(rates)))
 }
 
-pub type Verdict = no_better | flatter | second_peak | new_lower_peak | new_higher_peak
+pub type Verdict =
+  | no_better
+  | flatter
+  | second_peak
+  | higher_evening
+  | new_lower_peak
+  | new_equal_peak
+  | new_higher_peak
 
-// A peak is new if the day's highest demand has left the evening, or is one that the tariff raised.
+// A peak is new if it has overtaken the evening. One that's lower than today's is also new if the
+// tariff raised it.
 pub fn Outcome.verdict(self) -> Verdict {
   spec highest = @after.peak()
   spec rise = whole_kilowatts(highest.watt_hours) - whole_kilowatts(@before.peak().watt_hours)
@@ -139,6 +147,8 @@ pub fn Outcome.verdict(self) -> Verdict {
   // Lower, the same and higher go by the kilowatts that are shown.
   claim (result is :flatter | :second_peak | :new_lower_peak) == (rise < 0)
   claim (result is :no_better) == (rise == 0 and not is_overtaken)
+  claim (result is :new_equal_peak) == (rise == 0 and is_overtaken)
+  claim (result is :higher_evening) == (rise > 0 and not is_overtaken)
   claim (result is :new_higher_peak) == (rise > 0 and is_overtaken)
 
   // A tariff is never called flatter, or its peak lower, unless all of the day is below today's
@@ -168,12 +178,14 @@ pub fn Outcome.verdict(self) -> Verdict {
         and @after.total[highest.at] <= @before.total[highest.at])
   }
 
-  (old_peak, peak) = (@before.peak(), @after.peak())
-  if peak.watt_hours > old_peak.watt_hours { return :new_higher_peak }
-  if peak.watt_hours == old_peak.watt_hours { return :no_better }
-  if peak.watt_hours > @after.evening_peak().watt_hours { return :new_lower_peak }
-  if peak.watt_hours > @before.total[peak.at] { return :new_lower_peak }
-  if @second_peak() is none { :flatter } else { :second_peak }
+  peak = @after.peak()
+  overtakes = peak.watt_hours > @after.evening_peak().watt_hours
+  match peak_trend(@before.peak().watt_hours, peak.watt_hours) {
+    :up => if overtakes { :new_higher_peak } else { :higher_evening }
+    :level => if overtakes { :new_equal_peak } else { :no_better }
+    :down if overtakes or peak.watt_hours > @before.total[peak.at] => :new_lower_peak
+    :down => if @second_peak() is none { :flatter } else { :second_peak }
+  }
 }
 
 // The time that the verdict is about.
@@ -238,6 +250,12 @@ pub fn trend_of(change: Int) -> Trend {
   claim (result is :down) == (change <= -500_000) and (result is :up) == (change >= 500_000)
 
   if change.abs() * 2 < micros_per_euro { :level } else if change < 0 { :down } else { :up }
+}
+
+// Two peaks that show as the same kilowatts are level.
+pub fn peak_trend(before: Int, after: Int) -> Trend {
+  rise = whole_kilowatts(after) - whole_kilowatts(before)
+  if rise == 0 { :level } else if rise < 0 { :down } else { :up }
 }
 
 // Some bills, added up. For the whole town, `today` and `change` are the utility's revenue.

@@ -116,3 +116,12 @@ test "of several second peaks, the highest is named, and then the earliest" {
   outcome = with_demand([], [(80, 40_000), (8, 33_000), (52, 39_000), (92, 39_000)])
   expect (outcome.verdict(), outcome.verdict_at()) == (:second_peak, 52)
 }
+
+test "a peak changes at half a kilowatt, and overtakes the evening by a watt-hour" {
+  expect with_demand([], [(80, 49_874)]).verdict() == :flatter
+  expect with_demand([], [(80, each(49_875, 50_124))]).verdict() == :no_better
+  expect with_demand([], [(80, 50_125)]).verdict() == :higher_evening
+  expect with_demand([], [(8, 50_000)]).verdict() == :no_better
+  expect with_demand([], [(8, 50_001)]).verdict() == :new_equal_peak
+  expect with_demand([], [(8, 50_125)]).verdict() == :new_higher_peak
+}

@@ -64,8 +64,8 @@ view Cell(card: Scorecard, field: Str) {
         :no_better => <small>"same, {time}"</small>
         :flatter => <small class="success">"lower, {time}"</small>
         :second_peak => <small class="warning">"second at {time}"</small>
-        :new_lower_peak => <small class="warning">"new, {time}"</small>
-        :new_higher_peak => <small class="danger">"higher, {time}"</small>
+        :new_lower_peak | :new_equal_peak => <small class="warning">"new, {time}"</small>
+        :higher_evening | :new_higher_peak => <small class="danger">"higher, {time}"</small>
       }
     </div>
     "revenue" => <div class="pair">

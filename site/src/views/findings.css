@@ -18,8 +18,8 @@ h2 :global(svg) {
 
 .verdict-no_better { --tone: var(--muted-foreground) }
 .verdict-flatter { --tone: var(--success) }
-.verdict-second_peak, .verdict-new_lower_peak { --tone: var(--warning) }
-.verdict-new_higher_peak { --tone: var(--destructive) }
+.verdict-second_peak, .verdict-new_lower_peak, .verdict-new_equal_peak { --tone: var(--warning) }
+.verdict-higher_evening, .verdict-new_higher_peak { --tone: var(--destructive) }
 
 .figures { display: grid; grid-template-columns: repeat(4, 1fr); gap: 1rem; margin: 0 }
 .figures > div { padding-left: 0.85rem; border-left: 2px solid var(--border) }

@@ -1,6 +1,6 @@
 // The answer in a sentence, and the four figures behind it.
 import icons { Icon }
-import ../rules/outcome { Outcome, Tally, trend_of }
+import ../rules/outcome { Outcome, Tally, peak_trend, trend_of }
 import ../words
 
 pub view Findings(outcome: Outcome) {
@@ -13,7 +13,7 @@ pub view Findings(outcome: Outcome) {
     match outcome.verdict() {
       :no_better => <Icon name={icons.equal}/>
       :flatter => <Icon name={icons.trending_down}/>
-      :second_peak | :new_lower_peak | :new_higher_peak => <Icon name={icons.triangle_alert}/>
+      else => <Icon name={icons.triangle_alert}/>
     }
     {words.headline(outcome)}
   </h2>
@@ -59,10 +59,12 @@ pub view Glance(outcome: Outcome) {
 }
 
 view PeakFigure(label: Str, before: Int, after: Int, ...div) {
+  trend = peak_trend(before, after)
+
   <div ...>
     <dt>{label}</dt>
     <dd class="figure">{words.kilowatts(after)}</dd>
-    <dd class.trend-down={after < before} class.trend-up={after > before}>
+    <dd class.trend-down={trend is :down} class.trend-up={trend is :up}>
       "{words.signed_percent(after - before, before)} on {words.kilowatts(before)}"
     </dd>
   </div>

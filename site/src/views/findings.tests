@@ -70,6 +70,8 @@ test "a new peak is compared with today's in whole kilowatts" {
     enter(tab, "Night price", price)
     expect headline(tab) == "A new peak appears at 22:15, {height} today's."
     expect peak_cell(tab) == [kilowatts, "{note}, 22:15"]
+    expect tab.texts(css(if note == "new" { "small.warning" } else { "small.danger" }))[0]
+      == "{note}, 22:15"
     expect tab.count(css("#day-peak .trend-up")) == Int(height == "higher than")
     expect tab.count(css("#day-peak .trend-down")) == Int(height == "lower than")
   }
