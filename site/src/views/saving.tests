@@ -1,6 +1,6 @@
 import json
 import random
-import test_tabs { BrowserTab, css, open_blank_tab, open_tab, wait }
+import test_tabs { BrowserTab, TabStorageArea, css, open_blank_tab, open_tab, wait }
 import unicode
 import ../reading { bands, enter, save_as }
 import ../rules/examples { Named }
@@ -210,6 +210,26 @@ test "what an earlier version saved doesn't come back once it's deleted" {
   tab.click("Delete")
   tab.reload()
   expect choices(tab)[0] == "Cheap nights"
+}
+
+const none_saved = "You haven't saved a tariff yet. When you do, it joins these examples."
+const unreadable = "Your saved tariffs couldn't be read."
+
+fn hints(tab: BrowserTab) -> List<Text> { tab.texts(css("#comparison > .hint")) }
+
+// A stored list of A, B and C, in which B has only 23 hours.
+fn damaged_list() -> Text {
+  [a, b, c] = ["A", "B", "C"].map(name => json.encode(Named { name, tariff: flat }))[..]
+    else panic("there are three")
+  `{"saved":[` + [a, b.replace(`["day",`, "["), c].join(",") + "]}"
+}
+
+test "a list with a damaged tariff isn't taken for an empty one, whichever version stored it" {
+  tab = open_tab("/")
+  expect hints(tab) == [none_saved]
+  tab.store(each(TabStorageArea.local, :unsent), "tariffs", damaged_list())
+  tab.reload()
+  expect hints(tab) == [unreadable] and choices(tab) == examples.all.map(named => named.name)
 }
 
 test "a name that would look the same as another row's can't be saved" {
