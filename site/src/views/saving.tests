@@ -232,6 +232,51 @@ test "a list with a damaged tariff isn't taken for an empty one, whichever versi
   expect hints(tab) == [unreadable] and choices(tab) == examples.all.map(named => named.name)
 }
 
+type Stored = nothing | empty | whole | damaged | cut_short
+
+fn text_of(stored: Stored, name: Str) -> Text? {
+  whole = `{"saved":[` + json.encode(Named { name, tariff: flat }) + "]}"
+  match stored {
+    :nothing => none
+    :empty => `{"saved":[]}`
+    :whole => whole
+    :damaged => damaged_list()
+    :cut_short => whole.first_bytes(40)
+  }
+}
+
+test "the page tells the truth about the newest list, whatever each version has left" {
+  set_time_limit(120s)
+  (earlier, current) = (Stored.all[each(0..5)], Stored.all[each(0..5)])
+  tab = open_tab("/")
+  tab.store(:local, "tariffs", text_of(earlier, "Old"))
+  tab.store(:unsent, "tariffs", text_of(current, "New"))
+  tab.reload()
+
+  (newest, name) = if current is :nothing { (earlier, "Old") } else { (current, "New") }
+  names: List<Text> = if newest is :whole { [name] } else { [] }
+  hint: List<Text> = match newest {
+    :nothing | :empty => [none_saved]
+    :whole => []
+    :damaged | :cut_short => [unreadable]
+  }
+
+  all = names + examples.all.map(named => named.name)
+  expect hints(tab) == hint and choices(tab) == all
+  tab.set_storage_full(true)
+  save_as(tab, "Refused")
+  expect hints(tab) == hint and choices(tab) == all
+
+  // A save that works begins a list that can be read, and loses no text that couldn't be.
+  tab.set_storage_full(false)
+  save_as(tab, "Mine")
+  expect hints(tab).is_empty() and choices(tab)[0] == "Mine" and choices(tab)[1..] == all
+  expect tab.stored(:local, "tariffs") == text_of(earlier, "Old")
+  if current is :damaged | :cut_short {
+    expect tab.stored(:unsent, "tariffs.unread") == text_of(current, "New")
+  }
+}
+
 test "a name that would look the same as another row's can't be saved" {
   tab = open_tab("/")
   tab.click("Save tariff")
