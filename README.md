@@ -11,19 +11,6 @@ server, and what you save stays in your browser.
     stet test --scripts    # runs the tests, some of which need Chromium, and one Python
     stet prove             # proves the claims
 
-## Questions for the owner
-
-The spec doesn't settle these.
-
-1. **Should a household go back over its runs?** It goes through them once. So the page may say that
-   a cheaper time "would have tripped the meter", though the day that it draws has room. On 2,000
-   random tariffs and towns, a second round changed such a reason in 21 and some bill in 42. It moved
-   revenue by at most €215 a year and the peak by about 5 kW, and changed no verdict.
-2. **Should opening a tariff ask before it replaces an unsaved one?** It doesn't. Undo brings the
-   unsaved one back, but only until the page is reloaded.
-3. **Should one damaged tariff hide the other saved ones?** It does, with no notice. No version of the
-   page writes such a tariff. The next save copies the old text to the key "tariffs.unread".
-
 ## Using it
 
 - **Drag** a handle on the clock to resize a band, or a band to move it. Pick a band under the clock
@@ -40,6 +27,11 @@ The spec doesn't settle these.
   only in case, spacing or invisible characters count as one, and "Unsaved tariff" isn't allowed.
 - A tariff that's listed as saved is still there, just as listed, after a reload. If the browser
   refuses a save, a replacement or a deletion, a notice says so each time, and nothing changes.
+- One damaged tariff makes the whole saved list unreadable, whichever version stored it. The page then
+  has just the examples, and the comparison says that your tariffs couldn't be read. It never goes back
+  to an older version's list. The next save starts a new one, and keeps the damaged text: this
+  version's under the key "tariffs.unread", and an earlier version's where it was.
+- Opening a tariff doesn't ask first. Undo brings the unsaved one back, until the page is reloaded.
 - Each tab keeps its own unsaved tariff over a reload, and a new tab begins with the one that was
   changed last. Only a saved tariff is sure to outlast a closed tab or a crash.
 
@@ -106,7 +98,8 @@ staggered timers. The model takes the page's own households, and their lots.
   taxes and no cost of supply.
 - A year is one weekday 365 times. Prices change when people use power, and never how much.
 - A flexible household needs to save from 1 to 15 cents before it moves a run. It goes through its
-  runs once, the car first, so it may miss a cheaper way to arrange them all together.
+  runs once, the car first, so it may miss a cheaper way to arrange them all together. And the page
+  may say that a cheaper time would have tripped the meter, though the day that it draws has room.
 - Higher, lower and the same compare a peak with today's in whole kW, as shown. That goes for the
   verdict, the comparison and the colors of the two peaks' figures.
 - The evening is 18:00 to 22:00. The day's peak is *new* if it overtakes the evening, in unrounded

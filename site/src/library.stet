@@ -14,7 +14,7 @@ pub const no_name = ""
 // Unlike :local, the :unsent area outlasts a browser that's killed. Earlier versions of the page
 // saved in :local, so the shelf starts with what they left there.
 live stored_earlier = storage.slot("tariffs", Shelf())
-live stored = storage.slot("tariffs", @stored_earlier.value, area: :unsent)
+live stored = storage.slot("tariffs", Shelf(), area: :unsent)
 
 // A slot holds on to a change that the browser refused, and makes it part of its next one. So
 // `stored` only reads, and this one only writes.
@@ -23,7 +23,11 @@ live writer = storage.slot("tariffs", Shelf(), area: :unsent)
 // Two names may have the same tariff, and then this says which of them is meant.
 var last_opened = ""
 
-pub live shelf = @stored.value
+// Once this version has stored a list, even one that can't be read, the earlier one is out of date.
+live is_current = @stored.found is not none or @stored.is_unreadable
+
+pub live shelf = if @is_current { @stored.value } else { @stored_earlier.value }
+pub live is_unreadable = if @is_current { @stored.is_unreadable } else { @stored_earlier.is_unreadable }
 pub live all: List<Named> = @shelf.saved.reversed() + examples.all
 
 live matching = @all.filter(named => named.tariff == workbench.tariff).map(named => named.name)

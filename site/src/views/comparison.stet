@@ -39,7 +39,9 @@ pub view Comparison() {
       view cell(card, field) { <Cell card={card} field={field}/> }
     </data_table.Table>
     if @table.page_count > 1 { <data_table.Footer table={@table}/> }
-    if library.shelf.saved.is_empty() {
+    if library.is_unreadable {
+      <p class="hint">"Your saved tariffs couldn't be read."</p>
+    } else if library.shelf.saved.is_empty() {
       <p class="hint">"You haven't saved a tariff yet. When you do, it joins these examples."</p>
     }
   </section>
