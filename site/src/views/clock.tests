@@ -84,6 +84,12 @@ test "the face counts the runs that moved" {
   expect open_tab("/").texts(css("#runs-moved text")) == ["{moved}", "of {runs} runs", "moved"]
 }
 
+test "the face's counts have commas" {
+  tab = open_tab("/")
+  for share in ["Flexible households", "Homes with an electric car"] { tab.type(share, "100") }
+  expect tab.texts(css("#runs-moved text")) == ["1,042", "of 1,322 runs", "moved"]
+}
+
 // The time of day at which one of the face's loops reaches farthest out.
 fn farthest_time(tab: BrowserTab, selector: Str) -> F64? {
   path = try tab.attribute(css(selector), "d")
