@@ -188,8 +188,8 @@ view Face() {
     <path class="before" d={polar.curve(@outcome.before.total, @top, hub, rim)}/>
     <circle r={hub}/>
     <g id="runs-moved">
-      <text class="count" y="-12">"{@outcome.runs_moved}"</text>
-      <text y="9">"of {@outcome.runs} runs"</text>
+      <text class="count" y="-12">{@outcome.runs_moved.with_commas()}</text>
+      <text y="9">"of {@outcome.runs.with_commas()} runs"</text>
       <text y="23">"moved"</text>
     </g>
   </svg>
