@@ -71,9 +71,9 @@ returns. So they leave out numbers large enough to overflow, and don't say that 
    every one is over. In the last two cases, it leaves the number at its limit or at zero.
 8. **Saving or deleting a tariff leaves the others.** It's proved that saving replaces at most one,
    whose name counts as the same, and that deleting removes just the name that it's given. It's also
-   proved that the page deletes only after a yes in a dialog, which trusts Stet's experimental model
-   of a page. Nothing proves that the dialog names the right tariff, or that the stored list is never
-   overwritten as a whole.
+   proved that the page deletes only after a yes in a dialog that names that tariff, which trusts
+   Stet's experimental model of a page. Nothing proves that the stored list is never overwritten as a
+   whole.
 
 **Checked as the page runs:** a stored tariff has to have 24 hours, and prices and a fee that are in
 range. If it doesn't, it's refused, along with the whole list that it's in. A typed number that's out

@@ -18,8 +18,8 @@ import ./views/saving { SaveButton, TariffPicker }
 import ./views/who_saves { WhoSaves }
 import ./workbench
 
-// A saved tariff can't be brought back, so no handler deletes one without asking.
-claim before library.delete(_) { dialog.confirm returned true }
+// A saved tariff can't be brought back, so no handler deletes one without asking about it by name.
+claim before library.delete(name) { dialog.confirm(title: "Delete “{name}”?") returned true }
 claim never uses Shelf.remove except [library.delete]
 
 type Shortcut = undo | redo

@@ -116,6 +116,18 @@ test "deleting asks first, and leaves the tariff on the clock" {
   expect names(tab)[..2] == ["Unsaved tariff", "Cheap nights"] and tab.value("Peak price") == "50.5"
 }
 
+test "the dialog names the tariff that will go, and not the one that's open" {
+  tab = open_tab("/")
+  save_as(tab, "One")
+  enter(tab, "Peak price", "50.5")
+  save_as(tab, "Two")
+  wait(10s)  // The toasts may cover the button.
+  tab.click("Delete One")
+  expect tab.is_visible("Delete “One”?")
+  tab.click("Delete")
+  expect names(tab)[..2] == ["Two", "Cheap nights"] and tab.value("Open a tariff") == "Two"
+}
+
 test "deleting one tariff leaves the others" {
   tab = open_tab("/")
   for name in ["One", "Two", "Three"] { save_as(tab, name) }
