@@ -32,7 +32,9 @@ test "each example's figures match the model, on the town as it's set" {
     homes = usual.map(home => model.shifted(home, example.tariff))
     shown = row(tab, index)
     expect shown[2] == words.kilowatts(model.demand(homes).max() else 0)
-    expect shown[4] == words.signed_euros(changes(usual, homes, example.tariff).sum())
+    revenue = changes(usual, homes, example.tariff).sum()
+    expect shown[4] == words.signed_euros(revenue)
+    expect shown[5] == words.signed_percent(revenue, usual.sum(home => model.bill(home, flat)))
     for group in Group.all {
       amounts = changes(usual, homes.filter(home => home.group == group), example.tariff)
       savers = words.percent(amounts.count(amount => amount <= -500_000), amounts.size)
@@ -48,6 +50,12 @@ test "a row gives its tariff's terms, and says what became of the peak" {
     == ["Cheap nights", "14c–36c, €10.00 fee", "830 kW", "higher, 22:15", "−€17,693", "−3.1%"]
   expect row(tab, 5)[..4] == ["Today's flat price", "25c, €10.00 fee", "687 kW", "same, 20:30"]
   expect row(tab, 2)[3].starts_with("new, 22:") and row(tab, 3)[3].starts_with("lower, 20:")
+}
+
+test "revenue is a percentage of what the town pays as it's now set" {
+  tab = open_tab("/")
+  tab.type("Homes with an electric car", "100")
+  expect row(tab, 0)[0] == "Cheap nights" and row(tab, 0)[4..6] == ["−€56,565", "−6.4%"]
 }
 
 test "the tariff on the clock is compared before it's saved, and only once afterward" {
