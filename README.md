@@ -60,11 +60,11 @@ returns. So they leave out numbers large enough to overflow, and don't say that 
 6. **The figures follow from those moves.** It's proved that demand at each quarter of an hour is
    what the homes draw then, in all, for washing and for cars, and that a yearly bill is 365 metered
    days and 12 fees. The revenue gained or lost is proved to be the sum of the changes in those bills,
-   for the findings, the comparison and breaking even alike. The peaks, the verdict, the count of
-   runs that moved, and each group's savers and average are proved too, and so is rounding to the
-   nearest whole number. The share of a group that saves is proved to be 0% or 100% just when it's
-   nobody or everybody, and otherwise the nearest from 1% to 99%. Turning the other figures into
-   euros, kilowatts and percentages is only tested.
+   for the findings, the comparison and breaking even alike. The peaks, the count of runs that
+   moved, and each group's savers and average are proved too, and so is rounding to the nearest whole
+   number and to whole kilowatts. The share of a group that saves is proved to be 0% or 100% just when
+   it's nobody or everybody, and otherwise the nearest from 1% to 99%. Turning the other figures into
+   euros and percentages is only tested.
 7. **Breaking even finds the best setting.** It's proved that no other setting comes nearer to
    today's revenue, even where a higher price brings in less, and that only the number that you
    chose is changed. It gives up just when that band has no hours, or every setting falls short, or
@@ -74,6 +74,10 @@ returns. So they leave out numbers large enough to overflow, and don't say that 
    proved that the page deletes only after a yes in a dialog that names that tariff, which trusts
    Stet's experimental model of a page. Nothing proves that the stored list is never overwritten as a
    whole.
+9. **The verdict is green only when the day's peak shows lower than today's, and there's no new or
+   second peak.** It's proved that each verdict is reached just when the rules under "What the page
+   assumes" say, and that the second peak that's picked is the highest, and then the earliest. Each
+   verdict's words are only tested, and its color was checked by eye.
 
 **Checked as the page runs:** a stored tariff has to have 24 hours, and prices and a fee that are in
 range. If it doesn't, it's refused, along with the whole list that it's in. A typed number that's out
@@ -85,12 +89,15 @@ of range is refused too.
   that a view is given the right tariff and town, or puts a figure in the right place.
 - The made-up town itself, today's price and fee, and the highest price and fee that can be set.
 - That the lots which staggered timers draw spread the runs out. The proofs take those lots as given.
-- Dragging, undo, keeping things in the browser, and which names count as the same. test/crash.py
-  kills a real browser, to see that saved tariffs outlast that.
+- Dragging, undo, and which names count as the same.
+- Keeping things in the browser. Two tabs save, replace and delete at random while storage fills and
+  empties, and have to list just what was kept. test/crash.py kills a real browser, to see that saved
+  tariffs outlast that.
 
 Page tests read the figures and charts back, and compare them with a slow, separate model in
 site/src/model.tests. They do so on the examples and on 60 random tariffs and towns, with and without
-staggered timers. The model takes the page's own households, and their lots.
+staggered timers, where they compare the verdict too. The model takes the page's own households, and
+their lots.
 
 ## What the page assumes
 

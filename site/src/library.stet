@@ -27,7 +27,13 @@ var last_opened = ""
 live is_current = @stored.found is not none or @stored.is_unreadable
 
 pub live shelf = if @is_current { @stored.value } else { @stored_earlier.value }
-pub live is_unreadable = if @is_current { @stored.is_unreadable } else { @stored_earlier.is_unreadable }
+
+pub live is_unreadable = if @is_current {
+  @stored.is_unreadable
+} else {
+  @stored_earlier.is_unreadable
+}
+
 pub live all: List<Named> = @shelf.saved.reversed() + examples.all
 
 live matching = @all.filter(named => named.tariff == workbench.tariff).map(named => named.name)
