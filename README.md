@@ -2,7 +2,7 @@
 
 Design a time-of-use electricity tariff for 600 made-up Italian households, and watch them move
 their washing and car charging. The page shows whether the evening peak flattens or a new one
-appears, what happens to revenue, and who saves.
+appears, what happens to revenue and the margin, and who saves.
 
 It's written in Stet, whose pages are experimental, and has only been tried in Chromium. There's no
 server, and what you save stays in your browser.
@@ -17,9 +17,19 @@ server, and what you save stays in your browser.
   to **paint** it onto any hours. Escape abandons a drag, and Ctrl+Z undoes one. On a handle, the
   arrow keys resize, and with Shift they move.
 - Set the prices and the fixed fee. **Break even by adjusting** makes one of them follow the others,
-  so that revenue stays at today's, to the nearest cent of fee or tenth of a cent of price. Of two
-  settings that come equally near, it takes the lower.
+  so that revenue or the margin stays at today's, to the nearest cent of fee or tenth of a cent of
+  price. Of two settings that come equally near, it takes the lower.
+- **Hold at today's** chooses between those two, and at first it's revenue. The choice is undone, and
+  kept over a reload, with the tariff. Opening a tariff stops the following, but leaves this choice.
 - Change how many households are flexible, have cars or stagger their timers.
+- Under **Costs and margin**, type what power costs in each hour, from 0 to 80c a kWh in tenths, and
+  what the day's peak costs, from 0 to 500 whole euros a year for each kW. Like the town's settings,
+  the costs outlast a reload and apply to every tariff. They aren't saved with one, and Undo leaves
+  them alone. A number that's holding the margin follows them.
+- The 24 hours' costs can be pasted together, from 00:00 on, with tabs, spaces, semicolons or line
+  breaks between them. A decimal comma counts as a point, and each is rounded to a tenth, halves up.
+  Unless there are exactly 24 numbers, all in range before rounding, the page changes nothing and says
+  why.
 - Point at the demand chart, tap it, or tab to it and use the arrow keys, to read any quarter of an
   hour.
 - Pick a dot under **Who saves** to see that household's day, and why each run moved or stayed.
@@ -102,7 +112,15 @@ their lots.
 ## What the page assumes
 
 - Today's tariff is a flat 25 cents a kWh and €10 a month. Revenue is the sum of the bills, with no
-  taxes and no cost of supply.
+  taxes.
+- A year's *margin* is revenue, less 365 days of power, less the cost of the day's peak, whenever that
+  falls. It may be negative. Today's margin has today's bills and demand, with the same costs. It goes
+  by unrounded demand, and each figure is rounded only when it's shown, so the three parts of a change
+  may seem to miss it by a euro.
+- With the same bands, prices and fee, the costs never change a move, a bill or the verdict.
+- An hour is *sold below cost* if its price is less than its power's cost. The peak's cost and the
+  fee don't count there. Such hours are named in stretches, by starting hour, so one that passes
+  midnight comes last.
 - A year is one weekday 365 times. Prices change when people use power, and never how much.
 - A flexible household needs to save from 1 to 15 cents before it moves a run. It goes through its
   runs once, the car first, so it may miss a cheaper way to arrange them all together. And the page
