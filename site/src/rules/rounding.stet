@@ -10,7 +10,7 @@ pub fn rounded(amount: Int, unit: Int) -> Int {
 }
 
 // A kilowatt draws this much in a quarter of an hour.
-const watt_hours_per_kilowatt = 250
+pub const watt_hours_per_kilowatt = 250
 
 pub fn whole_kilowatts(watt_hours: Int) -> Int {
   claim if watt_hours >= 0 { result * 1000 - 500 <= watt_hours * 4 < result * 1000 + 500 }

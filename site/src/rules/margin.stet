@@ -1,0 +1,47 @@
+// What the utility has left in a year, once it has paid for the power and for the peak.
+import ./costs { Costs }
+import ./day { Readings }
+import ./outcome { Outcome, Tally }
+
+// `today` is today's margin. The rest are changes from today, so a cost that falls is negative.
+pub type Margin {
+  pub readonly today: Int,
+  pub readonly change: Int,
+  pub readonly revenue: Int,
+  pub readonly power: Int,
+  pub readonly peak: Int,
+}
+  claim @change == @revenue - @power - @peak
+
+pub spec fn exact_margin(revenue: Int, total: Readings, costs: Costs) -> Int {
+  revenue - costs.exact_of_power(total) - costs.exact_of_peak(total)
+}
+
+pub fn Margin.of(outcome: Outcome, costs: Costs) -> Margin {
+  // Each margin has its own bills and demand, and both have the same costs.
+  spec old_revenue = outcome.bills.sum(bill => bill.today)
+  claim result.revenue == outcome.bills.sum(bill => bill.change)
+  claim result.today == exact_margin(old_revenue, outcome.before.total, costs)
+  claim result.today + result.change
+    == exact_margin(old_revenue + result.revenue, outcome.after.total, costs)
+  claim result.power
+    == costs.exact_of_power(outcome.after.total) - costs.exact_of_power(outcome.before.total)
+  claim result.peak
+    == costs.exact_of_peak(outcome.after.total) - costs.exact_of_peak(outcome.before.total)
+
+  // A higher peak never passes for a saving, wherever in the day it falls.
+  claim if outcome.after.peak().watt_hours >= outcome.before.peak().watt_hours { result.peak >= 0 }
+
+  town = Tally.of(outcome.bills)
+  (old_power, old_peak) =
+    (costs.of_power(outcome.before.total), costs.of_peak(outcome.before.total))
+  power = costs.of_power(outcome.after.total) - old_power
+  peak = costs.of_peak(outcome.after.total) - old_peak
+  Margin {
+    today: town.today - old_power - old_peak,
+    change: town.change - power - peak,
+    revenue: town.change,
+    power,
+    peak,
+  }
+}
