@@ -51,7 +51,7 @@ view Page() {
       <div class="editor-column"><Editor/></div>
       <div class="results">
         <section class="panel" aria-labelledby="verdict">
-          <Findings outcome={workbench.outcome}/>
+          <Findings outcome={workbench.outcome} margin={workbench.margin}/>
           <DemandChart outcome={workbench.outcome} tariff={workbench.tariff}/>
         </section>
         <TownControls/>
@@ -104,7 +104,7 @@ view Masthead() {
 view Editor() {
   <section class="panel editor" aria-label="Your tariff">
     <BandClock/>
-    <Glance outcome={workbench.outcome}/>
+    <Glance outcome={workbench.outcome} margin={workbench.margin}/>
     <Prices/>
   </section>
 }

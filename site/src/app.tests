@@ -3,9 +3,10 @@ import random
 import test_tabs { BrowserTab, css, open_tab }
 import ./model
 import ./reading { enter, figure, headline, open_with, peak_cell, plotted }
+import ./rules/costs { Costs }
 import ./rules/examples
 import ./rules/household { Group, Household }
-import ./rules/sketches { draw_assumptions, draw_tariff, tariff_of }
+import ./rules/sketches { draw_assumptions, draw_costs, draw_tariff, tariff_of }
 import ./rules/tariff { Tariff, flat }
 import ./words
 
@@ -92,17 +93,31 @@ fn expect_bills(tab: BrowserTab, usual: [Household], homes: [Household], tariff:
   }
 }
 
+fn expect_margin(
+  tab: BrowserTab,
+  usual: [Household],
+  homes: [Household],
+  tariff: Tariff,
+  costs: Costs,
+) {
+  (before, after) = (model.margin(usual, flat, costs), model.margin(homes, tariff, costs))
+  expect figure(tab, "margin")[1..]
+    == [words.signed_euros(after - before), "from {words.euros(before)} to {words.euros(after)}"]
+}
+
 test "the chart and the figures match the model, on random tariffs and towns" {
   set_time_limit(4m)
   var rng = random.new(u64(each(0..60)))
   tariff = draw_tariff(edit rng)
   assumptions = draw_assumptions(edit rng)
-  tab = open_with(tariff, assumptions: assumptions)
+  costs = draw_costs(edit rng)
+  tab = open_with(tariff, assumptions: assumptions, costs: costs)
   usual = model.usual_homes(assumptions)
   homes = usual.map(home => model.shifted(home, tariff))
   expect_layers(tab, usual, homes)
   expect_peaks(tab, model.demand(homes))
   expect_bills(tab, usual, homes, tariff)
+  expect_margin(tab, usual, homes, tariff, costs)
   expect (headline(tab), peak_cell(tab)[1])
     == model.verdict(model.demand(usual), model.demand(homes), homes != usual)
 }
@@ -175,8 +190,9 @@ test "the page fits any window, and a narrow one has the verdict by the clock" {
     expect not tab.overflows_horizontally(css("html"))
     tab.hover(css(".small-print"))
     expect not tab.bounding_box(css(".editor")).overlaps(tab.bounding_box(css("#comparison")))
-    expect tab.is_visible("A new peak appears at 22:15, higher than today's. Revenue: −3.1%.")
-      == (width < 900)
+    expect tab.is_visible(
+      "A new peak appears at 22:15, higher than today's. Revenue: −3.1%. Margin: −€17,572."
+    ) == (width < 900)
   }
 }
 

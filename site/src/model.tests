@@ -1,6 +1,7 @@
 // A slow, plain model of the town, which the page's figures are compared with. It takes the same
 // households and the lots that their staggered timers draw, but shares none of the code that moves,
-// meters or bills them, or that gives the verdict.
+// meters or bills them, or that gives the verdict or the margin.
+import ./rules/costs { Costs }
 import ./rules/household { Household }
 import ./rules/shifting { lot }
 import ./rules/tariff { Tariff }
@@ -32,6 +33,21 @@ pub fn bill(home: Household, tariff: Tariff) -> Int {
   }
 
   total
+}
+
+// What 365 days of power cost. Each hour's watt-hours are bought at its own cost.
+pub fn power_cost(homes: [Household], costs: Costs) -> Int {
+  hourly = demand(homes).chunks(4).map(readings => readings.sum())
+  365 * List.filled_by(24, hour => hourly[hour] * costs.power[hour].units).sum()
+}
+
+pub fn peak_cost(homes: [Household], costs: Costs) -> Int {
+  watts = demand(homes).map(reading => reading * 4).max() else 0
+  watts * costs.peak * 1_000_000 / 1000
+}
+
+pub fn margin(homes: [Household], tariff: Tariff, costs: Costs) -> Int {
+  homes.sum(home => bill(home, tariff)) - power_cost(homes, costs) - peak_cost(homes, costs)
 }
 
 // Tries each run at every time that's allowed, and works out the whole bill afresh for each.

@@ -1,14 +1,20 @@
 // Ways for page tests to read back what's drawn, and to find their way round the clock.
 import json
 import test_tabs { BrowserTab, css, open_blank_tab }
+import ./rules/costs { Costs }
 import ./rules/tariff { Tariff }
 import ./rules/town { Assumptions }
 
-// Opens the page as if it had been left with this tariff and town.
-pub fn open_with(tariff: Tariff, assumptions: Assumptions = Assumptions {}) -> BrowserTab {
+// Opens the page as if it had been left with this tariff and town, and any costs.
+pub fn open_with(
+  tariff: Tariff,
+  assumptions: Assumptions = Assumptions {},
+  costs: Costs? = none,
+) -> BrowserTab {
   tab = open_blank_tab()
   tab.store(:local, "draft", `{"tariff":` + json.encode(tariff) + "}")
   tab.store(:local, "assumptions", json.encode(assumptions))
+  if costs is some(chosen) { tab.store(:local, "costs", json.encode(chosen)) }
   tab.visit("/")
   tab
 }

@@ -39,7 +39,10 @@ pub fn setting(lever: Lever, units: Int) -> Text {
   if lever is :fee { "€{Euros.units(units)}" } else { price(Cents.units(units)) }
 }
 
-pub fn euros(micros: Int) -> Text { "€{rounded(micros, micros_per_euro).with_commas()}" }
+pub fn euros(micros: Int) -> Text {
+  whole = rounded(micros, micros_per_euro)
+  "{sign(min(whole, 0))}€{whole.abs().with_commas()}"
+}
 
 pub fn signed_euros(micros: Int) -> Text {
   sign(rounded(micros, micros_per_euro)) + euros(micros.abs())
@@ -89,6 +92,7 @@ expect time(0) == "00:00" and time(83) == "20:45" and time(97) == "00:15"
 expect kilowatts(312_625) == "1,251 kW"
 expect signed_euros(-1_234_500_000) == "−€1,235" and signed_euros(500_000) == "+€1"
 expect signed_euros(-499_999) == "€0"
+expect euros(-1_234_500_000) == "−€1,235" and euros(-499_999) == "€0" and euros(500_000) == "€1"
 expect price(20) == "20c" and price(0) == "0c" and price(12.5) == "12.5c"
 expect cents(49_999) == "4.9c" and cents(999) == "under 0.1c"
 expect percent(2, 3) == "67%"

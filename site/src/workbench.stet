@@ -3,10 +3,12 @@ import json { Json }
 import storage
 import extra/undo
 import ./rules/balance { Balanced }
+import ./rules/costs { first_costs }
 import ./rules/dial { Band, Dial }
 import ./rules/examples
 import ./rules/gesture { Drag }
 import ./rules/lever { Lever }
+import ./rules/margin { Margin }
 import ./rules/outcome { Today }
 import ./rules/tariff { Tariff }
 import ./rules/town { Assumptions }
@@ -30,8 +32,10 @@ var drag: Drag? = none
 
 var residents = town.residents()
 live stored_assumptions = storage.slot("assumptions", Assumptions {})
+live stored_costs = storage.slot("costs", first_costs)
 
 pub live assumptions = @stored_assumptions.value
+pub live costs = @stored_costs.value
 pub live today = Today(town.households(@residents, @assumptions))
 
 live balanced = match @draft.balancer {
@@ -41,6 +45,7 @@ live balanced = match @draft.balancer {
 
 pub live tariff = @balanced.tariff
 pub live outcome = @today.try_tariff(@tariff)
+pub live margin = Margin.of(@outcome, @costs)
 pub live balancer = @draft.balancer
 pub live obstacle = @balanced.obstacle
 pub live is_dragging = @drag is not none

@@ -14,7 +14,7 @@ pub type PeakCost = Int where 0 <= it <= max_peak_cost
 pub data Costs { power: List<PowerCost>, peak: PeakCost } where power.size == day.hours
 pub Costs is Json
 
-pub const first = Costs { power: List.filled_by(day.hours, first_power_cost), peak: 80 }
+pub const first_costs = Costs { power: List.filled_by(day.hours, first_power_cost), peak: 80 }
 
 table first_power_cost(hour: Int) -> PowerCost {
   0..=5   => 10

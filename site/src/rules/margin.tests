@@ -1,3 +1,4 @@
+import ./costs { first_costs }
 import ./outcome { Today }
 import ./sketches { home_with, run_of, tariff_of }
 import ./tariff
@@ -10,7 +11,7 @@ fn one_wash_moved() -> Outcome {
 }
 
 test "a margin is revenue, less a year of power, less the peak" {
-  margin = Margin.of(one_wash_moved(), costs.first)
+  margin = Margin.of(one_wash_moved(), first_costs)
 
   // The day's 11.6 kWh bring in €2.90. The first costs add up to 278c, so the power costs €1.452.
   expect margin.today == 365 * (2_900_000 - 1_452_000) + 120 * euro - 192 * euro
@@ -23,7 +24,7 @@ test "a margin is revenue, less a year of power, less the peak" {
 test "the peak costs by the watt, whenever it falls" {
   var outcome = one_wash_moved()
   outcome.after.total[each(0, 40, 80, 95)] = 601
-  expect Margin.of(outcome, Costs { ..costs.first, peak: 500 }).peak == 2 * euro
+  expect Margin.of(outcome, Costs { ..first_costs, peak: 500 }).peak == 2 * euro
 }
 
 test "a margin may be negative" {
@@ -32,5 +33,5 @@ test "a margin may be negative" {
     == 365 * (2_900_000 - 9_280_000) + 120 * euro - 1200 * euro
 }
 
-expect Margin.of(Today([]).try_tariff(tariff.flat), costs.first)
+expect Margin.of(Today([]).try_tariff(tariff.flat), first_costs)
   == Margin { today: 0, change: 0, revenue: 0, power: 0, peak: 0 }

@@ -1,5 +1,6 @@
 // Short ways for tests to write their data.
 import random { Rng }
+import ./costs { Costs }
 import ./day { Hour }
 import ./dial { Band, Dial, Stretch }
 import ./household { Household }
@@ -69,5 +70,13 @@ pub fn draw_assumptions(edit rng: Rng) -> Assumptions {
     flexible: 5 * rng.between(0, 20),
     with_cars: 5 * rng.between(0, 20),
     is_staggered: rng.chance(0.5),
+  }
+}
+
+pub fn draw_costs(edit rng: Rng) -> Costs {
+  highest = if rng.chance(0.5) { 300 } else { 800 }
+  Costs {
+    power: List.filled_by(day.hours, _ => Cents.units(rng.between(0, highest))),
+    peak: rng.between(0, 500),
   }
 }

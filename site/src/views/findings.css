@@ -21,7 +21,7 @@ h2 :global(svg) {
 .verdict-second_peak, .verdict-new_lower_peak, .verdict-new_equal_peak { --tone: var(--warning) }
 .verdict-higher_evening, .verdict-new_higher_peak { --tone: var(--destructive) }
 
-.figures { display: grid; grid-template-columns: repeat(4, 1fr); gap: 1rem; margin: 0 }
+.figures { display: grid; grid-template-columns: 13fr 13fr 14fr 18fr 13fr; gap: 0.6rem; margin: 0 }
 .figures > div { padding-left: 0.85rem; border-left: 2px solid var(--border) }
 dt, dd { margin: 0; font-size: 0.82rem; color: var(--trend, var(--muted-foreground)) }
 
@@ -36,14 +36,21 @@ dt, dd { margin: 0; font-size: 0.82rem; color: var(--trend, var(--muted-foregrou
 
 .figure small { font-size: 0.9rem; font-weight: 400 }
 
-@media (width < 1100px) {
-  .figures { grid-template-columns: 1fr 1fr }
+/* However many rows there are, the margin stays beside revenue. */
+@media (width < 1360px) {
+  .figures { grid-template-columns: repeat(3, 1fr) }
   .figure { font-size: 1.35rem }
+  #savers { grid-area: 1 / 3 }
+}
+
+@media (width < 600px), (900px <= width < 1100px) {
+  .figures { grid-template-columns: 1fr 1fr }
+  #savers { grid-area: auto / span 2 }
 }
 
 /* Its height is fixed, so that the sliders below it stay under the finger. */
 #glance {
-  height: 3.2rem;
+  height: 4.6rem;
   align-content: center;
   padding-inline: 0.7rem;
   border-radius: 0.6rem;
@@ -52,6 +59,8 @@ dt, dd { margin: 0; font-size: 0.82rem; color: var(--trend, var(--muted-foregrou
   font-weight: 600;
   text-align: center;
 }
+
+#glance span { white-space: nowrap }
 
 @media (width >= 900px) {
   #glance { display: none }

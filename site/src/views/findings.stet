@@ -1,9 +1,10 @@
-// The answer in a sentence, and the four figures behind it.
+// The answer in a sentence, and the five figures behind it.
 import icons { Icon }
+import ../rules/margin { Margin }
 import ../rules/outcome { Outcome, Tally, peak_trend, trend_of }
 import ../words
 
-pub view Findings(outcome: Outcome) {
+pub view Findings(outcome: Outcome, margin: Margin) {
   live old_peak = outcome.before.peak().watt_hours
   live old_evening = outcome.before.evening_peak().watt_hours
   live peak = outcome.after.peak()
@@ -31,15 +32,14 @@ pub view Findings(outcome: Outcome) {
       after={@peak.watt_hours}
     />
     <div id="revenue">
-      <dt>
-        match trend_of(@town.change) {
-          :up => "Revenue gained a year"
-          :level => "Revenue unchanged"
-          :down => "Revenue lost a year"
-        }
-      </dt>
+      <dt>{gained_or_lost("Revenue", @town.change)}</dt>
       <dd class="figure">{words.signed_euros(@town.change)}</dd>
       <dd>"{words.signed_percent(@town.change, @town.today)} on {words.euros(@town.today)}"</dd>
+    </div>
+    <div id="margin">
+      <dt>{gained_or_lost("Margin", margin.change)}</dt>
+      <dd class="figure">{words.signed_euros(margin.change)}</dd>
+      <dd>"from {words.euros(margin.today)} to {words.euros(margin.today + margin.change)}"</dd>
     </div>
     <div id="savers">
       <dt>"Households that save"</dt>
@@ -49,12 +49,21 @@ pub view Findings(outcome: Outcome) {
   </dl>
 }
 
+fn gained_or_lost(what: Str, change: Int) -> Text {
+  match trend_of(change) {
+    :up => "{what} gained a year"
+    :level => "{what} unchanged"
+    :down => "{what} lost a year"
+  }
+}
+
 // On a phone the findings are out of sight while the tariff is edited, so this goes by the clock.
-pub view Glance(outcome: Outcome) {
+pub view Glance(outcome: Outcome, margin: Margin) {
   town = Tally.of(outcome.bills)
 
   <p id="glance" class="verdict-{outcome.verdict().name}">
-    "{words.headline(outcome)} Revenue: {words.signed_percent(town.change, town.today)}."
+    "{words.headline(outcome)} Revenue: {words.signed_percent(town.change, town.today)}. "
+    <span>"Margin: {words.signed_euros(margin.change)}."</span>
   </p>
 }
 

@@ -1,6 +1,6 @@
 import csv
 import test_tabs { BrowserTab, css }
-import ../reading { enter, headline, open_with, peak_cell }
+import ../reading { enter, figure, headline, open_with, peak_cell }
 import ../rules/examples
 import ../rules/town { Assumptions }
 
@@ -74,5 +74,32 @@ test "a new peak is compared with today's in whole kilowatts" {
       == "{note}, 22:15"
     expect tab.count(css("#day-peak .trend-up")) == Int(height == "higher than")
     expect tab.count(css("#day-peak .trend-down")) == Int(height == "lower than")
+  }
+}
+
+test "the margin is gained, lost or unchanged, whatever revenue does" {
+  tab = open_example("Gentle nudge", Assumptions {})
+  expect figure(tab, "revenue")[..2] == ["Revenue lost a year", "−€3,239"]
+  expect figure(tab, "margin") == ["Margin gained a year", "+€27,750", "from €248,471 to €276,221"]
+  tab.type("Open a tariff", "Cheap nights")
+  expect figure(tab, "margin") == ["Margin lost a year", "−€17,572", "from €248,471 to €230,899"]
+  tab.type("Open a tariff", "Today's flat price")
+  expect figure(tab, "margin") == ["Margin unchanged", "€0", "from €248,471 to €248,471"]
+}
+
+test "staggered timers can turn the margin round, and leave revenue as it was" {
+  tab = open_example("Cheap nights", staggered(60))
+  expect (figure(tab, "revenue")[1], figure(tab, "margin")[1]) == ("−€17,693", "+€17,301")
+}
+
+test "the margin is beside revenue, and the phone's line has room for it" {
+  tab = open_example("Gentle nudge", staggered(100))
+  for width in [340, 390, 768, 910, 1100, 1440] {
+    tab.resize(width, 800)
+    expect tab.bounding_box(css("#margin")).y == tab.bounding_box(css("#revenue")).y
+    if width < 900 {
+      (line, last) = (tab.bounding_box(css("#glance")), tab.bounding_box(css("#glance span")))
+      expect last.y + last.height <= line.y + line.height
+    }
   }
 }
