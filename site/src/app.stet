@@ -15,6 +15,7 @@ import ./views/findings { Findings, Glance }
 import ./views/one_home { OneHome }
 import ./views/prices { Prices }
 import ./views/saving { SaveButton, TariffPicker }
+import ./views/supply { Supply }
 import ./views/who_saves { WhoSaves }
 import ./workbench
 
@@ -55,6 +56,7 @@ view Page() {
           <DemandChart outcome={workbench.outcome} tariff={workbench.tariff}/>
         </section>
         <TownControls/>
+        <Supply/>
         <WhoSaves chosen={edit @chosen}/>
         <OneHome usual={workbench.today.homes[@chosen]} tariff={workbench.tariff}/>
       </div>

@@ -2,7 +2,7 @@
 import random
 import test_tabs { BrowserTab, css, open_tab }
 import ./model
-import ./reading { enter, figure, headline, open_with, peak_cell, plotted }
+import ./reading { enter, figure, headline, margin_parts, open_with, peak_cell, plotted }
 import ./rules/costs { Costs }
 import ./rules/examples
 import ./rules/household { Group, Household }
@@ -103,6 +103,13 @@ fn expect_margin(
   (before, after) = (model.margin(usual, flat, costs), model.margin(homes, tariff, costs))
   expect figure(tab, "margin")[1..]
     == [words.signed_euros(after - before), "from {words.euros(before)} to {words.euros(after)}"]
+  expect margin_parts(tab)
+    == [
+      homes.sum(home => model.bill(home, tariff)) - usual.sum(home => model.bill(home, flat)),
+      model.power_cost(homes, costs) - model.power_cost(usual, costs),
+      model.peak_cost(homes, costs) - model.peak_cost(usual, costs),
+      after - before,
+    ].map(words.signed_euros)
 }
 
 test "the chart and the figures match the model, on random tariffs and towns" {

@@ -29,6 +29,9 @@ pub fn plotted(tab: BrowserTab, selector: Str) -> List<Int> {
 
 pub fn figure(tab: BrowserTab, id: Str) -> List<Text> { tab.texts(css("#{id} > *")) }
 
+// The changes in revenue, in the cost of power, in the cost of the peak and in the margin.
+pub fn margin_parts(tab: BrowserTab) -> List<Text> { tab.texts(css("#margin-parts dd")) }
+
 // The initial of each hour's band, as the clock colors it.
 pub fn bands(tab: BrowserTab) -> Text {
   classes = List.filled_by(

@@ -3,7 +3,8 @@ import json { Json }
 import storage
 import extra/undo
 import ./rules/balance { Balanced }
-import ./rules/costs { first_costs }
+import ./rules/costs { Costs, PeakCost, PowerCost, first_costs }
+import ./rules/day { Hour }
 import ./rules/dial { Band, Dial }
 import ./rules/examples
 import ./rules/gesture { Drag }
@@ -53,6 +54,13 @@ pub live can_undo = @history.can_undo()
 pub live can_redo = @history.can_redo()
 
 pub fn assume(chosen: Assumptions) { @stored_assumptions.set(chosen) }
+
+// The costs aren't part of the draft, so Undo leaves them alone.
+pub fn set_costs(chosen: Costs) { @stored_costs.set(chosen) }
+
+pub fn set_power_cost(hour: Hour, cost: PowerCost) { @stored_costs.change(it => it.power[hour] = cost) }
+
+pub fn set_peak_cost(cost: PeakCost) { @stored_costs.change(it => it.peak = cost) }
 
 pub fn set_dial(dial: Dial) {
   change_to(Draft { ..@draft, tariff: Tariff { ..@draft.tariff, dial } })

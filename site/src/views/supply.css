@@ -1,0 +1,31 @@
+dl { display: grid; grid-template-columns: repeat(4, 1fr); gap: 0.6rem; margin: 0 }
+dl > div { padding-left: 0.85rem; border-left: 2px solid var(--border) }
+dl > .total { border-color: var(--foreground) }
+dt { color: var(--muted-foreground); font-size: 0.82rem }
+dd { margin: 0; font-size: 1.15rem; font-weight: 650; font-variant-numeric: tabular-nums }
+
+fieldset { display: block; min-width: 0; margin: 0; padding: 0; border: 0 }
+legend { margin-bottom: 0.4rem; padding: 0; font-weight: 600 }
+.hours { display: grid; grid-template-columns: repeat(12, minmax(0, 1fr)); gap: 0.4rem }
+.hours label { gap: 0; color: var(--muted-foreground); font-size: 0.75rem; text-align: center }
+
+.amount {
+  width: 100%;
+  min-width: 0;
+  min-height: 1.9rem;
+  padding: 0 0.2rem;
+  color: var(--foreground);
+  font-variant-numeric: tabular-nums;
+  text-align: center;
+}
+
+.amount:invalid { outline: 2px solid var(--destructive) }
+
+.peak { display: flex; align-items: center; gap: 0.6rem }
+.peak strong { white-space: nowrap }
+.peak .amount { flex: none; width: 3.6rem }
+
+@media (width < 700px), (900px <= width < 1200px) {
+  dl { grid-template-columns: 1fr 1fr }
+  .hours { grid-template-columns: repeat(6, minmax(0, 1fr)) }
+}

@@ -1,0 +1,84 @@
+// What the utility pays to supply the town, and what the tariff does to that.
+import widgets/toasts
+import ../rules/costs { PeakCost, PowerCost, first_costs, max_peak_cost, max_power_cost }
+import ../rules/day { Hour }
+import ../rules/margin { Margin }
+import ../rules/tariff { Cents }
+import ../words
+import ../workbench
+
+pub view Supply() {
+  <section id="costs" class="panel">
+    <header>
+      <hgroup>
+        <h2>"Costs and margin"</h2>
+        <p>
+          "The margin is revenue, less what the utility pays to supply the town. These costs apply to every tariff."
+        </p>
+      </hgroup>
+      <button on.click={workbench.set_costs(first_costs)}>"Restore the first costs"</button>
+    </header>
+    <Parts margin={workbench.margin}/>
+    <fieldset>
+      <legend>"Power, in cents a kWh"</legend>
+      <div class="hours">
+        for hour, cost in workbench.costs.power key hour { <PowerField hour={hour} cost={cost}/> }
+      </div>
+    </fieldset>
+    <PeakField cost={workbench.costs.peak}/>
+  </section>
+}
+
+view Parts(margin: Margin) {
+  <dl id="margin-parts">
+    <div><dt>"Change in revenue"</dt><dd>{words.signed_euros(margin.revenue)}</dd></div>
+    <div><dt>"Change in power's cost"</dt><dd>{words.signed_euros(margin.power)}</dd></div>
+    <div><dt>"Change in the peak's cost"</dt><dd>{words.signed_euros(margin.peak)}</dd></div>
+    <div class="total"><dt>"Change in margin"</dt><dd>{words.signed_euros(margin.change)}</dd></div>
+  </dl>
+}
+
+view PowerField(hour: Hour, cost: Cents) {
+  live name = "Cost at {words.time(hour * 4)}"
+
+  fn enter(typed: Cents) {
+    if PowerCost.of(typed) is some(allowed) {
+      workbench.set_power_cost(hour, allowed)
+    } else {
+      toasts.show("{@name} can be from 0 to {words.price(max_power_cost)}.", kind: :warning)
+    }
+  }
+
+  <label>
+    {words.time(hour * 4)}
+    <input
+      class="amount"
+      inputmode="decimal"
+      aria-label={@name}
+      value={cost}
+      on.change={enter(value)}
+    />
+  </label>
+}
+
+view PeakField(cost: Int) {
+  fn enter(typed: Int) {
+    if PeakCost.of(typed) is some(allowed) {
+      workbench.set_peak_cost(allowed)
+    } else {
+      toasts.show("Peak cost can be from 0 to €{max_peak_cost}.", kind: :warning)
+    }
+  }
+
+  <label class="peak">
+    <strong>"Peak cost"</strong>
+    <input
+      class="amount"
+      inputmode="numeric"
+      aria-label="Peak cost"
+      value={cost}
+      on.change={enter(value)}
+    />
+    <small>"€ a year for each kW of the day's peak"</small>
+  </label>
+}
