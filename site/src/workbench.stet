@@ -60,6 +60,8 @@ pub fn set_costs(chosen: Costs) { @stored_costs.set(chosen) }
 
 pub fn set_power_cost(hour: Hour, cost: PowerCost) { @stored_costs.change(it => it.power[hour] = cost) }
 
+pub fn set_power_costs(power: List<PowerCost>) { @stored_costs.change(it => it.power = power) }
+
 pub fn set_peak_cost(cost: PeakCost) { @stored_costs.change(it => it.peak = cost) }
 
 pub fn set_dial(dial: Dial) {

@@ -21,6 +21,8 @@ legend { margin-bottom: 0.4rem; padding: 0; font-weight: 600 }
 
 .amount:invalid { outline: 2px solid var(--destructive) }
 
+.paste { width: 100%; margin-top: 0.6rem }
+
 .peak { display: flex; align-items: center; gap: 0.6rem }
 .peak strong { white-space: nowrap }
 .peak .amount { flex: none; width: 3.6rem }

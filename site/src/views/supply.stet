@@ -3,6 +3,7 @@ import widgets/toasts
 import ../rules/costs { PeakCost, PowerCost, first_costs, max_peak_cost, max_power_cost }
 import ../rules/day { Hour }
 import ../rules/margin { Margin }
+import ../rules/pasting { Refusal }
 import ../rules/tariff { Cents }
 import ../words
 import ../workbench
@@ -24,9 +25,43 @@ pub view Supply() {
       <div class="hours">
         for hour, cost in workbench.costs.power key hour { <PowerField hour={hour} cost={cost}/> }
       </div>
+      <input
+        class="paste"
+        aria-label="Paste all 24 costs"
+        placeholder="Or paste all 24 here, from 00:00 on"
+        value=""
+        on.paste={paste(event)}
+        on.change={use_all(value)}
+      />
     </fieldset>
     <PeakField cost={workbench.costs.peak}/>
   </section>
+}
+
+fn paste(event: TextEvent) {
+  event.prevent_default()
+  use_all(event.text)
+}
+
+fn use_all(text: Str) {
+  power = pasting.power_costs(text) catch refusal {
+    toasts.show("{explain(refusal)} Nothing was changed.", kind: :warning)
+    return
+  }
+
+  workbench.set_power_costs(power)
+}
+
+fn explain(refusal: Refusal) -> Text {
+  match refusal {
+    :not_a_number(entry) => "{quoted(entry)} isn't a number."
+    :out_of_range(entry) => "{quoted(entry)} isn't from 0 to {words.price(max_power_cost)}."
+    :wrong_count(count) => "That has {count.with_noun("number", "numbers")}, and a day needs 24."
+  }
+}
+
+fn quoted(entry: Str) -> Text {
+  if entry.char_count() > 30 { "“{entry.first_chars(30)}…”" } else { "“{entry}”" }
 }
 
 view Parts(margin: Margin) {
@@ -56,6 +91,7 @@ view PowerField(hour: Hour, cost: Cents) {
       inputmode="decimal"
       aria-label={@name}
       value={cost}
+      on.paste={if pasting.entries(event.text).size > 1 { paste(event) }}
       on.change={enter(value)}
     />
   </label>

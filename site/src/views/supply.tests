@@ -1,5 +1,5 @@
 import json
-import test_tabs { BrowserTab, css, open_blank_tab, open_tab }
+import test_tabs { BrowserTab, css, open_blank_tab, open_tab, wait }
 import ../reading { enter, figure, headline, margin_parts, open_with, plotted }
 import ../rules/costs { Costs }
 import ../rules/examples
@@ -102,4 +102,58 @@ test "stored costs that are damaged give way to the first ones" {
   tab.store(:local, "costs", whole.replace_first(part, damage))
   tab.reload()
   expect fields(tab) == at_first
+}
+
+test "24 costs can be pasted into their own field or an hour's, and the peak's stays" {
+  tab = gentle_nudge()
+  tab.paste(each("Paste all 24 costs", "Cost at 00:00"), "12,45\n".repeat(24))
+  expect fields(tab) == "12.5 ".repeat(24) + "80" and tab.value("Paste all 24 costs") == ""
+  expect figure(tab, "margin")[2] == "from €268,327 to €277,395"
+  enter(tab, "Peak cost", "200")
+  tab.paste("Cost at 05:00", List.filled_by(24, hour => "{hour}").join("\t"))
+  tab.reload()
+  expect fields(tab) == List.filled_by(24, hour => "{hour}.0 ").join("") + "200"
+}
+
+test "one number that's pasted into an hour is as good as typed" {
+  tab = gentle_nudge()
+  tab.type("Cost at 20:00", "")
+  tab.paste("Cost at 20:00", "40")
+  tab.press("enter")
+  expect figure(tab, "margin")[1] == "+€39,824"
+}
+
+test "24 costs that a phone's keyboard puts in, with no paste event, are read too" {
+  tab = gentle_nudge()
+  enter(tab, "Paste all 24 costs", "12,45; ".repeat(24))
+  expect fields(tab) == "12.5 ".repeat(24) + "80" and tab.value("Paste all 24 costs") == ""
+}
+
+test "a bad paste changes nothing, and says why" {
+  set_time_limit(120s)
+  tab = gentle_nudge()
+  field = each("Paste all 24 costs", "Cost at 00:00")
+  for (rest, reason) in [
+    ("", "That has 23 numbers, and a day needs 24."),
+    ("12 12", "That has 25 numbers, and a day needs 24."),
+    ("80,01", "“80,01” isn't from 0 to 80c."),
+    ("-1", "“-1” isn't from 0 to 80c."),
+    ("n/a", "“n/a” isn't a number."),
+  ] {
+    tab.paste(field, "12\n".repeat(20) + rest + "\n12".repeat(3))
+    expect tab.screen().contains("{reason} Nothing was changed.")
+    wait(10s)
+  }
+
+  expect fields(tab) == at_first and figure(tab, "margin")[1] == "+€27,750"
+}
+
+test "costs of 30c make both margins negative, and costs of nothing leave just revenue" {
+  tab = gentle_nudge()
+  tab.paste("Paste all 24 costs", "30 ".repeat(24))
+  expect figure(tab, "margin") == ["Margin gained a year", "+€9,068", "from −€83,485 to −€74,417"]
+  expect margin_parts(tab)[1] == "€0"
+  tab.paste("Paste all 24 costs", "0 ".repeat(24))
+  enter(tab, "Peak cost", "0")
+  expect figure(tab, "margin")[..2] == ["Margin lost a year", "−€3,239"]
 }
