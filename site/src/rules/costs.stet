@@ -1,8 +1,9 @@
 // What the utility pays to supply the town. Like bills, costs are counted in millionths of a euro.
 import json { Json }
-import ./day { Readings }
+import ./day { Hour, Readings }
+import ./dial { Band, Dial, Stretch }
 import ./rounding { watt_hours_per_kilowatt }
-import ./tariff { Cents, days_per_year, micros_per_euro }
+import ./tariff { Cents, Tariff, days_per_year, micros_per_euro }
 
 pub const max_power_cost: Cents = 80
 pub const max_peak_cost = 500
@@ -49,4 +50,20 @@ pub fn Costs.of_peak(self, total: Readings) -> Int {
 
   highest = total.max() else panic("a day has readings")
   highest * @peak * (micros_per_euro / watt_hours_per_kilowatt)
+}
+
+// The hours that a tariff sells below cost, by starting hour. A stretch here may cross the tariff's
+// bands, so its own band means nothing.
+pub fn Costs.stretches_above(self, charged: Tariff) -> List<Stretch> {
+  claim every hour: Hour {
+    (any stretch in result { stretch.covers(hour) })
+      == (charged.quoted_rates()[hour * 4] < @power[hour].units)
+  }
+
+  // A dial already joins hours that are alike, even past midnight, so they're marked on one.
+  marks = List.filled_by(day.hours, hour => {
+    if charged.price(charged.dial.bands[hour]) < @power[hour] { Band.peak } else { Band.day }
+  })
+
+  Dial { bands: marks }.stretches().filter(stretch => stretch.band is :peak)
 }

@@ -4,17 +4,6 @@
   margin: 1.6rem 0.4rem 1rem 3.6rem;
 }
 
-.gridline { position: absolute; inset-inline: 0; border-top: 1px solid var(--border) }
-
-.gridline span {
-  position: absolute;
-  right: calc(100% + 0.4rem);
-  translate: 0 -50%;
-  color: var(--muted-foreground);
-  font-size: 0.75rem;
-  white-space: nowrap;
-}
-
 .flag {
   position: absolute;
   margin-bottom: 0.3rem;

@@ -55,9 +55,7 @@ pub view DemandChart(outcome: Outcome, tariff: Tariff) {
   >
     <plot.Bands tariff={tariff}/>
     for level in grid_step..@top by grid_step {
-      <div class="gridline" style.bottom="{height(level)}%">
-        <span>{words.kilowatts(level)}</span>
-      </div>
+      <plot.Gridline height={height(level)} label={words.kilowatts(level)}/>
     }
     <plot.Layers
       before={outcome.before.total}

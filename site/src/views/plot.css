@@ -30,5 +30,16 @@ path { transition: d 0.3s ease-out }
   .tint b { visibility: hidden }
 }
 
+.gridline { position: absolute; inset-inline: 0; border-top: 1px solid var(--border) }
+
+.gridline span {
+  position: absolute;
+  right: calc(100% + 0.4rem);
+  translate: 0 -50%;
+  color: var(--muted-foreground);
+  font-size: 0.75rem;
+  white-space: nowrap;
+}
+
 .axis { position: absolute; inset: 100% 0 auto; color: var(--muted-foreground); font-size: 0.75rem }
 .axis span { position: absolute; top: 0.25rem; translate: -50% }

@@ -1,5 +1,5 @@
-// The parts that the town's chart and a household's have in common. Shapes are drawn in the meter's
-// own units and stretched to fit, and the words are HTML, so that they keep their size on a phone.
+// The parts that the charts of a day have in common. Shapes are drawn in their own units and
+// stretched to fit, and the words are HTML, so that they keep their size on a phone.
 import ../rules/day { Readings }
 import ../rules/demand { Demand }
 import ../rules/tariff { Tariff }
@@ -9,7 +9,7 @@ import ../words
 pub fn across(quarters: Int) -> F64 { (F64(quarters) * 100.0 / F64(day.quarters)).round_to(3) }
 
 // Outlines the readings with a step for each. Up is negative in SVG.
-fn steps(readings: Readings) -> Text {
+pub fn steps(readings: Readings) -> Text {
   var path = "M0 {-readings[0]}"
   for quarter, reading in readings { path.add("V{-reading}H{quarter + 1}") }
   path
@@ -56,6 +56,11 @@ pub fn cut_at_midnight(start: Int, length: Int) -> List<(Int, Int)> {
 
 expect cut_at_midnight(88, 36) == [(88, 8), (0, 28)]
 expect cut_at_midnight(88, 8) == [(88, 8)]
+
+// `height` is how far up the chart it is, in percent.
+pub view Gridline(height: F64, label: Str) {
+  <div class="gridline" style.bottom="{height}%"><span>{label}</span></div>
+}
 
 pub view TimeAxis() {
   <div class="axis" aria-hidden="true">

@@ -7,14 +7,13 @@ dd { margin: 0; font-size: 1.15rem; font-weight: 650; font-variant-numeric: tabu
 fieldset { display: block; min-width: 0; margin: 0; padding: 0; border: 0 }
 legend { margin-bottom: 0.4rem; padding: 0; font-weight: 600 }
 .hours { display: grid; grid-template-columns: repeat(12, minmax(0, 1fr)); gap: 0.4rem }
-.hours label { gap: 0; color: var(--muted-foreground); font-size: 0.75rem; text-align: center }
+.hours label { gap: 0; text-align: center }
 
 .amount {
   width: 100%;
   min-width: 0;
   min-height: 1.9rem;
   padding: 0 0.2rem;
-  color: var(--foreground);
   font-variant-numeric: tabular-nums;
   text-align: center;
 }

@@ -7,6 +7,7 @@ import ../rules/pasting { Refusal }
 import ../rules/tariff { Cents }
 import ../words
 import ../workbench
+import ./cost_chart { CostChart }
 
 pub view Supply() {
   <section id="costs" class="panel">
@@ -20,6 +21,7 @@ pub view Supply() {
       <button on.click={workbench.set_costs(first_costs)}>"Restore the first costs"</button>
     </header>
     <Parts margin={workbench.margin}/>
+    <CostChart costs={workbench.costs} tariff={workbench.tariff}/>
     <fieldset>
       <legend>"Power, in cents a kWh"</legend>
       <div class="hours">
@@ -67,8 +69,8 @@ fn quoted(entry: Str) -> Text {
 view Parts(margin: Margin) {
   <dl id="margin-parts">
     <div><dt>"Change in revenue"</dt><dd>{words.signed_euros(margin.revenue)}</dd></div>
-    <div><dt>"Change in power's cost"</dt><dd>{words.signed_euros(margin.power)}</dd></div>
-    <div><dt>"Change in the peak's cost"</dt><dd>{words.signed_euros(margin.peak)}</dd></div>
+    <div><dt>"Change in power cost"</dt><dd>{words.signed_euros(margin.power)}</dd></div>
+    <div><dt>"Change in peak cost"</dt><dd>{words.signed_euros(margin.peak)}</dd></div>
     <div class="total"><dt>"Change in margin"</dt><dd>{words.signed_euros(margin.change)}</dd></div>
   </dl>
 }
@@ -85,7 +87,7 @@ view PowerField(hour: Hour, cost: Cents) {
   }
 
   <label>
-    {words.time(hour * 4)}
+    <small>{words.time(hour * 4)}</small>
     <input
       class="amount"
       inputmode="decimal"
