@@ -45,12 +45,15 @@ pub live open_name: Text? = if @matching.has(@last_opened) {
   @matching.first()
 }
 
-// The saved tariffs are scored by themselves, so that a drag doesn't run them all again.
+// The saved tariffs are tried by themselves, so that neither a drag nor a new cost runs them all
+// again.
+live saved_outcomes = @all.map(named => (named.name, workbench.today.try_tariff(named.tariff)))
+
 live saved_scorecards =
-  @all.map(named => Scorecard.of(named.name, workbench.today.try_tariff(named.tariff)))
+  @saved_outcomes.map(((name, outcome)) => Scorecard.of(name, outcome, workbench.costs))
 
 pub live scorecards: List<Scorecard> = if @open_name is none {
-  [Scorecard.of(no_name, workbench.outcome)] + @saved_scorecards
+  [Scorecard.of(no_name, workbench.outcome, workbench.costs)] + @saved_scorecards
 } else {
   @saved_scorecards
 }

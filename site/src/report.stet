@@ -1,5 +1,6 @@
-// The comparison as a spreadsheet, with each tariff's price for every hour.
+// The comparison as a spreadsheet, with each tariff's price and power's cost for every hour.
 import csv
+import ./rules/costs { Costs }
 import ./rules/rounding { rounded, whole_kilowatts }
 import ./rules/scorecard { Scorecard }
 import ./rules/shelf { unsaved_label }
@@ -10,11 +11,12 @@ import ./words
 pub fn to_csv(
   cards: [Scorecard],
   assumptions: Assumptions,
+  costs: Costs,
   tariff_for: fn(Scorecard) -> Tariff,
 ) -> Text {
   var sheet = csv.Writer.for_people(',', [:words])
   for index, card in cards {
-    cells = results(card) + setting(assumptions) + terms(tariff_for(card))
+    cells = results(card) + setting(assumptions) + terms(tariff_for(card)) + supply(card, costs)
     if index == 0 { sheet.write_row(cells.map(cell => cell.0)) }
     sheet.write_row(cells.map(cell => cell.1))
   }
@@ -50,6 +52,20 @@ fn terms(tariff: Tariff) -> Cells {
   var cells: Cells = [("Fixed fee (€/month)", "{tariff.fee}")]
   for hour, band in tariff.dial.bands {
     cells.push(("{words.time(hour * 4)} (c/kWh)", "{tariff.price(band)}"))
+  }
+
+  cells
+}
+
+fn supply(card: Scorecard, costs: Costs) -> Cells {
+  var cells: Cells = [
+    ("Margin change (€/year)", euros(card.margin)),
+    ("Power cost change (€/year)", euros(card.power_cost)),
+    ("Peak cost change (€/year)", euros(card.peak_cost)),
+    ("Peak cost (€/kW/year)", "{costs.peak}"),
+  ]
+  for hour, cost in costs.power {
+    cells.push(("Cost {words.time(hour * 4)} (c/kWh)", "{cost}"))
   }
 
   cells

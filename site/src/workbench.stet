@@ -58,7 +58,9 @@ pub fn assume(chosen: Assumptions) { @stored_assumptions.set(chosen) }
 // The costs aren't part of the draft, so Undo leaves them alone.
 pub fn set_costs(chosen: Costs) { @stored_costs.set(chosen) }
 
-pub fn set_power_cost(hour: Hour, cost: PowerCost) { @stored_costs.change(it => it.power[hour] = cost) }
+pub fn set_power_cost(hour: Hour, cost: PowerCost) {
+  @stored_costs.change(it => it.power[hour] = cost)
+}
 
 pub fn set_power_costs(power: List<PowerCost>) { @stored_costs.change(it => it.power = power) }
 

@@ -1,6 +1,8 @@
 // What a tariff comes to, in the few numbers that tariffs are compared by.
 import fields
+import ./costs { Costs }
 import ./household { Group }
+import ./margin { Margin }
 import ./outcome { Bill, Outcome, Tally, Today, Verdict }
 import ./tariff { Tariff }
 
@@ -12,6 +14,9 @@ pub data Scorecard {
   peak: Int,
   peak_at: Int,
   revenue: Int,
+  margin: Int,
+  power_cost: Int,
+  peak_cost: Int,
   retirees: GroupScore,
   families: GroupScore,
   night_workers: GroupScore,
@@ -22,24 +27,32 @@ pub Scorecard is fields.Fields
 pub data GroupScore { average: Int, saving: Int, households: Int }
 pub GroupScore is fields.Fields
 
-pub fn Scorecard.of(name: Str, outcome: Outcome) -> Scorecard {
+pub fn Scorecard.of(name: Str, outcome: Outcome, costs: Costs) -> Scorecard {
   claim result.name == name and result.verdict == outcome.verdict()
   claim result.verdict_at == outcome.verdict_at()
   claim outcome.after.total.get(result.peak_at) == result.peak
   claim every reading in outcome.after.total { reading <= result.peak }
   claim result.revenue == outcome.bills.sum(bill => bill.change)
+  claim result.margin == result.revenue - result.power_cost - result.peak_cost
+  claim result.power_cost
+    == costs.exact_of_power(outcome.after.total) - costs.exact_of_power(outcome.before.total)
+  claim result.peak_cost
+    == costs.exact_of_peak(outcome.after.total) - costs.exact_of_peak(outcome.before.total)
   claim result.retirees.sums_up(outcome.bills, :retirees)
   claim result.families.sums_up(outcome.bills, :families)
   claim result.night_workers.sums_up(outcome.bills, :night_workers)
 
-  peak = outcome.after.peak()
+  (peak, margin) = (outcome.after.peak(), Margin.of(outcome, costs))
   Scorecard {
     name,
     verdict: outcome.verdict(),
     verdict_at: outcome.verdict_at(),
     peak: peak.watt_hours,
     peak_at: peak.at,
-    revenue: Tally.of(outcome.bills).change,
+    revenue: margin.revenue,
+    margin: margin.change,
+    power_cost: margin.power,
+    peak_cost: margin.peak,
     retirees: GroupScore.of(Tally.of(outcome.bills_of(:retirees))),
     families: GroupScore.of(Tally.of(outcome.bills_of(:families))),
     night_workers: GroupScore.of(Tally.of(outcome.bills_of(:night_workers))),
@@ -59,9 +72,9 @@ spec fn GroupScore.sums_up(self, bills: [Bill], group: Group) -> Bool {
 }
 
 // Breaking even, the findings and the comparison each work out the revenue, and get one answer.
-pub proof fn revenues_agree(today: Today, tariff: Tariff, name: Str) {
+pub proof fn revenues_agree(today: Today, tariff: Tariff, costs: Costs, name: Str) {
   spec gain = today.exact_gain(tariff)
   claim if today.revenue_change(tariff) returns change { change == gain }
   claim if Tally.of(today.try_tariff(tariff).bills) returns tally { tally.change == gain }
-  claim if Scorecard.of(name, today.try_tariff(tariff)) returns card { card.revenue == gain }
+  claim if Scorecard.of(name, today.try_tariff(tariff), costs) returns card { card.revenue == gain }
 }

@@ -17,6 +17,7 @@ pub view Comparison() {
     data_table.column("name", "Tariff", cell_class: "wrap"),
     data_table.column("peak", "Day's peak"),
     data_table.column("revenue", "Revenue"),
+    data_table.column("margin", "Margin"),
     data_table.column("retirees.average", "Retirees"),
     data_table.column("families.average", "Families"),
     data_table.column("night_workers.average", "Night workers"),
@@ -30,7 +31,7 @@ pub view Comparison() {
       <hgroup>
         <h2>"Compare tariffs"</h2>
         <p>
-          "Each is tried on the town as it's set above. A group's figure is its average change in a year's bill."
+          "Each is tried on the town and costs above. A group's figure is its average change in a year's bill."
         </p>
       </hgroup>
       <button on.click={download()}><Icon name={icons.download}/>"Download CSV"</button>
@@ -51,6 +52,7 @@ fn download() {
   sheet = report.to_csv(
     library.scorecards,
     workbench.assumptions,
+    workbench.costs,
     card => library.find(card.name) else panic("each scorecard has a tariff"),
   )
   Files.download(File([sheet], "tariffs.csv"))
@@ -74,6 +76,7 @@ view Cell(card: Scorecard, field: Str) {
       <b>{words.signed_euros(card.revenue)}</b>
       <small>{words.signed_percent(card.revenue, workbench.today.bills.sum())}</small>
     </div>
+    "margin" => <div class="pair"><b>{words.signed_euros(card.margin)}</b></div>
     "retirees.average" => <GroupCell score={card.retirees}/>
     "families.average" => <GroupCell score={card.families}/>
     "night_workers.average" => <GroupCell score={card.night_workers}/>

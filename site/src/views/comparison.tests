@@ -3,6 +3,7 @@ import json
 import test_tabs { BrowserTab, css, open_tab, wait }
 import ../model
 import ../reading { bands, enter, save_as }
+import ../rules/costs { Costs, first_costs }
 import ../rules/examples { Named }
 import ../rules/household { Group, Household }
 import ../rules/shelf { Shelf }
@@ -16,17 +17,19 @@ fn names(tab: BrowserTab) -> List<Text> {
 }
 
 fn row(tab: BrowserTab, index: Int) -> List<Text> {
-  tab.texts(css("#comparison .pair > *"))[index * 12..(index + 1) * 12]
+  tab.texts(css("#comparison .pair > *"))[index * 13..(index + 1) * 13]
 }
 
 fn changes(usual: [Household], shifted: [Household], tariff: Tariff) -> List<Int> {
   shifted.map(home => model.bill(home, tariff) - model.bill(usual[home.id], flat))
 }
 
-test "each example's figures match the model, on the town as it's set" {
+test "each example's figures match the model, on the town and the costs as they're set" {
   set_time_limit(120s)
   tab = open_tab("/")
   tab.type("Homes with an electric car", "40")
+  enter(tab, "Peak cost", "150")
+  costs = Costs { ..first_costs, peak: 150 }
   usual = model.usual_homes(Assumptions { with_cars: 40 })
   for index, example in examples.all {
     homes = usual.map(home => model.shifted(home, example.tariff))
@@ -35,11 +38,14 @@ test "each example's figures match the model, on the town as it's set" {
     revenue = changes(usual, homes, example.tariff).sum()
     expect shown[4] == words.signed_euros(revenue)
     expect shown[5] == words.signed_percent(revenue, usual.sum(home => model.bill(home, flat)))
+    expect shown[6] == words.signed_euros(
+      model.margin(homes, example.tariff, costs) - model.margin(usual, flat, costs)
+    )
     for group in Group.all {
       amounts = changes(usual, homes.filter(home => home.group == group), example.tariff)
       savers = words.percent(amounts.count(amount => amount <= -500_000), amounts.size)
-      expect shown[6 + Int(group) * 2] == words.signed_euros(amounts.sum() / amounts.size)
-      expect shown[7 + Int(group) * 2] == "{savers} save"
+      expect shown[7 + Int(group) * 2] == words.signed_euros(amounts.sum() / amounts.size)
+      expect shown[8 + Int(group) * 2] == "{savers} save"
     }
   }
 }
@@ -62,7 +68,7 @@ test "the tariff on the clock is compared before it's saved, and only once after
   tab = open_tab("/")
   enter(tab, "Fixed fee", "15")
   unsaved = row(tab, 0)
-  expect (unsaved[0], unsaved[4], unsaved[6]) == ("Unsaved tariff", "+€18,307", "+€18")
+  expect (unsaved[0], unsaved[4], unsaved[7]) == ("Unsaved tariff", "+€18,307", "+€18")
   save_as(tab, "Mine")
   expect names(tab).size == 7 and names(tab)[0] == "Mine" and row(tab, 0)[1..] == unsaved[1..]
 }
@@ -79,10 +85,10 @@ test "one retiree who doesn't save, or one family that does, isn't rounded away"
   tab = open_tab("/")
   tab.type("Open a tariff", "Gentle nudge")
   enter(tab, "Fixed fee", "1")
-  expect tab.is_visible("199 save, 1 pays more") and row(tab, 0)[7] == "99% save"
+  expect tab.is_visible("199 save, 1 pays more") and row(tab, 0)[8] == "99% save"
   tab.type("Open a tariff", "Office hours")
   enter(tab, "Fixed fee", "21")
-  expect tab.count(css("#group-families .dot.trend-down")) == 1 and row(tab, 0)[9] == "1% save"
+  expect tab.count(css("#group-families .dot.trend-down")) == 1 and row(tab, 0)[10] == "1% save"
 }
 
 test "tariffs that don't fit on one page are on the next, and all are downloaded" {
@@ -109,6 +115,17 @@ test "the table sorts by a group, and a name opens its tariff" {
   tab.click("Open Solar noon")
   expect bands(tab) == "dddddddddddsssssddppppdd"
   expect tab.texts(css(".is-open button")) == ["Solar noon"]
+}
+
+test "the Margin column comes after Revenue, and sorts" {
+  tab = open_tab("/")
+  expect tab.texts(css("#comparison th button"))[2..4] == ["Revenue", "Margin"]
+  expect List.filled_by(6, index => row(tab, index)[6])
+    == ["−€17,572", "−€17,445", "+€22,884", "+€27,750", "+€26,818", "€0"]
+  tab.click(css("#comparison th button", text: "Margin"))
+  expect names(tab) == [
+    "Cheap nights", "Office hours", "Today's flat price", "Solar noon", "High fee", "Gentle nudge",
+  ]
 }
 
 test "deleting asks first, and leaves the tariff on the clock" {
@@ -153,7 +170,7 @@ test "the download has each tariff's figures, its town and its price for every h
   expect rows.size == 8 and rows[1][0] == `Notte, "bis"`
   expect rows[2][..12].join(" ") == "Cheap nights 830 22:15 -17693 -42 -12 -59 60 25 no 10.00 14.0"
   expect rows[0][28..30] == ["17:00 (c/kWh)", "18:00 (c/kWh)"]
-  expect rows[2][28..] == ["24.0", "36.0", "36.0", "36.0", "36.0", "14.0", "14.0"]
+  expect rows[2][28..35] == ["24.0", "36.0", "36.0", "36.0", "36.0", "14.0", "14.0"]
 }
 
 test "the download follows the town, and has the tariff that isn't saved yet" {
@@ -165,4 +182,29 @@ test "the download follows the town, and has the tariff that isn't saved yet" {
   unsaved = csv.rows(tab.downloads()[0].text(), ',')[1]
   expect unsaved[0] == "Unsaved tariff" and "{unsaved[1]} kW" == row(tab, 0)[2]
   expect unsaved[7..10] == ["85", "25", "yes"] and unsaved[29] == "50.5"
+}
+
+test "the download ends with the margin, the changes in both costs, and the costs themselves" {
+  tab = open_tab("/")
+  tab.click("Download CSV")
+  rows = csv.rows(tab.downloads()[0].text(), ',')
+  expect rows[0][34..39] == [
+    "23:00 (c/kWh)",
+    "Margin change (€/year)",
+    "Power cost change (€/year)",
+    "Peak cost change (€/year)",
+    "Peak cost (€/kW/year)",
+  ]
+  expect rows[0][39..] == List.filled_by(24, hour => "Cost {hour.zero_pad(2)}:00 (c/kWh)")
+  expect rows[1][35..40] == ["-17572", "-11539", "11418", "80", "10.0"]
+  expect rows[1][56..] == ["12.0", "17.0", "17.0", "17.0", "17.0", "13.0", "13.0"]
+
+  // It follows the costs, for the tariff that isn't saved yet as well. A euro of fee is €7,200.
+  tab.type("Open a tariff", "Gentle nudge")
+  enter(tab, "Fixed fee", "11")
+  enter(tab, "Cost at 20:00", "40")
+  tab.click("Download CSV")
+  later = csv.rows(tab.downloads()[1].text(), ',')
+  expect (later[1][35], later[5][35], later[5][59]) == ("47024", "39824", "40.0")
+  expect (row(tab, 0)[6], row(tab, 4)[6]) == ("+€47,024", "+€39,824")
 }
