@@ -43,7 +43,7 @@ pub fn Demand.of(homes: [Household]) -> Demand {
   Demand { total, washing, cars }
 }
 
-fn add(edit total: Readings, readings: Readings) {
+pub fn add(edit total: Readings, readings: Readings) {
   claim every at in 0..day.quarters { total[at] == (old total)[at] + readings[at] }
   claim total.sum() == old total.sum() + readings.sum()
 

@@ -1,12 +1,12 @@
 // A ramp has a tariff's rates at each setting of one price. These lemmas show why a sweep along one
 // can skip most of them.
 import ./choices { Turn, response_to, saving, turn_of }
-import ./day { Quarter, Readings }
+import ./day { Quarter }
 import ./household { Household }
 import ./run { Run }
 import ./tariff { Rates }
 
-pub spec fn on_line(at_zero: Int, at_one: Int, price: Int) -> Int {
+spec fn on_line(at_zero: Int, at_one: Int, price: Int) -> Int {
   at_zero + price * (at_one - at_zero)
 }
 
@@ -14,14 +14,6 @@ pub spec fn is_ramp(ramp: [Rates]) -> Bool {
   ramp.size >= 2 and every price, rates in ramp {
     every at in 0..day.quarters { rates[at] == on_line(ramp[0][at], ramp[1][at], price) }
   }
-}
-
-pub spec fn exact_base_cost(homes: [Household], rates: Rates) -> Int {
-  homes.sum(home => tariff.exact_cost(home.base, rates))
-}
-
-pub spec fn exact_runs_cost(runs: [Run], rates: Rates) -> Int {
-  runs.sum(run => run.exact_cost(run.delay, rates))
 }
 
 // A household that does the same at two prices does so at any price between them.
@@ -148,39 +140,4 @@ proof fn run_is_on_line(run: Run, delay: Size, ramp: [Rates], price: Size) {
     == on_line(run.exact_cost(delay, ramp[0]), run.exact_cost(delay, ramp[1]), price)
 
   steps_are_on_line(run, delay, run.program.size, ramp, price)
-}
-
-pub proof fn runs_are_on_line(runs: [Run], ramp: [Rates], price: Size) {
-  require is_ramp(ramp) and price < ramp.size
-  claim exact_runs_cost(runs, ramp[price])
-    == on_line(exact_runs_cost(runs, ramp[0]), exact_runs_cost(runs, ramp[1]), price)
-
-  last = runs.last() else return
-  runs_are_on_line(runs[..runs.size - 1], ramp, price)
-  run_is_on_line(last, last.delay, ramp, price)
-}
-
-spec fn cost_until(readings: Readings, end: Size, rates: Rates) -> Int {
-  range_list(0, min(end, day.quarters)).sum(at => readings[at] * rates[at])
-}
-
-proof fn readings_are_on_line(readings: Readings, end: Size, ramp: [Rates], price: Size) {
-  require is_ramp(ramp) and price < ramp.size and end <= day.quarters
-  claim cost_until(readings, end, ramp[price])
-    == on_line(cost_until(readings, end, ramp[0]), cost_until(readings, end, ramp[1]), price)
-
-  if end > 0 {
-    readings_are_on_line(readings, end - 1, ramp, price)
-    reading_is_on_line(readings[end - 1], end - 1, ramp, price)
-  }
-}
-
-pub proof fn bases_are_on_line(homes: [Household], ramp: [Rates], price: Size) {
-  require is_ramp(ramp) and price < ramp.size
-  claim exact_base_cost(homes, ramp[price])
-    == on_line(exact_base_cost(homes, ramp[0]), exact_base_cost(homes, ramp[1]), price)
-
-  last = homes.last() else return
-  bases_are_on_line(homes[..homes.size - 1], ramp, price)
-  readings_are_on_line(last.base, day.quarters, ramp, price)
 }

@@ -1,12 +1,14 @@
 // The change in revenue at every setting of a lever, without running the town for each.
 import ./choices { is_response, response_to }
+import ./day { Readings }
+import ./demand
 import ./household { Household }
-import ./lemmas
 import ./lever { Lever }
 import ./outcome { Today, exact_change }
-import ./ramps { exact_base_cost, exact_runs_cost, is_ramp, on_line }
+import ./ramps { is_ramp }
+import ./run { Run }
 import ./shifting
-import ./tariff { Rates, Tariff, days_per_year, flat, micros_per_cent }
+import ./tariff { Rates, Tariff, daily_cost, days_per_year, exact_cost, flat, micros_per_cent }
 
 pub spec fn gain_at(today: Today, tariff: Tariff, lever: Lever, setting: Int) -> Int {
   opaque
@@ -49,37 +51,36 @@ fn over_prices(today: Today, tariff: Tariff, lever: Lever) -> List<Int> {
     List.filled_by(lever.highest() + 1, price => lever.set_in(copy tariff, price).rates())
   with_free_power = today.homes.size * tariff.yearly_bill(0) - today.bills.sum()
   proof prices_make_a_ramp(tariff, lever, ramp)
+  demands = demands_along(today.homes, ramp)
   prove every price, rates in ramp {
-    gain_at(today, tariff, lever, price) == with_free_power + 365 * town_cost(today.homes, rates)
+    gain_at(today, tariff, lever, price)
+      == with_free_power + 365 * exact_cost(demands[price], rates)
   } by {
     gain_adds_up(today.homes, lever.applied(tariff, price))
   }
 
-  daily_costs(today.homes, ramp).map(cost => with_free_power + cost * days_per_year)
+  List.filled_by(
+    ramp.size,
+    price => with_free_power + daily_cost(demands[price], ramp[price]) * days_per_year,
+  )
 }
 
-// What the town's day costs at each price. `ramp` has the rates at each.
-fn daily_costs(homes: [Household], ramp: [Rates]) -> List<Int> {
+// The town's demand at each price. `ramp` has the rates at each.
+fn demands_along(homes: [Household], ramp: [Rates]) -> List<Readings> {
   proved require is_ramp(ramp)
   claim result.size == ramp.size
-  claim every price, rates in ramp { result[price] == town_cost(homes, rates) }
-
-  var costs = List.filled(ramp.size, 0)
-  add_line(edit costs, 0, ramp.size, base_cost(homes, ramp[0]), base_cost(homes, ramp[1]))
-  prove every price, rates in ramp { costs[price] == exact_base_cost(homes, rates) } by {
-    ramps.bases_are_on_line(homes, ramp, price)
+  claim every price, rates in ramp {
+    every at in 0..day.quarters { result[price][at] == town_use(homes, rates, at) }
   }
 
-  for done, home in homes {
-    invariant every price, rates in ramp {
-      costs[price]
-        == exact_base_cost(homes, rates) + homes[..done].sum(usual => moved_cost(usual, rates))
-    }
-
-    add_runs(edit costs, home, ramp)
+  // At first each price has only what it changes from the one below, and then those are added up.
+  var demands: List<Readings> = List.filled(ramp.size, day.no_readings())
+  for home in homes { add_home(edit demands, home, ramp) }
+  for price in 1..ramp.size {
+    for at in 0..day.quarters { demands[price][at] += demands[price - 1][at] }
   }
 
-  costs
+  demands
 }
 
 // A household as it responds to one price.
@@ -91,114 +92,97 @@ fn trial(usual: Household, ramp: [Rates], price: Size) -> Trial {
   Trial { price, home: shifting.respond(usual, ramp[price]).home }
 }
 
-// Adds what one household's runs cost at each price.
-fn add_runs(edit costs: List<Int>, usual: Household, ramp: [Rates]) {
-  proved require is_ramp(ramp) and costs.size == ramp.size
-  claim has_runs_added(old costs, costs, usual, ramp, 0, ramp.size)
+// Adds a household's day at the lowest price, and how that changes at each of the others.
+fn add_home(edit steps: List<Readings>, usual: Household, ramp: [Rates]) {
+  proved require is_ramp(ramp) and steps.size == ramp.size
+  claim has_steps_added(old steps, steps, usual, ramp, 0, ramp.size - 1)
 
   (lowest, highest) = (trial(usual, ramp, 0), trial(usual, ramp, ramp.size - 1))
-  add_between(edit costs, usual, ramp, lowest, highest)
-  proof choices.response_is_unique(usual, highest.home, ramp[highest.price])
-  costs[highest.price] += runs_cost(highest.home, ramp[highest.price])
+  demand.add(edit steps[0], lowest.home.readings())
+  add_between(edit steps, usual, ramp, lowest, highest)
 }
 
-// The same, from one price up to just below another. A household that does the same at two prices
-// does so at all those between, so it's only tried near where it changes its mind.
-fn add_between(edit costs: List<Int>, usual: Household, ramp: [Rates], low: Trial, high: Trial) {
-  proved require is_ramp(ramp) and costs.size == ramp.size and low.price < high.price < ramp.size
-  proved require is_response(usual, low.home, ramp[low.price])
-    and is_response(usual, high.home, ramp[high.price])
-  claim has_runs_added(old costs, costs, usual, ramp, low.price, high.price)
-
-  if low.home.runs == high.home.runs or high.price == low.price + 1 {
-    (at_zero, at_one) = (runs_cost(low.home, ramp[0]), runs_cost(low.home, ramp[1]))
-    prove every price in low.price..high.price {
-      moved_cost(usual, ramp[price]) == on_line(at_zero, at_one, price)
-    } by {
-      ramps.response_holds_between(
-        usual,
-        low.home,
-        ramp,
-        low.price,
-        price,
-        if price == low.price { low.price } else { high.price },
-      )
-      ramps.runs_are_on_line(low.home.runs, ramp, price)
-    }
-
-    add_line(edit costs, low.price, high.price, at_zero, at_one)
-  } else {
-    middle = trial(usual, ramp, (low.price + high.price) / 2)
-    add_between(edit costs, usual, ramp, low, middle)
-    add_between(edit costs, usual, ramp, middle, high)
-  }
-}
-
-// The cost of whatever stays put is a straight line.
-fn add_line(edit costs: List<Int>, from: Size, to: Size, at_zero: Int, at_one: Int) {
-  claim costs.size == old costs.size
-  claim every price, cost in old costs {
-    costs[price] == cost + if from <= price < to { on_line(at_zero, at_one, price) } else { 0 }
-  }
-
-  for price in from..to { costs[price] += at_zero + price * (at_one - at_zero) }
-}
-
-fn base_cost(homes: [Household], rates: Rates) -> Int {
-  claim result == exact_base_cost(homes, rates)
-
-  homes.sum(home => tariff.daily_cost(home.base, rates))
-}
-
-fn runs_cost(home: Household, rates: Rates) -> Int {
-  claim result == exact_runs_cost(home.runs, rates)
-
-  home.runs.sum(run => run.cost(rates))
-}
-
-// What a household's runs cost in a day, once it has responded.
-spec fn moved_cost(usual: Household, rates: Rates) -> Int {
-  opaque
-
-  exact_runs_cost(response_to(usual, rates).runs, rates)
-}
-
-spec fn town_cost(homes: [Household], rates: Rates) -> Int {
-  exact_base_cost(homes, rates) + homes.sum(usual => moved_cost(usual, rates))
-}
-
-spec fn has_runs_added(
-  before: [Int],
-  after: [Int],
+// Adds the changes from just above one price up to another. A household that does the same at two
+// prices does so at all those between, so it's only tried near where it changes its mind.
+fn add_between(
+  edit steps: List<Readings>,
   usual: Household,
   ramp: [Rates],
-  from: Int,
-  to: Int,
-) -> Bool {
-  after.size == ramp.size and before.size == ramp.size and every price, rates in ramp {
-    after[price] == before[price] + if from <= price < to { moved_cost(usual, rates) } else { 0 }
+  low: Trial,
+  high: Trial,
+) {
+  proved require is_ramp(ramp) and steps.size == ramp.size and low.price < high.price < ramp.size
+  proved require is_response(usual, low.home, ramp[low.price])
+    and is_response(usual, high.home, ramp[high.price])
+  claim has_steps_added(old steps, steps, usual, ramp, low.price + 1, high.price)
+
+  if low.home.runs == high.home.runs {
+    prove every price in low.price..=high.price { response_to(usual, ramp[price]) == low.home } by {
+      ramps.response_holds_between(usual, low.home, ramp, low.price, price, high.price)
+    }
+  } else if high.price == low.price + 1 {
+    move_runs(edit steps[high.price], low.home.runs, high.home.runs)
+  } else {
+    middle = trial(usual, ramp, (low.price + high.price) / 2)
+    add_between(edit steps, usual, ramp, low, middle)
+    add_between(edit steps, usual, ramp, middle, high)
   }
 }
 
-// The bills can be added up by what they charge for, as well as household by household.
+fn move_runs(edit readings: Readings, before: [Run], after: [Run]) {
+  claim every at in 0..day.quarters {
+    readings[at]
+      == (old readings)[at] - before.sum(run => run.use_at(at)) + after.sum(run => run.use_at(at))
+  }
+
+  for run in before { run.remove_from(edit readings) }
+  for run in after { run.add_to(edit readings) }
+}
+
+// What a household draws at a time of day, once it has responded.
+spec fn moved_use(usual: Household, rates: Rates, at: Int) -> Int {
+  opaque
+
+  response_to(usual, rates).use_at(at)
+}
+
+spec fn town_use(homes: [Household], rates: Rates, at: Int) -> Int {
+  homes.sum(usual => moved_use(usual, rates, at))
+}
+
+// How much more it draws then than at the price below.
+spec fn step_at(usual: Household, ramp: [Rates], price: Int, at: Int) -> Int {
+  moved_use(usual, ramp[price], at)
+    - if price == 0 { 0 } else { moved_use(usual, ramp[price - 1], at) }
+}
+
+spec fn has_steps_added(
+  before: [Readings],
+  after: [Readings],
+  usual: Household,
+  ramp: [Rates],
+  first: Int,
+  last: Int,
+) -> Bool {
+  after.size == ramp.size and before.size == ramp.size and every price in 0..ramp.size {
+    every at in 0..day.quarters {
+      after[price][at]
+        == before[price][at]
+          + if first <= price <= last { step_at(usual, ramp, price, at) } else { 0 }
+    }
+  }
+}
+
+// The bills can be added up by the time of day, as well as household by household.
 proof fn gain_adds_up(homes: [Household], tariff: Tariff) {
+  spec rates = tariff.quoted_rates()
   claim homes.sum(home => exact_change(home, tariff))
-    == 365 * town_cost(homes, tariff.quoted_rates())
+    == 365 * day.all_quarters().sum(at => town_use(homes, rates, at) * rates[at])
       + homes.size * 120_000 * tariff.fee.units
       - homes.sum(home => home.exact_bill(flat))
 
   last = homes.last() else return
   gain_adds_up(homes[..homes.size - 1], tariff)
-  cost_splits(last, tariff.quoted_rates())
-}
-
-proof fn cost_splits(usual: Household, rates: Rates) {
-  claim response_to(usual, rates).exact_cost(rates)
-    == tariff.exact_cost(usual.base, rates) + moved_cost(usual, rates)
-
-  prove response_to(usual, rates).base == usual.base
-
-  lemmas.costs_add_up(response_to(usual, rates).base, response_to(usual, rates).runs, rates)
 }
 
 proof fn prices_make_a_ramp(tariff: Tariff, lever: Lever, ramp: [Rates]) {
