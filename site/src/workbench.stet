@@ -8,14 +8,16 @@ import ./rules/day { Hour }
 import ./rules/dial { Band, Dial }
 import ./rules/examples
 import ./rules/gesture { Drag }
+import ./rules/goal { Held }
 import ./rules/lever { Lever }
 import ./rules/margin { Margin }
 import ./rules/outcome { Today }
 import ./rules/tariff { Tariff }
 import ./rules/town { Assumptions }
 
-// What the person has set. If there's a `balancer`, that lever follows the others.
-data Draft { tariff: Tariff, balancer: Lever? = none }
+// What the person has set. If there's a `balancer`, that lever follows the others, to keep
+// what's `held` at today's.
+data Draft { tariff: Tariff, balancer: Lever? = none, held: Held = :revenue }
 Draft is Json
 
 // Each tab has a draft of its own, and begins with the one that was changed last.
@@ -39,8 +41,11 @@ pub live assumptions = @stored_assumptions.value
 pub live costs = @stored_costs.value
 pub live today = Today(town.households(@residents, @assumptions))
 
+pub live held = @draft.held
+live goal = @held.goal(@costs)
+
 live balanced = match @draft.balancer {
-  some(lever) => balance.break_even(@today, @draft.tariff, lever)
+  some(lever) => balance.break_even(@today, @goal, @draft.tariff, lever)
   none => Balanced { tariff: @draft.tariff }
 }
 
@@ -71,10 +76,14 @@ pub fn set_dial(dial: Dial) {
 }
 
 // No lever follows in a tariff that's just been opened, or it wouldn't be what was saved.
-pub fn open(saved: Tariff) { change_to(Draft { tariff: saved }) }
+pub fn open(saved: Tariff) { change_to(Draft { ..@draft, tariff: saved, balancer: none }) }
 
 // The lever that was following stays where it has got to.
-pub fn set_balancer(lever: Lever?) { change_to(Draft { tariff: @tariff, balancer: lever }) }
+pub fn set_balancer(lever: Lever?) {
+  change_to(Draft { ..@draft, tariff: @tariff, balancer: lever })
+}
+
+pub fn hold(chosen: Held) { change_to(Draft { ..@draft, held: chosen }) }
 
 fn change_to(take next: Draft) {
   finish_gesture()

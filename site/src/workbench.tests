@@ -1,6 +1,6 @@
 import random
 import test_tabs { BrowserTab, css, open_blank_tab, open_tab }
-import ./reading { bands, enter, on_ring, open_with, point_at_time, sweep }
+import ./reading { bands, enter, figure, on_ring, open_with, point_at_time, sweep }
 
 with test_tabs
 
@@ -57,6 +57,47 @@ test "the draft comes back after a reload, without what was undone" {
   expect tab.is_disabled("Fixed fee")
 }
 
+test "opening a tariff, or choosing another lever, leaves what's held" {
+  tab = open_tab("/")
+  tab.type("Hold at today's", "Margin")
+  tab.type("Break even by adjusting", "Fixed fee")
+  expect tab.value("Hold at today's") == "margin"
+  tab.type("Open a tariff", "Gentle nudge")
+  expect (tab.value("Hold at today's"), tab.value("Break even by adjusting")) == ("margin", "")
+  expect tab.value("Fixed fee") == "10.00"
+}
+
+// These are the texts that the page stored before it had costs.
+const earlier_town = `{"flexible":100,"with_cars":100,"is_staggered":false}`
+
+const earlier_draft = `{"tariff":{"dial":{"bands":["day","night","night","night","night","night",`
+  + `"night","day","day","day","day","sun","sun","sun","sun","day","day","day","day","peak","peak",`
+  + `"peak","day","day"]},"prices":{"peak":29.0,"day":24.5,"sun":21.5,"night":23.0},"fee":10.00},`
+  + `"balancer":"fee"}`
+
+const earlier_shelf = `{"saved":[{"name":"Mine","tariff":{"dial":{"bands":["night","night","night",`
+  + `"night","night","night","night","day","day","day","day","day","day","day","day","day","day",`
+  + `"day","peak","peak","peak","peak","night","night"]},`
+  + `"prices":{"peak":36.0,"day":24.0,"sun":16.0,"night":14.0},"fee":10.00}}]}`
+
+test "what was stored before opens with the first costs, and revenue held" {
+  tab = open_blank_tab()
+  tab.store(:local, "assumptions", earlier_town)
+  tab.store(:local, "draft", earlier_draft)
+  tab.visit("/")
+  tab.store(:unsent, "tariffs", earlier_shelf)
+  tab.store(:session, "draft", earlier_draft)
+  tab.reload()
+  expect [tab.value("Flexible households"), tab.value("Homes with an electric car")]
+    == ["100", "100"]
+  expect bands(tab) == "dnnnnnnddddssssddddpppdd" and tab.value("Peak price") == "29.0"
+  expect (tab.value("Hold at today's"), tab.value("Break even by adjusting")) == ("revenue", "fee")
+  expect tab.value("Fixed fee") == "16.13" and figure(tab, "revenue")[1] == "−€21"
+  expect (tab.value("Cost at 20:00"), tab.value("Peak cost")) == ("17.0", "80")
+  mine = tab.texts(css("#comparison .pair > *"))[13..26]
+  expect (mine[0], mine[6]) == ("Mine", "−€194,023")
+}
+
 test "a stored draft that's missing an hour is set aside" {
   tab = open_blank_tab()
   whole = json.encode(Draft { tariff: examples.all[1].tariff })
@@ -78,18 +119,19 @@ test "a tab's draft outlasts a reload, though another tab has changed its own" {
   expect first.value("Peak price") == "50.5"
 }
 
-// Each number in a tab's draft, each band's hours, and the lever that follows.
+// Each number in a tab's draft, each band's hours, the lever that follows and what it holds.
 fn draft_shown(tab: BrowserTab) -> List<Text> {
   Lever.all.map(lever => tab.value(lever.label))
     + tab.texts(css(".lever .name"))
-    + [tab.value("Break even by adjusting")]
+    + [tab.value("Break even by adjusting"), tab.value("Hold at today's")]
 }
 
 fn edit_at_random(edit rng: random.Rng, tab: BrowserTab) {
-  match rng.below(4) {
+  match rng.below(5) {
     0 => tab.type("Peak price slider", "{5 * rng.below(160)}")
     1 => tab.type("Break even by adjusting", "Fixed fee")
     2 if tab.is_enabled("Undo") => tab.click("Undo")
+    3 => tab.type("Hold at today's", Held.all[rng.below(2)].label)
     else => tab.type("Open a tariff", examples.all[rng.below(examples.all.size)].name)
   }
 }

@@ -1,4 +1,5 @@
-// Sets one lever so that a tariff brings in what today's does, once the households have responded.
+// Sets one lever so that revenue or the margin is today's, once the households have responded.
+import ./goal { Goal }
 import ./lever { Lever }
 import ./outcome { Today }
 import ./sweep { gain_at }
@@ -10,24 +11,24 @@ pub type Obstacle = has_no_hours | short_at_highest | over_at_zero
 // If there's an obstacle, `tariff` has the lever where that says, or as it was if it has no hours.
 pub data Balanced { tariff: Tariff, obstacle: Obstacle? = none }
 
-pub fn break_even(today: Today, tariff: Tariff, lever: Lever) -> Balanced {
+pub fn break_even(today: Today, goal: Goal, tariff: Tariff, lever: Lever) -> Balanced {
   // Nothing but that lever is touched.
   claim result.tariff.dial == tariff.dial
   claim every other: Lever {
     other == lever or other.setting(result.tariff) == other.setting(tariff)
   }
 
-  // No setting comes nearer to today's revenue, and a tie goes to the lower one.
+  // No setting comes nearer to today's, and a tie goes to the lower one.
   claim if result.obstacle is none {
-    miss = today.exact_gain(result.tariff).abs()
+    miss = goal.exact_gain(today, result.tariff).abs()
     every setting in 0..=lever.highest() {
-      other_miss = gain_at(today, tariff, lever, setting).abs()
+      other_miss = gain_at(today, goal, tariff, lever, setting).abs()
       miss < other_miss or (miss == other_miss and lever.setting(result.tariff) <= setting)
     }
   }
 
   // An obstacle is reported just when it's real, and the lever is left where that says.
-  claim result.obstacle == obstacle_for(today, tariff, lever)
+  claim result.obstacle == obstacle_for(today, goal, tariff, lever)
   claim match result.obstacle {
     some(:has_no_hours) => result.tariff == tariff
     some(:over_at_zero) => lever.setting(result.tariff) == 0
@@ -39,9 +40,9 @@ pub fn break_even(today: Today, tariff: Tariff, lever: Lever) -> Balanced {
     return Balanced { tariff, obstacle: :has_no_hours }
   }
 
-  // Revenue can fall as a price rises and drives runs away, so it may pass today's several times.
+  // Either can fall as a price rises and drives runs away, so it may pass today's several times.
   // That's why every setting is compared.
-  changes = sweep.revenue_changes(today, tariff, lever)
+  changes = sweep.gains(today, goal, tariff, lever)
   if changes.all(change => change > 0) {
     return Balanced { tariff: lever.set_in(tariff, 0), obstacle: :over_at_zero }
   }
@@ -53,16 +54,16 @@ pub fn break_even(today: Today, tariff: Tariff, lever: Lever) -> Balanced {
   Balanced { tariff: lever.set_in(tariff, nearest_to_zero(changes)) }
 }
 
-spec fn obstacle_for(today: Today, tariff: Tariff, lever: Lever) -> Obstacle? {
+spec fn obstacle_for(today: Today, goal: Goal, tariff: Tariff, lever: Lever) -> Obstacle? {
   if lever is not :fee and (every band in tariff.dial.bands { lever.band != band }) {
     return :has_no_hours
   }
 
-  if (every setting in 0..=lever.highest() { gain_at(today, tariff, lever, setting) > 0 }) {
+  if (every setting in 0..=lever.highest() { gain_at(today, goal, tariff, lever, setting) > 0 }) {
     return :over_at_zero
   }
 
-  if (every setting in 0..=lever.highest() { gain_at(today, tariff, lever, setting) < 0 }) {
+  if (every setting in 0..=lever.highest() { gain_at(today, goal, tariff, lever, setting) < 0 }) {
     return :short_at_highest
   }
 

@@ -1,5 +1,5 @@
 // What a household should do with its runs, said without the code that searches for it.
-import ./day { Quarter }
+import ./day { Quarter, Readings }
 import ./household { Household }
 import ./run { Run }
 import ./shifting { Decision }
@@ -22,6 +22,21 @@ pub spec fn response_to(usual: Household, rates: Rates) -> Household {
   opaque
 
   after_turns(usual, rates, usual.runs.size)
+}
+
+// What a household draws at a time of day, once it has responded.
+pub spec fn moved_use(usual: Household, rates: Rates, at: Int) -> Int {
+  opaque
+
+  response_to(usual, rates).use_at(at)
+}
+
+pub spec fn town_use(homes: [Household], rates: Rates, at: Int) -> Int {
+  homes.sum(usual => moved_use(usual, rates, at))
+}
+
+pub spec fn town_demand(homes: [Household], rates: Rates) -> Readings {
+  day.all_quarters().map(at => town_use(homes, rates, at))
 }
 
 spec fn after_turns(usual: Household, rates: Rates, turns: Size) -> Household {

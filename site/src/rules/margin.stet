@@ -1,7 +1,9 @@
 // What the utility has left in a year, once it has paid for the power and for the peak.
+import ./choices
 import ./costs { Costs }
 import ./day { Readings }
-import ./outcome { Outcome, Tally }
+import ./outcome { Outcome, Tally, Today }
+import ./tariff { Tariff }
 
 // `today` is today's margin. The rest are changes from today, so a cost that falls is negative.
 pub type Margin {
@@ -15,6 +17,14 @@ pub type Margin {
 
 pub spec fn exact_margin(revenue: Int, total: Readings, costs: Costs) -> Int {
   revenue - costs.exact_of_power(total) - costs.exact_of_peak(total)
+}
+
+// The margin that a tariff gains in a year, or loses if it's negative.
+pub spec fn exact_gain(today: Today, tariff: Tariff, costs: Costs) -> Int {
+  old_revenue = today.bills.sum()
+  demand = choices.town_demand(today.homes, tariff.quoted_rates())
+  exact_margin(old_revenue + today.exact_gain(tariff), demand, costs)
+    - exact_margin(old_revenue, today.demand.total, costs)
 }
 
 pub fn Margin.of(outcome: Outcome, costs: Costs) -> Margin {

@@ -1,39 +1,46 @@
-// The change in revenue at every setting of a lever, without running the town for each.
-import ./choices { is_response, response_to }
+// The change in revenue or margin at every setting of a lever, without running the town for each.
+import ./choices { is_response, moved_use, response_to, town_use }
 import ./day { Readings }
 import ./demand
+import ./goal { Goal }
 import ./household { Household }
 import ./lever { Lever }
 import ./outcome { Today, exact_change }
 import ./ramps { is_ramp }
 import ./run { Run }
 import ./shifting
-import ./tariff { Rates, Tariff, daily_cost, days_per_year, exact_cost, flat, micros_per_cent }
+import ./tariff { Rates, Tariff, daily_cost, days_per_year, flat, micros_per_cent }
 
-pub spec fn gain_at(today: Today, tariff: Tariff, lever: Lever, setting: Int) -> Int {
+pub spec fn gain_at(today: Today, goal: Goal, tariff: Tariff, lever: Lever, setting: Int) -> Int {
   opaque
 
   require 0 <= setting <= lever.highest()
 
-  today.exact_gain(lever.applied(tariff, setting))
+  goal.exact_gain(today, lever.applied(tariff, setting))
 }
 
-pub fn revenue_changes(today: Today, tariff: Tariff, lever: Lever) -> List<Int> {
+pub fn gains(today: Today, goal: Goal, tariff: Tariff, lever: Lever) -> List<Int> {
   claim result.size == lever.highest() + 1
-  claim every setting, change in result { change == gain_at(today, tariff, lever, setting) }
+  claim every setting, change in result { change == gain_at(today, goal, tariff, lever, setting) }
 
-  if lever is :fee { over_fees(today, tariff) } else { over_prices(today, tariff, lever) }
+  if lever is :fee {
+    over_fees(today, goal, tariff)
+  } else {
+    over_prices(today, goal, tariff, lever)
+  }
 }
 
 // The fee moves nobody, so each cent of it brings in the same.
-fn over_fees(today: Today, tariff: Tariff) -> List<Int> {
+fn over_fees(today: Today, goal: Goal, tariff: Tariff) -> List<Int> {
   claim result.size == Lever.fee.highest() + 1
-  claim every setting, change in result { change == gain_at(today, tariff, Lever.fee, setting) }
+  claim every setting, change in result {
+    change == gain_at(today, goal, tariff, Lever.fee, setting)
+  }
 
-  with_no_fee = today.revenue_change(Lever.fee.set_in(tariff, 0))
+  with_no_fee = goal.gain(today, Lever.fee.set_in(tariff, 0))
   per_cent = today.homes.size * 12 * micros_per_cent
   prove every cents in 0..=Lever.fee.highest() {
-    gain_at(today, tariff, :fee, cents) == with_no_fee + cents * per_cent
+    gain_at(today, goal, tariff, :fee, cents) == with_no_fee + cents * per_cent
   } by {
     gain_adds_up(today.homes, Lever.fee.applied(tariff, 0))
     gain_adds_up(today.homes, Lever.fee.applied(tariff, cents))
@@ -42,27 +49,25 @@ fn over_fees(today: Today, tariff: Tariff) -> List<Int> {
   List.filled_by(Lever.fee.highest() + 1, cents => with_no_fee + cents * per_cent)
 }
 
-fn over_prices(today: Today, tariff: Tariff, lever: Lever) -> List<Int> {
+fn over_prices(today: Today, goal: Goal, tariff: Tariff, lever: Lever) -> List<Int> {
   require lever is not :fee
   claim result.size == lever.highest() + 1
-  claim every setting, change in result { change == gain_at(today, tariff, lever, setting) }
+  claim every setting, change in result { change == gain_at(today, goal, tariff, lever, setting) }
 
   ramp: List<Rates> =
     List.filled_by(lever.highest() + 1, price => lever.set_in(copy tariff, price).rates())
-  with_free_power = today.homes.size * tariff.yearly_bill(0) - today.bills.sum()
+  at_today = today.bills.sum() - goal.deductions(today.demand.total)
+  fees = today.homes.size * tariff.yearly_bill(0)
   proof prices_make_a_ramp(tariff, lever, ramp)
   demands = demands_along(today.homes, ramp)
-  prove every price, rates in ramp {
-    gain_at(today, tariff, lever, price)
-      == with_free_power + 365 * exact_cost(demands[price], rates)
-  } by {
-    gain_adds_up(today.homes, lever.applied(tariff, price))
+  var changes = List<Int>()
+  for price, total in demands {
+    revenue = fees + daily_cost(total, ramp[price]) * days_per_year
+    proof gain_adds_up(today.homes, lever.applied(tariff, price))
+    changes.push(revenue - goal.deductions(total) - at_today)
   }
 
-  List.filled_by(
-    ramp.size,
-    price => with_free_power + daily_cost(demands[price], ramp[price]) * days_per_year,
-  )
+  changes
 }
 
 // The town's demand at each price. `ramp` has the rates at each.
@@ -139,18 +144,7 @@ fn move_runs(edit readings: Readings, before: [Run], after: [Run]) {
   for run in after { run.add_to(edit readings) }
 }
 
-// What a household draws at a time of day, once it has responded.
-spec fn moved_use(usual: Household, rates: Rates, at: Int) -> Int {
-  opaque
-
-  response_to(usual, rates).use_at(at)
-}
-
-spec fn town_use(homes: [Household], rates: Rates, at: Int) -> Int {
-  homes.sum(usual => moved_use(usual, rates, at))
-}
-
-// How much more it draws then than at the price below.
+// How much more a household draws at a time of day than at the price below.
 spec fn step_at(usual: Household, ramp: [Rates], price: Int, at: Int) -> Int {
   moved_use(usual, ramp[price], at)
     - if price == 0 { 0 } else { moved_use(usual, ramp[price - 1], at) }

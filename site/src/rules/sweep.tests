@@ -1,18 +1,29 @@
 import random
-import ./sketches { draw_assumptions, draw_tariff }
+import ./costs { first_costs }
+import ./margin { Margin }
+import ./sketches { draw_assumptions, draw_costs, draw_tariff }
 import ./town
 
-test "each setting has the revenue that running the town gives, on random tariffs" {
+test "each setting has the revenue and the margin that running the town gives, on random tariffs" {
   var rng = random.new(u64(each(0..8)))
   lever = Lever.all[each(0..5)]
   tariff = draw_tariff(edit rng)
   homes = town.households(town.residents(), draw_assumptions(edit rng))
   today = Today(homes.filter(_ => rng.chance(0.02)))
-  changes = revenue_changes(today, tariff, lever)
-  expect changes.size == lever.highest() + 1
+  costs = draw_costs(edit rng)
+  changes = gains(today, :revenue, tariff, lever)
+  margins = gains(today, :margin(costs), tariff, lever)
+  expect changes.size == lever.highest() + 1 and margins.size == changes.size
   for setting, change in changes {
-    expect change == today.revenue_change(lever.set_in(copy tariff, setting))
+    tried = lever.set_in(copy tariff, setting)
+    expect change == today.revenue_change(tried)
+    expect margins[setting] == Margin.of(today.try_tariff(tried), costs).change
   }
 }
 
-expect revenue_changes(Today([]), tariff.flat, each(Lever.day, :fee)).all(change => change == 0)
+expect gains(
+  Today([]),
+  each(Goal.revenue, :margin(first_costs)),
+  tariff.flat,
+  each(Lever.day, :fee),
+).all(change => change == 0)

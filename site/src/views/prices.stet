@@ -2,6 +2,7 @@
 import widgets/toasts
 import ../rules/balance { Obstacle }
 import ../rules/dial { Stretch }
+import ../rules/goal { Held }
 import ../rules/lever { Lever }
 import ../rules/tariff { Cents, Euros }
 import ../words
@@ -12,6 +13,12 @@ pub view Prices() {
     for lever in Lever.all { <LeverRow lever={lever}/> }
   </div>
   <label class="balancer">
+    "Hold at today's"
+    <select value={workbench.held} on.change={workbench.hold(value)}>
+      for held in Held.all { <option value={held.name}>{held.label}</option> }
+    </select>
+  </label>
+  <label class="balancer">
     "Break even by adjusting"
     <select value={workbench.balancer} on.change={workbench.set_balancer(value)}>
       <option value="">"Nothing"</option>
@@ -19,15 +26,15 @@ pub view Prices() {
     </select>
   </label>
   if workbench.balancer is some(lever) and workbench.obstacle is some(obstacle) {
-    <p class="alert warning" role="status">{explain(obstacle, lever)}</p>
+    <p class="alert warning" role="status">{explain(obstacle, lever, workbench.held)}</p>
   }
 }
 
-fn explain(obstacle: Obstacle, lever: Lever) -> Text {
+fn explain(obstacle: Obstacle, lever: Lever, held: Held) -> Text {
   match obstacle {
-    :has_no_hours => "{lever.label} applies to no hours, so it can't change revenue."
-    :short_at_highest => "{lever.label} is at its limit, and revenue still falls short."
-    :over_at_zero => "{lever.label} is at zero, and revenue is still above today's."
+    :has_no_hours => "{lever.label} applies to no hours, so it can't change {held.name}."
+    :short_at_highest => "{lever.label} is at its limit, and {held.name} still falls short."
+    :over_at_zero => "{lever.label} is at zero, and {held.name} is still above today's."
   }
 }
 

@@ -1,4 +1,4 @@
-import test_tabs { css, open_tab }
+import test_tabs { BrowserTab, css, open_tab }
 import ../reading { enter, figure }
 
 with test_tabs
@@ -95,4 +95,60 @@ test "a price breaks even at the best setting, even where a higher one brings in
   tab.type("Break even by adjusting", "Peak price")
   enter(tab, "Fixed fee", "11.17")
   expect tab.value("Peak price") == "25.8" and figure(tab, "revenue")[1] == "+€41"
+}
+
+test "the fee can hold the margin, and that choice is undone and kept" {
+  tab = open_tab("/")
+  tab.type("Open a tariff", "Gentle nudge")
+  tab.type("Break even by adjusting", "Fixed fee")
+  expect held_and_fee(tab) == ("revenue", "10.45") and figure(tab, "savers")[1] == "283 of 600"
+  tab.type("Hold at today's", "Margin")
+  expect held_and_fee(tab) == ("margin", "6.15") and figure(tab, "savers")[1] == "564 of 600"
+  expect (figure(tab, "margin")[1], figure(tab, "revenue")[1]) == ("+€30", "−€30,959")
+  tab.click("Undo")
+  expect held_and_fee(tab) == ("revenue", "10.45")
+  tab.click("Redo")
+  expect held_and_fee(tab) == ("margin", "6.15")
+  tab.reload()
+  expect held_and_fee(tab) == ("margin", "6.15")
+
+  // It follows the costs, but only while it holds the margin.
+  enter(tab, "Peak cost", "200")
+  expect (tab.value("Fixed fee"), figure(tab, "margin")[1]) == ("3.58", "−€13")
+  expect tab.count(css(".editor .alert")) == 0
+  enter(tab, "Peak cost", "500")
+  expect (tab.value("Fixed fee"), figure(tab, "margin")[1]) == ("0.00", "+€20,363")
+  expect tab.is_visible("Fixed fee is at zero, and margin is still above today's.")
+  tab.type("Hold at today's", "Revenue")
+  expect held_and_fee(tab) == ("revenue", "10.45")
+}
+
+fn held_and_fee(tab: BrowserTab) -> (Text, Text) {
+  (tab.value("Hold at today's"), tab.value("Fixed fee"))
+}
+
+test "a price can hold the margin, even where that passes today's several times" {
+  tab = open_tab("/")
+  tab.type("Hold at today's", "Margin")
+  tab.type("Open a tariff", "Solar noon")
+  tab.type("Break even by adjusting", "Peak price")
+  expect (tab.value("Peak price"), figure(tab, "margin")[1]) == ("30.4", "−€131")
+  expect figure(tab, "day-peak")[1] == "509 kW"
+  tab.type("Open a tariff", "Cheap nights")
+  tab.type("Break even by adjusting", "Peak price")
+  enter(tab, "Fixed fee", "20")
+  enter(tab, "Peak cost", "200")
+  expect (tab.value("Peak price"), figure(tab, "margin")[1]) == ("29.2", "−€10")
+  expect figure(tab, "revenue")[1] == "+€15,236"
+}
+
+test "the other warnings say margin too, when that's held" {
+  tab = open_tab("/")
+  tab.type("Hold at today's", "Margin")
+  tab.type("Break even by adjusting", "Sun price")
+  expect tab.is_visible("Sun price applies to no hours, so it can't change margin.")
+  tab.type("Break even by adjusting", "Peak price")
+  for field in ["Day price", "Night price", "Fixed fee"] { enter(tab, field, "0") }
+  expect tab.value("Peak price") == "80.0"
+  expect tab.is_visible("Peak price is at its limit, and margin still falls short.")
 }
