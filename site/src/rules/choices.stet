@@ -1,5 +1,5 @@
 // What a household should do with its runs, said without the code that searches for it.
-import ./day { Quarter, Readings }
+import ./day { Quarter }
 import ./household { Household }
 import ./run { Run }
 import ./shifting { Decision }
@@ -25,17 +25,20 @@ pub spec fn response_to(usual: Household, rates: Rates) -> Household {
 }
 
 // What a household draws at a time of day, once it has responded.
-pub spec fn moved_use(usual: Household, rates: Rates, at: Int) -> Int {
+pub spec fn moved_use(usual: Household, rates: Rates, at: Quarter) -> Int {
   opaque
 
   response_to(usual, rates).use_at(at)
 }
 
-pub spec fn town_use(homes: [Household], rates: Rates, at: Int) -> Int {
+pub spec fn town_use(homes: [Household], rates: Rates, at: Quarter) -> Int {
   homes.sum(usual => moved_use(usual, rates, at))
 }
 
-pub spec fn town_demand(homes: [Household], rates: Rates) -> Readings {
+pub spec fn town_demand(homes: [Household], rates: Rates) -> [Int] {
+  claim result.size == day.quarters
+  claim every at in 0..day.quarters { result[at] == town_use(homes, rates, at) }
+
   day.all_quarters().map(at => town_use(homes, rates, at))
 }
 

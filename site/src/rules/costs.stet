@@ -27,13 +27,26 @@ table first_power_cost(hour: Int) -> PowerCost {
 }
 
 // A watt-hour at a tenth of a cent for each kWh costs a millionth of a euro.
-pub spec fn Costs.exact_of_power(self, total: Readings) -> Int {
+pub spec fn Costs.exact_of_power(self, total: [Int]) -> Int {
+  require total.size == day.quarters
+
   365 * day.all_quarters().sum(at => total[at] * @power[at / 4].units)
 }
 
 // A watt-hour in a quarter of an hour is 4 watts, and a watt at €1 a kW costs 1,000 millionths.
-pub spec fn Costs.exact_of_peak(self, total: Readings) -> Int {
-  (total.max() else 0) * 4 * 1000 * @peak
+pub spec fn Costs.exact_of_peak(self, total: [Int]) -> Int {
+  require total.size == day.quarters
+
+  highest_of(total) * 4 * 1000 * @peak
+}
+
+spec fn highest_of(total: [Int]) -> Int {
+  require total.size > 0
+  claim any reading in total { reading == result }
+  claim every reading in total { reading <= result }
+
+  last = total[total.size - 1]
+  if total.size == 1 { last } else { max(highest_of(total[..total.size - 1]), last) }
 }
 
 // What a year's power costs, if the town draws this every day.

@@ -1,5 +1,6 @@
 // What breaking even keeps at today's.
 import json { Json }
+import ./choices
 import ./costs { Costs }
 import ./day { Readings }
 import ./margin { Margin }
@@ -34,12 +35,23 @@ pub fn Goal.gain(self, today: Today, tariff: Tariff) -> Int {
 
   match self {
     :revenue => today.revenue_change(tariff)
-    :margin(costs) => Margin.of(today.try_tariff(tariff), costs).change
+    :margin(costs) => {
+      outcome = today.try_tariff(tariff)
+      prove outcome.before.total == today.demand.total
+      prove outcome.after.total == choices.town_demand(today.homes, tariff.quoted_rates())
+      Margin.of(outcome, costs).change
+    }
   }
 }
 
 // What's taken off revenue, if the town draws this every day.
+pub spec fn Goal.exact_deductions(self, total: Readings) -> Int {
+  if self is :margin(costs) { costs.exact_of_power(total) + costs.exact_of_peak(total) } else { 0 }
+}
+
 pub fn Goal.deductions(self, total: Readings) -> Int {
+  claim result == @exact_deductions(total)
+
   match self {
     :revenue => 0
     :margin(costs) => costs.of_power(total) + costs.of_peak(total)

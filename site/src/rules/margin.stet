@@ -1,7 +1,7 @@
 // What the utility has left in a year, once it has paid for the power and for the peak.
 import ./choices
 import ./costs { Costs }
-import ./day { Readings }
+import ./day
 import ./outcome { Outcome, Tally, Today }
 import ./tariff { Tariff }
 
@@ -15,7 +15,9 @@ pub type Margin {
 }
   claim @change == @revenue - @power - @peak
 
-pub spec fn exact_margin(revenue: Int, total: Readings, costs: Costs) -> Int {
+pub spec fn exact_margin(revenue: Int, total: [Int], costs: Costs) -> Int {
+  require total.size == day.quarters
+
   revenue - costs.exact_of_power(total) - costs.exact_of_peak(total)
 }
 

@@ -1,6 +1,7 @@
 // What a tariff comes to, in the few numbers that tariffs are compared by.
 import fields
 import ./costs { Costs }
+import ./goal { Goal }
 import ./household { Group }
 import ./margin { Margin }
 import ./outcome { Bill, Outcome, Tally, Today, Verdict }
@@ -77,4 +78,26 @@ pub proof fn revenues_agree(today: Today, tariff: Tariff, costs: Costs, name: St
   claim if today.revenue_change(tariff) returns change { change == gain }
   claim if Tally.of(today.try_tariff(tariff).bills) returns tally { tally.change == gain }
   claim if Scorecard.of(name, today.try_tariff(tariff), costs) returns card { card.revenue == gain }
+}
+
+// So do they for the margin.
+pub proof fn margins_agree(today: Today, tariff: Tariff, costs: Costs, name: Str) {
+  spec gain = margin.exact_gain(today, tariff, costs)
+  claim if Goal.margin(costs).gain(today, tariff) returns change { change == gain }
+  claim if Margin.of(today.try_tariff(tariff), costs) returns shown { shown.change == gain }
+  claim if Scorecard.of(name, today.try_tariff(tariff), costs) returns card { card.margin == gain }
+}
+
+// The costs change nothing in the comparison but the margin and its two costs.
+pub proof fn costs_only_change_the_margin(name: Str, outcome: Outcome, one: Costs, other: Costs) {
+  claim if Scorecard.of(name, outcome, one) returns first {
+    if Scorecard.of(name, outcome, other) returns second {
+      first == Scorecard {
+        ..second,
+        margin: first.margin,
+        power_cost: first.power_cost,
+        peak_cost: first.peak_cost,
+      }
+    }
+  }
 }

@@ -9,7 +9,7 @@ import ./outcome { Today, exact_change }
 import ./ramps { is_ramp }
 import ./run { Run }
 import ./shifting
-import ./tariff { Rates, Tariff, daily_cost, days_per_year, flat, micros_per_cent }
+import ./tariff { Rates, Tariff, daily_cost, days_per_year, exact_cost, flat, micros_per_cent }
 
 pub spec fn gain_at(today: Today, goal: Goal, tariff: Tariff, lever: Lever, setting: Int) -> Int {
   opaque
@@ -60,14 +60,21 @@ fn over_prices(today: Today, goal: Goal, tariff: Tariff, lever: Lever) -> List<I
   fees = today.homes.size * tariff.yearly_bill(0)
   proof prices_make_a_ramp(tariff, lever, ramp)
   demands = demands_along(today.homes, ramp)
-  var changes = List<Int>()
-  for price, total in demands {
-    revenue = fees + daily_cost(total, ramp[price]) * days_per_year
-    proof gain_adds_up(today.homes, lever.applied(tariff, price))
-    changes.push(revenue - goal.deductions(total) - at_today)
+  prove every price, rates in ramp {
+    gain_at(today, goal, tariff, lever, price)
+      == fees
+        + 365 * exact_cost(demands[price], rates)
+        - goal.exact_deductions(demands[price])
+        - at_today
+  } by {
+    gain_adds_up(today.homes, lever.applied(tariff, price))
+    prove demands[price] == choices.town_demand(today.homes, rates)
   }
 
-  changes
+  List.filled_by(ramp.size, price => {
+    revenue = fees + daily_cost(demands[price], ramp[price]) * days_per_year
+    revenue - goal.deductions(demands[price]) - at_today
+  })
 }
 
 // The town's demand at each price. `ramp` has the rates at each.
@@ -80,9 +87,29 @@ fn demands_along(homes: [Household], ramp: [Rates]) -> List<Readings> {
 
   // At first each price has only what it changes from the one below, and then those are added up.
   var demands: List<Readings> = List.filled(ramp.size, day.no_readings())
-  for home in homes { add_home(edit demands, home, ramp) }
-  for price in 1..ramp.size {
-    for at in 0..day.quarters { demands[price][at] += demands[price - 1][at] }
+  for done, home in homes {
+    invariant demands.size == ramp.size and every price, rates in ramp {
+      every at in 0..day.quarters {
+        demands[price][at]
+          == town_use(homes[..done], rates, at)
+            - if price == 0 { 0 } else { town_use(homes[..done], ramp[price - 1], at) }
+      }
+    }
+
+    add_home(edit demands, home, ramp)
+  }
+
+  for next in 1..ramp.size {
+    invariant demands.size == ramp.size and every price, rates in ramp {
+      every at in 0..day.quarters {
+        demands[price][at]
+          == town_use(homes, rates, at)
+            - if price < next { 0 } else { town_use(homes, ramp[price - 1], at) }
+      }
+    }
+
+    below = copy demands[next - 1]
+    demand.add(edit demands[next], below)
   }
 
   demands
@@ -103,6 +130,7 @@ fn add_home(edit steps: List<Readings>, usual: Household, ramp: [Rates]) {
   claim has_steps_added(old steps, steps, usual, ramp, 0, ramp.size - 1)
 
   (lowest, highest) = (trial(usual, ramp, 0), trial(usual, ramp, ramp.size - 1))
+  proof choices.response_is_unique(usual, lowest.home, ramp[0])
   demand.add(edit steps[0], lowest.home.readings())
   add_between(edit steps, usual, ramp, lowest, highest)
 }
@@ -126,6 +154,8 @@ fn add_between(
       ramps.response_holds_between(usual, low.home, ramp, low.price, price, high.price)
     }
   } else if high.price == low.price + 1 {
+    proof choices.response_is_unique(usual, low.home, ramp[low.price])
+    proof choices.response_is_unique(usual, high.home, ramp[high.price])
     move_runs(edit steps[high.price], low.home.runs, high.home.runs)
   } else {
     middle = trial(usual, ramp, (low.price + high.price) / 2)
@@ -175,8 +205,28 @@ proof fn gain_adds_up(homes: [Household], tariff: Tariff) {
       + homes.size * 120_000 * tariff.fee.units
       - homes.sum(home => home.exact_bill(flat))
 
-  last = homes.last() else return
+  if homes.is_empty() {
+    prove day.all_quarters().sum(at => town_use(homes, rates, at) * rates[at]) == 0
+    return
+  }
+
+  last = homes[homes.size - 1]
   gain_adds_up(homes[..homes.size - 1], tariff)
+  last_home_splits_off(homes, rates, day.quarters)
+  prove response_to(last, rates).exact_cost(rates)
+    == day.all_quarters().sum(at => moved_use(last, rates, at) * rates[at])
+}
+
+// Up to any time of day, the last household's share of the cost can be counted apart from the rest.
+proof fn last_home_splits_off(homes: [Household], rates: Rates, end: Size) {
+  require homes.size > 0 and end <= day.quarters
+
+  spec times = range_list(0, end)
+  claim times.sum(at => town_use(homes, rates, at) * rates[at])
+    == times.sum(at => town_use(homes[..homes.size - 1], rates, at) * rates[at])
+      + times.sum(at => moved_use(homes[homes.size - 1], rates, at) * rates[at])
+
+  if end > 0 { last_home_splits_off(homes, rates, end - 1) }
 }
 
 proof fn prices_make_a_ramp(tariff: Tariff, lever: Lever, ramp: [Rates]) {
