@@ -209,6 +209,7 @@ fn Outcome.second_peak(self) -> Quarter? {
   (old_peak, evening) = (@before.peak().watt_hours, @after.evening_peak().watt_hours)
   var highest: Quarter? = none
   for at, reading in @after.total {
+    // `highest` is the answer for the part of the day that's been looked at.
     invariant match highest {
       some(found) => @is_highest_second_peak(found, at)
       none => every other in 0..at { not @is_second_peak(other) }

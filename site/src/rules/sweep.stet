@@ -43,6 +43,8 @@ fn over_fees(today: Today, goal: Goal, tariff: Tariff) -> List<Int> {
     gain_at(today, goal, tariff, :fee, cents) == with_no_fee + cents * per_cent
   } by {
     gain_adds_up(today.homes, Lever.fee.applied(tariff, 0))
+
+    // This sum differs from that one only in its fees.
     gain_adds_up(today.homes, Lever.fee.applied(tariff, cents))
   }
 
@@ -205,15 +207,35 @@ proof fn gain_adds_up(homes: [Household], tariff: Tariff) {
       + homes.size * 120_000 * tariff.fee.units
       - homes.sum(home => home.exact_bill(flat))
 
-  if homes.is_empty() {
-    prove day.all_quarters().sum(at => town_use(homes, rates, at) * rates[at]) == 0
-    return
-  }
+  bills_add_up(homes, tariff)
+  days_add_up(homes, rates)
+}
 
-  last = homes[homes.size - 1]
-  gain_adds_up(homes[..homes.size - 1], tariff)
+proof fn bills_add_up(homes: [Household], tariff: Tariff) {
+  spec rates = tariff.quoted_rates()
+  claim homes.sum(home => exact_change(home, tariff))
+    == 365 * homes.sum(home => moved_cost(home, rates))
+      + homes.size * 120_000 * tariff.fee.units
+      - homes.sum(home => home.exact_bill(flat))
+
+  if homes.size > 0 { bills_add_up(homes[..homes.size - 1], tariff) }
+}
+
+// What a household's day costs, once it has responded.
+spec fn moved_cost(usual: Household, rates: Rates) -> Int {
+  opaque
+
+  response_to(usual, rates).exact_cost(rates)
+}
+
+proof fn days_add_up(homes: [Household], rates: Rates) {
+  claim homes.sum(home => moved_cost(home, rates))
+    == day.all_quarters().sum(at => town_use(homes, rates, at) * rates[at])
+
+  last = homes.last() else return
+  days_add_up(homes[..homes.size - 1], rates)
   last_home_splits_off(homes, rates, day.quarters)
-  prove response_to(last, rates).exact_cost(rates)
+  prove moved_cost(last, rates)
     == day.all_quarters().sum(at => moved_use(last, rates, at) * rates[at])
 }
 
