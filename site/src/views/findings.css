@@ -60,7 +60,8 @@ dt, dd { margin: 0; font-size: 0.82rem; color: var(--trend, var(--muted-foregrou
   text-align: center;
 }
 
-#glance span { white-space: nowrap }
+/* A line mustn't break between a minus and its amount. */
+#margin span, #glance span { white-space: nowrap }
 
 @media (width >= 900px) {
   #glance { display: none }

@@ -39,7 +39,11 @@ pub view Findings(outcome: Outcome, margin: Margin) {
     <div id="margin">
       <dt>{gained_or_lost("Margin", margin.change)}</dt>
       <dd class="figure">{words.signed_euros(margin.change)}</dd>
-      <dd>"from {words.euros(margin.today)} to {words.euros(margin.today + margin.change)}"</dd>
+      <dd>
+        <span>"from {words.euros(margin.today)}"</span>
+        " "
+        <span>"to {words.euros(margin.today + margin.change)}"</span>
+      </dd>
     </div>
     <div id="savers">
       <dt>"Households that save"</dt>

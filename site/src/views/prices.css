@@ -40,6 +40,7 @@ input[type="range"] { --ring: var(--band) }
   opacity: 1;
 }
 
-.balancer { grid-template-columns: 9.5rem minmax(0, 1fr); align-items: center; gap: 0.5rem }
+.balancer { display: flex; align-items: center; gap: 0.75rem; white-space: nowrap }
+.balancer select { flex: 0 1 calc(100% - 10.1rem); min-width: 0; margin-left: auto }
 .balancer + .balancer { margin-top: -0.4rem }
 .alert { padding: 0.4rem 0.7rem; font-size: 0.8rem }
