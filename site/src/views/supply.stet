@@ -76,6 +76,7 @@ view Parts(margin: Margin) {
 }
 
 view PowerField(hour: Hour, cost: Cents) {
+  var pastes = 0
   live name = "Cost at {words.time(hour * 4)}"
 
   fn enter(typed: Cents) {
@@ -86,14 +87,24 @@ view PowerField(hour: Hour, cost: Cents) {
     }
   }
 
+  // A new key replaces the field, or else what was half typed in it might outlast the paste.
+  fn paste_if_several(event: TextEvent) {
+    if pasting.entries(event.text).size <= 1 { return }
+    paste(event)
+    @pastes += 1
+    Window.focus("cost-{hour}")
+  }
+
   <label>
     <small>{words.time(hour * 4)}</small>
     <input
+      id="cost-{hour}"
+      key={@pastes}
       class="amount"
       inputmode="decimal"
       aria-label={@name}
       value={cost}
-      on.paste={if pasting.entries(event.text).size > 1 { paste(event) }}
+      on.paste={paste_if_several(event)}
       on.change={enter(value)}
     />
   </label>

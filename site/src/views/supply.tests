@@ -115,6 +115,15 @@ test "24 costs can be pasted into their own field or an hour's, and the peak's s
   expect fields(tab) == List.filled_by(24, hour => "{hour}.0 ").join("") + "200"
 }
 
+test "a paste replaces what was half typed, even in an hour that it leaves as it was" {
+  tab = gentle_nudge()
+  tab.type("Cost at 00:00", each("", "5"))
+  tab.paste("Cost at 00:00", "10 ".repeat(24))
+  expect tab.is_focused("Cost at 00:00")
+  tab.focus("Day price")
+  expect fields(tab) == "10.0 ".repeat(24) + "80"
+}
+
 test "one number that's pasted into an hour is as good as typed" {
   tab = gentle_nudge()
   tab.type("Cost at 20:00", "")
