@@ -20,16 +20,18 @@ server, and what you save stays in your browser.
   so that revenue or the margin stays at today's, to the nearest cent of fee or tenth of a cent of
   price. Of two settings that come equally near, it takes the lower.
 - **Hold at today's** chooses between those two, and at first it's revenue. The choice is undone, and
-  kept over a reload, with the tariff. Opening a tariff stops the following, but leaves this choice.
+  kept over a reload, like the choice of number. Opening a tariff stops the following, but leaves
+  this choice.
 - Change how many households are flexible, have cars or stagger their timers.
 - Under **Costs and margin**, type what power costs in each hour, from 0 to 80c a kWh in tenths, and
   what the day's peak costs, from 0 to 500 whole euros a year for each kW. Like the town's settings,
   the costs outlast a reload and apply to every tariff. They aren't saved with one, and Undo leaves
   them alone. A number that's holding the margin follows them.
 - The 24 hours' costs can be pasted together, from 00:00 on, with tabs, spaces, semicolons or line
-  breaks between them. A decimal comma counts as a point, and each is rounded to a tenth, halves up.
-  Unless there are exactly 24 numbers, all in range before rounding, the page changes nothing and says
-  why.
+  breaks between them. Paste them into their own field, or into any hour's. A decimal comma counts as
+  a point, and each is rounded to a tenth, halves up. Unless there are exactly 24 numbers, all in
+  range before rounding, the page changes nothing and says why. Empty cells are skipped, and a number
+  can't have a unit or an exponent.
 - Point at the demand chart, tap it, or tab to it and use the arrow keys, to read any quarter of an
   hour.
 - Pick a dot under **Who saves** to see that household's day, and why each run moved or stayed.
@@ -76,9 +78,10 @@ returns. So they leave out numbers large enough to overflow, and don't say that 
    it's nobody or everybody, and otherwise the nearest from 1% to 99%. Turning the other figures into
    euros and percentages is only tested.
 7. **Breaking even finds the best setting.** It's proved that no other setting comes nearer to
-   today's revenue, even where a higher price brings in less, and that only the number that you
-   chose is changed. It gives up just when that band has no hours, or every setting falls short, or
-   every one is over. In the last two cases, it leaves the number at its limit or at zero.
+   today's revenue, or to today's margin if that's held, even where a higher price brings in less,
+   and that only the number that you chose is changed. It gives up just when that band has no hours,
+   or every setting falls short, or every one is over. In the last two cases, it leaves the number at
+   its limit or at zero. That the page asks it for what you chose to hold is only tested.
 8. **Saving or deleting a tariff leaves the others.** It's proved that saving replaces at most one,
    whose name counts as the same, and that deleting removes just the name that it's given. It's also
    proved that the page deletes only after a yes in a dialog that names that tariff, which trusts
@@ -88,16 +91,28 @@ returns. So they leave out numbers large enough to overflow, and don't say that 
    second peak.** It's proved that each verdict is reached just when the rules under "What the page
    assumes" say, and that the second peak that's picked is the highest, and then the earliest. Each
    verdict's words are only tested, and its color was checked by eye.
+10. **The change in margin is the change in revenue, less the changes in both costs.** That's proved
+    before rounding. So is that power costs 365 days of each quarter hour's demand at its hour's cost,
+    that the peak's cost goes by the day's highest demand, and that a higher peak never counts as a
+    saving. The findings, the comparison and breaking even are proved to work out the same margin.
+11. **The costs never change a move, a bill or the verdict.** The code for those isn't given the
+    costs, and it's proved that in a tariff's comparison they change only the margin and its two
+    costs. A number that's holding the margin does follow them, which makes a different tariff.
+12. **Just the hours that are priced below their cost are picked out as sold below cost.** That's
+    proved. Joining them into the longest stretches, in order, is only tested.
 
 **Checked as the page runs:** a stored tariff has to have 24 hours, and prices and a fee that are in
-range. If it doesn't, it's refused, along with the whole list that it's in. A typed number that's out
-of range is refused too.
+range. If it doesn't, it's refused, along with the whole list that it's in. Stored costs are checked
+in the same way, and give way to the first ones. A typed or pasted number that's out of range is
+refused too.
 
 **Only tested:**
 
 - Everything that's drawn, worded or downloaded. The proofs stop at the numbers, so they don't show
   that a view is given the right tariff and town, or puts a figure in the right place.
-- The made-up town itself, today's price and fee, and the highest price and fee that can be set.
+- The made-up town itself, today's price and fee, the first costs, and the highest price, fee and
+  costs that can be set.
+- Reading and rounding pasted costs. It's only proved that a paste that's taken has 24 of them.
 - That the lots which staggered timers draw spread the runs out. The proofs take those lots as given.
 - Dragging, undo, and which names count as the same.
 - Keeping things in the browser. Two tabs save, replace and delete at random while storage fills and
@@ -105,9 +120,9 @@ of range is refused too.
   tariffs outlast that.
 
 Page tests read the figures and charts back, and compare them with a slow, separate model in
-site/src/model.tests. They do so on the examples and on 60 random tariffs and towns, with and without
-staggered timers, where they compare the verdict too. The model takes the page's own households, and
-their lots.
+site/src/model.tests. They do so on the examples and on 60 random tariffs, towns and costs, with and
+without staggered timers, where they compare the verdict too. The model takes the page's own
+households, and their lots.
 
 ## What the page assumes
 
@@ -135,11 +150,14 @@ their lots.
   outside the evening that the tariff raised by at least a tenth of today's peak, to at least four
   fifths of the new evening peak, in unrounded demand. Of several, it names the highest, and then the
   earliest.
-- A saved tariff has its bands, prices and fee. All are compared on the town as it's now set.
+- A saved tariff has its bands, prices and fee. All are compared on the town and the costs as they're
+  now set.
 
 ## Stet's parts
 
 The page uses the starter's look, extra/data_table, extra/undo, icons, and the dialog, toasts,
 tooltips and shortcuts widgets. The clock is its own, since widgets/range_slider is straight and has
 two thumbs, extra/gestures pans and zooms, and extra/sortable reorders rows. The demand chart's
-readout follows the pointer, which a tooltip doesn't, and there's no part for charts.
+readout follows the pointer, which a tooltip doesn't, and there's no part for charts. The 24 costs are
+plain fields, since extra/data_table/grid pastes into whichever cells lie under its cursor, and a paste
+here is all 24 or nothing.
