@@ -22,6 +22,11 @@ server, and what you save stays in your browser.
 - **Hold at today's** chooses between those two, and at first it's revenue. The choice is undone, and
   kept over a reload, like the choice of number. Opening a tariff stops the following, but leaves
   this choice.
+- **Cap on rises** takes a whole percentage from 0 to 100, or nothing for no cap. It's part of the
+  tariff, so it's saved, opened, undone and kept over a reload with it. The findings count the
+  households that are capped and what that costs, and a capped household's day gives the uncapped
+  amount. Setting a cap stops the following where it had got to, in one step to undo, and nothing can
+  follow until the cap is removed.
 - Change how many households are flexible, have cars or stagger their timers.
 - Under **Costs and margin**, type what power costs in each hour, from 0 to 80c a kWh in tenths, and
   what the day's peak costs, from 0 to 500 whole euros a year for each kW. Like the town's settings,
@@ -132,7 +137,14 @@ households, and their lots.
   falls. It may be negative. Today's margin has today's bills and demand, with the same costs. It goes
   by unrounded demand, and each figure is rounded only when it's shown, so the three parts of a change
   may seem to miss it by a euro.
-- With the same bands, prices and fee, the costs never change a move, a bill or the verdict.
+- With a cap, a yearly bill is the lower of what the prices and fee come to, and the household's own
+  bill today plus that percentage. That goes for every bill that's shown or counted, "If nothing moved"
+  included. A household is *capped* if the cap takes anything off, even less than shows as a euro.
+- **A cap can stop a household from moving its runs,** and so change demand and the verdict. A run
+  moves only to lower the bill, so a saving counts only as far as it takes the bill below the cap, and
+  that part has to be worth the bother. Each run is judged alone, so a household stays capped even if
+  two moves together would have got it below. A household that's capped has moved nothing.
+- With the same bands, prices, fee and cap, the costs never change a move, a bill or the verdict.
 - An hour is *sold below cost* if its price is less than its power's cost. The peak's cost and the
   fee don't count there. Such hours are named in stretches, by starting hour, so one that passes
   midnight comes last.
@@ -150,8 +162,8 @@ households, and their lots.
   outside the evening that the tariff raised by at least a tenth of today's peak, to at least four
   fifths of the new evening peak, in unrounded demand. Of several, it names the highest, and then the
   earliest.
-- A saved tariff has its bands, prices and fee. All are compared on the town and the costs as they're
-  now set.
+- A saved tariff has its bands, prices, fee and any cap. The examples have no cap, nor does anything
+  that was stored before there were caps. All are compared on the town and the costs as they're now set.
 
 ## Stet's parts
 
