@@ -62,7 +62,8 @@ pub fn Household.daily_cost(self, rates: Rates) -> Int {
   tariff.daily_cost(@readings(), rates)
 }
 
-// A year's bill is 365 metered days and 12 fees. A cent is 10,000 millionths of a euro.
+// Before any cap, a year's bill is 365 metered days and 12 fees. A cent is 10,000 millionths of a
+// euro.
 pub spec fn Household.exact_bill(self, charged: Tariff) -> Int {
   365 * @exact_cost(charged.quoted_rates()) + 12 * 10_000 * charged.fee.units
 }

@@ -1,4 +1,5 @@
 // What a tariff does to the town, compared with today's flat price.
+import ./capping
 import ./choices { response_to }
 import ./day { Quarter }
 import ./demand { Demand, evening_end, evening_start }
@@ -23,14 +24,19 @@ pub fn Today.new(take homes: List<Household>) -> Today {
   Today { homes, demand, bills }
 }
 
-// A household's bill for a year, in millionths of a euro.
-pub data Bill { key id: u16, group: Group, today: Int, change: Int }
+// A household's bill for a year, in millionths of a euro. `change` is after the cap, which has
+// `taken_off` what the prices and fee come to.
+pub data Bill { key id: u16, group: Group, today: Int, change: Int, taken_off: Int }
 
 pub data Outcome { before: Demand, after: Demand, bills: List<Bill>, runs: Int, runs_moved: Int }
 
 // A household responds to the very prices that it's then billed at.
-pub spec fn new_bill(home: Household, tariff: Tariff) -> Int {
+spec fn uncapped_bill(home: Household, tariff: Tariff) -> Int {
   response_to(home, tariff.quoted_rates()).exact_bill(tariff)
+}
+
+pub spec fn new_bill(home: Household, tariff: Tariff) -> Int {
+  capping.exact_bill(uncapped_bill(home, tariff), home.exact_bill(flat), tariff.cap)
 }
 
 pub spec fn exact_change(home: Household, tariff: Tariff) -> Int {
@@ -56,20 +62,29 @@ pub fn Today.try_tariff(self, tariff: Tariff) -> Outcome {
   claim every index, home in @homes { is_bill_for(result.bills[index], home, tariff) }
   claim result.bills.sum(bill => bill.change) == @exact_gain(tariff)
 
+  // No bill rises by more than the cap, and with no cap nothing is taken off.
+  claim every bill in result.bills { capping.is_within(bill.change, bill.today, tariff.cap) }
+  claim every bill in result.bills {
+    bill.taken_off == 0 or (bill.taken_off > 0 and tariff.cap is not none)
+  }
+
   // Nobody would have been better off keeping to their habits.
   claim every index, bill in result.bills {
-    bill.today + bill.change <= @homes[index].exact_bill(tariff)
+    bill.today + bill.change
+      <= capping.exact_bill(@homes[index].exact_bill(tariff), bill.today, tariff.cap)
   }
 
   shifted = shift(@homes, tariff)
   var bills = List<Bill>(), runs_moved = 0
-  for index, bill in yearly_bills(shifted, tariff) {
+  for index, uncapped in yearly_bills(shifted, tariff) {
     home = @homes[index]
+    bill = capping.bill(uncapped, @bills[index], tariff.cap)
     bills.push(Bill {
       id: home.id,
       group: home.group,
       today: @bills[index],
       change: bill - @bills[index],
+      taken_off: uncapped - bill,
     })
 
     runs_moved += count_moves(home, shifted[index])
@@ -100,13 +115,19 @@ spec fn is_bill_for(bill: Bill, home: Household, tariff: Tariff) -> Bool {
     and bill.group == home.group
     and bill.today == home.exact_bill(flat)
     and bill.change == exact_change(home, tariff)
+    and bill.taken_off == uncapped_bill(home, tariff) - new_bill(home, tariff)
 }
 
 // This is quicker than a whole outcome, for a search that tries many tariffs.
 pub fn Today.revenue_change(self, tariff: Tariff) -> Int {
   claim result == @exact_gain(tariff)
 
-  yearly_bills(shift(@homes, tariff), tariff).sum() - @bills.sum()
+  var change = 0
+  for index, uncapped in yearly_bills(shift(@homes, tariff), tariff) {
+    change += capping.bill(uncapped, @bills[index], tariff.cap) - @bills[index]
+  }
+
+  change
 }
 
 fn shift(homes: [Household], tariff: Tariff) -> List<Household> {
@@ -121,6 +142,7 @@ fn shift(homes: [Household], tariff: Tariff) -> List<Household> {
   shifted
 }
 
+// These are before any cap.
 fn yearly_bills(homes: [Household], tariff: Tariff) -> List<Int> {
   claim result == homes.map(home => home.exact_bill(tariff))
 
@@ -260,21 +282,33 @@ pub fn peak_trend(before: Int, after: Int) -> Trend {
 }
 
 // Some bills, added up. For the whole town, `today` and `change` are the utility's revenue.
-pub data Tally { households: Int, saving: Int, paying_more: Int, today: Int, change: Int }
+pub data Tally {
+  households: Int,
+  saving: Int,
+  paying_more: Int,
+  capped: Int,
+  today: Int,
+  change: Int,
+  taken_off: Int,
+}
 
 pub fn Tally.of(bills: [Bill]) -> Tally {
   claim result.today == bills.sum(bill => bill.today)
     and result.change == bills.sum(bill => bill.change)
   claim result.saving == bills.count(bill => bill.change <= -500_000)
   claim result.paying_more == bills.count(bill => bill.change >= 500_000)
+  claim result.capped == bills.count(bill => bill.taken_off > 0)
+    and result.taken_off == bills.sum(bill => bill.taken_off)
   claim result.households == bills.size
 
   Tally {
     households: bills.size,
     saving: bills.count(bill => trend_of(bill.change) is :down),
     paying_more: bills.count(bill => trend_of(bill.change) is :up),
+    capped: bills.count(bill => bill.taken_off > 0),
     today: bills.sum(bill => bill.today),
     change: bills.sum(bill => bill.change),
+    taken_off: bills.sum(bill => bill.taken_off),
   }
 }
 

@@ -22,8 +22,8 @@ test "bills and revenue match a sum by hand" {
   dearer_fee = Tariff { ..cheap_nights(), fee: 12 }
   outcome = hamlet().try_tariff(dearer_fee)
   expect outcome.bills == [
-    Bill { id: 0, group: :families, today: 1_178_500_000, change: -173_100_000 },
-    Bill { id: 1, group: :retirees, today: 1_178_500_000, change: 45_900_000 },
+    Bill { id: 0, group: :families, today: 1_178_500_000, change: -173_100_000, taken_off: 0 },
+    Bill { id: 1, group: :retirees, today: 1_178_500_000, change: 45_900_000, taken_off: 0 },
   ]
 
   tally = Tally.of(outcome.bills)
@@ -31,14 +31,33 @@ test "bills and revenue match a sum by hand" {
     households: 2,
     saving: 1,
     paying_more: 1,
+    capped: 0,
     today: 2_357_000_000,
     change: -127_200_000,
+    taken_off: 0,
   }
 
   expect tally.average_change() == -63_600_000
   expect hamlet().revenue_change(dearer_fee) == -127_200_000
   expect outcome.bills_of(:retirees) == [outcome.bills[1]]
   expect Tally.of(outcome.bills_of(:night_workers)).average_change() == 0
+}
+
+test "a cap takes the top off a rise, and leaves a saving alone" {
+  // The retiree would pay €45.90 more, and 2% of €1,178.50 is €23.57.
+  promise = Tariff { ..cheap_nights(), fee: 12, cap: 2 }
+  outcome = hamlet().try_tariff(promise)
+  expect outcome.bills.map(bill => (bill.change, bill.taken_off))
+    == [(-173_100_000, 0), (23_570_000, 22_330_000)]
+  tally = Tally.of(outcome.bills)
+  expect (tally.capped, tally.taken_off, tally.change) == (1, 22_330_000, -149_530_000)
+  expect hamlet().revenue_change(promise) == -149_530_000
+}
+
+test "a bill that's just at the cap isn't capped" {
+  expect Tally.of(hamlet().try_tariff(Tariff { ..flat, cap: 0 }).bills).capped == 0
+  tally = Tally.of(hamlet().try_tariff(Tariff { ..flat, fee: 10.01, cap: 0 }).bills)
+  expect (tally.capped, tally.taken_off, tally.change) == (2, 240_000, 0)
 }
 
 test "demand follows the runs that moved" {

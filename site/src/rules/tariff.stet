@@ -13,15 +13,19 @@ pub type Euros = Decimal(2)
 
 pub const max_price: Cents = 80
 pub const max_fee: Euros = 50
+pub const max_cap = 100
 
 // A price is for a kWh, and the fee is for a month.
 pub type Price = Cents where 0 <= it <= max_price
 pub type Fee = Euros where 0 <= it <= max_fee
 
+// The most that a household's yearly bill may rise, as a percentage of its own bill today.
+pub type Cap = Int where 0 <= it <= max_cap
+
 pub data Prices { peak: Price, day: Price, sun: Price, night: Price }
 pub Prices is Json
 
-pub data Tariff { dial: Dial, prices: Prices, fee: Fee }
+pub data Tariff { dial: Dial, prices: Prices, fee: Fee, cap: Cap? = none }
 pub Tariff is Json
 
 // What a watt-hour costs in each quarter of an hour. A browser multiplies u16s faster than Ints.
@@ -48,7 +52,7 @@ pub fn Tariff.set_price(edit self, band: Band, price: Price) {
     @price(other) == if other == band { price } else { (old self).price(other) }
   }
 
-  claim @dial == old @dial and @fee == old @fee
+  claim @dial == old @dial and @fee == old @fee and @cap == old @cap
 
   match band {
     :peak => @prices.peak = price
@@ -90,7 +94,7 @@ pub fn daily_cost(readings: Readings, rates: Rates) -> Int {
   cost
 }
 
-// A year is the same day over and over, and twelve fees.
+// A year is the same day over and over, and twelve fees. This is before any cap.
 pub fn Tariff.yearly_bill(self, cost_per_day: Int) -> Int {
   cost_per_day * days_per_year + @fee.units * micros_per_cent * 12
 }

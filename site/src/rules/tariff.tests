@@ -18,3 +18,9 @@ test "each reading is charged at the price of its own hour" {
 expect json.try_decode<Tariff>(json.encode(flat)) == flat
 expect json.try_decode<Prices>(`{"peak":80.1,"day":1,"sun":1,"night":1}`) is none
 expect json.try_decode<Prices>(`{"peak":80,"day":0,"sun":1,"night":1}`) is not none
+
+test "a stored cap has to be a whole number from 0 to 100" {
+  stored = json.encode(Tariff { ..flat, cap: 35 })
+  expect json.try_decode<Tariff>(stored) == Tariff { ..flat, cap: 35 }
+  expect json.try_decode<Tariff>(stored.replace("35", each("101", "-1", "12.5"))) is none
+}

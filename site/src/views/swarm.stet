@@ -61,6 +61,7 @@ test "every dot is inside the chart, on the side that its bill moved to" (euros:
     group: :families,
     today: 0,
     change: Int(change) * micros_per_euro,
+    taken_off: 0,
   })
 
   for dot in dots(bills, Scale.for_bills(bills)) {
