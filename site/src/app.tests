@@ -8,6 +8,7 @@ import ./rules/examples
 import ./rules/household { Group, Household }
 import ./rules/sketches { draw_assumptions, draw_costs, draw_tariff, tariff_of }
 import ./rules/tariff { Tariff, flat }
+import ./rules/town { Assumptions }
 import ./words
 
 with test_tabs
@@ -117,7 +118,18 @@ test "the chart and the figures match the model, on random tariffs and towns" {
   var rng = random.new(u64(each(0..60)))
   tariff = draw_tariff(edit rng)
   assumptions = draw_assumptions(edit rng)
-  costs = draw_costs(edit rng)
+  expect_model(tariff, assumptions, draw_costs(edit rng))
+}
+
+test "they match it under a cap too, where a household may have nothing to gain by moving" {
+  set_time_limit(4m)
+  var rng = random.new(u64(each(100..124)))
+  tariff = if rng.chance(0.5) { draw_tariff(edit rng) } else { examples.all[rng.below(5)].tariff }
+  cap = rng.between(0, if rng.chance(0.7) { 15 } else { 100 })
+  expect_model(Tariff { ..tariff, cap }, draw_assumptions(edit rng), draw_costs(edit rng))
+}
+
+fn expect_model(tariff: Tariff, assumptions: Assumptions, costs: Costs) {
   tab = open_with(tariff, assumptions: assumptions, costs: costs)
   usual = model.usual_homes(assumptions)
   homes = usual.map(home => model.shifted(home, tariff))

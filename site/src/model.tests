@@ -4,7 +4,7 @@
 import ./rules/costs { Costs }
 import ./rules/household { Household }
 import ./rules/shifting { lot }
-import ./rules/tariff { Tariff }
+import ./rules/tariff { Tariff, flat }
 import ./rules/town { Assumptions }
 
 pub fn usual_homes(assumptions: Assumptions = Assumptions {}) -> List<Household> {
@@ -25,8 +25,15 @@ pub fn demand(homes: [Household]) -> List<Int> {
   List.filled_by(96, quarter => meters.sum(readings => readings[quarter]))
 }
 
-// This is for a year, in millionths of a euro.
+// This is for a year, in millionths of a euro. On the flat price it doesn't matter when a run starts,
+// so a household's bill today can be read from its meter even after it has moved some.
 pub fn bill(home: Household, tariff: Tariff) -> Int {
+  amount = uncapped_bill(home, tariff)
+  percent = tariff.cap else return amount
+  min(amount, uncapped_bill(home, flat) * (100 + percent) / 100)
+}
+
+pub fn uncapped_bill(home: Household, tariff: Tariff) -> Int {
   var total = tariff.fee.units * 120_000
   for quarter, reading in meter(home) {
     total += 365 * reading * tariff.price(tariff.dial.bands[quarter / 4]).units

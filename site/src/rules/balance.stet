@@ -12,8 +12,10 @@ pub type Obstacle = has_no_hours | short_at_highest | over_at_zero
 pub data Balanced { tariff: Tariff, obstacle: Obstacle? = none }
 
 pub fn break_even(today: Today, goal: Goal, tariff: Tariff, lever: Lever) -> Balanced {
+  require tariff.cap is none
+
   // Nothing but that lever is touched.
-  claim result.tariff.dial == tariff.dial
+  claim result.tariff.dial == tariff.dial and result.tariff.cap is none
   claim every other: Lever {
     other == lever or other.setting(result.tariff) == other.setting(tariff)
   }

@@ -5,30 +5,31 @@ import ./run { Run }
 import ./shifting { Decision }
 import ./tariff { Rates }
 
-// Whether `after` is what the household makes of its `usual` day, at these rates.
-pub spec fn is_response(usual: Household, after: Household, rates: Rates) -> Bool {
+// Whether `after` is what the household makes of its `usual` day, at these rates. A cap takes
+// `excess` off that day's cost.
+pub spec fn is_response(usual: Household, after: Household, rates: Rates, excess: Int) -> Bool {
   opaque
 
   after == Household { ..usual, runs: after.runs }
     and after.runs.size == usual.runs.size
     and every index, run in usual.runs {
       is_same_run(run, after.runs[index])
-        and turn_of(usual, after, index).chooses(after.runs[index].delay, rates)
+        and turn_of(usual, after, index, excess).chooses(after.runs[index].delay, rates)
     }
 }
 
 // The one day that `is_response` allows, so that other claims can name it.
-pub spec fn response_to(usual: Household, rates: Rates) -> Household {
+pub spec fn response_to(usual: Household, rates: Rates, excess: Int) -> Household {
   opaque
 
-  after_turns(usual, rates, usual.runs.size)
+  after_turns(usual, rates, excess, usual.runs.size)
 }
 
-// What a household draws at a time of day, once it has responded.
+// What a household draws at a time of day, once it has responded to a tariff with no cap.
 pub spec fn moved_use(usual: Household, rates: Rates, at: Quarter) -> Int {
   opaque
 
-  response_to(usual, rates).use_at(at)
+  response_to(usual, rates, 0).use_at(at)
 }
 
 pub spec fn town_use(homes: [Household], rates: Rates, at: Quarter) -> Int {
@@ -42,13 +43,13 @@ pub spec fn town_demand(homes: [Household], rates: Rates) -> [Int] {
   day.all_quarters().map(at => town_use(homes, rates, at))
 }
 
-spec fn after_turns(usual: Household, rates: Rates, turns: Size) -> Household {
+spec fn after_turns(usual: Household, rates: Rates, excess: Int, turns: Size) -> Household {
   require turns <= usual.runs.size
   claim result == Household { ..usual, runs: result.runs } and result.runs.size == usual.runs.size
 
   if turns == 0 { return usual }
-  so_far = after_turns(usual, rates, turns - 1)
-  run = turn_of(usual, so_far, turns - 1).outcome(rates)
+  so_far = after_turns(usual, rates, excess, turns - 1)
+  run = turn_of(usual, so_far, turns - 1, excess).outcome(rates)
   Household { ..usual, runs: so_far.runs.with_item_at(turns - 1, run) }
 }
 
@@ -66,14 +67,16 @@ pub spec fn is_same_run(before: Run, after: Run) -> Bool {
 }
 
 // How things stand when a household comes to one of its runs.
-pub spec data Turn { home: Household, run: Run, others: [Run] }
+pub spec data Turn { home: Household, run: Run, others: [Run], excess: Int }
 
 // The runs before this one have settled by then, and the later ones are still at their usual times.
-pub spec fn turn_of(usual: Household, after: Household, index: Int) -> Turn {
+// Once any run has moved, the bill is below the cap.
+pub spec fn turn_of(usual: Household, after: Household, index: Int, excess: Int) -> Turn {
   Turn {
     home: Household { ..usual, runs: [] },
     run: usual.runs[index],
     others: after.runs[..index] + usual.runs[index + 1..],
+    excess: if after.runs[..index] == usual.runs[..index] { excess } else { 0 },
   }
 }
 
@@ -95,27 +98,32 @@ pub spec fn Turn.bears_out(self, decision: Decision, rates: Rates) -> Bool {
   opaque
 
   match decision {
-    :moved => @home.is_flexible
+    :moved(most) => @home.is_flexible and @is_best_gain(most, rates)
     :not_flexible => not @home.is_flexible
     :already_cheapest => every delay in 0..=@run.longest_delay { saving(@run, delay, rates) <= 0 }
     :over_limit => (any delay in 0..=@run.longest_delay { saving(@run, delay, rates) > 0 })
       and every delay in 0..=@run.longest_delay {
         if saving(@run, delay, rates) > 0 { not @has_room(delay) }
       }
-    :not_worth_it(most) => 0 < most < @home.least_saving
-      and (any delay in 0..=@run.longest_delay {
-        @has_room(delay) and saving(@run, delay, rates) == most
-      })
-      and every delay in 0..=@run.longest_delay {
-        if @has_room(delay) { saving(@run, delay, rates) <= most }
-      }
+    :capped => @excess > 0 and every delay in 0..=@run.longest_delay {
+      if @has_room(delay) { @gain(delay, rates) <= 0 }
+    }
+    :not_worth_it(most) => 0 < most < @home.least_saving and @is_best_gain(most, rates)
   }
 }
 
+spec fn Turn.is_best_gain(self, most: Int, rates: Rates) -> Bool {
+  (any delay in 0..=@run.longest_delay { @has_room(delay) and @gain(delay, rates) == most })
+    and every delay in 0..=@run.longest_delay {
+      if @has_room(delay) { @gain(delay, rates) <= most }
+    }
+}
+
+// What a move takes off the day's bill, if this is positive.
+spec fn Turn.gain(self, delay: Int, rates: Rates) -> Int { saving(@run, delay, rates) - @excess }
+
 pub spec fn Turn.is_worth_moving(self, delay: Int, rates: Rates) -> Bool {
-  @home.is_flexible
-    and @has_room(delay)
-    and saving(@run, delay, rates) >= max(@home.least_saving, 1)
+  @home.is_flexible and @has_room(delay) and @gain(delay, rates) >= max(@home.least_saving, 1)
 }
 
 // Whether the home would keep within its contracted power from the run's start to its finish.
@@ -154,20 +162,20 @@ pub spec fn rank(home: Household, run: Run, delay: Quarter) -> Int {
 }
 
 // These rules leave nothing open, so a household responds alike wherever the page asks.
-pub proof fn response_is_unique(usual: Household, after: Household, rates: Rates) {
-  require is_response(usual, after, rates)
-  claim after == response_to(usual, rates)
+pub proof fn response_is_unique(usual: Household, after: Household, rates: Rates, excess: Int) {
+  require is_response(usual, after, rates, excess)
+  claim after == response_to(usual, rates, excess)
 
-  turns_agree(usual, after, rates, usual.runs.size)
+  turns_agree(usual, after, rates, excess, usual.runs.size)
 }
 
-proof fn turns_agree(usual: Household, after: Household, rates: Rates, turns: Size) {
-  require is_response(usual, after, rates) and turns <= usual.runs.size
-  claim after_turns(usual, rates, turns).runs[..turns] == after.runs[..turns]
+proof fn turns_agree(usual: Household, after: Household, rates: Rates, excess: Int, turns: Size) {
+  require is_response(usual, after, rates, excess) and turns <= usual.runs.size
+  claim after_turns(usual, rates, excess, turns).runs[..turns] == after.runs[..turns]
 
   if turns > 0 {
-    turns_agree(usual, after, rates, turns - 1)
-    choice_is_unique(turn_of(usual, after, turns - 1), after.runs[turns - 1], rates)
+    turns_agree(usual, after, rates, excess, turns - 1)
+    choice_is_unique(turn_of(usual, after, turns - 1, excess), after.runs[turns - 1], rates)
   }
 }
 

@@ -1,6 +1,5 @@
 // What breaking even keeps at today's.
 import json { Json }
-import ./choices
 import ./costs { Costs }
 import ./day { Readings }
 import ./margin { Margin }
@@ -38,7 +37,7 @@ pub fn Goal.gain(self, today: Today, tariff: Tariff) -> Int {
     :margin(costs) => {
       outcome = today.try_tariff(tariff)
       prove outcome.before.total == today.demand.total
-      prove outcome.after.total == choices.town_demand(today.homes, tariff.quoted_rates())
+      prove outcome.after.total == today.exact_demand(tariff)
       Margin.of(outcome, costs).change
     }
   }

@@ -69,6 +69,6 @@ pub proof fn room_is_metered(home: Household, index: Size, others: Readings, del
     others[at] == home.use_at(at) - home.runs[index].use_at(at)
   }
 
-  spec turn = turn_of(home, home, index)
+  spec turn = turn_of(home, home, index, 0)
   claim turn.has_room(delay) == home.runs[index].would_fit(delay, others, home.limit())
 }

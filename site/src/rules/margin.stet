@@ -1,5 +1,4 @@
 // What the utility has left in a year, once it has paid for the power and for the peak.
-import ./choices
 import ./costs { Costs }
 import ./day
 import ./outcome { Outcome, Tally, Today }
@@ -24,7 +23,7 @@ pub spec fn exact_margin(revenue: Int, total: [Int], costs: Costs) -> Int {
 // The margin that a tariff gains in a year, or loses if it's negative.
 pub spec fn exact_gain(today: Today, tariff: Tariff, costs: Costs) -> Int {
   old_revenue = today.bills.sum()
-  demand = choices.town_demand(today.homes, tariff.quoted_rates())
+  demand = today.exact_demand(tariff)
   exact_margin(old_revenue + today.exact_gain(tariff), demand, costs)
     - exact_margin(old_revenue, today.demand.total, costs)
 }

@@ -30,17 +30,32 @@ pub data Bill { key id: u16, group: Group, today: Int, change: Int, taken_off: I
 
 pub data Outcome { before: Demand, after: Demand, bills: List<Bill>, runs: Int, runs_moved: Int }
 
-// A household responds to the very prices that it's then billed at.
+// A household responds to the very prices and cap that it's then billed on.
+pub spec fn new_day(home: Household, tariff: Tariff) -> Household {
+  response_to(home, tariff.quoted_rates(), capping.exact_excess(home, tariff))
+}
+
 spec fn uncapped_bill(home: Household, tariff: Tariff) -> Int {
-  response_to(home, tariff.quoted_rates()).exact_bill(tariff)
+  new_day(home, tariff).exact_bill(tariff)
 }
 
 pub spec fn new_bill(home: Household, tariff: Tariff) -> Int {
   capping.exact_bill(uncapped_bill(home, tariff), home.exact_bill(flat), tariff.cap)
 }
 
+spec fn unmoved_bill(home: Household, tariff: Tariff) -> Int {
+  capping.exact_bill(home.exact_bill(tariff), home.exact_bill(flat), tariff.cap)
+}
+
 pub spec fn exact_change(home: Household, tariff: Tariff) -> Int {
   new_bill(home, tariff) - home.exact_bill(flat)
+}
+
+// What the town draws at each time of day, once it has responded.
+pub spec fn Today.exact_demand(self, tariff: Tariff) -> [Int] {
+  claim result.size == day.quarters
+
+  day.all_quarters().map(at => @homes.sum(home => new_day(home, tariff).use_at(at)))
 }
 
 // The revenue that a tariff gains in a year, or loses if it's negative.
@@ -49,13 +64,12 @@ pub spec fn Today.exact_gain(self, tariff: Tariff) -> Int {
 }
 
 pub fn Today.try_tariff(self, tariff: Tariff) -> Outcome {
-  spec responses = @homes.map(home => response_to(home, tariff.quoted_rates()))
+  spec responses = @homes.map(home => new_day(home, tariff))
   claim result.before.is_drawn_by(@homes) and result.after.is_drawn_by(responses)
   claim result.after.total.sum() == @homes.sum(home => home.energy())
 
   claim result.runs == @homes.sum(home => home.runs.size)
-  claim result.runs_moved
-    == @homes.sum(home => moves(home, response_to(home, tariff.quoted_rates())))
+  claim result.runs_moved == @homes.sum(home => moves(home, new_day(home, tariff)))
 
   // Each household has one bill, and their changes add up to the revenue.
   claim result.bills.size == @homes.size
@@ -70,11 +84,19 @@ pub fn Today.try_tariff(self, tariff: Tariff) -> Outcome {
 
   // Nobody would have been better off keeping to their habits.
   claim every index, bill in result.bills {
-    bill.today + bill.change
-      <= capping.exact_bill(@homes[index].exact_bill(tariff), bill.today, tariff.cap)
+    bill.today + bill.change <= unmoved_bill(@homes[index], tariff)
   }
 
-  shifted = shift(@homes, tariff)
+  // Nor does anybody move a run for nothing, or for less than it asks, as it might under a cap.
+  claim every index, bill in result.bills {
+    home = @homes[index]
+    new_day(home, tariff) == home
+      or (bill.taken_off == 0
+        and unmoved_bill(home, tariff) - (bill.today + bill.change)
+          >= 365 * max(home.least_saving, 1))
+  }
+
+  shifted = @shift(tariff)
   var bills = List<Bill>(), runs_moved = 0
   for index, uncapped in yearly_bills(shifted, tariff) {
     home = @homes[index]
@@ -123,22 +145,31 @@ pub fn Today.revenue_change(self, tariff: Tariff) -> Int {
   claim result == @exact_gain(tariff)
 
   var change = 0
-  for index, uncapped in yearly_bills(shift(@homes, tariff), tariff) {
+  for index, uncapped in yearly_bills(@shift(tariff), tariff) {
     change += capping.bill(uncapped, @bills[index], tariff.cap) - @bills[index]
   }
 
   change
 }
 
-fn shift(homes: [Household], tariff: Tariff) -> List<Household> {
-  claim result.size == homes.size
-  claim result == homes.map(home => response_to(home, tariff.quoted_rates()))
-  claim every index, home in homes { result[index].exact_bill(tariff) <= home.exact_bill(tariff) }
-  claim result.sum(home => home.energy()) == homes.sum(home => home.energy())
+fn Today.shift(self, tariff: Tariff) -> List<Household> {
+  claim result.size == @homes.size
+  claim result == @homes.map(home => new_day(home, tariff))
+  claim every index, home in @homes {
+    result[index] == home
+      or result[index].exact_bill(tariff)
+        <= unmoved_bill(home, tariff) - 365 * max(home.least_saving, 1)
+  }
+
+  claim result.sum(home => home.energy()) == @homes.sum(home => home.energy())
 
   rates = tariff.rates()
   var shifted = List<Household>()
-  for home in homes { shifted.push(shifting.respond(home, rates).home) }
+  for index, home in @homes {
+    excess = capping.excess(home, @bills[index], tariff)
+    shifted.push(shifting.respond(home, rates, excess: excess).home)
+  }
+
   shifted
 }
 

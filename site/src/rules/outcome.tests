@@ -60,6 +60,16 @@ test "a bill that's just at the cap isn't capped" {
   expect (tally.capped, tally.taken_off, tally.change) == (2, 240_000, 0)
 }
 
+test "a household that would be capped anyway leaves its run where it is" {
+  // With a €30 fee the family pays €261.90 more, or €42.90 more if it moves its wash. 3% of its
+  // bill is €35.355, and 4% is €47.14.
+  (cap, runs_moved, change, taken_off) =
+    each((3, 0, 35_355_000, 226_545_000), (4, 1, 42_900_000, 0))
+  outcome = hamlet().try_tariff(Tariff { ..cheap_nights(), fee: 30, cap })
+  expect (outcome.bills[0].change, outcome.bills[0].taken_off) == (change, taken_off)
+  expect outcome.runs_moved == runs_moved and (outcome.after == outcome.before) == (runs_moved == 0)
+}
+
 test "demand follows the runs that moved" {
   outcome = hamlet().try_tariff(cheap_nights())
   expect (outcome.runs, outcome.runs_moved) == (2, 1)

@@ -1,5 +1,5 @@
 // A ramp has a tariff's rates at each setting of one price. These lemmas show why a sweep along one
-// can skip most of them.
+// can skip most of them. They're for a tariff with no cap.
 import ./choices { Turn, response_to, saving, turn_of }
 import ./day { Quarter }
 import ./household { Household }
@@ -26,15 +26,15 @@ pub proof fn response_holds_between(
   high: Size,
 ) {
   require is_ramp(ramp) and low <= price <= high < ramp.size
-  require choices.is_response(usual, after, ramp[low])
-    and choices.is_response(usual, after, ramp[high])
-  claim response_to(usual, ramp[price]) == after
+  require choices.is_response(usual, after, ramp[low], 0)
+    and choices.is_response(usual, after, ramp[high], 0)
+  claim response_to(usual, ramp[price], 0) == after
 
   prove every index in 0..usual.runs.size {
-    turn_of(usual, after, index).chooses(after.runs[index].delay, ramp[price])
+    turn_of(usual, after, index, 0).chooses(after.runs[index].delay, ramp[price])
   } by {
     choice_holds_between(
-      turn_of(usual, after, index),
+      turn_of(usual, after, index, 0),
       after.runs[index].delay,
       ramp,
       low,
@@ -43,7 +43,7 @@ pub proof fn response_holds_between(
     )
   }
 
-  choices.response_is_unique(usual, after, ramp[price])
+  choices.response_is_unique(usual, after, ramp[price], 0)
 }
 
 proof fn choice_holds_between(

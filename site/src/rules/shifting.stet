@@ -6,14 +6,21 @@ import ./lemmas
 import ./run { Run }
 import ./tariff { Rates }
 
-// What a household did with a run, and why.
-pub type Decision = moved | not_flexible | already_cheapest | over_limit | not_worth_it(saving: Int)
+// What a household did with a run, and why. A saving is what comes off a day's bill, after any cap.
+pub type Decision =
+  | moved(saving: Int)
+  | not_flexible
+  | already_cheapest
+  | over_limit
+  | capped
+  | not_worth_it(saving: Int)
 
 // The household as it is afterward, with a decision for each of its runs.
 pub data Response { home: Household, decisions: List<Decision> }
 
 // The household goes through its runs once, in order, so a later one has to fit round the others.
-pub fn respond(usual: Household, rates: Rates) -> Response {
+// `excess` is what a cap takes off the cost of its usual day.
+pub fn respond(usual: Household, rates: Rates, excess: Size = 0) -> Response {
   // Nothing changes but when the runs start, and each one that moves gets cheaper.
   claim result.home == Household { ..usual, runs: result.home.runs }
   claim result.home.runs.size == usual.runs.size and result.decisions.size == usual.runs.size
@@ -23,35 +30,42 @@ pub fn respond(usual: Household, rates: Rates) -> Response {
   // The meter counts the same energy, the bill falls if anything moved, and no move trips the
   // meter.
   claim result.home.energy() == usual.energy()
-  claim result.home == usual or result.home.exact_cost(rates) < usual.exact_cost(rates)
+  claim result.home == usual
+    or result.home.exact_cost(rates)
+      <= usual.exact_cost(rates) - excess - max(usual.least_saving, 1)
   claim has_no_new_overload(usual, result.home)
 
   // A run does move when that fits and is worth it, and the reason given for each run is true.
-  claim is_response(usual, result.home, rates)
-  claim result.home == choices.response_to(usual, rates)
+  claim is_response(usual, result.home, rates, excess)
+  claim result.home == choices.response_to(usual, rates, excess)
   claim every index, run in usual.runs {
-    (result.decisions[index] is :moved) == (result.home.runs[index].delay != run.delay)
-      and turn_of(usual, result.home, index).bears_out(result.decisions[index], rates)
+    (result.decisions[index] is :moved(_)) == (result.home.runs[index].delay != run.delay)
+      and turn_of(usual, result.home, index, excess).bears_out(result.decisions[index], rates)
   }
 
   var home = usual, decisions = List<Decision>()
+  var excess_left: Size = excess
   for index in 0..usual.runs.size {
     invariant home == Household { ..usual, runs: home.runs }
       and home.runs.size == usual.runs.size
       and decisions.size == index
     invariant every later in index..usual.runs.size { home.runs[later] == usual.runs[later] }
     invariant every done in 0..index {
-      turn_of(usual, home, done).chooses(home.runs[done].delay, rates)
-        and turn_of(usual, home, done).bears_out(decisions[done], rates)
-        and (decisions[done] is :moved) == (home.runs[done].delay != usual.runs[done].delay)
+      turn_of(usual, home, done, excess).chooses(home.runs[done].delay, rates)
+        and turn_of(usual, home, done, excess).bears_out(decisions[done], rates)
+        and (decisions[done] is :moved(_)) == (home.runs[done].delay != usual.runs[done].delay)
     }
 
     spec before = home
-    decisions.push(reconsider(edit home, index, rates))
-    prove every done in 0..=index { turn_of(usual, home, done) == turn_of(usual, before, done) }
+    decision = reconsider(edit home, index, rates, excess_left)
+    if decision is :moved(_) { excess_left = 0 }
+    decisions.push(decision)
+    prove every done in 0..=index {
+      turn_of(usual, home, done, excess) == turn_of(usual, before, done, excess)
+    }
   }
 
-  proof choices.response_is_unique(usual, home, rates)
+  proof choices.response_is_unique(usual, home, rates, excess)
   Response { home, decisions }
 }
 
@@ -70,25 +84,26 @@ spec fn has_no_new_overload(before: Household, after: Household) -> Bool {
   }
 }
 
-fn reconsider(edit home: Household, index: Size, rates: Rates) -> Decision {
+fn reconsider(edit home: Household, index: Size, rates: Rates, excess: Size) -> Decision {
   require index < home.runs.size
   claim home == Household { ..old home, runs: home.runs } and home.runs.size == old home.runs.size
   claim every other, run in old home.runs { other == index or home.runs[other] == run }
   claim is_same_or_cheaper(old home.runs[index], home.runs[index], rates)
   claim home.is_flexible or home == old home
   claim home.energy() == old home.energy()
-  claim if result is :moved {
-    home.exact_cost(rates) < old home.exact_cost(rates)
+  claim if result is :moved(saving) {
+    saving >= max(home.least_saving, 1)
+      and home.exact_cost(rates) == old home.exact_cost(rates) - excess - saving
   } else {
     home == old home
   }
 
   claim has_no_new_overload(old home, home)
 
-  spec turn = turn_of(old home, old home, index)
+  spec turn = turn_of(old home, old home, index, excess)
   claim turn.chooses(home.runs[index].delay, rates)
   claim turn.bears_out(result, rates)
-  claim (result is :moved) == (home.runs[index].delay != old home.runs[index].delay)
+  claim (result is :moved(_)) == (home.runs[index].delay != old home.runs[index].delay)
 
   if not home.is_flexible { return :not_flexible }
   run = home.runs[index]
@@ -96,7 +111,7 @@ fn reconsider(edit home: Household, index: Size, rates: Rates) -> Decision {
   var others: Readings = home.readings()
   run.remove_from(edit others)
   prove every delay in 0..=run.longest_delay {
-    turn_of(home, home, index).has_room(delay) == run.would_fit(delay, others, home.limit())
+    turn_of(home, home, index, excess).has_room(delay) == run.would_fit(delay, others, home.limit())
   } by {
     lemmas.room_is_metered(home, index, others, delay)
   }
@@ -104,14 +119,15 @@ fn reconsider(edit home: Household, index: Size, rates: Rates) -> Decision {
   delay = cheapest_delay(home, run, others, rates)
   if delay == run.delay { return :over_limit }
 
-  saving = run.cost(rates) - run.cost_after(delay, rates)
+  saving = run.cost(rates) - run.cost_after(delay, rates) - excess
+  if saving <= 0 { return :capped }
   if saving < home.least_saving { return :not_worth_it(saving) }
 
-  // The metered bill falls by just what the run saves.
+  // The metered day's cost falls by just as much as the run's.
   spec before = home
   home.runs[index].delay = delay
   proof lemmas.bill_follows_run(before, home, index, rates)
-  :moved
+  :moved(saving)
 }
 
 // `others` is what the household draws without this run.

@@ -9,7 +9,7 @@ fn starts(response: Response) -> List<Int> { response.home.runs.map(run => Int(r
 
 test "a run moves to the nearest of the cheapest times" {
   response = respond(evening_washer(), cheap_nights())
-  expect starts(response) == [23 * 4] and response.decisions == [:moved]
+  expect starts(response) == [23 * 4] and response.decisions == [:moved(600_000)]
   expect evening_washer().daily_cost(cheap_nights()) - response.home.daily_cost(cheap_nights())
     == 600_000
 }
@@ -36,9 +36,33 @@ test "a household that isn't flexible keeps its habits" {
 test "a saving has to be worth the bother" {
   content = Household { ..evening_washer(), least_saving: 600_000 }
   fussy = Household { ..evening_washer(), least_saving: 600_001 }
-  expect respond(content, cheap_nights()).decisions == [:moved]
+  expect respond(content, cheap_nights()).decisions == [:moved(600_000)]
   expect respond(fussy, cheap_nights())
     == Response { home: fussy, decisions: [:not_worth_it(600_000)] }
+}
+
+test "under a cap, only what takes the bill below it counts as a saving" {
+  home = Household { ..evening_washer(), least_saving: 100_000 }
+  (excess, decision) = each(
+    (500_000, Decision.moved(100_000)),
+    (500_001, :not_worth_it(99_999)),
+    (599_999, :not_worth_it(1)),
+    (600_000, :capped),
+    (900_000, :capped),
+  )
+  response = respond(home, cheap_nights(), excess: excess)
+  expect response.decisions == [decision] and (response.home == home) == (excess > 500_000)
+}
+
+test "once a move has got the bill below the cap, the next saves in full" {
+  // The runs would save 30c and 60c, so even together they're judged one at a time.
+  (small, large) = (run_of(:washer, 17, 17, 5), run_of(:dishwasher, 21, 21, 5))
+  expect respond(home_with([large, small]), cheap_nights(), excess: 400_000).decisions
+    == [:moved(200_000), :moved(300_000)]
+  expect respond(home_with([small, large]), cheap_nights(), excess: 400_000).decisions
+    == [:capped, :moved(200_000)]
+  expect respond(home_with([small, large]), cheap_nights(), excess: 700_000).decisions
+    == [:capped, :capped]
 }
 
 test "two runs take turns if together they would trip the meter" {
@@ -58,7 +82,8 @@ test "a run stays if every cheaper time would trip the meter" {
 test "a run isn't looked at again when the one that was in its way moves" {
   home = home_with([run_of(:washer, 20, 20, 22), run_of(:dishwasher, 22, 22, 23)])
   response = respond(home, cheap_nights())
-  expect starts(response) == [20 * 4, 23 * 4] and response.decisions == [:over_limit, :moved]
+  expect starts(response) == [20 * 4, 23 * 4]
+    and response.decisions == [:over_limit, :moved(300_000)]
 }
 
 test "of two times that are as cheap and as near, a run takes the earlier" {

@@ -1,4 +1,5 @@
 // The change in revenue or margin at every setting of a lever, without running the town for each.
+// It's for a tariff with no cap, where no household has an excess and the bills add up by the hour.
 import ./choices { is_response, moved_use, response_to, town_use }
 import ./day { Readings }
 import ./demand
@@ -20,6 +21,7 @@ pub spec fn gain_at(today: Today, goal: Goal, tariff: Tariff, lever: Lever, sett
 }
 
 pub fn gains(today: Today, goal: Goal, tariff: Tariff, lever: Lever) -> List<Int> {
+  require tariff.cap is none
   claim result.size == lever.highest() + 1
   claim every setting, change in result { change == gain_at(today, goal, tariff, lever, setting) }
 
@@ -32,6 +34,7 @@ pub fn gains(today: Today, goal: Goal, tariff: Tariff, lever: Lever) -> List<Int
 
 // The fee moves nobody, so each cent of it brings in the same.
 fn over_fees(today: Today, goal: Goal, tariff: Tariff) -> List<Int> {
+  require tariff.cap is none
   claim result.size == Lever.fee.highest() + 1
   claim every setting, change in result {
     change == gain_at(today, goal, tariff, Lever.fee, setting)
@@ -52,7 +55,7 @@ fn over_fees(today: Today, goal: Goal, tariff: Tariff) -> List<Int> {
 }
 
 fn over_prices(today: Today, goal: Goal, tariff: Tariff, lever: Lever) -> List<Int> {
-  require lever is not :fee
+  require lever is not :fee and tariff.cap is none
   claim result.size == lever.highest() + 1
   claim every setting, change in result { change == gain_at(today, goal, tariff, lever, setting) }
 
@@ -121,7 +124,7 @@ fn demands_along(homes: [Household], ramp: [Rates]) -> List<Readings> {
 data Trial { price: Size, home: Household }
 
 fn trial(usual: Household, ramp: [Rates], price: Size) -> Trial {
-  claim result.price == price and is_response(usual, result.home, ramp[price])
+  claim result.price == price and is_response(usual, result.home, ramp[price], 0)
 
   Trial { price, home: shifting.respond(usual, ramp[price]).home }
 }
@@ -132,7 +135,7 @@ fn add_home(edit steps: List<Readings>, usual: Household, ramp: [Rates]) {
   claim has_steps_added(old steps, steps, usual, ramp, 0, ramp.size - 1)
 
   (lowest, highest) = (trial(usual, ramp, 0), trial(usual, ramp, ramp.size - 1))
-  proof choices.response_is_unique(usual, lowest.home, ramp[0])
+  proof choices.response_is_unique(usual, lowest.home, ramp[0], 0)
   demand.add(edit steps[0], lowest.home.readings())
   add_between(edit steps, usual, ramp, lowest, highest)
 }
@@ -147,17 +150,19 @@ fn add_between(
   high: Trial,
 ) {
   proved require is_ramp(ramp) and steps.size == ramp.size and low.price < high.price < ramp.size
-  proved require is_response(usual, low.home, ramp[low.price])
-    and is_response(usual, high.home, ramp[high.price])
+  proved require is_response(usual, low.home, ramp[low.price], 0)
+    and is_response(usual, high.home, ramp[high.price], 0)
   claim has_steps_added(old steps, steps, usual, ramp, low.price + 1, high.price)
 
   if low.home.runs == high.home.runs {
-    prove every price in low.price..=high.price { response_to(usual, ramp[price]) == low.home } by {
+    prove every price in low.price..=high.price {
+      response_to(usual, ramp[price], 0) == low.home
+    } by {
       ramps.response_holds_between(usual, low.home, ramp, low.price, price, high.price)
     }
   } else if high.price == low.price + 1 {
-    proof choices.response_is_unique(usual, low.home, ramp[low.price])
-    proof choices.response_is_unique(usual, high.home, ramp[high.price])
+    proof choices.response_is_unique(usual, low.home, ramp[low.price], 0)
+    proof choices.response_is_unique(usual, high.home, ramp[high.price], 0)
     move_runs(edit steps[high.price], low.home.runs, high.home.runs)
   } else {
     middle = trial(usual, ramp, (low.price + high.price) / 2)
@@ -201,6 +206,8 @@ spec fn has_steps_added(
 
 // The bills can be added up by the time of day, as well as household by household.
 proof fn gain_adds_up(homes: [Household], tariff: Tariff) {
+  require tariff.cap is none
+
   spec rates = tariff.quoted_rates()
   claim homes.sum(home => exact_change(home, tariff))
     == 365 * day.all_quarters().sum(at => town_use(homes, rates, at) * rates[at])
@@ -212,6 +219,8 @@ proof fn gain_adds_up(homes: [Household], tariff: Tariff) {
 }
 
 proof fn bills_add_up(homes: [Household], tariff: Tariff) {
+  require tariff.cap is none
+
   spec rates = tariff.quoted_rates()
   claim homes.sum(home => exact_change(home, tariff))
     == 365 * homes.sum(home => moved_cost(home, rates))
@@ -225,7 +234,7 @@ proof fn bills_add_up(homes: [Household], tariff: Tariff) {
 spec fn moved_cost(usual: Household, rates: Rates) -> Int {
   opaque
 
-  response_to(usual, rates).exact_cost(rates)
+  response_to(usual, rates, 0).exact_cost(rates)
 }
 
 proof fn days_add_up(homes: [Household], rates: Rates) {

@@ -1,23 +1,25 @@
 // One household's day: what it moved, what it didn't, and why.
+import ../rules/capping
 import ../rules/demand { Demand }
 import ../rules/household { Household }
 import ../rules/outcome { trend_of }
 import ../rules/rounding { rounded }
 import ../rules/run { Run }
 import ../rules/shifting { Decision }
-import ../rules/tariff { Rates, Tariff, days_per_year, flat }
+import ../rules/tariff { Tariff, days_per_year, flat }
 import ../words
 import ./plot { across, cut_at_midnight }
 
 pub view OneHome(usual: Household, tariff: Tariff) {
-  live rates = tariff.rates()
-  live response = shifting.respond(usual, @rates)
+  live today = usual.yearly_bill(flat)
+  live response =
+    shifting.respond(usual, tariff.rates(), excess: capping.excess(usual, @today, tariff))
 
   <section id="home" class="panel">
     <header>
       <hgroup><h2>"{usual.name}'s day"</h2><p>{describe(usual)}</p></hgroup>
       <Bills
-        today={usual.yearly_bill(flat)}
+        today={@today}
         unmoved={usual.yearly_bill(tariff)}
         final={@response.home.yearly_bill(tariff)}
       />
@@ -41,7 +43,7 @@ pub view OneHome(usual: Household, tariff: Tariff) {
             <strong>
               "{before.appliance.label}, {words.kilowatt_hours(after.program.sum(drawn => Int(drawn)))}. "
             </strong>
-            {explain(@response.decisions[index], before, after, @rates)}
+            {explain(@response.decisions[index], before, after)}
           </p>
           <div class="lane" aria-hidden="true">
             <Span
@@ -76,16 +78,14 @@ fn describe(home: Household) -> Text {
   "{home.group.singular} · {yearly} kWh a year · {attitude}"
 }
 
-fn explain(decision: Decision, before: Run, after: Run, rates: Rates) -> Text {
+fn explain(decision: Decision, before: Run, after: Run) -> Text {
   usual_time = words.time(before.start())
   match decision {
-    :moved => {
-      saving = words.cents(before.cost(rates) - after.cost(rates))
-      "Moves from {usual_time} to {words.time(after.start())}, and saves {saving} a day."
-    }
+    :moved(saving) => "Moves from {usual_time} to {words.time(after.start())}, and saves {words.cents(saving)} a day."
     :not_flexible => "Stays at {usual_time}, whatever it costs."
     :already_cheapest => "Stays at {usual_time}, since no time that suits is cheaper."
     :over_limit => "Stays at {usual_time}, since a cheaper time would have tripped the meter."
+    :capped => "Stays at {usual_time}, since this move alone wouldn't get the bill below the cap."
     :not_worth_it(saving) =>
       "Stays at {usual_time}, since {words.cents(saving)} isn't worth the bother."
   }
