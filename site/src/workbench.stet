@@ -12,12 +12,14 @@ import ./rules/goal { Held }
 import ./rules/lever { Lever }
 import ./rules/margin { Margin }
 import ./rules/outcome { Today }
-import ./rules/tariff { Tariff }
+import ./rules/tariff { Cap, Tariff }
 import ./rules/town { Assumptions }
 
 // What the person has set. If there's a `balancer`, that lever follows the others, to keep
-// what's `held` at today's.
+// what's `held` at today's. None can follow under a cap.
 data Draft { tariff: Tariff, balancer: Lever? = none, held: Held = :revenue }
+  where tariff.cap is none or balancer is none
+
 Draft is Json
 
 // Each tab has a draft of its own, and begins with the one that was changed last.
@@ -81,6 +83,12 @@ pub fn open(saved: Tariff) { change_to(Draft { ..@draft, tariff: saved, balancer
 // The lever that was following stays where it has got to.
 pub fn set_balancer(lever: Lever?) {
   change_to(Draft { ..@draft, tariff: @tariff, balancer: lever })
+}
+
+// A cap stops the following in the same way.
+pub fn set_cap(cap: Cap?) {
+  if cap == @draft.tariff.cap { return }
+  change_to(Draft { ..@draft, tariff: Tariff { ..@tariff, cap }, balancer: none })
 }
 
 pub fn hold(chosen: Held) { change_to(Draft { ..@draft, held: chosen }) }

@@ -98,6 +98,30 @@ test "what was stored before opens with the first costs, and revenue held" {
   expect (mine[0], mine[6]) == ("Mine", "−€194,023")
 }
 
+// The page stored this draft before it had caps. Its shelf was still just as above.
+const draft_before_caps = earlier_draft.replace(`"fee"}`, `"fee","held":"margin"}`)
+
+test "what was stored before opens with no cap" {
+  tab = open_tab("/")
+  tab.store(:unsent, "tariffs", earlier_shelf)
+  tab.store(:local, "draft", draft_before_caps)
+  tab.store(:session, "draft", draft_before_caps)
+  tab.reload()
+  expect (tab.value("Hold at today's"), tab.value("Break even by adjusting")) == ("margin", "fee")
+  expect (tab.value("Fixed fee"), tab.value("Cap on rises")) == ("6.15", "")
+  mine = tab.texts(css("#comparison .pair > *"))[13..26]
+  expect (mine[0], mine[1], mine[4]) == ("Mine", "14c–36c, €10.00 fee", "−€17,693")
+  tab.type("Open a tariff", "Mine")
+  expect tab.value("Cap on rises") == "" and figure(tab, "revenue")[1] == "−€17,693"
+}
+
+test "a stored draft that has a lever following under a cap is set aside" {
+  tab = open_blank_tab()
+  tab.store(:local, "draft", earlier_draft.replace("10.00", `10.00,"cap":20`))
+  tab.visit("/")
+  expect bands(tab) == at_first and tab.value("Cap on rises") == ""
+}
+
 test "a stored draft that's missing an hour is set aside" {
   tab = open_blank_tab()
   whole = json.encode(Draft { tariff: examples.all[1].tariff })
@@ -121,17 +145,21 @@ test "a tab's draft outlasts a reload, though another tab has changed its own" {
 
 // Each number in a tab's draft, each band's hours, the lever that follows and what it holds.
 fn draft_shown(tab: BrowserTab) -> List<Text> {
-  Lever.all.map(lever => tab.value(lever.label))
-    + tab.texts(css(".lever .name"))
-    + [tab.value("Break even by adjusting"), tab.value("Hold at today's")]
+  Lever.all.map(lever => tab.value(lever.label)) + tab.texts(css(".lever .name")) + [
+    tab.value("Break even by adjusting"),
+    tab.value("Hold at today's"),
+    tab.value("Cap on rises"),
+  ]
 }
 
 fn edit_at_random(edit rng: random.Rng, tab: BrowserTab) {
-  match rng.below(5) {
+  match rng.below(6) {
     0 => tab.type("Peak price slider", "{5 * rng.below(160)}")
-    1 => tab.type("Break even by adjusting", "Fixed fee")
+    1 if tab.is_enabled("Break even by adjusting") =>
+      tab.type("Break even by adjusting", "Fixed fee")
     2 if tab.is_enabled("Undo") => tab.click("Undo")
     3 => tab.type("Hold at today's", Held.all[rng.below(2)].label)
+    4 => enter(tab, "Cap on rises", ["", "0", "35"][rng.below(3)])
     else => tab.type("Open a tariff", examples.all[rng.below(examples.all.size)].name)
   }
 }

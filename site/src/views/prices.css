@@ -1,13 +1,14 @@
 .levers { display: grid; gap: 0.25rem; padding-top: 0.7rem; border-top: 1px solid var(--border) }
 
-.lever {
+.lever, .cap {
   display: grid;
   grid-template-columns: 5.6rem minmax(0, 1fr) 3.6rem 2.9rem;
   align-items: center;
   gap: 0.4rem;
 }
 
-.band-fee { --band: var(--muted-foreground) }
+.band-fee, .cap { --band: var(--muted-foreground) }
+.cap .name { grid-column: span 2 }
 
 .name {
   display: grid;
@@ -43,4 +44,5 @@ input[type="range"] { --ring: var(--band) }
 .balancer { display: flex; align-items: center; gap: 0.75rem; white-space: nowrap }
 .balancer select { flex: 0 1 calc(100% - 10.1rem); min-width: 0; margin-left: auto }
 .balancer + .balancer { margin-top: -0.4rem }
+.hint { margin-top: -0.4rem; text-align: right }
 .alert { padding: 0.4rem 0.7rem; font-size: 0.8rem }

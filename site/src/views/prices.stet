@@ -1,16 +1,19 @@
-// A slider and a field for each band's price, and for the fixed fee.
+// A slider and a field for each band's price, and for the fixed fee, and a field for the cap.
 import widgets/toasts
 import ../rules/balance { Obstacle }
 import ../rules/dial { Stretch }
 import ../rules/goal { Held }
 import ../rules/lever { Lever }
-import ../rules/tariff { Cents, Euros }
+import ../rules/tariff { Cap, Cents, Euros, max_cap }
 import ../words
 import ../workbench
 
 pub view Prices() {
+  live has_cap = workbench.tariff.cap is not none
+
   <div class="levers">
     for lever in Lever.all { <LeverRow lever={lever}/> }
+    <CapRow cap={workbench.tariff.cap}/>
   </div>
   <label class="balancer">
     "Hold at today's"
@@ -20,11 +23,18 @@ pub view Prices() {
   </label>
   <label class="balancer">
     "Break even by adjusting"
-    <select value={workbench.balancer} on.change={workbench.set_balancer(value)}>
+    <select
+      disabled={@has_cap}
+      value={workbench.balancer}
+      on.change={workbench.set_balancer(value)}
+    >
       <option value="">"Nothing"</option>
       for lever in Lever.all { <option value={lever.name}>{lever.label}</option> }
     </select>
   </label>
+  if @has_cap {
+    <p class="hint" role="status">"Remove the cap to break even."</p>
+  }
   if workbench.balancer is some(lever) and workbench.obstacle is some(obstacle) {
     <p class="alert warning" role="status">{explain(obstacle, lever, workbench.held)}</p>
   }
@@ -101,6 +111,32 @@ view LeverRow(lever: Lever) {
       <small>"€/month"</small>
     }
   </div>
+}
+
+view CapRow(cap: Int?) {
+  fn enter(typed: Int?) {
+    percent = typed else return workbench.set_cap(none)
+    if Cap.of(percent) is some(allowed) {
+      workbench.set_cap(allowed)
+    } else {
+      toasts.show("Cap on rises can be from 0 to {max_cap}%.", kind: :warning)
+    }
+  }
+
+  <label class="cap">
+    <span class="name">
+      <strong>"Cap on rises"</strong><small>"in any household's yearly bill"</small>
+    </span>
+    <input
+      class="amount"
+      inputmode="numeric"
+      aria-label="Cap on rises"
+      placeholder="none"
+      value={cap}
+      on.change={enter(value)}
+    />
+    <small>"%"</small>
+  </label>
 }
 
 // There's only room to list two stretches.

@@ -152,3 +152,52 @@ test "the other warnings say margin too, when that's held" {
   expect tab.value("Peak price") == "80.0"
   expect tab.is_visible("Peak price is at its limit, and margin still falls short.")
 }
+
+const cap_hint = "Remove the cap to break even."
+
+fn following(tab: BrowserTab) -> List<Text> {
+  ["Cap on rises", "Fixed fee", "Break even by adjusting"].map(field => tab.value(field))
+}
+
+test "a cap stops the following where it had got to, in one step to undo" {
+  tab = open_tab("/")
+  tab.type("Open a tariff", "Gentle nudge")
+  tab.type("Break even by adjusting", "Fixed fee")
+  enter(tab, "Cap on rises", "20")
+  expect following(tab) == ["20", "10.45", ""] and tab.is_enabled("Fixed fee")
+  expect tab.is_disabled("Break even by adjusting") and tab.is_visible(cap_hint)
+  tab.click("Undo")
+  expect following(tab) == ["", "10.45", "fee"] and tab.is_disabled("Fixed fee")
+  expect tab.is_enabled("Break even by adjusting") and not tab.is_visible(cap_hint)
+  tab.click("Redo")
+  expect following(tab) == ["20", "10.45", ""]
+  tab.reload()
+  expect following(tab) == ["20", "10.45", ""] and tab.is_disabled("Break even by adjusting")
+
+  // Removing the cap doesn't start the following again.
+  enter(tab, "Fixed fee", "11.25")
+  expect following(tab) == ["20", "11.25", ""]
+  enter(tab, "Cap on rises", "")
+  expect following(tab) == ["", "11.25", ""] and tab.is_enabled("Break even by adjusting")
+}
+
+test "a cap that's blank or refused doesn't stop the following" {
+  tab = open_tab("/")
+  tab.type("Break even by adjusting", "Fixed fee")
+  enter(tab, "Cap on rises", each(" ", "101", "low"))
+  tab.focus("Day price")
+  expect tab.value("Cap on rises").is_blank() and following(tab)[1..] == ["12.46", "fee"]
+}
+
+test "a cap that makes no sense is turned down" {
+  typed = each("101", "-1", "12.5", "low", "1e30", "99999999999999999999")
+  tab = open_tab("/")
+  tab.type("Open a tariff", "High fee")
+  enter(tab, "Cap on rises", "35")
+  enter(tab, "Cap on rises", typed)
+  tab.focus("Day price")
+  expect tab.value("Cap on rises") == "35" and figure(tab, "revenue")[1] == "−€4,607"
+  expect tab.screen().contains("Cap on rises can be from 0 to 100%.") == (typed is "101" | "-1")
+  enter(tab, "Cap on rises", "100")
+  expect tab.value("Cap on rises") == "100" and figure(tab, "revenue")[1] == "−€4,171"
+}
