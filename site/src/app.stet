@@ -52,7 +52,11 @@ view Page() {
       <div class="editor-column"><Editor/></div>
       <div class="results">
         <section class="panel" aria-labelledby="verdict">
-          <Findings outcome={workbench.outcome} margin={workbench.margin}/>
+          <Findings
+            outcome={workbench.outcome}
+            margin={workbench.margin}
+            cap={workbench.tariff.cap}
+          />
           <DemandChart outcome={workbench.outcome} tariff={workbench.tariff}/>
         </section>
         <TownControls/>

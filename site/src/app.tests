@@ -82,6 +82,7 @@ fn expect_bills(tab: BrowserTab, usual: [Household], homes: [Household], tariff:
     words.signed_euros(changes.sum()),
     "{words.signed_percent(changes.sum(), today)} on {words.euros(today)}",
   ]
+  expect tab.texts(css("#capped")) == capped_lines(homes, tariff)
   expect figure(tab, "savers")[1] == "{changes.count(change => change <= -500_000)} of 600"
   for group in Group.all {
     amounts = homes.filter(home => home.group == group).map(home => changes[home.id])
@@ -92,6 +93,16 @@ fn expect_bills(tab: BrowserTab, usual: [Household], homes: [Household], tariff:
       "{savers}, {losers} more",
     ]
   }
+}
+
+fn capped_lines(homes: [Household], tariff: Tariff) -> List<Text> {
+  percent = tariff.cap else return []
+  amounts = homes
+    .map(home => model.uncapped_bill(home, tariff) - model.bill(home, tariff))
+    .filter(amount => amount > 0)
+  if amounts.is_empty() { return ["Capped at +{percent}%: no households."] }
+  count = amounts.size.with_noun("household", "households")
+  ["Capped at +{percent}%: {count}, costing {words.euros(amounts.sum())} a year."]
 }
 
 fn expect_margin(

@@ -34,6 +34,7 @@ dt, dd { margin: 0; font-size: 0.82rem; color: var(--trend, var(--muted-foregrou
   white-space: nowrap;
 }
 
+#capped { padding-left: 0.85rem; border-left: 2px solid var(--border); font-weight: 600 }
 .figure small { font-size: 0.9rem; font-weight: 400 }
 
 /* However many rows there are, the margin stays beside revenue. */

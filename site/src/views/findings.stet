@@ -1,10 +1,11 @@
-// The answer in a sentence, and the five figures behind it.
+// The answer in a sentence, and the five figures behind it, with what any cap costs.
 import icons { Icon }
 import ../rules/margin { Margin }
 import ../rules/outcome { Outcome, Tally, peak_trend, trend_of }
+import ../rules/tariff { Cap }
 import ../words
 
-pub view Findings(outcome: Outcome, margin: Margin) {
+pub view Findings(outcome: Outcome, margin: Margin, cap: Cap?) {
   live old_peak = outcome.before.peak().watt_hours
   live old_evening = outcome.before.evening_peak().watt_hours
   live peak = outcome.after.peak()
@@ -51,6 +52,14 @@ pub view Findings(outcome: Outcome, margin: Margin) {
       <dd>"{@town.paying_more.with_noun("pays", "pay")} more"</dd>
     </div>
   </dl>
+  if cap is some(percent) {
+    <p id="capped">"Capped at +{percent}%: {describe_capped(@town)}."</p>
+  }
+}
+
+fn describe_capped(town: Tally) -> Text {
+  if town.capped == 0 { return "no households" }
+  "{town.capped.with_noun("household", "households")}, costing {words.euros(town.taken_off)} a year"
 }
 
 fn gained_or_lost(what: Str, change: Int) -> Text {

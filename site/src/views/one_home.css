@@ -1,6 +1,7 @@
 dl { display: flex; gap: 1.25rem; margin: 0 }
 dt { color: var(--muted-foreground); font-size: 0.8rem }
 dd { margin: 0; font-size: 1.3rem; font-weight: 650; font-variant-numeric: tabular-nums }
+.uncapped { color: var(--muted-foreground); font-size: 0.8rem; font-weight: 400 }
 
 /* The lanes line up with the chart above them. */
 .meter, .runs { margin: 0 0.4rem 0 3.6rem }

@@ -18,11 +18,7 @@ pub view OneHome(usual: Household, tariff: Tariff) {
   <section id="home" class="panel">
     <header>
       <hgroup><h2>"{usual.name}'s day"</h2><p>{describe(usual)}</p></hgroup>
-      <Bills
-        today={@today}
-        unmoved={usual.yearly_bill(tariff)}
-        final={@response.home.yearly_bill(tariff)}
-      />
+      <Bills usual={usual} after={@response.home} today={@today} tariff={tariff}/>
     </header>
     <div class="meter">
       <plot.Bands tariff={tariff}/>
@@ -91,12 +87,19 @@ fn explain(decision: Decision, before: Run, after: Run) -> Text {
   }
 }
 
-view Bills(today: Int, unmoved: Int, final: Int) {
+view Bills(usual: Household, after: Household, today: Int, tariff: Tariff) {
+  unmoved = capping.bill(usual.yearly_bill(tariff), today, tariff.cap)
+  uncapped = after.yearly_bill(tariff)
+  final = capping.bill(uncapped, today, tariff.cap)
+
   <dl>
     <div><dt>"A year today"</dt><dd>{words.euros(today)}</dd></div>
     <div><dt>"If nothing moved"</dt><dd>{words.euros(unmoved)}</dd></div>
     <div>
       <dt>"New bill"</dt><dd class="trend-{trend_of(final - today).name}">{words.euros(final)}</dd>
+      if final < uncapped {
+        <dd class="uncapped">"capped, from {words.euros(uncapped)}"</dd>
+      }
     </div>
   </dl>
 }

@@ -100,3 +100,32 @@ test "a household that loses its car stays on show" {
   expect tab.is_visible("Davide Fontana's day") and tab.is_visible("3 kW limit")
   expect tab.count(css("#home .lane")) == 2
 }
+
+test "a capped household's day gives the uncapped amount under its new bill" {
+  tab = open_with(Tariff { ..flat, fee: 20, cap: 5 })
+  expect tab.is_visible("Davide Fontana's day")
+  expect tab.texts(css("#home dd")) == ["€1,461", "€1,534", "€1,534", "capped, from €1,581"]
+  enter(tab, "Cap on rises", "10")
+  expect tab.texts(css("#home dd")) == ["€1,461", "€1,581", "€1,581"]
+}
+
+test "under a cap, a run saves only what takes the bill below it, and otherwise stays" {
+  // Unmoved, this comes to €1,882.61, against €1,460.65 today. A cap of 10 takes off 75.6c a day,
+  // which leaves 12.9c of the car's 88.5c.
+  tab = open_with(Tariff { ..cheap_nights, fee: 35, cap: 10 })
+  expect tab.texts(css("#home dd")) == ["€1,461", "€1,607", "€1,487"]
+  expect tab.texts(css("#home .runs p"))[..2] == [
+    "Car charger, 5.3 kWh. Moves from 17:15 to 22:00, and saves 12.9c a day.",
+    "Washing machine, 1.0 kWh. Moves from 20:45 to 22:30, and saves 20c a day.",
+  ]
+
+  // Each point less takes off another 4c, and this household asks for 10c.
+  enter(tab, "Cap on rises", "9")
+  expect tab.texts(css("#home dd")) == ["€1,461", "€1,592", "€1,592", "capped, from €1,883"]
+  expect tab.texts(css("#home .runs p")) == [
+    "Car charger, 5.3 kWh. Stays at 17:15, since 8.9c isn't worth the bother.",
+    "Washing machine, 1.0 kWh. Stays at 20:45, since this move alone wouldn't get the bill below the cap.",
+    "Dishwasher, 1.1 kWh. Stays at 22:00, since no time that suits is cheaper.",
+  ]
+  expect plotted(tab, "#home path.load-car") == plotted(tab, "#home path.today")
+}
