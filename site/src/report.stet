@@ -16,7 +16,8 @@ pub fn to_csv(
 ) -> Text {
   var sheet = csv.Writer.for_people(',', [:words])
   for index, card in cards {
-    cells = results(card) + setting(assumptions) + terms(tariff_for(card)) + supply(card, costs)
+    tariff = tariff_for(card)
+    cells = results(card) + setting(assumptions) + terms(tariff) + supply(card, costs) + cap(tariff)
     if index == 0 { sheet.write_row(cells.map(cell => cell.0)) }
     sheet.write_row(cells.map(cell => cell.1))
   }
@@ -69,6 +70,10 @@ fn supply(card: Scorecard, costs: Costs) -> Cells {
   }
 
   cells
+}
+
+fn cap(tariff: Tariff) -> Cells {
+  [("Cap (%)", if tariff.cap is some(percent) { "{percent}" } else { "" })]
 }
 
 fn euros(micros: Int) -> Text { "{rounded(micros, micros_per_euro)}" }

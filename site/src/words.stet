@@ -32,7 +32,8 @@ pub fn terms(tariff: Tariff) -> Text {
   prices = tariff.dial.bands.map(band => tariff.price(band)).sorted()
   (low, high) = (prices[0], prices[prices.size - 1])
   range = if low == high { price(low) } else { "{price(low)}–{price(high)}" }
-  "{range}, €{tariff.fee} fee"
+  cap = if tariff.cap is some(most) { ", {most}% cap" } else { "" }
+  "{range}, €{tariff.fee} fee{cap}"
 }
 
 pub fn setting(lever: Lever, units: Int) -> Text {

@@ -184,7 +184,7 @@ test "the download follows the town, and has the tariff that isn't saved yet" {
   expect unsaved[7..10] == ["85", "25", "yes"] and unsaved[29] == "50.5"
 }
 
-test "the download ends with the margin, the changes in both costs, and the costs themselves" {
+test "the download goes on to the margin, the changes in both costs, and the costs themselves" {
   tab = open_tab("/")
   tab.click("Download CSV")
   rows = csv.rows(tab.downloads()[0].text(), ',')
@@ -195,9 +195,9 @@ test "the download ends with the margin, the changes in both costs, and the cost
     "Peak cost change (€/year)",
     "Peak cost (€/kW/year)",
   ]
-  expect rows[0][39..] == List.filled_by(24, hour => "Cost {hour.zero_pad(2)}:00 (c/kWh)")
+  expect rows[0][39..63] == List.filled_by(24, hour => "Cost {hour.zero_pad(2)}:00 (c/kWh)")
   expect rows[1][35..40] == ["-17572", "-11539", "11418", "80", "10.0"]
-  expect rows[1][56..] == ["12.0", "17.0", "17.0", "17.0", "17.0", "13.0", "13.0"]
+  expect rows[1][56..63] == ["12.0", "17.0", "17.0", "17.0", "17.0", "13.0", "13.0"]
 
   // It follows the costs, for the tariff that isn't saved yet as well. A euro of fee is €7,200.
   tab.type("Open a tariff", "Gentle nudge")
@@ -207,4 +207,40 @@ test "the download ends with the margin, the changes in both costs, and the cost
   later = csv.rows(tab.downloads()[1].text(), ',')
   expect (later[1][35], later[5][35], later[5][59]) == ("47024", "39824", "40.0")
   expect (row(tab, 0)[6], row(tab, 4)[6]) == ("+€47,024", "+€39,824")
+}
+
+test "a cap is saved, listed, downloaded and opened with its tariff" {
+  tab = open_tab("/")
+  tab.type("Open a tariff", "High fee")
+  enter(tab, "Cap on rises", "35")
+  expect names(tab)[0] == "Unsaved tariff" and tab.value("Open a tariff") == ""
+  tab.click("Save tariff")
+  expect tab.is_visible("Its bands, prices, fee and cap are kept in this browser.")
+  enter(tab, "Name", "Promise")
+  tab.type("Open a tariff", "Solar noon")
+  tab.reload()
+  expect tab.value("Cap on rises") == ""
+  (promise, high_fee) = (row(tab, 0), row(tab, 5))
+  expect promise[..2] == ["Promise", "12.5c–20c, €35.00 fee, 35% cap"]
+  expect (promise[4], promise[6], promise[7]) == ("−€4,607", "+€26,382", "+€17")
+  expect high_fee[..2] == ["High fee", "12.5c–20c, €35.00 fee"] and high_fee[4] == "−€4,171"
+
+  tab.click("Download CSV")
+  rows = csv.rows(tab.downloads()[0].text(), ',')
+  expect rows.map(cells => cells[63..].join("|")) == ["Cap (%)", "35", "", "", "", "", "", ""]
+  expect rows.all(cells => cells.size == 64) and (rows[1][3], rows[6][3]) == ("-4607", "-4171")
+
+  // Opening it also stops whatever was following.
+  tab.type("Break even by adjusting", "Fixed fee")
+  tab.click("Open Promise")
+  expect (tab.value("Cap on rises"), tab.value("Break even by adjusting")) == ("35", "")
+}
+
+test "a cap of 0 isn't taken for none" {
+  tab = open_tab("/")
+  enter(tab, "Cap on rises", "0")
+  tab.reload()
+  expect tab.value("Cap on rises") == "0" and row(tab, 0)[1] == "14c–36c, €10.00 fee, 0% cap"
+  tab.click("Download CSV")
+  expect csv.rows(tab.downloads()[0].text(), ',')[1][63] == "0"
 }
