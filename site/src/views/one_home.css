@@ -1,5 +1,5 @@
 dl { display: flex; gap: 1.25rem; margin: 0 }
-dt { color: var(--muted-foreground); font-size: 0.8rem }
+dt { color: var(--muted-foreground); font-size: 0.8rem; white-space: nowrap }
 dd { margin: 0; font-size: 1.3rem; font-weight: 650; font-variant-numeric: tabular-nums }
 .uncapped { color: var(--muted-foreground); font-size: 0.8rem; font-weight: 400 }
 

@@ -123,10 +123,10 @@ view CapRow(cap: Int?) {
     }
   }
 
-  <label class="cap">
-    <span class="name">
+  <div class="cap">
+    <div class="name">
       <strong>"Cap on rises"</strong><small>"in any household's yearly bill"</small>
-    </span>
+    </div>
     <input
       class="amount"
       inputmode="numeric"
@@ -136,7 +136,7 @@ view CapRow(cap: Int?) {
       on.change={enter(value)}
     />
     <small>"%"</small>
-  </label>
+  </div>
 }
 
 // There's only room to list two stretches.

@@ -201,3 +201,12 @@ test "a cap that makes no sense is turned down" {
   enter(tab, "Cap on rises", "100")
   expect tab.value("Cap on rises") == "100" and figure(tab, "revenue")[1] == "−€4,171"
 }
+
+test "the cap's field is in line under the fee's" {
+  tab = open_tab("/")
+  for width in [340, 1440] {
+    tab.resize(width, 900)
+    (fee, cap) = (tab.bounding_box("Fixed fee"), tab.bounding_box("Cap on rises"))
+    expect (cap.x, cap.width) == (fee.x, fee.width) and fee.y < cap.y < fee.y + 2.0 * fee.height
+  }
+}
