@@ -25,8 +25,8 @@ pub fn demand(homes: [Household]) -> List<Int> {
   List.filled_by(96, quarter => meters.sum(readings => readings[quarter]))
 }
 
-// This is for a year, in millionths of a euro. On the flat price it doesn't matter when a run starts,
-// so a household's bill today can be read from its meter even after it has moved some.
+// This is for a year, in millionths of a euro. On the flat price it doesn't matter when a run
+// starts, so a household's bill today can be read from its meter even after it has moved some.
 pub fn bill(home: Household, tariff: Tariff) -> Int {
   amount = uncapped_bill(home, tariff)
   percent = tariff.cap else return amount

@@ -1,7 +1,7 @@
 // How a tariff's cap holds down a household's bill. Amounts are for a year, in millionths of a
 // euro.
 import ./household { Household }
-import ./tariff { Cap, Tariff, days_per_year, flat }
+import ./tariff { Cap, Tariff, days_per_year }
 
 // `uncapped` is what the prices and fee come to, and `today` is the household's own bill today.
 pub spec fn exact_bill(uncapped: Int, today: Int, cap: Cap?) -> Int {
@@ -28,16 +28,15 @@ pub spec fn is_within(change: Int, today: Int, cap: Cap?) -> Bool {
 
 // A household's *excess* is what the cap takes off each of its usual days, rounded up. It has to
 // save more than that before its bill falls.
-pub spec fn exact_excess(usual: Household, tariff: Tariff) -> Int {
+pub spec fn exact_excess(usual: Household, today: Int, tariff: Tariff) -> Int {
   claim result >= 0
 
   unmoved = usual.exact_bill(tariff)
-  (unmoved - exact_bill(unmoved, usual.exact_bill(flat), tariff.cap) + 364) / 365
+  (unmoved - exact_bill(unmoved, today, tariff.cap) + 364) / 365
 }
 
 pub fn excess(usual: Household, today: Int, tariff: Tariff) -> Size {
-  proved require today == usual.exact_bill(flat)
-  claim result == exact_excess(usual, tariff)
+  claim result == exact_excess(usual, today, tariff)
 
   if tariff.cap is none { return 0 }
   unmoved = usual.yearly_bill(tariff)

@@ -32,7 +32,8 @@ pub data Outcome { before: Demand, after: Demand, bills: List<Bill>, runs: Int, 
 
 // A household responds to the very prices and cap that it's then billed on.
 pub spec fn new_day(home: Household, tariff: Tariff) -> Household {
-  response_to(home, tariff.quoted_rates(), capping.exact_excess(home, tariff))
+  excess = capping.exact_excess(home, home.exact_bill(flat), tariff)
+  response_to(home, tariff.quoted_rates(), excess)
 }
 
 spec fn uncapped_bill(home: Household, tariff: Tariff) -> Int {
@@ -53,6 +54,8 @@ pub spec fn exact_change(home: Household, tariff: Tariff) -> Int {
 
 // What the town draws at each time of day, once it has responded.
 pub spec fn Today.exact_demand(self, tariff: Tariff) -> [Int] {
+  opaque
+
   claim result.size == day.quarters
 
   day.all_quarters().map(at => @homes.sum(home => new_day(home, tariff).use_at(at)))
@@ -146,6 +149,8 @@ pub fn Today.revenue_change(self, tariff: Tariff) -> Int {
 
   var change = 0
   for index, uncapped in yearly_bills(@shift(tariff), tariff) {
+    invariant change == @homes[..index].sum(home => exact_change(home, tariff))
+
     change += capping.bill(uncapped, @bills[index], tariff.cap) - @bills[index]
   }
 

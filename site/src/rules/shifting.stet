@@ -50,6 +50,13 @@ pub fn respond(usual: Household, rates: Rates, excess: Size = 0) -> Response {
       and home.runs.size == usual.runs.size
       and decisions.size == index
     invariant every later in index..usual.runs.size { home.runs[later] == usual.runs[later] }
+    invariant if home.runs[..index] == usual.runs[..index] {
+      home == usual and excess_left == excess
+    } else {
+      excess_left == 0
+        and home.exact_cost(rates) <= usual.exact_cost(rates) - excess - max(usual.least_saving, 1)
+    }
+
     invariant every done in 0..index {
       turn_of(usual, home, done, excess).chooses(home.runs[done].delay, rates)
         and turn_of(usual, home, done, excess).bears_out(decisions[done], rates)

@@ -46,9 +46,11 @@ fn over_fees(today: Today, goal: Goal, tariff: Tariff) -> List<Int> {
     gain_at(today, goal, tariff, :fee, cents) == with_no_fee + cents * per_cent
   } by {
     gain_adds_up(today.homes, Lever.fee.applied(tariff, 0))
+    demand_goes_by_rates(today, Lever.fee.applied(tariff, 0))
 
     // This sum differs from that one only in its fees.
     gain_adds_up(today.homes, Lever.fee.applied(tariff, cents))
+    demand_goes_by_rates(today, Lever.fee.applied(tariff, cents))
   }
 
   List.filled_by(Lever.fee.highest() + 1, cents => with_no_fee + cents * per_cent)
@@ -73,7 +75,9 @@ fn over_prices(today: Today, goal: Goal, tariff: Tariff, lever: Lever) -> List<I
         - at_today
   } by {
     gain_adds_up(today.homes, lever.applied(tariff, price))
+    demand_goes_by_rates(today, lever.applied(tariff, price))
     prove demands[price] == choices.town_demand(today.homes, rates)
+    prove demands[price] == today.exact_demand(lever.applied(tariff, price))
   }
 
   List.filled_by(ramp.size, price => {
@@ -202,6 +206,12 @@ spec fn has_steps_added(
           + if first <= price <= last { step_at(usual, ramp, price, at) } else { 0 }
     }
   }
+}
+
+// With no cap, only the rates decide what the town draws.
+proof fn demand_goes_by_rates(today: Today, tariff: Tariff) {
+  require tariff.cap is none
+  claim today.exact_demand(tariff) == choices.town_demand(today.homes, tariff.quoted_rates())
 }
 
 // The bills can be added up by the time of day, as well as household by household.

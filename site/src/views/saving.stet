@@ -44,7 +44,9 @@ view SaveDialog(on.close) {
       <label>"Name" <input autofocus maxlength="40" value={edit @name}/></label>
       <p class="hint" role="status">
         match @name_use {
-          :free | :blank if workbench.tariff.cap is not none => "Its bands, prices, fee and cap are kept in this browser."
+          :free | :blank
+            if workbench.tariff.cap
+              is not none => "Its bands, prices, fee and cap are kept in this browser."
           :free | :blank => "Its bands, prices and fee are kept in this browser."
           :reserved => "That's what the page calls a tariff until it's saved. Choose another."
           :example => "One of the examples has that name. Choose another."
