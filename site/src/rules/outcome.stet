@@ -24,8 +24,8 @@ pub fn Today.new(take homes: List<Household>) -> Today {
   Today { homes, demand, bills }
 }
 
-// A household's bill for a year, in millionths of a euro. `change` is after the cap, which has
-// `taken_off` what the prices and fee come to.
+// A household's bill for a year, in millionths of a euro. `change` is after any cap, and
+// `taken_off` is how much more it would be without one, for the same day.
 pub data Bill { key id: u16, group: Group, today: Int, change: Int, taken_off: Int }
 
 pub data Outcome { before: Demand, after: Demand, bills: List<Bill>, runs: Int, runs_moved: Int }

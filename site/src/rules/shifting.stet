@@ -44,6 +44,8 @@ pub fn respond(usual: Household, rates: Rates, excess: Size = 0) -> Response {
   }
 
   var home = usual, decisions = List<Decision>()
+
+  // The first move takes the bill below the cap, so any others save in full.
   var excess_left: Size = excess
   for index in 0..usual.runs.size {
     invariant home == Household { ..usual, runs: home.runs }
@@ -67,6 +69,8 @@ pub fn respond(usual: Household, rates: Rates, excess: Size = 0) -> Response {
     decision = reconsider(edit home, index, rates, excess_left)
     if decision is :moved(_) { excess_left = 0 }
     decisions.push(decision)
+
+    // A move doesn't change how things stood at this turn, or at an earlier one.
     prove every done in 0..=index {
       turn_of(usual, home, done, excess) == turn_of(usual, before, done, excess)
     }

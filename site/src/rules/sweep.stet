@@ -253,6 +253,8 @@ proof fn days_add_up(homes: [Household], rates: Rates) {
 
   last = homes.last() else return
   days_add_up(homes[..homes.size - 1], rates)
+
+  // Both sides then differ from that by the last household's cost.
   last_home_splits_off(homes, rates, day.quarters)
   prove moved_cost(last, rates)
     == day.all_quarters().sum(at => moved_use(last, rates, at) * rates[at])

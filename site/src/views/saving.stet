@@ -28,6 +28,7 @@ view SaveDialog(on.close) {
 
   live name_use = library.shelf.use_of(@name)
   live can_save = @name_use is :free | :already_saved
+  live parts: Text = if workbench.tariff.cap is none { "bands, prices and fee" } else { "bands, prices, fee and cap" }
 
   fn submit() {
     if not @can_save { return }
@@ -44,10 +45,7 @@ view SaveDialog(on.close) {
       <label>"Name" <input autofocus maxlength="40" value={edit @name}/></label>
       <p class="hint" role="status">
         match @name_use {
-          :free | :blank
-            if workbench.tariff.cap
-              is not none => "Its bands, prices, fee and cap are kept in this browser."
-          :free | :blank => "Its bands, prices and fee are kept in this browser."
+          :free | :blank => "Its {@parts} are kept in this browser."
           :reserved => "That's what the page calls a tariff until it's saved. Choose another."
           :example => "One of the examples has that name. Choose another."
           :already_saved => "You've saved a tariff by that name, and this will replace it."
