@@ -226,6 +226,17 @@ test "the page fits any window, and a narrow one has the verdict by the clock" {
   }
 }
 
+test "a cap that's set by clicking elsewhere doesn't move what's clicked" {
+  tab = open_with(Tariff { ..flat, fee: 50 })
+  tab.resize(each(340, 390, 768, 910, 1100, 1440), 7000)
+  buttons = ["Restore the first costs", "Download CSV"]
+  before = buttons.map(button => tab.bounding_box(button).y)
+  tab.type("Cap on rises", "7")
+  tab.click("Restore the first costs")
+  expect tab.count(css("#capped, .uncapped")) == 2 and not tab.overflows_horizontally(css("html"))
+  expect buttons.map(button => tab.bounding_box(button).y) == before
+}
+
 test "random use doesn't break the page" {
   set_time_limit(4m)
   tab = open_tab("/")

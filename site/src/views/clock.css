@@ -1,7 +1,7 @@
 .clock {
   position: relative;
   width: 100%;
-  max-width: clamp(18.5rem, 100vh - 32.1rem, 24rem);
+  max-width: clamp(18.5rem, 100vh - 32.9rem, 24rem);
   margin: auto;
   user-select: none;
 }

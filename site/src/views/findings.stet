@@ -52,9 +52,9 @@ pub view Findings(outcome: Outcome, margin: Margin, cap: Cap?) {
       <dd>"{@town.paying_more.with_noun("pays", "pay")} more"</dd>
     </div>
   </dl>
-  if cap is some(percent) {
-    <p id="capped">"Capped at +{percent}%: {describe_capped(@town)}."</p>
-  }
+  <div class="promise">
+    if cap is some(percent) { <p id="capped">"Capped at +{percent}%: {describe_capped(@town)}."</p> }
+  </div>
 }
 
 fn describe_capped(town: Tally) -> Text {

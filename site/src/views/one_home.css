@@ -1,7 +1,19 @@
-dl { display: flex; gap: 1.25rem; margin: 0 }
+dl { display: flex; gap: 1.25rem; margin: 0 0 0.3rem }
 dt { color: var(--muted-foreground); font-size: 0.8rem; white-space: nowrap }
 dd { margin: 0; font-size: 1.3rem; font-weight: 650; font-variant-numeric: tabular-nums }
-.uncapped { color: var(--muted-foreground); font-size: 0.8rem; font-weight: 400 }
+
+/* It hangs in the gap above the chart, so that it moves nothing when it appears. */
+.uncapped {
+  display: flex;
+  justify-content: end;
+  contain: inline-size;
+  margin-bottom: -1lh;
+  color: var(--muted-foreground);
+  font-size: 0.8rem;
+  font-weight: 400;
+  line-height: 1rem;
+  white-space: nowrap;
+}
 
 /* The lanes line up with the chart above them. */
 .meter, .runs { margin: 0 0.4rem 0 3.6rem }

@@ -44,5 +44,8 @@ input[type="range"] { --ring: var(--band) }
 .balancer { display: flex; align-items: center; gap: 0.75rem; white-space: nowrap }
 .balancer select { flex: 0 1 calc(100% - 10.1rem); min-width: 0; margin-left: auto }
 .balancer + .balancer { margin-top: -0.4rem }
-.hint { margin-top: -0.4rem; text-align: right }
+
+/* It has its room even with no cap, so that setting one moves nothing. */
+.hint { min-height: 1lh; margin-block: -0.5rem; line-height: 1.125rem; text-align: right }
+
 .alert { padding: 0.4rem 0.7rem; font-size: 0.8rem }

@@ -32,9 +32,9 @@ pub view Prices() {
       for lever in Lever.all { <option value={lever.name}>{lever.label}</option> }
     </select>
   </label>
-  if @has_cap {
-    <p class="hint" role="status">"Remove the cap to break even."</p>
-  }
+  <p class="hint" role="status">
+    if @has_cap { "Remove the cap to break even." }
+  </p>
   if workbench.balancer is some(lever) and workbench.obstacle is some(obstacle) {
     <p class="alert warning" role="status">{explain(obstacle, lever, workbench.held)}</p>
   }
