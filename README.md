@@ -63,38 +63,37 @@ returns. So they leave out numbers large enough to overflow, and don't say that 
 2. **Moving a run never changes its energy or breaks it up.** It's proved that a household changes
    nothing but when its runs start, that its meter counts each run's steps one after another, even
    past midnight, and that both the household and the town use the same energy as before.
-3. **A household moves a run only when that lowers its own bill.** It's proved that each move
-   strictly lowers the cost of the household's metered day, that each household in the town responds
-   to the tariff that it's billed on, and that none pays more than if it had moved nothing. Under a cap
-   too, one that moves anything is proved to end up uncapped, and to pay less than if it hadn't moved,
-   by at least the saving it asks for. Its bill may still be higher than on today's flat price.
+3. **A household moves a run only when that lowers its own bill.** It's proved that each household
+   responds to the tariff that it's billed on, and that each move makes its day cheaper. One that moves
+   anything ends up uncapped, and pays less than if it had moved nothing, by at least the saving it asks
+   for. Its bill may still be higher than today's.
 4. **It keeps to its own limits.** A run can't be given a start outside the hours that suit it. It's
    proved that no move takes a home over the watts in its contract, that none is made for less than
    the saving it asks for, and that a home that isn't flexible moves nothing.
-5. **A run does move when that fits and is worth it.** It's proved that it takes the cheapest time that
-   fits, that a tie goes by the household's timing and then to the earlier time, and that the reason
-   found for staying is true. Under a cap, only the part of a saving that takes the bill below the cap
-   counts, to a millionth of a euro a day. Each run is judged when its turn comes, so one that would
-   have tripped the meter stays put even if a later run then moves out of its way.
+5. **A run does move if, when its turn comes, that fits and is worth it.** It's proved that it takes
+   the cheapest time that fits, and that the reason found for staying was true at that turn. Of equally
+   cheap times, it takes the nearest to its habit, or the one drawn by lot if timers are staggered, and
+   then the earlier. Under a cap, only the part of a saving that takes the bill below the cap counts.
+   Each run gets one turn. So it stays put even if a later run then makes room on the meter, or takes
+   the bill below the cap, and the reason that's shown may no longer fit the finished day.
 6. **The figures follow from those moves.** It's proved that demand at each quarter of an hour is what
    the homes draw then, in all, for washing and for cars, and that a yearly bill is 365 metered days
    and 12 fees, held down to any cap. The revenue gained or lost is proved to be the sum of the changes
    in those bills, for the findings, the comparison and breaking even alike. The peaks, the count of
-   runs that moved, and each group's savers and average are proved too, and so is rounding to the
-   nearest whole number and to whole kilowatts. The share of a group that saves is proved to be 0% or
-   100% just when it's nobody or everybody, and otherwise the nearest from 1% to 99%. Turning the other
+   runs that moved, each group's average, and how many in it save at least 50 cents a year are proved
+   too. So is that a group's share of savers is the nearest percentage, except that 0% and 100% are kept
+   for nobody and everybody. Rounding to whole numbers and kilowatts is proved, but turning the other
    figures into euros and percentages is only tested.
-7. **Breaking even finds the best setting,** for a tariff with no cap. It's proved that no other
-   setting comes nearer to today's revenue, or to today's margin if that's held, even where a higher
-   price brings in less, and that only the number that you chose is changed. It gives up just when that
-   band has no hours, or every setting falls short, or every one is over. In the last two cases, it
-   leaves the number at its limit or at zero. That the page asks it for what you chose to hold is only
-   tested.
+7. **Breaking even finds the best setting, or gives up.** It's for a tariff with no cap, and it's proved
+   to change only the number that you chose. It gives up just when that band has no hours, or every
+   setting falls short, or every one is over. In the last two cases, it leaves the number at its limit
+   or at zero. Otherwise it's proved that no other setting comes nearer to today's revenue, or to
+   today's margin if that's held. The nearest can still be a few thousand euros off, with no warning.
+   That the page asks it for what you chose to hold is only tested.
 8. **Saving or deleting a tariff leaves the others.** It's proved that saving replaces at most one,
    whose name counts as the same, and that deleting removes just the name that it's given. It's also
    proved that the page deletes only after a yes in a dialog that names that tariff, which trusts
-   Stet's experimental model of a page. Nothing proves that the stored list is never overwritten as a
-   whole.
+   Stet's experimental model of a page. That the browser then keeps the right list is only tested.
 9. **The verdict is green only when the day's peak shows lower than today's, and there's no new or
    second peak.** It's proved that each verdict is reached just when the rules under "What the page
    assumes" say, and that the second peak that's picked is the highest, and then the earliest. Each
@@ -108,10 +107,12 @@ returns. So they leave out numbers large enough to overflow, and don't say that 
     costs. A number that's holding the margin does follow them, which makes a different tariff.
 12. **Just the hours that are priced below their cost are picked out as sold below cost.** That's
     proved. Joining them into the longest stretches, in order, is only tested.
-13. **No household's bill rises by more than the cap.** That's proved of every bill in the town, before
-    rounding. So is that the cap takes off no more than it has to, that nothing is taken off without
-    one, and that the count of capped households and their cost are those of the bills. The chosen
-    household's day uses the same proved functions, but putting them together there is only tested.
+13. **No household's bill rises above today's by more than the cap.** That's proved of every bill in
+    the town, before rounding. So is that the cap takes off no more than it has to, and that nothing is
+    taken off without one. The findings' count of capped households is proved, and so is their cost,
+    which is the sum that's taken off. That isn't what the cap does to revenue: a cap can stop runs from
+    moving, so some bills, and even revenue, can be higher than with no cap. The bills in the chosen
+    household's day are only tested.
 
 **Checked as the page runs:** a stored tariff has to have 24 hours, and prices, a fee and any cap that
 are in range. If it doesn't, it's refused, along with the whole list that it's in. Stored costs are
@@ -152,8 +153,9 @@ model takes the page's own households, and their lots.
 - **A cap can stop a household from moving its runs,** and so change demand and the verdict. A run
   moves only to lower the bill, so a saving counts only as far as it takes the bill below the cap, and
   that part has to be worth the bother. Each run is judged alone, so a household stays capped even if
-  two moves together would have got it below. It may then pay more than it would with no cap, though
-  never more than the cap allows. A household that's capped has moved nothing.
+  two moves together would have got it below. A household that's capped has moved nothing, and one
+  that isn't may still have moved fewer runs. Either may pay more than it would with no cap, though
+  never more than the cap allows.
 - With the same bands, prices, fee and cap, the costs never change a move, a bill or the verdict.
 - An hour is *sold below cost* if its price is less than its power's cost. The peak's cost and the
   fee don't count there. Such hours are named in stretches, by starting hour, so one that passes
