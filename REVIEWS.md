@@ -1,5 +1,62 @@
 # Reviews
 
+## 2027-01-08, at 862829e, a second look
+
+The code is as it was for the review below, whose bug and questions are still open. I drove the built
+page in Chromium, by mouse, keyboard and emulated touch, and looked mostly at what isn't the cap.
+
+### Bug: a typed price overrules a later slide, so the wrong tariff is saved
+
+**Input.** On a touch screen, open Cheap nights. Type 30 as the Peak price, and don't press Enter. Drag
+Peak's slider to 60c. The clock now says 60c, and revenue is +€122,849. Tap "Save tariff", and save it.
+
+**Right answer.** The saved tariff has a Peak of 60c and revenue of +€122,849. The slide came last, and
+that's the tariff whose figures were on show when Save was tapped. If Enter is pressed after the 30,
+the slide does hold.
+
+**What it did.** The field went on reading 30 beside the slider's 60c. Tapping Save put the price back to
+30c, with no notice, and the tariff was saved as "14c–30c", with revenue of −€52,179.
+
+- The fee does it too. Type 12, drag its slider to €30, and tap the page's title. Revenue goes from
+  +€126,307 to −€3,293.
+- With a mouse, type 30 and click the middle of Peak's track. The price should be 40c, and is 30c.
+
+It takes the same kind of steps as the bug below, but needs no cap and no following number, and here
+it's the later change that's lost. So a fix for that one should be tried on this one too.
+
+### For the owner to decide
+
+1. **Should "Restore the first costs" ask first, or be undoable?** One click replaces all 24 hours' costs
+   and the peak's, with no question or notice, and the team's own are kept nowhere. Undo leaves costs
+   alone, as README.md says, so someone who reaches for it takes back their last change to the tariff
+   instead.
+2. **Breaking even can be much further off than was thought,** which adds to question 5 below. README.md
+   says "a few thousand euros". On Gentle nudge with 100% flexible, 100% cars and a €12 fee, let the Day
+   price hold the margin. It takes 21.5c, which leaves −€14,413, or 4.6% of today's margin, with no
+   warning. That is the nearest, since 21.6c gives +€18,096. In the first town, an €11 fee leaves −€4,678.
+3. **Does the page have to survive being rolled back?** Save High fee with a cap of 35, serve the build
+   from before caps (82996ac), reload, and save any other tariff. Back on this build, the first has lost
+   its cap for good, with no notice, and is listed at −€4,171 instead of −€4,607.
+
+### Noticed
+
+- With a saved tariff open, type a price or a cap, and go straight to a name or a Delete button in the
+  comparison. The number is taken and the "Unsaved tariff" row appears, but the click does nothing.
+
+### Tried, and found right
+
+- All 600 households' days, on three tariffs, two of them with caps and staggered timers. Their bills,
+  moves and "capped" marks add up to the findings and the clock's count, to within rounding. Each day's
+  savings fit its bills, and no bill is over the cap.
+- Drags and painting past midnight, over other bands, right round the clock and off it. The handles by
+  keyboard, Escape, and Ctrl+Z behind the save dialog. Picking dots, and the chart's readout.
+- Sorting by each column, a second page that empties, double-clicking a name, and 12 odd names.
+- 30 odd entries for a price, the fee and the costs, in English and Italian.
+- Coming back by the Back button, or to a frozen tab, after another tab had saved and changed the costs.
+  Killing the browser just after a replacement and a deletion. Blocked storage, and a list damaged twice.
+- A window 320 pixels wide. With everyone flexible and with a car, a step of a slider takes under 0.3 s,
+  whichever price is following.
+
 ## 2027-01-08, at 787e5dc, after the cap on rises
 
 I drove the built page in Chromium, by mouse, keyboard and emulated touch. The town and costs are the
