@@ -1,0 +1,110 @@
+// What happens to a number that's been typed, with no Enter, when something else is pressed.
+import test_tabs { BrowserTab, css, open_blank_tab }
+import ./reading { bands, enter, figure, on_ring }
+
+with test_tabs
+
+type Device = mouse | finger
+
+fn open_on(device: Device) -> BrowserTab {
+  tab = open_blank_tab()
+  if device is :finger { tab.add_touch_screen() }
+  tab.visit("/")
+  tab
+}
+
+// The point where a slider's thumb is when it's this far along, from 0 to 1.
+fn along(tab: BrowserTab, slider: Str, share: F64) -> (F64, F64) {
+  (box, thumb) = (tab.bounding_box(slider), 16.0)
+  (thumb / 2.0 + (box.width - thumb) * share, box.height / 2.0)
+}
+
+// Presses at the first point, passes through any others, and lets go.
+fn stroke(tab: BrowserTab, device: Device, target: Str, points: [(F64, F64)]) {
+  if device is :mouse {
+    tab.point_at(target, points[0].0, points[0].1)
+    tab.pointer_down()
+    for (x, y) in points[1..] { tab.point_at(target, x, y) }
+    tab.pointer_up()
+  } else {
+    tab.finger_down(target, points[0].0, points[0].1)
+    for (x, y) in points[1..] { tab.finger_move(target, x, y) }
+    tab.finger_up()
+  }
+}
+
+fn slide(tab: BrowserTab, device: Device, slider: Str, shares: [F64]) {
+  stroke(tab, device, slider, shares.map(share => along(tab, slider, share)))
+}
+
+fn with_revenue(tab: BrowserTab, field: Str) -> (Text, Text) {
+  (tab.value(field), figure(tab, "revenue")[1])
+}
+
+test "a price that's slid by touch after it was typed is saved as it was slid" {
+  tab = open_on(:finger)
+  tab.type("Peak price", "30")
+  slide(tab, :finger, "Peak price slider", [36.0 / 80.0, 60.0 / 80.0])
+  expect with_revenue(tab, "Peak price") == ("60.0", "+€122,849")
+  tab.tap("Save tariff")
+  enter(tab, "Name", "Mine")
+  for _ in 0..2 {
+    mine = tab.texts(css("#comparison .pair > *"))[..5]
+    expect (mine[0], mine[1], mine[4]) == ("Mine", "14c–60c, €10.00 fee", "+€122,849")
+    tab.reload()
+  }
+}
+
+test "a click on a slider's track comes after a typed price, and is undone first" {
+  tab = open_on(:mouse)
+  tab.type("Peak price", "30")
+  slide(tab, :mouse, "Peak price slider", [40.0 / 80.0])
+  expect with_revenue(tab, "Peak price") == ("40.0", "+€5,357")
+  tab.click("Undo")
+  expect with_revenue(tab, "Peak price") == ("30.0", "−€52,179")
+  tab.click("Undo")
+  expect tab.value("Peak price") == "36.0"
+}
+
+test "a typed fee doesn't come back after its slider has been dragged" {
+  tab = open_on(:finger)
+  tab.type("Fixed fee", "12")
+  slide(tab, :finger, "Fixed fee slider", [10.0 / 50.0, 30.0 / 50.0])
+  tab.tap(css("h1"))
+  expect with_revenue(tab, "Fixed fee") == ("30.00", "+€126,307")
+}
+
+fn cap_typed_while_fee_follows(device: Device) -> BrowserTab {
+  tab = open_on(device)
+  tab.type("Open a tariff", "Gentle nudge")
+  tab.type("Break even by adjusting", "Fixed fee")
+  tab.type("Cap on rises", "20")
+  tab
+}
+
+test "a typed cap stops the following before a click on a price's track" {
+  tab = cap_typed_while_fee_follows(:mouse)
+  slide(tab, :mouse, "Peak price slider", [40.0 / 80.0])
+  expect with_revenue(tab, "Fixed fee") == ("10.45", "+€42,653")
+  tab.click("Undo")
+  expect (tab.value("Peak price"), tab.value("Cap on rises")) == ("29.0", "20")
+}
+
+test "a typed cap stops the following before a click on one of the town's sliders" {
+  tab = cap_typed_while_fee_follows(:mouse)
+  slide(tab, :mouse, "Flexible households", [1.0])
+  expect with_revenue(tab, "Fixed fee") == ("10.45", "−€8,239")
+}
+
+test "a typed cap is in the figures as soon as a finger has dragged a slider" {
+  tab = cap_typed_while_fee_follows(:finger)
+  slide(tab, :finger, "Peak price slider", [29.0 / 80.0, 46.5 / 80.0])
+  expect with_revenue(tab, "Fixed fee") == ("10.45", "+€63,712")
+  expect tab.has_text(css("#capped"), "Capped at +20%: 148 households")
+}
+
+test "a typed cap stops the following before a finger drags a handle on the clock" {
+  tab = cap_typed_while_fee_follows(:finger)
+  stroke(tab, :finger, "Price bands", [on_ring(19.0), on_ring(17.5), on_ring(16.0)])
+  expect bands(tab) == "dnnnnnnddddssssdppppppdd" and tab.value("Fixed fee") == "10.45"
+}
