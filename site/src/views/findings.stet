@@ -53,7 +53,9 @@ pub view Findings(outcome: Outcome, margin: Margin, cap: Cap?) {
     </div>
   </dl>
   <div class="promise">
-    if cap is some(percent) { <p id="capped">"Capped at +{percent}%: {describe_capped(@town)}."</p> }
+    if cap is some(percent) {
+      <p id="capped">"Capped at +{percent}%: {describe_capped(@town)}."</p>
+    }
   </div>
 }
 

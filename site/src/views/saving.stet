@@ -28,7 +28,11 @@ view SaveDialog(on.close) {
 
   live name_use = library.shelf.use_of(@name)
   live can_save = @name_use is :free | :already_saved
-  live parts: Text = if workbench.tariff.cap is none { "bands, prices and fee" } else { "bands, prices, fee and cap" }
+  live parts: Text = if workbench.tariff.cap is none {
+    "bands, prices and fee"
+  } else {
+    "bands, prices, fee and cap"
+  }
 
   fn submit() {
     if not @can_save { return }
