@@ -1,13 +1,14 @@
 // What happens to a number that's been typed, with no Enter, when something else is pressed.
-import test_tabs { BrowserTab, css, open_blank_tab }
+import random
+import test_tabs { BrowserTab, css, open_blank_tab, role }
 import ./reading { bands, enter, figure, on_ring }
 
 with test_tabs
 
 type Device = mouse | finger
 
-fn open_on(device: Device) -> BrowserTab {
-  tab = open_blank_tab()
+fn open_on(device: Device, browser: Str = "tab") -> BrowserTab {
+  tab = open_blank_tab(browser: browser)
   if device is :finger { tab.add_touch_screen() }
   tab.visit("/")
   tab
@@ -107,4 +108,63 @@ test "a typed cap stops the following before a finger drags a handle on the cloc
   tab = cap_typed_while_fee_follows(:finger)
   stroke(tab, :finger, "Price bands", [on_ring(19.0), on_ring(17.5), on_ring(16.0)])
   expect bands(tab) == "dnnnnnnddddssssdppppppdd" and tab.value("Fixed fee") == "10.45"
+}
+
+// Two people do the same things in their own browsers, but only one of them presses Enter.
+type Pair { device: Device, careful: BrowserTab, hasty: BrowserTab }
+
+fn Pair.new(device: Device) -> Pair {
+  [careful, hasty] = ["careful", "hasty"].map(browser => open_on(device, browser: browser))[..]
+    else panic("there are two")
+  for tab in [careful, hasty] {
+    tab.resize(1440, 3600)
+    tab.type("Hold at today's", "Margin")
+  }
+
+  Pair { device, careful, hasty }
+}
+
+fn numbers(tab: BrowserTab) -> List<Text> {
+  ["Peak price", "Fixed fee", "Cap on rises", "Peak cost"].map(field => tab.value(field))
+}
+
+// Each types a number, and presses the control that has this index, at these shares of its width.
+// They have to see the same page, and Undo has to take back the same change.
+fn Pair.expect_alike(self, field: Str, text: Str, controls: Str, index: Int, shares: [F64]) {
+  seen = [@careful, @hasty].map(tab => {
+    tab.type("Open a tariff", "Gentle nudge")
+    if field != "Peak price" { tab.type("Break even by adjusting", "Fixed fee") }
+    tab.type(field, text)
+    if tab == @careful { tab.press("enter") }
+
+    (box, page) = (tab.bounding_boxes(css(controls))[index], tab.bounding_box(css(".page")))
+    y = box.y + box.height / 2.0 - page.y
+    stroke(tab, @device, css(".page"), shares.map(at => (box.x + box.width * at - page.x, y)))
+    shown = numbers(tab) + tab.texts(css("main, dialog"))
+    tab.press("escape")
+    tab.press_in(role(:button, "Undo"), "enter")
+    shown + numbers(tab)
+  })
+
+  expect seen[1] == seen[0]
+}
+
+test "any slider, the clock and the switch come after a typed number, with or without Enter" {
+  set_time_limit(4m)
+  var rng = random.new(1)
+  pair = Pair(each(Device.mouse, :finger))
+  (field, decimals) = each(("Peak price", ".5"), ("Cap on rises", ""), ("Peak cost", ""))
+  controls = `input[type="range"], #edge-19, .switch input`
+  for index in 0..pair.hasty.count(css(controls)) {
+    shares: List<F64> = if rng.chance(0.5) { [0.5] } else { [0.4, 0.6, 0.9] }
+    pair.expect_alike(field, "{rng.between(5, 25)}{decimals}", controls, index, shares)
+  }
+}
+
+test "any button is clicked after a typed number, even one that rearranges the page" {
+  set_time_limit(4m)
+  pair = Pair(each(Device.mouse, :finger))
+  for index in 0..pair.hasty.count(css("button")) {
+    pair.expect_alike("Peak price", "30.5", "button", index, [0.5])
+  }
 }
