@@ -19,6 +19,8 @@ server, and what you save stays in your browser.
 - Set the prices and the fixed fee. **Break even by adjusting** makes one of them follow the others,
   so that revenue or the margin stays at today's, to the nearest cent of fee or tenth of a cent of
   price. Of two settings that come equally near, it takes the lower.
+- Changes take effect in the order that you make them. A typed number needs no Enter: it's taken when
+  you leave its field or use another control, by mouse, keyboard or touch, and is its own step to undo.
 - **Hold at today's** chooses between those two, and at first it's revenue. The choice is undone, and
   kept over a reload, like the choice of number. Opening a tariff stops the following, but leaves
   this choice.
@@ -130,6 +132,8 @@ has both is set aside.
 - Reading and rounding pasted costs. It's only proved that a paste that's taken has 24 of them.
 - That the lots which staggered timers draw spread the runs out. The proofs take those lots as given.
 - Dragging, undo, and which names count as the same.
+- The order of changes. After a typed number, each slider and button, a handle and the switch are
+  pressed by mouse and by emulated touch, and have to do just what they do after Enter.
 - Keeping things in the browser. Two tabs save, replace and delete at random while storage fills and
   empties, and have to list just what was kept. test/crash.py kills a real browser, to see that saved
   tariffs outlast that.

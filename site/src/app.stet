@@ -1,4 +1,5 @@
 // Peak and Night Prices: design a time-of-use tariff, and watch a town respond to it.
+import browser
 import icons { Icon }
 import widgets/dialog
 import widgets/shortcuts { Command }
@@ -7,6 +8,7 @@ import widgets/tooltips
 import ./library
 import ./rules/shelf { Shelf }
 import ./rules/tariff { flat }
+import ./typing
 import ./views/assumptions { TownControls }
 import ./views/clock { BandClock }
 import ./views/comparison { Comparison }
@@ -46,7 +48,7 @@ view Page() {
     }
   }
 
-  <div class="page" on.keydown={press(event)}>
+  <div class="page" on.mount={typing.keep_in_order(element)} on.keydown={press(event)}>
     <Masthead/>
     <main>
       <div class="editor-column"><Editor/></div>

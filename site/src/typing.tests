@@ -110,6 +110,14 @@ test "a typed cap stops the following before a finger drags a handle on the cloc
   expect bands(tab) == "dnnnnnnddddssssdppppppdd" and tab.value("Fixed fee") == "10.45"
 }
 
+test "Undo takes back a typed price, even if there was nothing to undo before it" {
+  device = each(Device.mouse, :finger)
+  tab = open_on(device)
+  tab.type("Peak price", "30")
+  stroke(tab, device, css(".masthead .row"), [(18.0, 18.0)])
+  expect tab.value("Peak price") == "36.0" and tab.is_enabled("Redo")
+}
+
 // Two people do the same things in their own browsers, but only one of them presses Enter.
 type Pair { device: Device, careful: BrowserTab, hasty: BrowserTab }
 

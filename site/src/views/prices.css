@@ -32,6 +32,10 @@ input[type="range"] { --ring: var(--band) }
 .amount { padding: 0 0.4rem; font-variant-numeric: tabular-nums; text-align: right }
 .amount:invalid { outline: 2px solid var(--destructive) }
 
+/* A press enters what's been typed, which moves the thumb. So it counts as a press on the track, even
+   where the thumb still is. */
+.unentered:has(.amount:focus) input::-webkit-slider-thumb { pointer-events: none }
+
 /* The lever that breaks even can't be set by hand, but it's the one to watch. */
 .amount:disabled {
   border-color: transparent;

@@ -49,6 +49,8 @@ fn explain(obstacle: Obstacle, lever: Lever, held: Held) -> Text {
 }
 
 view LeverRow(lever: Lever) {
+  var is_unentered = false
+
   live is_following = workbench.balancer == lever
   live setting = lever.setting(workbench.tariff)
   live stretches = workbench.tariff.dial.stretches().filter(stretch => stretch.band == lever.band)
@@ -65,7 +67,13 @@ view LeverRow(lever: Lever) {
     }
   }
 
-  <div id="lever-{lever.name}" class="lever band-{lever.name}">
+  <div
+    id="lever-{lever.name}"
+    class="lever band-{lever.name}"
+    class.unentered={@is_unentered}
+    on.input={@is_unentered = true}
+    on.change={@is_unentered = false}
+  >
     <div class="name">
       if lever.band is some(band) {
         <strong>{band.label}</strong>
