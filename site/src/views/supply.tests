@@ -41,6 +41,39 @@ test "a typed cost outlasts another tariff, Undo and a reload, until the first a
   expect figure(tab, "margin")[1] == "+€27,750" and fields(tab) == at_first
 }
 
+const question = "Restore the first costs?"
+
+test "restoring the first costs asks first, unless they're there already" {
+  tab = open_tab("/")
+  enter(tab, "Cost at 19:00", "40")
+  enter(tab, "Peak cost", "200")
+  own = fields(tab)
+  tab.click("Restore the first costs")
+  expect tab.is_visible(question) and tab.has_text(css("dialog"), "can't be undone")
+  if each(true, false) { tab.click("Cancel") } else { tab.press("escape") }
+  expect fields(tab) == own and figure(tab, "margin")[1] == "−€18,446"
+  tab.reload()
+  expect fields(tab) == own and figure(tab, "margin")[1] == "−€18,446"
+
+  tab.click("Restore the first costs")
+  tab.click("Restore")
+  expect fields(tab) == at_first and figure(tab, "margin")[1] == "−€17,572"
+  expect tab.is_disabled("Undo")
+  tab.click("Restore the first costs")
+  expect not tab.is_visible(question)
+}
+
+test "one cost of our own is enough to be asked about, even if it's only just been typed" {
+  tab = open_tab("/")
+  field = each("Cost at 23:00", "Peak cost")
+  tab.type(field, "7")
+  tab.click("Restore the first costs")
+  expect tab.is_visible(question)
+  tab.click("Cancel")
+  tab.reload()
+  expect tab.value(field).to_float() == 7.0
+}
+
 test "a cost that makes no sense is turned down" {
   tab = gentle_nudge()
   for text in ["-1", "80.1", "cheap", "", "1e30", "12.34"] { enter(tab, "Cost at 20:00", text) }
