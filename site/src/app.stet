@@ -25,6 +25,11 @@ import ./workbench
 claim before library.delete(name) { dialog.confirm(title: "Delete “{name}”?") returned true }
 claim never uses Shelf.remove except [library.delete]
 
+// Nor can the team's own costs, so none replaces them all without a yes.
+claim before workbench.set_costs(_) {
+  dialog.confirm(title: "Restore the first costs?") returned true
+}
+
 type Shortcut = undo | redo
 
 const commands: List<Command<Shortcut>> = [
