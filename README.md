@@ -34,6 +34,8 @@ server, and what you save stays in your browser.
   what the day's peak costs, from 0 to 500 whole euros a year for each kW. Like the town's settings,
   the costs outlast a reload and apply to every tariff. They aren't saved with one, and Undo leaves
   them alone. A number that's holding the margin follows them.
+- **Restore the first costs** asks first, since it can't be undone. Cancel or Escape changes nothing. If
+  the costs are the first ones already, it does nothing, and doesn't ask.
 - The 24 hours' costs can be pasted together, from 00:00 on, with tabs, spaces, semicolons or line
   breaks between them. Paste them into their own field, or into any hour's. A decimal comma counts as
   a point, and each is rounded to a tenth, halves up. Unless there are exactly 24 numbers, all in
@@ -115,6 +117,9 @@ returns. So they leave out numbers large enough to overflow, and don't say that 
     which is the sum that's taken off. That isn't what the cap does to revenue: a cap can stop runs from
     moving, so some bills, and even revenue, can be higher than with no cap. The bills in the chosen
     household's day are only tested.
+14. **Your own costs are restored to the first ones only after a yes.** It's proved that the code that
+    replaces all 25 costs at once runs only after a yes to "Restore the first costs?", which trusts
+    Stet's experimental model of a page. That the button changes no cost in any other way is only tested.
 
 **Checked as the page runs:** a stored tariff has to have 24 hours, and prices, a fee and any cap that
 are in range. If it doesn't, it's refused, along with the whole list that it's in. Stored costs are

@@ -19,6 +19,7 @@ test "the hours that are sold below cost are named" {
   enter(tab, "Cost at 20:00", "40")
   expect below_cost(tab) == ["Sold below cost: 20–21."]
   tab.click("Restore the first costs")
+  tab.click("Restore")
   tab.type("Open a tariff", "High fee")
   expect below_cost(tab) == ["Sold below cost: 18–19."]
 }

@@ -1,4 +1,5 @@
 // What the utility pays to supply the town, and what the tariff does to that.
+import widgets/dialog
 import widgets/toasts
 import ../rules/costs { PeakCost, PowerCost, first_costs, max_peak_cost, max_power_cost }
 import ../rules/day { Hour }
@@ -18,7 +19,7 @@ pub view Supply() {
           "The margin is revenue, less what the utility pays to supply the town. These costs apply to every tariff."
         </p>
       </hgroup>
-      <button on.click={workbench.set_costs(first_costs)}>"Restore the first costs"</button>
+      <button on.click={ask_to_restore()}>"Restore the first costs"</button>
     </header>
     <Parts margin={workbench.margin}/>
     <CostChart costs={workbench.costs} tariff={workbench.tariff}/>
@@ -38,6 +39,19 @@ pub view Supply() {
     </fieldset>
     <PeakField cost={workbench.costs.peak}/>
   </section>
+}
+
+action ask_to_restore() {
+  skip if running
+
+  if workbench.costs == first_costs { return }
+  is_agreed = await dialog.confirm(
+    "Restore the first costs?",
+    detail: "Your own costs will be lost. This can't be undone.",
+    accept: "Restore",
+    is_destructive: true,
+  )
+  if is_agreed { workbench.set_costs(first_costs) }
 }
 
 fn paste(event: TextEvent) {

@@ -38,6 +38,7 @@ test "a typed cost outlasts another tariff, Undo and a reload, until the first a
   expect (tab.value("Open a tariff"), tab.value("Cost at 20:00")) == ("Gentle nudge", "40.0")
   enter(tab, "Peak cost", "200")
   tab.click("Restore the first costs")
+  tab.click("Restore")
   expect figure(tab, "margin")[1] == "+€27,750" and fields(tab) == at_first
 }
 
@@ -52,8 +53,10 @@ test "restoring the first costs asks first, unless they're there already" {
   expect tab.is_visible(question) and tab.has_text(css("dialog"), "can't be undone")
   if each(true, false) { tab.click("Cancel") } else { tab.press("escape") }
   expect fields(tab) == own and figure(tab, "margin")[1] == "−€18,446"
+
+  // Until a reload, a field keeps the spelling that was entered.
   tab.reload()
-  expect fields(tab) == own and figure(tab, "margin")[1] == "−€18,446"
+  expect fields(tab) == own.replace(" 40 ", " 40.0 ") and figure(tab, "margin")[1] == "−€18,446"
 
   tab.click("Restore the first costs")
   tab.click("Restore")
