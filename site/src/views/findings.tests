@@ -155,3 +155,41 @@ test "if every bill is held at the cap whatever moves, nobody moves" {
   expect headline(tab) == "Nobody moves, so the evening peak stays."
   expect (figure(tab, "revenue")[1], figure(tab, "margin")[1]) == ("€0", "€0")
 }
+
+test "the findings say what a cap does to revenue, which isn't the sum that it takes off" {
+  set_time_limit(120s)
+  (name, flexible, cap, households, effect) = each(
+    (
+      "Solar noon",
+      100,
+      "3",
+      "216 households, with €17,857 a year taken off",
+      "raises revenue by €4,376",
+    ),
+    (
+      "Cheap nights",
+      60,
+      "0",
+      "354 households, with €26,268 a year taken off",
+      "lowers revenue by €15,313",
+    ),
+    ("Cheap nights", 100, "10", "no households", "raises revenue by €80"),
+    ("High fee", 60, "53", "no households", "leaves revenue unchanged"),
+  )
+
+  tab = open_example(name, Assumptions { flexible })
+  enter(tab, "Cap on rises", cap)
+  expect capped(tab) == ["Capped at +{cap}%: {households}. The cap {effect}."]
+  enter(tab, "Cap on rises", "")
+  expect capped(tab).is_empty() and not tab.screen().contains("The cap")
+}
+
+test "what a cap does to revenue is rounded once" {
+  tab = open_example("Solar noon", Assumptions {})
+  expect figure(tab, "revenue")[1] == "−€6,835"
+  enter(tab, "Cap on rises", "3")
+  expect figure(tab, "revenue")[1] == "−€18,977"
+  expect capped(tab) == [
+    "Capped at +3%: 277 households, with €24,449 a year taken off. The cap lowers revenue by €12,141.",
+  ]
+}
