@@ -82,7 +82,7 @@ fn expect_bills(tab: BrowserTab, usual: [Household], homes: [Household], tariff:
     words.signed_euros(changes.sum()),
     "{words.signed_percent(changes.sum(), today)} on {words.euros(today)}",
   ]
-  expect tab.texts(css("#capped")) == capped_lines(homes, tariff)
+  expect tab.texts(css("#capped")) == capped_lines(usual, homes, tariff)
   expect figure(tab, "savers")[1] == "{changes.count(change => change <= -500_000)} of 600"
   for group in Group.all {
     amounts = homes.filter(home => home.group == group).map(home => changes[home.id])
@@ -95,14 +95,27 @@ fn expect_bills(tab: BrowserTab, usual: [Household], homes: [Household], tariff:
   }
 }
 
-fn capped_lines(homes: [Household], tariff: Tariff) -> List<Text> {
+fn capped_lines(usual: [Household], homes: [Household], tariff: Tariff) -> List<Text> {
   percent = tariff.cap else return []
   amounts = homes
     .map(home => model.uncapped_bill(home, tariff) - model.bill(home, tariff))
     .filter(amount => amount > 0)
-  if amounts.is_empty() { return ["Capped at +{percent}%: no households."] }
-  count = amounts.size.with_noun("household", "households")
-  ["Capped at +{percent}%: {count}, costing {words.euros(amounts.sum())} a year."]
+  households = if amounts.is_empty() {
+    "no households"
+  } else {
+    "{amounts.size.with_noun("household", "households")}, with {words.euros(amounts.sum())} a year taken off"
+  }
+
+  // With the cap removed, the town would choose its times afresh.
+  uncapped = Tariff { ..tariff, cap: none }
+  gain = homes.sum(home => model.bill(home, tariff))
+    - usual.sum(home => model.bill(model.shifted(home, uncapped), uncapped))
+  effect = match words.euros(gain.abs()) {
+    "€0" => "leaves revenue unchanged"
+    else => "{if gain > 0 { "raises" } else { "lowers" }} revenue by {words.euros(gain.abs())}"
+  }
+
+  ["Capped at +{percent}%: {households}. The cap {effect}."]
 }
 
 fn expect_margin(
