@@ -26,9 +26,12 @@ server, and what you save stays in your browser.
   this choice.
 - **Cap on rises** takes a whole percentage from 0 to 100, or nothing for no cap. It's part of the
   tariff, so it's saved, opened, undone and kept over a reload with it. The findings count the
-  households that are capped and what that costs, and a capped household's day gives the uncapped
+  households that are capped and what's taken off, and a capped household's day gives the uncapped
   amount. Setting a cap stops the following where it had got to, in one step to undo, and nothing can
   follow until the cap is removed.
+- The findings also say whether a cap raises or lowers revenue, even if no household is capped. That
+  compares with the same bands, prices, fee and town with no cap. The difference is rounded once, so it
+  may seem to miss the two revenues by a euro. If it shows as €0, revenue is "unchanged".
 - Change how many households are flexible, have cars or stagger their timers.
 - Under **Costs and margin**, type what power costs in each hour, from 0 to 80c a kWh in tenths, and
   what the day's peak costs, from 0 to 500 whole euros a year for each kW. Like the town's settings,
@@ -113,11 +116,12 @@ returns. So they leave out numbers large enough to overflow, and don't say that 
     proved. Joining them into the longest stretches, in order, is only tested.
 13. **No household's bill rises above today's by more than the cap.** That's proved of every bill in
     the town, before rounding. So is that the cap takes off no more than it has to, and that nothing is
-    taken off without one. The findings' count of capped households is proved, and so is their cost,
-    which is the sum that's taken off. That isn't what the cap does to revenue: a cap can stop runs from
-    moving, so some bills, and even revenue, can be higher than with no cap. The bills in the chosen
-    household's day are only tested.
-14. **Your own costs are restored to the first ones only after a yes.** It's proved that the code that
+    taken off without one. The findings' count of capped households is proved, and so is the sum that's
+    taken off. The bills in the chosen household's day are only tested.
+14. **What the findings say that a cap does to revenue is what removing it would undo.** That's proved
+    of the amount, before rounding, and "raises" or "lowers" is only tested. It isn't the sum that's
+    taken off: a cap can stop runs from moving, so some bills, and even revenue, can be higher with it.
+15. **Your own costs are restored to the first ones only after a yes.** It's proved that the code that
     replaces all 25 costs at once runs only after a yes to "Restore the first costs?", which trusts
     Stet's experimental model of a page. That the button changes no cost in any other way is only tested.
 

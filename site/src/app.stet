@@ -63,6 +63,7 @@ view Page() {
             outcome={workbench.outcome}
             margin={workbench.margin}
             cap={workbench.tariff.cap}
+            cap_gain={workbench.cap_gain}
           />
           <DemandChart outcome={workbench.outcome} tariff={workbench.tariff}/>
         </section>

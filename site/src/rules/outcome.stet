@@ -157,6 +157,15 @@ pub fn Today.revenue_change(self, tariff: Tariff) -> Int {
   change
 }
 
+// The revenue that a tariff gains by its cap, given its outcome. That isn't just what's taken off
+// the bills, since without the cap other runs would move.
+pub fn Today.gain_from_cap(self, tariff: Tariff, outcome: Outcome) -> Int {
+  claim result
+    == outcome.bills.sum(bill => bill.change) - @exact_gain(Tariff { ..tariff, cap: none })
+
+  Tally.of(outcome.bills).change - @revenue_change(Tariff { ..tariff, cap: none })
+}
+
 fn Today.shift(self, tariff: Tariff) -> List<Household> {
   claim result.size == @homes.size
   claim result == @homes.map(home => new_day(home, tariff))

@@ -46,12 +46,13 @@ dt, dd { margin: 0; font-size: 0.82rem; color: var(--trend, var(--muted-foregrou
   .figures { grid-template-columns: repeat(3, 1fr) }
   .figure { font-size: 1.35rem }
   #savers { grid-area: 1 / 3 }
+  .promise { min-height: 2lh }
 }
 
 @media (width < 600px), (900px <= width < 1100px) {
   .figures { grid-template-columns: 1fr 1fr }
   #savers { grid-area: auto / span 2 }
-  .promise { min-height: 2lh }
+  .promise { min-height: 3lh }
 }
 
 /* Its height is fixed, so that the sliders below it stay under the finger. */

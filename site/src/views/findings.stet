@@ -1,11 +1,11 @@
-// The answer in a sentence, and the five figures behind it, with what any cap costs.
+// The answer in a sentence, and the five figures behind it, with what any cap does.
 import icons { Icon }
 import ../rules/margin { Margin }
 import ../rules/outcome { Outcome, Tally, peak_trend, trend_of }
 import ../rules/tariff { Cap }
 import ../words
 
-pub view Findings(outcome: Outcome, margin: Margin, cap: Cap?) {
+pub view Findings(outcome: Outcome, margin: Margin, cap: Cap?, cap_gain: Int) {
   live old_peak = outcome.before.peak().watt_hours
   live old_evening = outcome.before.evening_peak().watt_hours
   live peak = outcome.after.peak()
@@ -54,14 +54,24 @@ pub view Findings(outcome: Outcome, margin: Margin, cap: Cap?) {
   </dl>
   <div class="promise">
     if cap is some(percent) {
-      <p id="capped">"Capped at +{percent}%: {describe_capped(@town)}."</p>
+      <p id="capped">
+        "Capped at +{percent}%: {describe_capped(@town)}. {describe_cap_gain(cap_gain)}"
+      </p>
     }
   </div>
 }
 
 fn describe_capped(town: Tally) -> Text {
   if town.capped == 0 { return "no households" }
-  "{town.capped.with_noun("household", "households")}, costing {words.euros(town.taken_off)} a year"
+  "{town.capped.with_noun("household", "households")}, with {words.euros(town.taken_off)} a year taken off"
+}
+
+fn describe_cap_gain(gain: Int) -> Text {
+  match trend_of(gain) {
+    :up => "The cap raises revenue by {words.euros(gain)}."
+    :level => "The cap leaves revenue unchanged."
+    :down => "The cap lowers revenue by {words.euros(-gain)}."
+  }
 }
 
 fn gained_or_lost(what: Str, change: Int) -> Text {

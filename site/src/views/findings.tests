@@ -108,16 +108,19 @@ fn capped(tab: BrowserTab) -> List<Text> { tab.texts(css("#capped")) }
 
 fn averages(tab: BrowserTab) -> List<Text> { tab.texts(css(".group .summary b")) }
 
-test "the findings count the households that are capped, and what that costs" {
+test "the findings count the households that are capped, and what's taken off" {
   tab = open_example("High fee", Assumptions {})
   enter(tab, "Cap on rises", "35")
-  expect capped(tab) == ["Capped at +35%: 12 households, costing €437 a year."]
+  expect capped(tab) == [
+    "Capped at +35%: 12 households, with €437 a year taken off. The cap lowers revenue by €437.",
+  ]
   expect (figure(tab, "revenue")[1], figure(tab, "margin")[1]) == ("−€4,607", "+€26,382")
   expect averages(tab)[0] == "+€17"
   enter(tab, "Cap on rises", "50")
-  expect capped(tab) == ["Capped at +50%: 1 household, costing €8 a year."]
+  expect capped(tab)
+    == ["Capped at +50%: 1 household, with €8 a year taken off. The cap lowers revenue by €8."]
   enter(tab, "Cap on rises", "53")
-  expect capped(tab) == ["Capped at +53%: no households."]
+  expect capped(tab) == ["Capped at +53%: no households. The cap leaves revenue unchanged."]
     and figure(tab, "revenue")[1] == "−€4,171"
   enter(tab, "Cap on rises", "")
   expect capped(tab).is_empty() and not tab.screen().contains("Capped")
@@ -127,10 +130,14 @@ test "revenue and who saves follow the cap" {
   tab = open_example("High fee", Assumptions { flexible: 0 })
   expect figure(tab, "revenue")[1] == "+€8,735"
   enter(tab, "Cap on rises", "10")
-  expect capped(tab) == ["Capped at +10%: 198 households, costing €11,120 a year."]
+  expect capped(tab) == [
+    "Capped at +10%: 198 households, with €11,120 a year taken off. The cap lowers revenue by €11,120.",
+  ]
   expect figure(tab, "revenue")[1] == "−€2,385" and averages(tab) == ["+€15", "−€13", "−€13"]
   enter(tab, "Cap on rises", "0")
-  expect capped(tab) == ["Capped at +0%: 388 households, costing €31,253 a year."]
+  expect capped(tab) == [
+    "Capped at +0%: 388 households, with €31,253 a year taken off. The cap lowers revenue by €31,253.",
+  ]
   expect figure(tab, "revenue")[1] == "−€22,518"
   expect figure(tab, "savers")[1..] == ["212 of 600", "0 pay more"]
 }
@@ -138,12 +145,16 @@ test "revenue and who saves follow the cap" {
 test "the cap covers the fee, and a bill that's just at it isn't capped" {
   tab = open_example("Today's flat price", Assumptions {})
   enter(tab, "Cap on rises", "0")
-  expect capped(tab) == ["Capped at +0%: no households."]
+  expect capped(tab) == ["Capped at +0%: no households. The cap leaves revenue unchanged."]
   enter(tab, "Fixed fee", "20.00")
-  expect capped(tab) == ["Capped at +0%: 600 households, costing €72,000 a year."]
+  expect capped(tab) == [
+    "Capped at +0%: 600 households, with €72,000 a year taken off. The cap lowers revenue by €72,000.",
+  ]
   expect figure(tab, "revenue")[0] == "Revenue unchanged"
   enter(tab, "Cap on rises", "10")
-  expect capped(tab) == ["Capped at +10%: 473 households, costing €18,717 a year."]
+  expect capped(tab) == [
+    "Capped at +10%: 473 households, with €18,717 a year taken off. The cap lowers revenue by €18,717.",
+  ]
   expect figure(tab, "revenue")[1] == "+€53,283"
 }
 
