@@ -1,4 +1,4 @@
-import test_tabs { BrowserTab, css, open_tab }
+import test_tabs { BrowserTab, css, open_blank_tab, open_tab }
 import ../reading { enter, figure }
 
 with test_tabs
@@ -33,6 +33,27 @@ test "a price that makes no sense is turned down" {
   tab.focus("Day price")
   expect tab.value("Peak price") == "36.0"
   expect figure(tab, "revenue")[1] == "−€17,693"
+}
+
+fn open_in(language: Str) -> BrowserTab {
+  tab = open_blank_tab()
+  tab.set_language(language)
+  tab.visit("/")
+  tab
+}
+
+test "a price or an hour's cost may be written with two decimals, if the second is a zero" {
+  (language, mark) = each(("en-US", "."), ("it-IT", ","))
+  tab = open_in(language)
+  enter(tab, "Peak price", "12{mark}50")
+  expect tab.value("Peak price slider") == "125" and figure(tab, "revenue")[1] == "−€165,872"
+  enter(tab, "Peak price", "12{mark}55")
+  tab.focus("Day price")
+  expect tab.screen().contains("Peak price: This isn't valid.")
+  expect tab.value("Peak price slider") == "125" and figure(tab, "revenue")[1] == "−€165,872"
+  enter(tab, "Cost at 19:00", "12{mark}50")
+  tab.reload()
+  expect [tab.value("Peak price"), tab.value("Cost at 19:00")] == ["12.5", "12.5"]
 }
 
 test "a fee that's too high says what's allowed" {
