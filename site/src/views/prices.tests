@@ -1,3 +1,4 @@
+import random
 import test_tabs { BrowserTab, css, open_blank_tab, open_tab }
 import ../reading { enter, figure }
 
@@ -54,6 +55,27 @@ test "a price or an hour's cost may be written with two decimals, if the second 
   enter(tab, "Cost at 19:00", "12{mark}50")
   tab.reload()
   expect [tab.value("Peak price"), tab.value("Cost at 19:00")] == ["12.5", "12.5"]
+}
+
+test "a field in cents takes any whole tenths, however the fee lets them be written, and no other" {
+  set_time_limit(120s)
+  var rng = random.new(1)
+  (language, marks) = each(("en-US", "."), ("it-IT", ".,"))
+  tab = open_in(language)
+  for field in ["Peak price", "Day price", "Sun price", "Night price", "Cost at 07:00"] {
+    for _ in 0..4 {
+      (whole, tenths) = (rng.below(50), rng.below(10))
+      hundredths = if rng.chance(0.7) { 0 } else { rng.between(1, 9) }
+      mark = Char(marks[rng.below(marks.size)])
+      typed = ["", " ", "0", "+"][rng.below(4)] + "{whole}{mark}{tenths}{hundredths}"
+      enter(tab, "Fixed fee", typed)
+      enter(tab, field, "55")
+      enter(tab, field, typed)
+      tab.reload()
+      expect tab.value("Fixed fee") == "{whole}.{tenths}{hundredths}"
+      expect tab.value(field) == if hundredths == 0 { "{whole}.{tenths}" } else { "55.0" }
+    }
+  }
 }
 
 test "a fee that's too high says what's allowed" {
