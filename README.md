@@ -19,6 +19,8 @@ server, and what you save stays in your browser.
 - Set the prices and the fixed fee. **Break even by adjusting** makes one of them follow the others,
   so that revenue or the margin stays at today's, to the nearest cent of fee or tenth of a cent of
   price. Of two settings that come equally near, it takes the lower.
+- A price or an hour's cost goes by tenths of a cent, and may be typed with two decimals if the second is
+  a zero. So "12.50" is 12.5c, as is "12,50" in a browser that takes "12,5", and "12.55" is refused.
 - Changes take effect in the order that you make them. A typed number needs no Enter: it's taken when
   you leave its field or use another control, by mouse, keyboard or touch, and is its own step to undo.
 - **Hold at today's** chooses between those two, and at first it's revenue. The choice is undone, and
@@ -138,7 +140,7 @@ has both is set aside.
 - The made-up town itself, today's price and fee, the first costs, and the highest price, fee, cap and
   costs that can be set.
 - That a tariff with no cap gives the figures that it did before there were caps.
-- Reading and rounding pasted costs. It's only proved that a paste that's taken has 24 of them.
+- Reading typed numbers, and reading and rounding pasted costs. It's only proved that a paste that's taken has 24 of them.
 - That the lots which staggered timers draw spread the runs out. The proofs take those lots as given.
 - Dragging, undo, and which names count as the same.
 - The order of changes. After a typed number, each slider and button, a handle and the switch are

@@ -1,4 +1,5 @@
 // A slider and a field for each band's price, and for the fixed fee, and a field for the cap.
+import browser
 import widgets/toasts
 import ../rules/balance { Obstacle }
 import ../rules/dial { Stretch }
@@ -7,6 +8,7 @@ import ../rules/lever { Lever }
 import ../rules/tariff { Cap, Cents, Euros, max_cap }
 import ../words
 import ../workbench
+import ./cents_field { allow_spare_zero }
 
 pub view Prices() {
   live has_cap = workbench.tariff.cap is not none
@@ -104,6 +106,7 @@ view LeverRow(lever: Lever) {
         inputmode="decimal"
         aria-label={lever.label}
         value={Cents.units(@setting)}
+        on.mount={allow_spare_zero(element)}
         on.change={enter(value.units)}
       />
       <small>"c/kWh"</small>

@@ -1,4 +1,5 @@
 // What the utility pays to supply the town, and what the tariff does to that.
+import browser
 import widgets/dialog
 import widgets/toasts
 import ../rules/costs { PeakCost, PowerCost, first_costs, max_peak_cost, max_power_cost }
@@ -8,6 +9,7 @@ import ../rules/pasting { Refusal }
 import ../rules/tariff { Cents }
 import ../words
 import ../workbench
+import ./cents_field { allow_spare_zero }
 import ./cost_chart { CostChart }
 
 pub view Supply() {
@@ -118,6 +120,7 @@ view PowerField(hour: Hour, cost: Cents) {
       inputmode="decimal"
       aria-label={@name}
       value={cost}
+      on.mount={allow_spare_zero(element)}
       on.paste={paste_if_several(event)}
       on.change={enter(value)}
     />
