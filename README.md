@@ -57,6 +57,7 @@ server, and what you save stays in your browser.
   has just the examples, and the comparison says that your tariffs couldn't be read. It never goes back
   to an older version's list. The next save starts a new one, and keeps the damaged text: this
   version's under the key "tariffs.unread", and an earlier version's where it was.
+- Going back to an older version of the page isn't supported. It can lose saved caps for good.
 - Opening a tariff doesn't ask first. Undo brings the unsaved one back, until the page is reloaded.
 - Each tab keeps its own unsaved tariff over a reload, and a new tab begins with the one that was
   changed last. Only a saved tariff is sure to outlast a closed tab or a crash.
@@ -97,8 +98,9 @@ returns. So they leave out numbers large enough to overflow, and don't say that 
    to change only the number that you chose. It gives up just when that band has no hours, or every
    setting falls short, or every one is over. In the last two cases, it leaves the number at its limit
    or at zero. Otherwise it's proved that no other setting comes nearer to today's revenue, or to
-   today's margin if that's held. The nearest can still be a few thousand euros off, with no warning.
-   That the page asks it for what you chose to hold is only tested.
+   today's margin if that's held. The nearest can still be far off, and has left a margin €14,413 from
+   today's. What's left is on show in the findings, with no warning. That the page asks it for what you
+   chose to hold is only tested.
 8. **Saving or deleting a tariff leaves the others.** It's proved that saving replaces at most one,
    whose name counts as the same, and that deleting removes just the name that it's given. It's also
    proved that the page deletes only after a yes in a dialog that names that tariff, which trusts
