@@ -128,6 +128,7 @@ returns. So they leave out numbers large enough to overflow, and don't say that 
 15. **Your own costs are restored to the first ones only after a yes.** It's proved that the code that
     replaces all 25 costs at once runs only after a yes to "Restore the first costs?", which trusts
     Stet's experimental model of a page. That the button changes no cost in any other way is only tested.
+    Stored costs that are damaged still give way to the first ones, with no question.
 
 **Checked as the page runs:** a stored tariff has to have 24 hours, and prices, a fee and any cap that
 are in range. If it doesn't, it's refused, along with the whole list that it's in. Stored costs are
