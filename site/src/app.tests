@@ -33,7 +33,7 @@ test "a dear morning moves some runs, but none out of the evening" {
 
 test "solar noon makes a new peak that's lower than today's" {
   usual = model.usual_homes()
-  demand = model.demand(usual.map(home => model.shifted(home, examples.all[2].tariff)))
+  demand = model.demand(usual.map(home => model.shifted(home, examples.solar_noon)))
   peak = demand.max() else 0
   expect demand.find(peak) == 22 * 4 + 1 and peak < (model.demand(usual).max() else 0)
 
@@ -55,7 +55,7 @@ fn expect_layers(tab: BrowserTab, usual: [Household], homes: [Household]) {
 test "each layer of the chart matches the model" {
   tab = open_tab("/")
   usual = model.usual_homes()
-  expect_layers(tab, usual, usual.map(home => model.shifted(home, examples.all[0].tariff)))
+  expect_layers(tab, usual, usual.map(home => model.shifted(home, examples.cheap_nights)))
   expect tab.texts(css("#demand .tint")) == ["24c", "36c", "14c", "14c"]
   expect tab.attribute(css("#demand .band-peak"), "style") == "left: 75%; width: 16.667%;"
 
@@ -148,7 +148,8 @@ test "the chart and the figures match the model, on random tariffs and towns" {
 test "they match it under a cap too, where a household may have nothing to gain by moving" {
   set_time_limit(4m)
   var rng = random.new(u64(each(100..124)))
-  tariff = if rng.chance(0.5) { draw_tariff(edit rng) } else { examples.all[rng.below(5)].tariff }
+  banded = examples.all.map(named => named.tariff).filter(tariff => tariff != flat)
+  tariff = if rng.chance(0.5) { draw_tariff(edit rng) } else { banded[rng.below(banded.size)] }
   cap = rng.between(0, if rng.chance(0.7) { 15 } else { 100 })
   expect_model(Tariff { ..tariff, cap }, draw_assumptions(edit rng), draw_costs(edit rng))
 }

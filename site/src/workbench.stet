@@ -23,7 +23,7 @@ data Draft { tariff: Tariff, balancer: Lever? = none, held: Held = :revenue }
 Draft is Json
 
 // Each tab has a draft of its own, and begins with the one that was changed last.
-live stored_latest = storage.slot("draft", Draft { tariff: examples.all[0].tariff })
+live stored_latest = storage.slot("draft", Draft { tariff: examples.cheap_nights })
 live stored = storage.slot("draft", @stored_latest.value, area: :session, shows_notice: false)
 var draft = @stored.value
 var history = undo.History<Draft>.new()

@@ -124,7 +124,7 @@ test "a stored draft that has a lever following under a cap is set aside" {
 
 test "a stored draft that's missing an hour is set aside" {
   tab = open_blank_tab()
-  whole = json.encode(Draft { tariff: examples.all[1].tariff })
+  whole = json.encode(Draft { tariff: examples.office_hours })
   tab.store(:local, "draft", whole)
   tab.visit("/")
   expect bands(tab) == "nnnnnnnndddddddddddnnnnn"
@@ -225,7 +225,7 @@ test "however a drag ends, what it leaves on the screen is kept, and can be undo
   set_time_limit(120s)
 
   // Both of these are between their sliders' steps, with the thumb in the middle.
-  tab = open_with(Lever.fee.set_in(Lever.peak.set_in(examples.all[0].tariff, 402), 2510))
+  tab = open_with(Lever.fee.set_in(Lever.peak.set_in(examples.cheap_nights, 402), 2510))
   middle = tab.bounding_box("Peak price slider").width / 2.0
   (target, start, away) = each(
     ("Peak price slider", (middle, 14.0), (middle + 30.0, 14.0)),

@@ -1,25 +1,23 @@
 import ./costs { Costs, first_costs }
 import ./examples
 import ./margin { Margin }
-import ./sketches { home_with, run_of, tariff_of }
+import ./sketches { home_with, night_from_23, run_of }
 import ./tariff { Cents, Euros, Prices, flat }
 import ./town
-
-fn cheap_nights() -> Tariff { tariff_of("nnnnnnndddddddddddppppdn") }
 
 fn one_home() -> Today { Today([home_with([run_of(:washer, 17, 20, 5)])]) }
 
 test "the fee or a price makes up for a loss" {
   // The day's energy falls from €2.90 to €2.36. That's €16.425 a month, or 33.75 cents on each of
   // the 1.6 kWh that are still used at the peak. A tie goes to the customer.
-  expect break_even(one_home(), :revenue, cheap_nights(), :fee)
-    == Balanced { tariff: Tariff { ..cheap_nights(), fee: 26.42 } }
-  expect break_even(one_home(), :revenue, cheap_nights(), :peak).tariff.prices.peak == 73.7
+  expect break_even(one_home(), :revenue, night_from_23, :fee)
+    == Balanced { tariff: Tariff { ..night_from_23, fee: 26.42 } }
+  expect break_even(one_home(), :revenue, night_from_23, :peak).tariff.prices.peak == 73.7
 }
 
 test "a lever says when it can't do the job" {
-  high_fee = Tariff { ..cheap_nights(), fee: 50 }
-  no_fee = Tariff { ..cheap_nights(), fee: 0 }
+  high_fee = Tariff { ..night_from_23, fee: 50 }
+  no_fee = Tariff { ..night_from_23, fee: 0 }
   expect break_even(one_home(), :revenue, no_fee, :sun)
     == Balanced { tariff: no_fee, obstacle: :has_no_hours }
   over = break_even(one_home(), :revenue, high_fee, :night)
@@ -34,7 +32,7 @@ test "no setting comes nearer to today's revenue, in a sample of the town" {
   homes = town.households(town.residents(), town.Assumptions {})
   today = Today(homes.filter(home => home.id % 20 == 0))
   lever = each(Lever.peak, :day, :night)
-  balanced = break_even(today, :revenue, examples.all[0].tariff, lever)
+  balanced = break_even(today, :revenue, examples.cheap_nights, lever)
   miss = today.revenue_change(balanced.tariff).abs()
   expect balanced.obstacle is none
   for setting in 0..=lever.highest() {
@@ -49,7 +47,7 @@ test "the nearest price is found where revenue falls as the price rises" {
   today =
     Today(town.households(town.residents(), town.Assumptions { flexible: 100, with_cars: 100 }))
   tariff = Tariff {
-    ..examples.all[0].tariff,
+    ..examples.cheap_nights,
     prices: Prices { peak: 36, day: 25, sun: 16, night: 24 },
   }
 
@@ -65,14 +63,14 @@ test "holding the margin hands on what the utility saves" {
   // The wash's power falls by 8 cents a day, so 46 cents are left to make up. That's €13.992 a
   // month, or 28.75 cents on each of the 1.6 kWh at the peak. The tie still goes to the customer.
   goal = Goal.margin(first_costs)
-  expect break_even(one_home(), goal, cheap_nights(), :fee).tariff.fee == 23.99
-  expect break_even(one_home(), goal, cheap_nights(), :peak).tariff.prices.peak == 68.7
+  expect break_even(one_home(), goal, night_from_23, :fee).tariff.fee == 23.99
+  expect break_even(one_home(), goal, night_from_23, :peak).tariff.prices.peak == 68.7
 }
 
 test "the nearest price is found where the margin passes today's five times" {
   today = Today(town.households(town.residents(), town.Assumptions {}))
   (tariff, costs) =
-    (Tariff { ..examples.all[0].tariff, fee: 20 }, Costs { ..first_costs, peak: 200 })
+    (Tariff { ..examples.cheap_nights, fee: 20 }, Costs { ..first_costs, peak: 200 })
   changes = List.filled_by(
     19,
     step => Margin.of(today.try_tariff(Lever.peak.set_in(copy tariff, 275 + step)), costs).change,

@@ -1,13 +1,13 @@
 import ./costs { first_costs }
 import ./outcome { Today }
-import ./sketches { home_with, run_of, tariff_of }
+import ./sketches { home_with, night_from_23, run_of }
 import ./tariff
 
 const euro = 1_000_000
 
 // Its wash takes 2 kWh, and moves from 20:00 to 23:00. It draws 2.4 kW then, and otherwise 0.4 kW.
 fn one_wash_moved() -> Outcome {
-  Today([home_with([run_of(:washer, 17, 20, 5)])]).try_tariff(tariff_of("nnnnnnndddddddddddppppdn"))
+  Today([home_with([run_of(:washer, 17, 20, 5)])]).try_tariff(night_from_23)
 }
 
 test "a margin is revenue, less a year of power, less the peak" {

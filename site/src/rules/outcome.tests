@@ -1,8 +1,6 @@
 import ./demand { Peak }
-import ./sketches { home_with, run_of, tariff_of }
+import ./sketches { home_with, night_from_23, run_of, tariff_of }
 import ./town
-
-fn cheap_nights() -> Tariff { tariff_of("nnnnnnndddddddddddppppdn") }
 
 // The family washes at 20:00, and will move that. The retiree charges then, and won't.
 fn hamlet() -> Today {
@@ -19,7 +17,7 @@ fn hamlet() -> Today {
 test "bills and revenue match a sum by hand" {
   // Each uses 11.6 kWh a day, which costs €2.90 today. On the new tariff the steady 400 W costs
   // €2.16, and a run €0.20 at night or €0.80 at the peak. The fee rises by €24 a year.
-  dearer_fee = Tariff { ..cheap_nights(), fee: 12 }
+  dearer_fee = Tariff { ..night_from_23, fee: 12 }
   outcome = hamlet().try_tariff(dearer_fee)
   expect outcome.bills == [
     Bill { id: 0, group: :families, today: 1_178_500_000, change: -173_100_000, taken_off: 0 },
@@ -45,7 +43,7 @@ test "bills and revenue match a sum by hand" {
 
 test "a cap takes the top off a rise, and leaves a saving alone" {
   // The retiree would pay €45.90 more, and 2% of €1,178.50 is €23.57.
-  promise = Tariff { ..cheap_nights(), fee: 12, cap: 2 }
+  promise = Tariff { ..night_from_23, fee: 12, cap: 2 }
   outcome = hamlet().try_tariff(promise)
   expect outcome.bills.map(bill => (bill.change, bill.taken_off))
     == [(-173_100_000, 0), (23_570_000, 22_330_000)]
@@ -65,13 +63,13 @@ test "a household that would be capped anyway leaves its run where it is" {
   // bill is €35.355, and 4% is €47.14.
   (cap, runs_moved, change, taken_off) =
     each((3, 0, 35_355_000, 226_545_000), (4, 1, 42_900_000, 0))
-  outcome = hamlet().try_tariff(Tariff { ..cheap_nights(), fee: 30, cap })
+  outcome = hamlet().try_tariff(Tariff { ..night_from_23, fee: 30, cap })
   expect (outcome.bills[0].change, outcome.bills[0].taken_off) == (change, taken_off)
   expect outcome.runs_moved == runs_moved and (outcome.after == outcome.before) == (runs_moved == 0)
 }
 
 test "demand follows the runs that moved" {
-  outcome = hamlet().try_tariff(cheap_nights())
+  outcome = hamlet().try_tariff(night_from_23)
   expect (outcome.runs, outcome.runs_moved) == (2, 1)
   expect outcome.before.peak() == Peak { at: 80, watt_hours: 1200 }
   expect outcome.after.evening_peak() == Peak { at: 80, watt_hours: 700 }
@@ -85,7 +83,7 @@ test "demand follows the runs that moved" {
 
 test "runs that were spread over the evening pile up when the night price begins" {
   spread = Today([home_with([run_of(:washer, 17, 18, 5)]), home_with([run_of(:car, 20, 20, 5)])])
-  outcome = spread.try_tariff(cheap_nights())
+  outcome = spread.try_tariff(night_from_23)
   expect outcome.verdict() == :new_higher_peak
   expect outcome.after.peak() == Peak { at: 92, watt_hours: 1200 }
   expect outcome.after.evening_peak().watt_hours == 200
@@ -93,13 +91,13 @@ test "runs that were spread over the evening pile up when the night price begins
 
 test "a new peak may still be lower than the old one" {
   together = Today([home_with([run_of(:washer, 12, 20, 20)]), home_with([run_of(:car, 20, 20, 5)])])
-  expect together.try_tariff(cheap_nights()).verdict() == :new_lower_peak
+  expect together.try_tariff(night_from_23).verdict() == :new_lower_peak
 }
 
 test "a morning that's left standing above the evening is a new peak" {
   morning = home_with([run_of(:car, 8, 8, 8)])
   (early, late) = (home_with([run_of(:washer, 12, 20, 20)]), home_with([run_of(:car, 20, 20, 5)]))
-  outcome = Today([morning, early, late]).try_tariff(cheap_nights())
+  outcome = Today([morning, early, late]).try_tariff(night_from_23)
   expect outcome.after.peak().at == 8 * 4 and outcome.verdict() == :new_lower_peak
 }
 

@@ -24,6 +24,9 @@ pub fn tariff_of(initials: Str) -> Tariff {
   }
 }
 
+// Peak is 18–22, and one hour of Day comes between that and Night.
+pub const night_from_23 = tariff_of("nnnnnnndddddddddddppppdn")
+
 // An hour at 2 kW that usually starts `at` an hour, and may start at any time `from` one `to`
 // another.
 pub fn run_of(appliance: Appliance, from: Hour, at: Hour, to: Hour) -> Run {

@@ -17,7 +17,7 @@ test "more cars change today's demand as well as the new one, even after a reloa
   tab.type("Flexible households", "30")
   tab.reload()
   usual = model.usual_homes(Assumptions { flexible: 30, with_cars: 80 })
-  homes = usual.map(home => model.shifted(home, examples.all[0].tariff))
+  homes = usual.map(home => model.shifted(home, examples.cheap_nights))
   expect plotted(tab, "#demand .today") == model.demand(usual)
   expect plotted(tab, "#demand .load-car") == model.demand(homes)
 }
@@ -29,5 +29,5 @@ test "staggered timers remove the new peak" {
   expect figure(tab, "day-peak")[1] == figure(tab, "evening-peak")[1]
   usual = model.usual_homes(Assumptions { is_staggered: true })
   expect plotted(tab, "#demand .load-car")
-    == model.demand(usual.map(home => model.shifted(home, examples.all[0].tariff)))
+    == model.demand(usual.map(home => model.shifted(home, examples.cheap_nights)))
 }

@@ -13,7 +13,7 @@ test "dragging a handle resizes its band, and the demand follows before it's let
   tab = open_tab("/")
   expect bands(tab) == at_first
   sweep(tab, [22.0, 23.0, 1.0])
-  later = Tariff { ..examples.all[0].tariff, dial: dial_of("pnnnnnndddddddddddpppppp") }
+  later = Tariff { ..examples.cheap_nights, dial: dial_of("pnnnnnndddddddddddpppppp") }
   expect plotted(tab, "#demand .load-car")
     == model.demand(model.usual_homes().map(home => model.shifted(home, later)))
   tab.pointer_up()
@@ -78,7 +78,7 @@ test "the keyboard can resize, move and paint" {
 test "the face counts the runs that moved" {
   usual = model.usual_homes()
   moved = usual.sum(
-    home => model.shifted(home, examples.all[0].tariff).runs.count(run => not home.runs.has(run))
+    home => model.shifted(home, examples.cheap_nights).runs.count(run => not home.runs.has(run))
   )
   runs = usual.sum(home => home.runs.size)
   expect open_tab("/").texts(css("#runs-moved text")) == ["{moved}", "of {runs} runs", "moved"]

@@ -14,7 +14,7 @@ fn hourly(tab: BrowserTab, shape: Str) -> List<Int> {
 }
 
 test "the hours that are sold below cost are named" {
-  tab = open_with(examples.all[3].tariff)
+  tab = open_with(examples.gentle_nudge)
   expect below_cost(tab) == [""]
   enter(tab, "Cost at 20:00", "40")
   expect below_cost(tab) == ["Sold below cost: 20–21."]
@@ -25,7 +25,7 @@ test "the hours that are sold below cost are named" {
 }
 
 test "they may be several stretches, pass midnight or be the whole day" {
-  tab = open_with(examples.all[3].tariff)
+  tab = open_with(examples.gentle_nudge)
   tab.paste("Paste all 24 costs", "30 ".repeat(24))
   expect below_cost(tab) == ["Sold below cost: all day."]
   tab.paste("Paste all 24 costs", "24 ".repeat(24))
@@ -35,7 +35,7 @@ test "they may be several stretches, pass midnight or be the whole day" {
 }
 
 test "the chart has each hour's cost and price, on a scale with room for both" {
-  tab = open_with(examples.all[4].tariff)
+  tab = open_with(examples.high_fee)
   expect hourly(tab, "uncovered")[15..] == [80, 120, 120, 170, 170, 170, 170, 130, 130]
   expect hourly(tab, "price")[15..] == [155, 155, 155, 155, 200, 200, 200, 155, 155]
   expect hourly(tab, "covered")[15..] == [80, 120, 120, 155, 170, 170, 170, 130, 130]

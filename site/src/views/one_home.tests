@@ -1,13 +1,11 @@
 import test_tabs { BrowserTab, css, open_tab }
 import ../model
 import ../reading { enter, open_with, plotted }
-import ../rules/examples
+import ../rules/examples { cheap_nights }
 import ../rules/household { Group }
 import ../rules/sketches { tariff_of }
 
 with test_tabs
-
-const cheap_nights = examples.all[0].tariff
 
 fn change_for(home: Household) -> Int {
   model.bill(model.shifted(home, cheap_nights), cheap_nights) - model.bill(home, flat)

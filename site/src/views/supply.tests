@@ -13,7 +13,7 @@ const at_first = "10.0 ".repeat(6)
   + "17.0 ".repeat(4)
   + "13.0 13.0 80"
 
-fn gentle_nudge() -> BrowserTab { open_with(examples.all[3].tariff) }
+fn gentle_nudge() -> BrowserTab { open_with(examples.gentle_nudge) }
 
 // Each hour's field, and then the peak's.
 fn fields(tab: BrowserTab) -> Text {

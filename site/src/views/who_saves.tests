@@ -1,6 +1,6 @@
 import test_tabs { css, open_tab }
 import ../model
-import ../rules/examples
+import ../rules/examples { cheap_nights }
 import ../rules/tariff { flat }
 
 with test_tabs
@@ -20,9 +20,9 @@ test "each group's figures and dots match the model's" {
 
 test "a dot's size and fill belong to the household whose bill it shows" {
   tab = open_tab("/")
-  tariff = examples.all[0].tariff
   savers = model.usual_homes().filter(
-    home => model.bill(model.shifted(home, tariff), tariff) - model.bill(home, flat) <= -500_000
+    home => model.bill(model.shifted(home, cheap_nights), cheap_nights) - model.bill(home, flat)
+      <= -500_000
   )
   for group in Group.all {
     members = savers.filter(home => home.group == group)
