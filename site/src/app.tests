@@ -1,8 +1,9 @@
 // The figures that are written out here were worked out from the model in model.tests.
 import random
 import test_tabs { BrowserTab, css, open_tab }
+import ./driving { enter, open_with }
 import ./model
-import ./reading { enter, figure, headline, margin_parts, open_with, peak_cell, plotted }
+import ./reading { figure, headline, margin_parts, peak_cell, plotted }
 import ./rules/costs { Costs }
 import ./rules/examples
 import ./rules/household { Group, Household }

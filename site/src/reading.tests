@@ -1,23 +1,5 @@
-// Ways for page tests to read back what's drawn, and to find their way round the clock.
-import json
-import test_tabs { BrowserTab, css, open_blank_tab }
-import ./rules/costs { Costs }
-import ./rules/tariff { Tariff }
-import ./rules/town { Assumptions }
-
-// Opens the page as if it had been left with this tariff and town, and any costs.
-pub fn open_with(
-  tariff: Tariff,
-  assumptions: Assumptions = Assumptions {},
-  costs: Costs? = none,
-) -> BrowserTab {
-  tab = open_blank_tab()
-  tab.store(:local, "draft", `{"tariff":` + json.encode(tariff) + "}")
-  tab.store(:local, "assumptions", json.encode(assumptions))
-  if costs is some(chosen) { tab.store(:local, "costs", json.encode(chosen)) }
-  tab.visit("/")
-  tab
-}
+// Ways for page tests to read back what's drawn.
+import test_tabs { BrowserTab, css }
 
 // The readings that one of a chart's stepped outlines shows.
 pub fn plotted(tab: BrowserTab, selector: Str) -> List<Int> {
@@ -39,34 +21,6 @@ pub fn bands(tab: BrowserTab) -> Text {
     hour => tab.attribute(css("#clock > .hour:nth-of-type({hour + 1})"), "class") else "",
   )
   classes.map(names => (names.cut_text("band-").1 else "?").first_bytes(1)).join("")
-}
-
-// Where a time is on the clock's ring, in the drawing's own units.
-pub fn on_ring(time: F64) -> (F64, F64) {
-  angle = (time * 15.0).to_radians()
-  (152.0 * angle.sin(), -152.0 * angle.cos())
-}
-
-pub fn point_at_time(tab: BrowserTab, time: F64) {
-  (x, y) = on_ring(time)
-  tab.point_at(css("#clock"), x, y)
-}
-
-// Presses at the first time and passes through the others, without letting go.
-pub fn sweep(tab: BrowserTab, times: [F64]) {
-  point_at_time(tab, times[0])
-  tab.pointer_down()
-  for time in times[1..] { point_at_time(tab, time) }
-}
-
-pub fn enter(tab: BrowserTab, field: Str, text: Str) {
-  tab.type(field, text)
-  tab.press("enter")
-}
-
-pub fn save_as(tab: BrowserTab, name: Str) {
-  tab.click("Save tariff")
-  enter(tab, "Name", name)
 }
 
 pub fn headline(tab: BrowserTab) -> Text { tab.texts(css("#verdict"))[0] }

@@ -1,37 +1,15 @@
 // What happens to a number that's been typed, with no Enter, when something else is pressed.
 import random
-import test_tabs { BrowserTab, css, open_blank_tab, role }
-import ./reading { bands, enter, figure, on_ring }
+import test_tabs { BrowserTab, css, role }
+import ./driving { Device, enter, on_ring, open_with, stroke }
+import ./reading { bands, figure }
 
 with test_tabs
-
-type Device = mouse | finger
-
-fn open_on(device: Device, browser: Str = "tab") -> BrowserTab {
-  tab = open_blank_tab(browser: browser)
-  if device is :finger { tab.add_touch_screen() }
-  tab.visit("/")
-  tab
-}
 
 // The point where a slider's thumb is when it's this far along, from 0 to 1.
 fn along(tab: BrowserTab, slider: Str, share: F64) -> (F64, F64) {
   (box, thumb) = (tab.bounding_box(slider), 16.0)
   (thumb / 2.0 + (box.width - thumb) * share, box.height / 2.0)
-}
-
-// Presses at the first point, passes through any others, and lets go.
-fn stroke(tab: BrowserTab, device: Device, target: Str, points: [(F64, F64)]) {
-  if device is :mouse {
-    tab.point_at(target, points[0].0, points[0].1)
-    tab.pointer_down()
-    for (x, y) in points[1..] { tab.point_at(target, x, y) }
-    tab.pointer_up()
-  } else {
-    tab.finger_down(target, points[0].0, points[0].1)
-    for (x, y) in points[1..] { tab.finger_move(target, x, y) }
-    tab.finger_up()
-  }
 }
 
 fn slide(tab: BrowserTab, device: Device, slider: Str, shares: [F64]) {
@@ -43,7 +21,7 @@ fn with_revenue(tab: BrowserTab, field: Str) -> (Text, Text) {
 }
 
 test "a price that's slid by touch after it was typed is saved as it was slid" {
-  tab = open_on(:finger)
+  tab = open_with(device: :finger)
   tab.type("Peak price", "30")
   slide(tab, :finger, "Peak price slider", [36.0 / 80.0, 60.0 / 80.0])
   expect with_revenue(tab, "Peak price") == ("60.0", "+€122,849")
@@ -57,7 +35,7 @@ test "a price that's slid by touch after it was typed is saved as it was slid" {
 }
 
 test "a click on a slider's track comes after a typed price, and is undone first" {
-  tab = open_on(:mouse)
+  tab = open_with(device: :mouse)
   tab.type("Peak price", "30")
   slide(tab, :mouse, "Peak price slider", [40.0 / 80.0])
   expect with_revenue(tab, "Peak price") == ("40.0", "+€5,357")
@@ -68,7 +46,7 @@ test "a click on a slider's track comes after a typed price, and is undone first
 }
 
 test "a typed fee doesn't come back after its slider has been dragged" {
-  tab = open_on(:finger)
+  tab = open_with(device: :finger)
   tab.type("Fixed fee", "12")
   slide(tab, :finger, "Fixed fee slider", [10.0 / 50.0, 30.0 / 50.0])
   tab.tap(css("h1"))
@@ -76,7 +54,7 @@ test "a typed fee doesn't come back after its slider has been dragged" {
 }
 
 fn cap_typed_while_fee_follows(device: Device) -> BrowserTab {
-  tab = open_on(device)
+  tab = open_with(device: device)
   tab.type("Open a tariff", "Gentle nudge")
   tab.type("Break even by adjusting", "Fixed fee")
   tab.type("Cap on rises", "20")
@@ -112,7 +90,7 @@ test "a typed cap stops the following before a finger drags a handle on the cloc
 
 test "Undo takes back a typed price, even if there was nothing to undo before it" {
   device = each(Device.mouse, :finger)
-  tab = open_on(device)
+  tab = open_with(device: device)
   tab.type("Peak price", "30")
   stroke(tab, device, css(".masthead .row"), [(18.0, 18.0)])
   expect tab.value("Peak price") == "36.0" and tab.is_enabled("Redo")
@@ -122,8 +100,9 @@ test "Undo takes back a typed price, even if there was nothing to undo before it
 type Pair { device: Device, careful: BrowserTab, hasty: BrowserTab }
 
 fn Pair.new(device: Device) -> Pair {
-  [careful, hasty] = ["careful", "hasty"].map(browser => open_on(device, browser: browser))[..]
-    else panic("there are two")
+  [careful, hasty] = ["careful", "hasty"].map(
+    browser => open_with(device: device, browser: browser)
+  )[..] else panic("there are two")
   for tab in [careful, hasty] {
     tab.resize(1440, 3600)
     tab.type("Hold at today's", "Margin")

@@ -1,6 +1,9 @@
 import random
 import test_tabs { BrowserTab, css, open_blank_tab, open_tab }
-import ./reading { bands, enter, figure, on_ring, open_with, point_at_time, sweep }
+import ./driving {
+  Device, enter, let_go, on_ring, open_with, point_at_time, press_through, stroke, sweep,
+}
+import ./reading { bands, figure }
 
 with test_tabs
 
@@ -18,10 +21,7 @@ test "a whole drag is one step to undo and redo" {
 
 test "a whole slide is one step too" {
   tab = open_tab("/")
-  tab.point_at("Peak price slider", 20.0, 14.0)
-  tab.pointer_down()
-  for x in [40.0, 80.0, 100.0] { tab.point_at("Peak price slider", x, 14.0) }
-  tab.pointer_up()
+  stroke(tab, :mouse, "Peak price slider", [20.0, 40.0, 80.0, 100.0].map(x => (x, 14.0)))
   expect tab.value("Peak price") != "36.0"
   tab.press("ctrl+z")
   expect tab.value("Peak price") == "36.0" and tab.is_disabled("Undo")
@@ -197,28 +197,10 @@ test "a slide that comes back to where it began keeps the price that it shows" {
 
   // The slider goes by half cents, so its thumb is at 40, in the middle.
   middle = tab.bounding_box("Peak price slider").width / 2.0
-  tab.point_at("Peak price slider", middle, 14.0)
-  tab.pointer_down()
-  for x in [middle + 20.0, middle] { tab.point_at("Peak price slider", x, 14.0) }
-  tab.pointer_up()
+  stroke(tab, :mouse, "Peak price slider", [middle, middle + 20.0, middle].map(x => (x, 14.0)))
   expect tab.value("Peak price") == "40.0"
   tab.reload()
   expect tab.value("Peak price") == "40.0"
-}
-
-type Ending = mouse_up | finger_up | interrupted
-
-fn drag_through(tab: BrowserTab, target: Str, points: [(F64, F64)], ending: Ending) {
-  if ending is :mouse_up {
-    tab.point_at(target, points[0].0, points[0].1)
-    tab.pointer_down()
-    for (x, y) in points[1..] { tab.point_at(target, x, y) }
-    tab.pointer_up()
-  } else {
-    tab.finger_down(target, points[0].0, points[0].1)
-    for (x, y) in points[1..] { tab.finger_move(target, x, y) }
-    if ending is :finger_up { tab.finger_up() } else { tab.cancel_touch() }
-  }
 }
 
 test "however a drag ends, what it leaves on the screen is kept, and can be undone" {
@@ -234,8 +216,10 @@ test "however a drag ends, what it leaves on the screen is kept, and can be undo
   )
 
   before = draft_shown(tab)
-  points = [start, away, each(away, start)]
-  drag_through(tab, target, points, each(Ending.mouse_up, :finger_up, :interrupted))
+  (device, is_interrupted) =
+    each<(Device, Bool)>((:mouse, false), (:finger, false), (:finger, true))
+  press_through(tab, device, target, [start, away, each(away, start)])
+  if is_interrupted { tab.cancel_touch() } else { let_go(tab, device) }
   after = draft_shown(tab)
   expect tab.is_enabled("Undo") == (after != before)
   tab.reload()

@@ -1,6 +1,7 @@
-import test_tabs { BrowserTab, css, open_blank_tab, open_tab }
+import test_tabs { BrowserTab, css, open_tab }
+import ../driving { on_ring, open_with, point_at_time, sweep }
 import ../model
-import ../reading { bands, on_ring, plotted, point_at_time, sweep }
+import ../reading { bands, plotted }
 import ../rules/examples
 import ../rules/sketches { dial_of }
 import ../rules/tariff { Tariff }
@@ -48,9 +49,7 @@ test "Escape abandons a drag" {
 }
 
 test "a second finger can't take over a drag, and an interrupted touch changes nothing" {
-  tab = open_blank_tab()
-  tab.add_touch_screen()
-  tab.visit("/")
+  tab = open_with(device: :finger)
   (first, second, target) = (on_ring(18.0), on_ring(7.0), on_ring(16.0))
   tab.finger_down(css("#clock"), first.0, first.1)
   tab.finger_down(css("#clock"), second.0, second.1, finger: 2)

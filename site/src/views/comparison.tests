@@ -1,8 +1,9 @@
 import csv
 import json
 import test_tabs { BrowserTab, css, open_tab, wait }
+import ../driving { enter, save_as }
 import ../model
-import ../reading { bands, enter, save_as }
+import ../reading { bands }
 import ../rules/costs { Costs, first_costs }
 import ../rules/examples { Named }
 import ../rules/household { Group, Household }

@@ -1,5 +1,6 @@
 import test_tabs { BrowserTab, css }
-import ../reading { enter, open_with, plotted }
+import ../driving { enter, open_with }
+import ../reading { plotted }
 import ../rules/examples
 
 with test_tabs

@@ -1,20 +1,17 @@
 import csv
 import test_tabs { BrowserTab, css }
-import ../reading { enter, figure, headline, open_with, peak_cell }
-import ../rules/examples
+import ../driving { enter, open_with }
+import ../reading { figure, headline, peak_cell }
+import ../rules/examples { cheap_nights, gentle_nudge, high_fee, office_hours, solar_noon }
+import ../rules/tariff { flat }
 import ../rules/town { Assumptions }
 
 with test_tabs
 
-fn open_example(name: Str, assumptions: Assumptions) -> BrowserTab {
-  example = examples.all.first_where(named => named.name == name) else panic("it's no example")
-  open_with(example.tariff, assumptions: assumptions)
-}
-
 fn staggered(flexible: Int) -> Assumptions { Assumptions { flexible, is_staggered: true } }
 
 test "a noon that rises almost to the evening is a second peak" {
-  tab = open_example("Gentle nudge", staggered(100))
+  tab = open_with(gentle_nudge, assumptions: staggered(100))
   expect headline(tab) == "The evening peak falls, but a second peak appears at 13:00."
   expect peak_cell(tab) == ["421 kW", "second at 13:00"]
   expect tab.texts(css("#comparison small.warning")).has("second at 13:00")
@@ -25,14 +22,14 @@ test "a noon that rises almost to the evening is a second peak" {
 }
 
 test "a second peak may begin just as the evening ends" {
-  tab = open_example("Cheap nights", Assumptions { flexible: 20 })
+  tab = open_with(cheap_nights, assumptions: Assumptions { flexible: 20 })
   expect headline(tab) == "The evening peak falls, but a second peak appears at 22:00."
   expect peak_cell(tab) == ["611 kW", "second at 22:00"]
 }
 
 test "a second peak has to reach four fifths of the evening's" {
   // 13:45 has 360 kW against 478 kW, and then 372 kW against 464 kW.
-  tab = open_example("Solar noon", staggered(60))
+  tab = open_with(solar_noon, assumptions: staggered(60))
   expect headline(tab) == "The evening peak falls, and nothing overtakes it."
   tab.type("Flexible households", "65")
   expect headline(tab) == "The evening peak falls, but a second peak appears at 13:45."
@@ -40,20 +37,20 @@ test "a second peak has to reach four fifths of the evening's" {
 
 test "a higher time that the tariff hardly raised isn't the second peak" {
   // 22:15 has 360 kW, but only rose by 54 kW. 23:00 went from 179 to 333 kW.
-  tab = open_example("Cheap nights", staggered(80))
+  tab = open_with(cheap_nights, assumptions: staggered(80))
   expect headline(tab) == "The evening peak falls, but a second peak appears at 23:00."
   expect peak_cell(tab) == ["391 kW", "second at 23:00"]
 }
 
 test "a peak that shows as today's is neither higher nor lower" {
-  tab = open_example("Office hours", staggered(5))
+  tab = open_with(office_hours, assumptions: staggered(5))
   expect headline(tab) == "Some runs move, but the peak is as high as ever."
   expect peak_cell(tab) == ["687 kW", "same, 20:30"]
   expect tab.count(css(".figures .trend-up, .figures .trend-down")) == 0
 }
 
 test "an evening peak that has only grown isn't new" {
-  tab = open_example("Office hours", Assumptions {})
+  tab = open_with(office_hours)
   expect headline(tab) == "The evening peak grows."
   expect peak_cell(tab) == ["802 kW", "higher, 20:15"]
   expect tab.texts(css("#comparison small.danger")).has("higher, 20:15")
@@ -61,7 +58,7 @@ test "an evening peak that has only grown isn't new" {
 
 test "a new peak is compared with today's in whole kilowatts" {
   // These prices give 687.82, 686.58 and 683.82 kW, and today has 687.092 kW.
-  tab = open_example("Cheap nights", Assumptions { flexible: 45 })
+  tab = open_with(cheap_nights, assumptions: Assumptions { flexible: 45 })
   for (price, height, kilowatts, note) in [
     ("16.0", "higher than", "688 kW", "higher"),
     ("16.5", "as high as", "687 kW", "new"),
@@ -78,7 +75,7 @@ test "a new peak is compared with today's in whole kilowatts" {
 }
 
 test "the margin is gained, lost or unchanged, whatever revenue does" {
-  tab = open_example("Gentle nudge", Assumptions {})
+  tab = open_with(gentle_nudge)
   expect figure(tab, "revenue")[..2] == ["Revenue lost a year", "−€3,239"]
   expect figure(tab, "margin") == ["Margin gained a year", "+€27,750", "from €248,471 to €276,221"]
   tab.type("Open a tariff", "Cheap nights")
@@ -88,12 +85,12 @@ test "the margin is gained, lost or unchanged, whatever revenue does" {
 }
 
 test "staggered timers can turn the margin round, and leave revenue as it was" {
-  tab = open_example("Cheap nights", staggered(60))
+  tab = open_with(cheap_nights, assumptions: staggered(60))
   expect (figure(tab, "revenue")[1], figure(tab, "margin")[1]) == ("−€17,693", "+€17,301")
 }
 
 test "the margin is beside revenue, and the phone's line has room for it" {
-  tab = open_example("Gentle nudge", staggered(100))
+  tab = open_with(gentle_nudge, assumptions: staggered(100))
   for width in [340, 390, 768, 910, 1100, 1440] {
     tab.resize(width, 800)
     expect tab.bounding_box(css("#margin")).y == tab.bounding_box(css("#revenue")).y
@@ -109,7 +106,7 @@ fn capped(tab: BrowserTab) -> List<Text> { tab.texts(css("#capped")) }
 fn averages(tab: BrowserTab) -> List<Text> { tab.texts(css(".group .summary b")) }
 
 test "the findings count the households that are capped, and what's taken off" {
-  tab = open_example("High fee", Assumptions {})
+  tab = open_with(high_fee)
   enter(tab, "Cap on rises", "35")
   expect capped(tab) == [
     "Capped at +35%: 12 households, with €437 a year taken off. The cap lowers revenue by €437.",
@@ -127,7 +124,7 @@ test "the findings count the households that are capped, and what's taken off" {
 }
 
 test "revenue and who saves follow the cap" {
-  tab = open_example("High fee", Assumptions { flexible: 0 })
+  tab = open_with(high_fee, assumptions: Assumptions { flexible: 0 })
   expect figure(tab, "revenue")[1] == "+€8,735"
   enter(tab, "Cap on rises", "10")
   expect capped(tab) == [
@@ -143,7 +140,7 @@ test "revenue and who saves follow the cap" {
 }
 
 test "the cap covers the fee, and a bill that's just at it isn't capped" {
-  tab = open_example("Today's flat price", Assumptions {})
+  tab = open_with(flat)
   enter(tab, "Cap on rises", "0")
   expect capped(tab) == ["Capped at +0%: no households. The cap leaves revenue unchanged."]
   enter(tab, "Fixed fee", "20.00")
@@ -159,7 +156,7 @@ test "the cap covers the fee, and a bill that's just at it isn't capped" {
 }
 
 test "if every bill is held at the cap whatever moves, nobody moves" {
-  tab = open_example("Cheap nights", Assumptions {})
+  tab = open_with(cheap_nights)
   enter(tab, "Fixed fee", "50")
   expect headline(tab) == "A new peak appears at 22:15, higher than today's."
   enter(tab, "Cap on rises", "0")
@@ -169,26 +166,26 @@ test "if every bill is held at the cap whatever moves, nobody moves" {
 
 test "the findings say what a cap does to revenue, which isn't the sum that it takes off" {
   set_time_limit(120s)
-  (name, flexible, cap, households, effect) = each(
+  (tariff, flexible, cap, households, effect) = each(
     (
-      "Solar noon",
+      solar_noon,
       100,
       "3",
       "216 households, with €17,857 a year taken off",
       "raises revenue by €4,376",
     ),
     (
-      "Cheap nights",
+      cheap_nights,
       60,
       "0",
       "354 households, with €26,268 a year taken off",
       "lowers revenue by €15,313",
     ),
-    ("Cheap nights", 100, "10", "no households", "raises revenue by €80"),
-    ("High fee", 60, "53", "no households", "leaves revenue unchanged"),
+    (cheap_nights, 100, "10", "no households", "raises revenue by €80"),
+    (high_fee, 60, "53", "no households", "leaves revenue unchanged"),
   )
 
-  tab = open_example(name, Assumptions { flexible })
+  tab = open_with(tariff, assumptions: Assumptions { flexible })
   enter(tab, "Cap on rises", cap)
   expect capped(tab) == ["Capped at +{cap}%: {households}. The cap {effect}."]
   enter(tab, "Cap on rises", "")
@@ -196,7 +193,7 @@ test "the findings say what a cap does to revenue, which isn't the sum that it t
 }
 
 test "what a cap does to revenue is rounded once" {
-  tab = open_example("Solar noon", Assumptions {})
+  tab = open_with(solar_noon)
   expect figure(tab, "revenue")[1] == "−€6,835"
   enter(tab, "Cap on rises", "3")
   expect figure(tab, "revenue")[1] == "−€18,977"

@@ -1,6 +1,7 @@
 import test_tabs { BrowserTab, css, open_tab }
+import ../driving { enter, open_with }
 import ../model
-import ../reading { enter, open_with, plotted }
+import ../reading { plotted }
 import ../rules/examples { cheap_nights }
 import ../rules/household { Group }
 import ../rules/sketches { tariff_of }

@@ -1,6 +1,7 @@
 import random
-import test_tabs { BrowserTab, css, open_blank_tab, open_tab }
-import ../reading { enter, figure }
+import test_tabs { BrowserTab, css, open_tab }
+import ../driving { enter, open_with }
+import ../reading { figure }
 
 with test_tabs
 
@@ -36,16 +37,9 @@ test "a price that makes no sense is turned down" {
   expect figure(tab, "revenue")[1] == "−€17,693"
 }
 
-fn open_in(language: Str) -> BrowserTab {
-  tab = open_blank_tab()
-  tab.set_language(language)
-  tab.visit("/")
-  tab
-}
-
 test "a price or an hour's cost may be written with two decimals, if the second is a zero" {
   (language, mark) = each(("en-US", "."), ("it-IT", ","))
-  tab = open_in(language)
+  tab = open_with(language: language)
   enter(tab, "Peak price", "12{mark}50")
   expect tab.value("Peak price slider") == "125" and figure(tab, "revenue")[1] == "−€165,872"
   enter(tab, "Peak price", "12{mark}55")
@@ -61,7 +55,7 @@ test "a field in cents takes any whole tenths, however the fee lets them be writ
   set_time_limit(120s)
   var rng = random.new(1)
   (language, marks) = each(("en-US", "."), ("it-IT", ".,"))
-  tab = open_in(language)
+  tab = open_with(language: language)
   for field in ["Peak price", "Day price", "Sun price", "Night price", "Cost at 07:00"] {
     for _ in 0..4 {
       (whole, tenths) = (rng.below(50), rng.below(10))

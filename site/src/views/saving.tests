@@ -2,7 +2,8 @@ import json
 import random
 import test_tabs { BrowserTab, TabStorageArea, css, open_blank_tab, open_tab, wait }
 import unicode
-import ../reading { bands, enter, save_as }
+import ../driving { enter, save_as }
+import ../reading { bands }
 import ../rules/examples { Named }
 import ../rules/tariff { flat }
 

@@ -1,8 +1,9 @@
 import json
 import test_tabs { BrowserTab, css, open_blank_tab, open_tab, wait }
-import ../reading { enter, figure, headline, margin_parts, open_with, plotted }
+import ../driving { enter, open_with }
+import ../reading { figure, margin_parts, plotted }
 import ../rules/costs { Costs }
-import ../rules/examples
+import ../rules/examples { gentle_nudge }
 
 with test_tabs
 
@@ -13,8 +14,6 @@ const at_first = "10.0 ".repeat(6)
   + "17.0 ".repeat(4)
   + "13.0 13.0 80"
 
-fn gentle_nudge() -> BrowserTab { open_with(examples.gentle_nudge) }
-
 // Each hour's field, and then the peak's.
 fn fields(tab: BrowserTab) -> Text {
   List.filled_by(24, hour => tab.value("Cost at {hour.zero_pad(2)}:00")).join(" ")
@@ -22,13 +21,13 @@ fn fields(tab: BrowserTab) -> Text {
 }
 
 test "the panel has the first costs, and the three parts of the change in margin" {
-  tab = gentle_nudge()
+  tab = open_with(gentle_nudge)
   expect fields(tab) == at_first
   expect margin_parts(tab) == ["−€3,239", "−€18,682", "−€12,307", "+€27,750"]
 }
 
 test "a typed cost outlasts another tariff, Undo and a reload, until the first are restored" {
-  tab = gentle_nudge()
+  tab = open_with(gentle_nudge)
   enter(tab, "Cost at 20:00", "40")
   expect figure(tab, "margin")[1] == "+€39,824" and tab.is_disabled("Undo")
   expect (figure(tab, "day-peak")[1], figure(tab, "revenue")[1]) == ("533 kW", "−€3,239")
@@ -78,7 +77,7 @@ test "one cost of our own is enough to be asked about, even if it's only just be
 }
 
 test "a cost that makes no sense is turned down" {
-  tab = gentle_nudge()
+  tab = open_with(gentle_nudge)
   for text in ["-1", "80.1", "cheap", "", "1e30", "12.34"] { enter(tab, "Cost at 20:00", text) }
   for text in ["-1", "501", "cheap", "", "1e30", "12.5"] { enter(tab, "Peak cost", text) }
   tab.focus("Day price")
@@ -87,7 +86,7 @@ test "a cost that makes no sense is turned down" {
 
 test "a cost that's too high says what's allowed, and the limits themselves are taken" {
   set_time_limit(120s)
-  tab = gentle_nudge()
+  tab = open_with(gentle_nudge)
   (field, highest, too_high, message) = each(
     ("Cost at 00:00", "80.0", "80.1", "Cost at 00:00 can be from 0 to 80c."),
     ("Peak cost", "500", "501", "Peak cost can be from 0 to €500."),
@@ -116,7 +115,7 @@ test "the costs change no move, bill or verdict" {
 }
 
 test "two tabs share the costs, and neither undoes the other's" {
-  (first, second) = (gentle_nudge(), open_tab("/"))
+  (first, second) = (open_with(gentle_nudge), open_tab("/"))
   first.type("Cost at 03:00", "4.5")
   enter(second, "Cost at 20:00", "40.5")
   second.type("Peak cost", "200")
@@ -141,7 +140,7 @@ test "stored costs that are damaged give way to the first ones" {
 }
 
 test "24 costs can be pasted into their own field or an hour's, and the peak's stays" {
-  tab = gentle_nudge()
+  tab = open_with(gentle_nudge)
   tab.paste(each("Paste all 24 costs", "Cost at 00:00"), "12,45\n".repeat(24))
   expect fields(tab) == "12.5 ".repeat(24) + "80" and tab.value("Paste all 24 costs") == ""
   expect figure(tab, "margin")[2] == "from €268,327 to €277,395"
@@ -152,7 +151,7 @@ test "24 costs can be pasted into their own field or an hour's, and the peak's s
 }
 
 test "a paste replaces what was half typed, even in an hour that it leaves as it was" {
-  tab = gentle_nudge()
+  tab = open_with(gentle_nudge)
   tab.type("Cost at 00:00", each("", "5"))
   tab.paste("Cost at 00:00", "10 ".repeat(24))
   expect tab.is_focused("Cost at 00:00")
@@ -161,7 +160,7 @@ test "a paste replaces what was half typed, even in an hour that it leaves as it
 }
 
 test "one number that's pasted into an hour is as good as typed" {
-  tab = gentle_nudge()
+  tab = open_with(gentle_nudge)
   tab.type("Cost at 20:00", "")
   tab.paste("Cost at 20:00", "40")
   tab.press("enter")
@@ -169,14 +168,14 @@ test "one number that's pasted into an hour is as good as typed" {
 }
 
 test "24 costs that a phone's keyboard puts in, with no paste event, are read too" {
-  tab = gentle_nudge()
+  tab = open_with(gentle_nudge)
   enter(tab, "Paste all 24 costs", "12,45; ".repeat(24))
   expect fields(tab) == "12.5 ".repeat(24) + "80" and tab.value("Paste all 24 costs") == ""
 }
 
 test "a bad paste changes nothing, and says why" {
   set_time_limit(120s)
-  tab = gentle_nudge()
+  tab = open_with(gentle_nudge)
   field = each("Paste all 24 costs", "Cost at 00:00")
   for (rest, reason) in [
     ("", "That has 23 numbers, and a day needs 24."),
@@ -194,7 +193,7 @@ test "a bad paste changes nothing, and says why" {
 }
 
 test "costs of 30c make both margins negative, and costs of nothing leave just revenue" {
-  tab = gentle_nudge()
+  tab = open_with(gentle_nudge)
   tab.paste("Paste all 24 costs", "30 ".repeat(24))
   expect figure(tab, "margin") == ["Margin gained a year", "+€9,068", "from −€83,485 to −€74,417"]
   expect margin_parts(tab)[1] == "€0"
