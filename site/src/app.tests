@@ -3,7 +3,7 @@ import random
 import test_tabs { BrowserTab, css, open_tab }
 import ./driving { enter, open_with }
 import ./model
-import ./reading { figure, headline, margin_parts, peak_cell, plotted }
+import ./reading { figure, headline, margin_parts, open_row, plotted }
 import ./rules/costs { Costs }
 import ./rules/examples
 import ./rules/household { Group, Household }
@@ -163,7 +163,7 @@ fn expect_model(tariff: Tariff, assumptions: Assumptions, costs: Costs) {
   expect_peaks(tab, model.demand(homes))
   expect_bills(tab, usual, homes, tariff)
   expect_margin(tab, usual, homes, tariff, costs)
-  expect (headline(tab), peak_cell(tab)[1])
+  expect (headline(tab), open_row(tab).peak.1)
     == model.verdict(model.demand(usual), model.demand(homes), homes != usual)
 }
 

@@ -40,6 +40,11 @@ pub fn save_as(tab: BrowserTab, name: Str) {
   enter(tab, "Name", name)
 }
 
+pub fn downloaded(tab: BrowserTab) -> Text {
+  tab.click("Download CSV")
+  (tab.downloads().last() else panic("nothing was downloaded")).text()
+}
+
 // Presses at the first point and passes through any others, without letting go.
 pub fn press_through(tab: BrowserTab, device: Device, target: Str, points: [(F64, F64)]) {
   (start_x, start_y) = points[0]

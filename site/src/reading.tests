@@ -1,4 +1,5 @@
 // Ways for page tests to read back what's drawn.
+import csv
 import test_tabs { BrowserTab, css }
 
 // The readings that one of a chart's stepped outlines shows.
@@ -25,9 +26,59 @@ pub fn bands(tab: BrowserTab) -> Text {
 
 pub fn headline(tab: BrowserTab) -> Text { tab.texts(css("#verdict"))[0] }
 
-// What the comparison says of the peak, for the tariff that's on the clock.
-pub fn peak_cell(tab: BrowserTab) -> List<Text> {
-  cells = tab.texts(css("#comparison .pair > *"))
-  name = tab.texts(css("#comparison .is-open .pair > :first-child"))[0]
-  cells[(cells.find(name) else panic("it has no row")) + 2..][..2]
+// What a row of the comparison shows. `peak` has the day's peak, and the note under it.
+pub data Row {
+  name: Text,
+  terms: Text,
+  peak: (Text, Text),
+  revenue: Text,
+  revenue_percent: Text,
+  margin: Text,
+  retirees: GroupCell,
+  families: GroupCell,
+  night_workers: GroupCell,
+}
+
+pub data GroupCell { average: Text, savers: Text }
+
+// The comparison's rows, from the top. This is the one place that knows the order of their cells.
+pub fn rows(tab: BrowserTab) -> List<Row> {
+  tab.texts(css("#comparison .pair > *")).chunks(13).map(cells => {
+    [name, terms, kilowatts, note, revenue, revenue_percent, margin, ..] =
+      cells else panic("a row is cut short")
+    [retirees, families, night_workers] = cells[7..].chunks(2)
+        .map(pair => GroupCell { average: pair[0], savers: pair[1] })[..]
+      else panic("a row is cut short")
+    peak: (Text, Text) = (kilowatts, note)
+    Row { name, terms, peak, revenue, revenue_percent, margin, retirees, families, night_workers }
+  })
+}
+
+pub fn row_names(tab: BrowserTab) -> List<Text> { rows(tab).map(shown => shown.name) }
+
+pub fn row(tab: BrowserTab, name: Str) -> Row {
+  rows(tab).first_where(shown => shown.name == name) else panic("it has no row")
+}
+
+// The row of the tariff that's on the clock.
+pub fn open_row(tab: BrowserTab) -> Row {
+  row(tab, tab.texts(css("#comparison .is-open .pair > :first-child"))[0])
+}
+
+// The comparison as it's downloaded. Each line begins with its tariff's name.
+pub data Sheet { headings: List<Text>, lines: List<List<Text>> }
+
+pub fn Sheet.new(text: Str) -> Sheet {
+  all = csv.rows(text, ',')
+  expect all.all(line => line.size == all[0].size)
+  Sheet { headings: all[0], lines: all[1..] }
+}
+
+pub fn Sheet.column(self, heading: Str) -> List<Text> {
+  place = @headings.find(heading) else panic("there's no such column")
+  @lines.map(line => line[place])
+}
+
+pub fn Sheet.cell(self, name: Str, heading: Str) -> Text {
+  @column(heading)[@column("Tariff").find(name) else panic("it has no line")]
 }

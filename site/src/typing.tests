@@ -2,7 +2,7 @@
 import random
 import test_tabs { BrowserTab, css, role }
 import ./driving { Device, enter, on_ring, open_with, stroke }
-import ./reading { bands, figure }
+import ./reading { bands, figure, rows }
 
 with test_tabs
 
@@ -28,8 +28,8 @@ test "a price that's slid by touch after it was typed is saved as it was slid" {
   tab.tap("Save tariff")
   enter(tab, "Name", "Mine")
   for _ in 0..2 {
-    mine = tab.texts(css("#comparison .pair > *"))[..5]
-    expect (mine[0], mine[1], mine[4]) == ("Mine", "14c–60c, €10.00 fee", "+€122,849")
+    top = rows(tab)[0]
+    expect (top.name, top.terms, top.revenue) == ("Mine", "14c–60c, €10.00 fee", "+€122,849")
     tab.reload()
   }
 }

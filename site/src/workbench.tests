@@ -3,7 +3,7 @@ import test_tabs { BrowserTab, css, open_blank_tab, open_tab }
 import ./driving {
   Device, enter, let_go, on_ring, open_with, point_at_time, press_through, stroke, sweep,
 }
-import ./reading { bands, figure }
+import ./reading { bands, figure, row, row_names }
 
 with test_tabs
 
@@ -94,8 +94,8 @@ test "what was stored before opens with the first costs, and revenue held" {
   expect (tab.value("Hold at today's"), tab.value("Break even by adjusting")) == ("revenue", "fee")
   expect tab.value("Fixed fee") == "16.13" and figure(tab, "revenue")[1] == "−€21"
   expect (tab.value("Cost at 20:00"), tab.value("Peak cost")) == ("17.0", "80")
-  mine = tab.texts(css("#comparison .pair > *"))[13..26]
-  expect (mine[0], mine[6]) == ("Mine", "−€194,023")
+  expect row_names(tab)[..2] == ["Unsaved tariff", "Mine"]
+  expect row(tab, "Mine").margin == "−€194,023"
 }
 
 // The page stored this draft before it had caps. Its shelf was still just as above.
@@ -109,8 +109,9 @@ test "what was stored before opens with no cap" {
   tab.reload()
   expect (tab.value("Hold at today's"), tab.value("Break even by adjusting")) == ("margin", "fee")
   expect (tab.value("Fixed fee"), tab.value("Cap on rises")) == ("6.15", "")
-  mine = tab.texts(css("#comparison .pair > *"))[13..26]
-  expect (mine[0], mine[1], mine[4]) == ("Mine", "14c–36c, €10.00 fee", "−€17,693")
+  expect row_names(tab)[..2] == ["Unsaved tariff", "Mine"]
+  mine = row(tab, "Mine")
+  expect (mine.terms, mine.revenue) == ("14c–36c, €10.00 fee", "−€17,693")
   tab.type("Open a tariff", "Mine")
   expect tab.value("Cap on rises") == "" and figure(tab, "revenue")[1] == "−€17,693"
 }

@@ -2,8 +2,8 @@ import json
 import random
 import test_tabs { BrowserTab, TabStorageArea, css, open_blank_tab, open_tab, wait }
 import unicode
-import ../driving { enter, save_as }
-import ../reading { bands }
+import ../driving { downloaded, enter, save_as }
+import ../reading { bands, rows }
 import ../rules/examples { Named }
 import ../rules/tariff { flat }
 
@@ -98,13 +98,8 @@ test "the page only says that it has saved when it has" {
 
 // Each saved tariff's name and terms, as the comparison lists them.
 fn listed(tab: BrowserTab) -> List<Text> {
-  titles = tab.texts(css("#comparison .title .pair > *")).chunks(2).map(title => title.join(": "))
+  titles = rows(tab).map(shown => "{shown.name}: {shown.terms}")
   titles[..titles.size - examples.all.size].filter(title => not title.starts_with("Unsaved tariff"))
-}
-
-fn downloaded(tab: BrowserTab) -> Text {
-  tab.click("Download CSV")
-  (tab.downloads().last() else panic("nothing was downloaded")).text()
 }
 
 fn delete(tab: BrowserTab, name: Str) {
