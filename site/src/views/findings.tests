@@ -119,8 +119,6 @@ test "the findings count the households that are capped, and what's taken off" {
   enter(tab, "Cap on rises", "53")
   expect capped(tab) == ["Capped at +53%: no households. The cap leaves revenue unchanged."]
     and figure(tab, "revenue")[1] == "−€4,171"
-  enter(tab, "Cap on rises", "")
-  expect capped(tab).is_empty() and not tab.screen().contains("Capped")
 }
 
 test "revenue and who saves follow the cap" {
@@ -182,14 +180,14 @@ test "the findings say what a cap does to revenue, which isn't the sum that it t
       "lowers revenue by €15,313",
     ),
     (cheap_nights, 100, "10", "no households", "raises revenue by €80"),
-    (high_fee, 60, "53", "no households", "leaves revenue unchanged"),
   )
 
   tab = open_with(tariff, assumptions: Assumptions { flexible })
   enter(tab, "Cap on rises", cap)
   expect capped(tab) == ["Capped at +{cap}%: {households}. The cap {effect}."]
   enter(tab, "Cap on rises", "")
-  expect capped(tab).is_empty() and not tab.screen().contains("The cap")
+  expect capped(tab).is_empty()
+  expect not tab.screen().contains("Capped") and not tab.screen().contains("The cap")
 }
 
 test "what a cap does to revenue is rounded once" {
