@@ -1,4 +1,5 @@
 import test_tabs { css, open_tab }
+import ../driving { enter }
 import ../model
 import ../reading { figure, plotted }
 import ../rules/examples
@@ -30,4 +31,15 @@ test "staggered timers remove the new peak" {
   usual = model.usual_homes(Assumptions { is_staggered: true })
   expect plotted(tab, "#demand .load-car")
     == model.demand(usual.map(home => model.shifted(home, examples.cheap_nights)))
+}
+
+test "a stored town that's damaged gives way to the first one, and leaves the tariff and the costs" {
+  tab = open_tab("/")
+  enter(tab, "Peak price", "50")
+  enter(tab, "Peak cost", "200")
+  tab.store(:local, "assumptions", `{"flexible":101,"with_cars":80,"is_staggered":true}`)
+  tab.reload()
+  expect (tab.value("Flexible households"), tab.value("Homes with an electric car")) == ("60", "25")
+  expect not tab.is_checked("Staggered timers")
+  expect (tab.value("Peak price"), tab.value("Peak cost")) == ("50.0", "200")
 }

@@ -1,7 +1,7 @@
 import test_tabs { BrowserTab, css, open_tab }
 import ../driving { on_ring, open_with, point_at_time, sweep }
 import ../model
-import ../reading { bands, plotted }
+import ../reading { bands, figure, plotted }
 import ../rules/examples
 import ../rules/sketches { dial_of }
 import ../rules/tariff { Tariff }
@@ -72,6 +72,31 @@ test "the keyboard can resize, move and paint" {
   tab.click("Paint Sun")
   tab.press_in("Make 12–13 Sun", "enter")
   expect bands(tab) == "nnnnnnndddddsddddppppppn"
+}
+
+// The hours of Peak, Day, Sun and Night, as they're listed beside the prices.
+fn hours_listed(tab: BrowserTab) -> List<Text> { tab.texts(css(".lever .name small")) }
+
+test "Up moves a handle later, and Down moves it back" {
+  tab = open_tab("/")
+  tab.press_in("Start of Peak", "up")
+  expect hours_listed(tab) == ["19–22", "07–19", "no hours", "22–07"]
+  expect figure(tab, "revenue")[1] == "−€33,151"
+  tab.press("down")
+  expect hours_listed(tab) == ["18–22", "07–18", "no hours", "22–07"]
+  expect figure(tab, "revenue")[1] == "−€17,693"
+}
+
+test "a day of one band has no handles, and says to paint another on" {
+  tab = open_tab("/")
+  tab.type("Open a tariff", "Today's flat price")
+  expect tab.count(css("#clock .handle")) == 0
+  expect tab.is_visible("One band fills the day. Pick another, and paint it on.")
+  tab.click("Paint Sun")
+  expect tab.is_visible("Click or sweep over hours to make them Sun.")
+  tab.press_in("Make 12–13 Sun", "space")
+  expect hours_listed(tab) == ["no hours", "13–12", "12–13", "no hours"]
+  expect figure(tab, "revenue")[1] == "€0"
 }
 
 test "the face counts the runs that moved" {

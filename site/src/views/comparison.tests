@@ -121,6 +121,16 @@ test "the table sorts by a group, and a name opens its tariff" {
   expect tab.texts(css(".is-open button")) == ["Solar noon"]
 }
 
+test "the tariff that isn't saved comes last when the names are sorted, either way" {
+  tab = open_tab("/")
+  enter(tab, "Fixed fee", "15")
+  by_name = examples.all.map(example => example.name).sorted()
+  tab.click(css("#comparison th button", text: "Tariff"))
+  expect row_names(tab) == by_name + ["Unsaved tariff"]
+  tab.click(css("#comparison th button", text: "Tariff"))
+  expect row_names(tab) == by_name.reversed() + ["Unsaved tariff"]
+}
+
 test "the Margin column comes after Revenue, and sorts" {
   tab = open_tab("/")
   expect tab.texts(css("#comparison th button"))[2..4] == ["Revenue", "Margin"]

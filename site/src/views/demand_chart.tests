@@ -22,6 +22,17 @@ test "the arrow keys go on past midnight, and a screen reader is told the same f
     == "00:00: today 83 kW, this tariff 228 kW, washing 3 kW, cars 141 kW"
 }
 
+test "Up goes to a later time, and Down to an earlier one" {
+  tab = open_tab("/")
+  tab.press_in("Break even by adjusting", "tab")
+  tab.press("up")
+  expect tab.texts(css("#readout > *"))[..3]
+    == ["22:30–22:45", "Today 222 kW", "This tariff 660 kW"]
+  tab.press("home")
+  tab.press("down")
+  expect tab.texts(css("#readout > *"))[..3] == ["23:45–00:00", "Today 90 kW", "This tariff 301 kW"]
+}
+
 test "a tap reads out the time under the finger" {
   tab = open_tab("/")
   tab.finger_down(css("#demand"), tab.bounding_box(css("#demand")).width * 30.5 / 96.0, 100.0)

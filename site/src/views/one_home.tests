@@ -128,3 +128,17 @@ test "under a cap, a run saves only what takes the bill below it, and otherwise 
   ]
   expect plotted(tab, "#home path.load-car") == plotted(tab, "#home path.today")
 }
+
+test "a household with no runs says so, has no legend, and is capped like any other" {
+  tab = open_tab("/")
+  expect tab.count(css("#home .legend")) == 1
+  tab.type("Open a tariff", "High fee")
+  tab.press_in("Families, from best off to worst", "end")
+  expect tab.texts(css("#home hgroup > *"))
+    == ["Franco Fontana's day", "Family · 1,592 kWh a year · not flexible"]
+  expect tab.texts(css("#home dd")) == ["€518", "€676", "€676"]
+  expect tab.texts(css("#home .runs p")) == ["This household has no runs to move."]
+  expect tab.count(css("#home .legend")) == 0
+  enter(tab, "Cap on rises", "10")
+  expect tab.texts(css("#home dd")) == ["€518", "€570", "€570", "capped, from €676"]
+}

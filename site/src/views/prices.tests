@@ -2,6 +2,8 @@ import random
 import test_tabs { BrowserTab, css, open_tab }
 import ../driving { enter, open_with }
 import ../reading { figure }
+import ../rules/examples { gentle_nudge }
+import ../rules/town { Assumptions }
 
 with test_tabs
 
@@ -72,11 +74,29 @@ test "a field in cents takes any whole tenths, however the fee lets them be writ
   }
 }
 
-test "a fee that's too high says what's allowed" {
+test "a price that's too high says what's allowed, and the limit itself is taken" {
   tab = open_tab("/")
-  enter(tab, "Fixed fee", "51")
+  enter(tab, "Peak price", "80.1")
   tab.focus("Day price")
-  expect tab.screen().contains("Fixed fee can be from 0 to €50.00.")
+  expect tab.screen().contains("Peak price can be from 0 to 80c.")
+  expect tab.value("Peak price") == "36.0" and tab.is_disabled("Undo")
+  enter(tab, "Peak price", "80")
+  expect figure(tab, "revenue")[1] == "+€240,441"
+}
+
+test "a fee that's refused says why, and the limit itself is taken" {
+  (typed, notice) = each(
+    ("51", "Fixed fee can be from 0 to €50.00."),
+    ("-1", "Fixed fee can be from 0 to €50.00."),
+    ("10.005", "Fixed fee: This isn't valid."),
+  )
+
+  tab = open_tab("/")
+  enter(tab, "Fixed fee", typed)
+  tab.focus("Day price")
+  expect tab.screen().contains(notice) and tab.value("Fixed fee") == "10.00"
+  enter(tab, "Fixed fee", "50")
+  expect figure(tab, "revenue")[1] == "+€270,307"
 }
 
 test "the fee can follow the prices, and stays put when it's let off" {
@@ -177,6 +197,15 @@ test "a price can hold the margin, even where that passes today's several times"
   enter(tab, "Peak cost", "200")
   expect (tab.value("Peak price"), figure(tab, "margin")[1]) == ("29.2", "−€10")
   expect figure(tab, "revenue")[1] == "+€15,236"
+}
+
+test "the nearest price may leave the margin far from today's, with no warning" {
+  tab = open_with(gentle_nudge, assumptions: Assumptions { flexible: 100, with_cars: 100 })
+  enter(tab, "Fixed fee", "12")
+  tab.type("Hold at today's", "Margin")
+  tab.type("Break even by adjusting", "Day price")
+  expect (tab.value("Day price"), figure(tab, "margin")[1]) == ("21.5", "−€14,413")
+  expect tab.count(css(".editor .alert")) == 0
 }
 
 test "the other warnings say margin too, when that's held" {

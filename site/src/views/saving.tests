@@ -61,6 +61,19 @@ test "a blank name or an example's can't be saved, and a canceled form starts af
   expect tab.value("Name") == ""
 }
 
+test "the dialog says what's kept, or why a name can't be used" {
+  tab = open_tab("/")
+  tab.click("Save tariff")
+  expect tab.is_visible("Its bands, prices and fee are kept in this browser.")
+  for (name, reason) in [
+    ("solar NOON", "One of the examples has that name."),
+    ("unsaved tariff", "That's what the page calls a tariff until it's saved."),
+  ] {
+    tab.type("Name", name)
+    expect tab.is_visible("{reason} Choose another.") and tab.is_disabled("Save")
+  }
+}
+
 test "two names for one tariff can each be chosen" {
   tab = open_tab("/")
   save_as(tab, "Copy")

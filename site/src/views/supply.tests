@@ -192,6 +192,19 @@ test "a bad paste changes nothing, and says why" {
   expect fields(tab) == at_first and figure(tab, "margin")[1] == "+€27,750"
 }
 
+test "a paste's notice counts a lone number, and quotes at most 30 characters" {
+  tab = open_tab("/")
+  thirty = "x".repeat(30)
+  for (pasted, reason) in [
+    ("12", "That has 1 number, and a day needs 24."),
+    ("{thirty}", "“{thirty}” isn't a number."),
+    ("{thirty}x", "“{thirty}…” isn't a number."),
+  ] {
+    tab.paste("Paste all 24 costs", pasted)
+    expect tab.screen().contains("{reason} Nothing was changed.")
+  }
+}
+
 test "costs of 30c make both margins negative, and costs of nothing leave just revenue" {
   tab = open_with(gentle_nudge)
   tab.paste("Paste all 24 costs", "30 ".repeat(24))
