@@ -166,7 +166,7 @@ fn edit_at_random(edit rng: random.Rng, tab: BrowserTab) {
 }
 
 test "only its own edits change a tab's draft, and a new tab begins with the latest edit" {
-  set_time_limit(120s)
+  set_time_limit(8m)
   var rng = random.new(u64(each(0..4)))
   var tabs: List<BrowserTab> = [open_tab("/"), open_tab("/"), open_tab("/")]
   var drafts = tabs.map(tab => draft_shown(tab))

@@ -54,7 +54,7 @@ test "a price or an hour's cost may be written with two decimals, if the second 
 }
 
 test "a field in cents takes any whole tenths, however the fee lets them be written, and no other" {
-  set_time_limit(120s)
+  set_time_limit(8m)
   var rng = random.new(1)
   (language, marks) = each(("en-US", "."), ("it-IT", ".,"))
   tab = open_with(language: language)

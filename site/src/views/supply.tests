@@ -44,6 +44,7 @@ test "a typed cost outlasts another tariff, Undo and a reload, until the first a
 const question = "Restore the first costs?"
 
 test "restoring the first costs asks first, unless they're there already" {
+  set_time_limit(120s)
   tab = open_tab("/")
   enter(tab, "Cost at 19:00", "40")
   enter(tab, "Peak cost", "200")
