@@ -5,6 +5,7 @@ import ./rules/lever { Lever }
 import ./rules/outcome { Outcome }
 import ./rules/rounding { rounded, whole_kilowatts }
 import ./rules/tariff { Cents, Euros, Tariff, micros_per_euro }
+import ./rules/verdict { Verdict }
 
 pub fn time(quarters: Int) -> Text {
   quarter = day.quarter(quarters)
@@ -76,8 +77,8 @@ fn sign(number: Int) -> Text {
 }
 
 pub fn headline(outcome: Outcome) -> Text {
-  peak_time = time(outcome.verdict_at())
-  match outcome.verdict() {
+  peak_time = time(verdict.time_of(outcome))
+  match Verdict.of(outcome) {
     :no_better if outcome.runs_moved == 0 => "Nobody moves, so the evening peak stays."
     :no_better => "Some runs move, but the peak is as high as ever."
     :flatter => "The evening peak falls, and nothing overtakes it."

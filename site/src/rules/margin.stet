@@ -1,7 +1,8 @@
 // What the utility has left in a year, once it has paid for the power and for the peak.
 import ./costs { Costs }
 import ./day
-import ./outcome { Outcome, Tally, Today }
+import ./outcome { Outcome, Today }
+import ./tally { Tally }
 import ./tariff { Tariff }
 
 // `today` is today's margin. The rest are changes from today, so a cost that falls is negative.

@@ -1,6 +1,7 @@
 import ./demand { Peak }
-import ./sketches { home_with, night_from_23, run_of, tariff_of }
+import ./sketches { home_with, night_from_23, run_of }
 import ./town
+import ./verdict { Verdict }
 
 // The family washes at 20:00, and will move that. The retiree charges then, and won't.
 fn hamlet() -> Today {
@@ -77,78 +78,11 @@ test "demand follows the runs that moved" {
     == (0, 500, 500)
 
   // The wash makes 23:00 as high as the evening.
-  expect (outcome.verdict(), outcome.verdict_at()) == (:second_peak, 92)
-  expect hamlet().try_tariff(flat).verdict() == :no_better
-}
-
-test "runs that were spread over the evening pile up when the night price begins" {
-  spread = Today([home_with([run_of(:washer, 17, 18, 5)]), home_with([run_of(:car, 20, 20, 5)])])
-  outcome = spread.try_tariff(night_from_23)
-  expect outcome.verdict() == :new_higher_peak
-  expect outcome.after.peak() == Peak { at: 92, watt_hours: 1200 }
-  expect outcome.after.evening_peak().watt_hours == 200
-}
-
-test "a new peak may still be lower than the old one" {
-  together = Today([home_with([run_of(:washer, 12, 20, 20)]), home_with([run_of(:car, 20, 20, 5)])])
-  expect together.try_tariff(night_from_23).verdict() == :new_lower_peak
-}
-
-test "a morning that's left standing above the evening is a new peak" {
-  morning = home_with([run_of(:car, 8, 8, 8)])
-  (early, late) = (home_with([run_of(:washer, 12, 20, 20)]), home_with([run_of(:car, 20, 20, 5)]))
-  outcome = Today([morning, early, late]).try_tariff(night_from_23)
-  expect outcome.after.peak().at == 8 * 4 and outcome.verdict() == :new_lower_peak
-}
-
-test "a lower peak that the tariff made within the evening is new too" {
-  homes = [home_with([run_of(:washer, 18, 20, 20)]), home_with([run_of(:car, 20, 20, 21)])]
-  outcome = Today(homes).try_tariff(tariff_of("ddddddddddddddddddddpddd"))
-  expect outcome.after.peak() == Peak { at: 19 * 4, watt_hours: 700 }
-  expect outcome.verdict() == :new_lower_peak
+  expect (Verdict.of(outcome), verdict.time_of(outcome)) == (:second_peak, 92)
+  expect Verdict.of(hamlet().try_tariff(flat)) == :no_better
 }
 
 test "today's peak is in the evening, however many have cars" {
   today = Today(town.households(town.residents(), town.Assumptions { with_cars: 5 * each(0..=20) }))
   expect today.demand.peak() == today.demand.evening_peak()
-}
-
-// Today has 200 kW at 20:00, and 20 kW at other times. The tariff changes just the times given.
-fn with_demand(before: [(Int, Int)], after: [(Int, Int)]) -> Outcome {
-  var usual: day.Readings = List.filled(day.quarters, 5000)
-  usual[80] = 50_000
-  for (at, watt_hours) in before { usual[at] = watt_hours }
-  var shifted: day.Readings = copy usual
-  for (at, watt_hours) in after { shifted[at] = watt_hours }
-  Outcome { before: demand_of(usual), after: demand_of(shifted), bills: [], runs: 0, runs_moved: 0 }
-}
-
-fn demand_of(total: day.Readings) -> Demand {
-  Demand { total, washing: day.no_readings(), cars: day.no_readings() }
-}
-
-test "a second peak may be just a tenth up and four fifths as high, but not a watt-hour less" {
-  expect with_demand([(52, 27_000)], [(80, 40_000), (52, 32_000)]).verdict() == :second_peak
-  expect with_demand([(52, 27_001)], [(80, 40_000), (52, 32_000)]).verdict() == :flatter
-  expect with_demand([], [(80, 40_000), (52, 31_999)]).verdict() == :flatter
-}
-
-test "a second peak is outside the evening" {
-  (at, verdict) =
-    each((71, Verdict.second_peak), (72, :flatter), (87, :flatter), (88, :second_peak))
-  expect with_demand([], [(80, 40_000), (at, 39_000)]).verdict() == verdict
-}
-
-test "of several second peaks, the highest is named, and then the earliest" {
-  outcome = with_demand([], [(80, 40_000), (8, 33_000), (52, 39_000), (92, 39_000)])
-  expect (outcome.verdict(), outcome.verdict_at()) == (:second_peak, 52)
-}
-
-test "a peak changes at half a kilowatt, and overtakes the evening by a watt-hour" {
-  expect with_demand([], [(80, 49_874)]).verdict() == :flatter
-  expect with_demand([], [(80, each(49_875, 50_124))]).verdict() == :no_better
-  expect with_demand([], [(80, 50_125)]).verdict() == :higher_evening
-  expect with_demand([], [(8, 50_000)]).verdict() == :no_better
-  expect with_demand([], [(8, 50_001)]).verdict() == :new_equal_peak
-  expect with_demand([], [(8, 50_125)]).verdict() == :new_higher_peak
 }

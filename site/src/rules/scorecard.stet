@@ -4,8 +4,10 @@ import ./costs { Costs }
 import ./goal { Goal }
 import ./household { Group }
 import ./margin { Margin }
-import ./outcome { Bill, Outcome, Tally, Today, Verdict }
+import ./outcome { Bill, Outcome, Today }
+import ./tally { Tally }
 import ./tariff { Tariff }
+import ./verdict { Verdict }
 
 // Sums of money are changes from today, for a year, in millionths of a euro.
 pub data Scorecard {
@@ -29,8 +31,8 @@ pub data GroupScore { average: Int, saving: Int, households: Int }
 pub GroupScore is fields.Fields
 
 pub fn Scorecard.of(name: Str, outcome: Outcome, costs: Costs) -> Scorecard {
-  claim result.name == name and result.verdict == outcome.verdict()
-  claim result.verdict_at == outcome.verdict_at()
+  claim result.name == name and result.verdict == Verdict.of(outcome)
+  claim result.verdict_at == verdict.time_of(outcome)
   claim outcome.after.total.get(result.peak_at) == result.peak
   claim every reading in outcome.after.total { reading <= result.peak }
   claim result.revenue == outcome.bills.sum(bill => bill.change)
@@ -46,8 +48,8 @@ pub fn Scorecard.of(name: Str, outcome: Outcome, costs: Costs) -> Scorecard {
   (peak, margin) = (outcome.after.peak(), Margin.of(outcome, costs))
   Scorecard {
     name,
-    verdict: outcome.verdict(),
-    verdict_at: outcome.verdict_at(),
+    verdict: Verdict.of(outcome),
+    verdict_at: verdict.time_of(outcome),
     peak: peak.watt_hours,
     peak_at: peak.at,
     revenue: margin.revenue,

@@ -5,9 +5,9 @@ import extra/data_table
 import widgets/dialog
 import ../library
 import ../report
-import ../rules/outcome { trend_of }
 import ../rules/scorecard { GroupScore, Scorecard }
 import ../rules/shelf { unsaved_label }
+import ../rules/trend { trend_of }
 import ../words
 import ../workbench
 import ./polar

@@ -1,8 +1,11 @@
 // The answer in a sentence, and the five figures behind it, with what any cap does.
 import icons { Icon }
 import ../rules/margin { Margin }
-import ../rules/outcome { Outcome, Tally, peak_trend, trend_of }
+import ../rules/outcome { Outcome }
+import ../rules/tally { Tally }
 import ../rules/tariff { Cap }
+import ../rules/trend { peak_trend, trend_of }
+import ../rules/verdict { Verdict }
 import ../words
 
 pub view Findings(outcome: Outcome, margin: Margin, cap: Cap?, cap_gain: Int) {
@@ -11,8 +14,8 @@ pub view Findings(outcome: Outcome, margin: Margin, cap: Cap?, cap_gain: Int) {
   live peak = outcome.after.peak()
   live town = Tally.of(outcome.bills)
 
-  <h2 id="verdict" class="verdict-{outcome.verdict().name}" aria-live="polite">
-    match outcome.verdict() {
+  <h2 id="verdict" class="verdict-{Verdict.of(outcome).name}" aria-live="polite">
+    match Verdict.of(outcome) {
       :no_better => <Icon name={icons.equal}/>
       :flatter => <Icon name={icons.trending_down}/>
       else => <Icon name={icons.triangle_alert}/>
@@ -86,7 +89,7 @@ fn gained_or_lost(what: Str, change: Int) -> Text {
 pub view Glance(outcome: Outcome, margin: Margin) {
   town = Tally.of(outcome.bills)
 
-  <p id="glance" class="verdict-{outcome.verdict().name}">
+  <p id="glance" class="verdict-{Verdict.of(outcome).name}">
     "{words.headline(outcome)} Revenue: {words.signed_percent(town.change, town.today)}. "
     <span>"Margin: {words.signed_euros(margin.change)}."</span>
   </p>

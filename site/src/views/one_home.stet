@@ -2,11 +2,11 @@
 import ../rules/capping
 import ../rules/demand { Demand }
 import ../rules/household { Household }
-import ../rules/outcome { trend_of }
 import ../rules/rounding { rounded }
 import ../rules/run { Run }
 import ../rules/shifting { Decision }
 import ../rules/tariff { Tariff, days_per_year, flat }
+import ../rules/trend { trend_of }
 import ../words
 import ./plot { across, cut_at_midnight }
 

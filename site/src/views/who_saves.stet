@@ -1,6 +1,8 @@
 // Every household's gain or loss, group by group.
 import ../rules/household { Group }
-import ../rules/outcome { Bill, Tally, ranked, trend_of }
+import ../rules/outcome { Bill }
+import ../rules/tally { Tally, ranked }
+import ../rules/trend { trend_of }
 import ../words
 import ../workbench
 import ./swarm { Scale }
