@@ -2,7 +2,7 @@
 import ./goal { Goal }
 import ./lever { Lever }
 import ./outcome { Today }
-import ./sweep { gain_at }
+import ./sweep { change_at }
 import ./tariff { Tariff }
 
 // Why a lever can't do that.
@@ -22,9 +22,9 @@ pub fn break_even(today: Today, goal: Goal, tariff: Tariff, lever: Lever) -> Bal
 
   // No setting comes nearer to today's, and a tie goes to the lower one.
   claim if result.obstacle is none {
-    miss = goal.exact_gain(today, result.tariff).abs()
+    miss = goal.exact_change(today, result.tariff).abs()
     every setting in 0..=lever.highest() {
-      other_miss = gain_at(today, goal, tariff, lever, setting).abs()
+      other_miss = change_at(today, goal, tariff, lever, setting).abs()
       miss < other_miss or (miss == other_miss and lever.setting(result.tariff) <= setting)
     }
   }
@@ -44,7 +44,7 @@ pub fn break_even(today: Today, goal: Goal, tariff: Tariff, lever: Lever) -> Bal
 
   // Either can fall as a price rises and drives runs away, so it may pass today's several times.
   // That's why every setting is compared.
-  changes = sweep.gains(today, goal, tariff, lever)
+  changes = sweep.changes_along(today, goal, tariff, lever)
   if changes.all(change => change > 0) {
     return Balanced { tariff: lever.set_in(tariff, 0), obstacle: :over_at_zero }
   }
@@ -61,11 +61,11 @@ spec fn obstacle_for(today: Today, goal: Goal, tariff: Tariff, lever: Lever) -> 
     return :has_no_hours
   }
 
-  if (every setting in 0..=lever.highest() { gain_at(today, goal, tariff, lever, setting) > 0 }) {
+  if (every setting in 0..=lever.highest() { change_at(today, goal, tariff, lever, setting) > 0 }) {
     return :over_at_zero
   }
 
-  if (every setting in 0..=lever.highest() { gain_at(today, goal, tariff, lever, setting) < 0 }) {
+  if (every setting in 0..=lever.highest() { change_at(today, goal, tariff, lever, setting) < 0 }) {
     return :short_at_highest
   }
 

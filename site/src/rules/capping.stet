@@ -4,13 +4,13 @@ import ./household { Household }
 import ./tariff { Cap, Tariff, days_per_year }
 
 // `uncapped` is what the prices and fee come to, and `today` is the household's own bill today.
-pub spec fn exact_bill(uncapped: Int, today: Int, cap: Cap?) -> Int {
+pub spec fn exact_capped_bill(uncapped: Int, today: Int, cap: Cap?) -> Int {
   percent = cap else return uncapped
   min(uncapped, (today * (100 + percent)).floor_div(100))
 }
 
-pub fn bill(uncapped: Int, today: Int, cap: Cap?) -> Int {
-  claim result == exact_bill(uncapped, today, cap)
+pub fn capped_bill(uncapped: Int, today: Int, cap: Cap?) -> Int {
+  claim result == exact_capped_bill(uncapped, today, cap)
 
   // The bill never rises by more than the cap, which takes off no more than it has to.
   claim is_within(result - today, today, cap) and result <= uncapped
@@ -31,19 +31,19 @@ pub spec fn is_within(change: Int, today: Int, cap: Cap?) -> Bool {
 pub spec fn exact_excess(usual: Household, today: Int, tariff: Tariff) -> Int {
   claim result >= 0
 
-  unmoved = usual.exact_bill(tariff)
-  (unmoved - exact_bill(unmoved, today, tariff.cap) + 364) / 365
+  unmoved = usual.exact_uncapped_bill(tariff)
+  (unmoved - exact_capped_bill(unmoved, today, tariff.cap) + 364) / 365
 }
 
 pub fn excess(usual: Household, today: Int, tariff: Tariff) -> Size {
   claim result == exact_excess(usual, today, tariff)
 
   if tariff.cap is none { return 0 }
-  unmoved = usual.yearly_bill(tariff)
-  (unmoved - bill(unmoved, today, tariff.cap)).ceil_div(days_per_year)
+  unmoved = usual.uncapped_bill(tariff)
+  (unmoved - capped_bill(unmoved, today, tariff.cap)).ceil_div(days_per_year)
 }
 
-expect bill(1500, 1000, none) == 1500 and bill(1500, 1000, 35) == 1350
-expect bill(1500, 1000, each(50, 100)) == 1500
-expect bill(1001, 1000, 0) == 1000 and bill(900, 1000, 0) == 900
-expect bill(2000, 999, 10) == 1098
+expect capped_bill(1500, 1000, none) == 1500 and capped_bill(1500, 1000, 35) == 1350
+expect capped_bill(1500, 1000, each(50, 100)) == 1500
+expect capped_bill(1001, 1000, 0) == 1000 and capped_bill(900, 1000, 0) == 900
+expect capped_bill(2000, 999, 10) == 1098

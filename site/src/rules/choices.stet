@@ -98,7 +98,7 @@ pub spec fn Turn.bears_out(self, decision: Decision, rates: Rates) -> Bool {
   opaque
 
   match decision {
-    :moved(most) => @home.is_flexible and @is_best_gain(most, rates)
+    :moved(most) => @home.is_flexible and @is_best_saving(most, rates)
     :not_flexible => not @home.is_flexible
     :already_cheapest => every delay in 0..=@run.longest_delay { saving(@run, delay, rates) <= 0 }
     :over_limit => (any delay in 0..=@run.longest_delay { saving(@run, delay, rates) > 0 })
@@ -106,24 +106,26 @@ pub spec fn Turn.bears_out(self, decision: Decision, rates: Rates) -> Bool {
         if saving(@run, delay, rates) > 0 { not @has_room(delay) }
       }
     :capped => @excess > 0 and every delay in 0..=@run.longest_delay {
-      if @has_room(delay) { @gain(delay, rates) <= 0 }
+      if @has_room(delay) { @net_saving(delay, rates) <= 0 }
     }
-    :not_worth_it(most) => 0 < most < @home.least_saving and @is_best_gain(most, rates)
+    :not_worth_it(most) => 0 < most < @home.least_saving and @is_best_saving(most, rates)
   }
 }
 
-spec fn Turn.is_best_gain(self, most: Int, rates: Rates) -> Bool {
-  (any delay in 0..=@run.longest_delay { @has_room(delay) and @gain(delay, rates) == most })
+spec fn Turn.is_best_saving(self, most: Int, rates: Rates) -> Bool {
+  (any delay in 0..=@run.longest_delay { @has_room(delay) and @net_saving(delay, rates) == most })
     and every delay in 0..=@run.longest_delay {
-      if @has_room(delay) { @gain(delay, rates) <= most }
+      if @has_room(delay) { @net_saving(delay, rates) <= most }
     }
 }
 
-// What a move takes off the day's bill, if this is positive.
-spec fn Turn.gain(self, delay: Int, rates: Rates) -> Int { saving(@run, delay, rates) - @excess }
+// What a move takes off the day's bill after any cap, if this is positive.
+spec fn Turn.net_saving(self, delay: Int, rates: Rates) -> Int {
+  saving(@run, delay, rates) - @excess
+}
 
 pub spec fn Turn.is_worth_moving(self, delay: Int, rates: Rates) -> Bool {
-  @home.is_flexible and @has_room(delay) and @gain(delay, rates) >= max(@home.least_saving, 1)
+  @home.is_flexible and @has_room(delay) and @net_saving(delay, rates) >= max(@home.least_saving, 1)
 }
 
 // Whether the home would keep within its contracted power from the run's start to its finish.

@@ -22,15 +22,15 @@ pub fn Held.goal(self, costs: Costs) -> Goal {
 }
 
 // How far above today's a tariff leaves it, or below if this is negative.
-pub spec fn Goal.exact_gain(self, today: Today, tariff: Tariff) -> Int {
+pub spec fn Goal.exact_change(self, today: Today, tariff: Tariff) -> Int {
   match self {
-    :revenue => today.exact_gain(tariff)
-    :margin(costs) => margin.exact_gain(today, tariff, costs)
+    :revenue => today.exact_revenue_change(tariff)
+    :margin(costs) => margin.exact_change(today, tariff, costs)
   }
 }
 
-pub fn Goal.gain(self, today: Today, tariff: Tariff) -> Int {
-  claim result == @exact_gain(today, tariff)
+pub fn Goal.change(self, today: Today, tariff: Tariff) -> Int {
+  claim result == @exact_change(today, tariff)
 
   match self {
     :revenue => today.revenue_change(tariff)

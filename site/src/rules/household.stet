@@ -64,12 +64,12 @@ pub fn Household.daily_cost(self, rates: Rates) -> Int {
 
 // Before any cap, a year's bill is 365 metered days and 12 fees. A cent is 10,000 millionths of a
 // euro.
-pub spec fn Household.exact_bill(self, charged: Tariff) -> Int {
+pub spec fn Household.exact_uncapped_bill(self, charged: Tariff) -> Int {
   365 * @exact_cost(charged.quoted_rates()) + 12 * 10_000 * charged.fee.units
 }
 
-pub fn Household.yearly_bill(self, charged: Tariff) -> Int {
-  claim result == @exact_bill(charged)
+pub fn Household.uncapped_bill(self, charged: Tariff) -> Int {
+  claim result == @exact_uncapped_bill(charged)
 
-  charged.yearly_bill(@daily_cost(charged.rates()))
+  charged.uncapped_bill(@daily_cost(charged.rates()))
 }

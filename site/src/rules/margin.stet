@@ -10,10 +10,10 @@ pub type Margin {
   pub readonly today: Int,
   pub readonly change: Int,
   pub readonly revenue: Int,
-  pub readonly power: Int,
-  pub readonly peak: Int,
+  pub readonly power_cost: Int,
+  pub readonly peak_cost: Int,
 }
-  claim @change == @revenue - @power - @peak
+  claim @change == @revenue - @power_cost - @peak_cost
 
 pub spec fn exact_margin(revenue: Int, total: [Int], costs: Costs) -> Int {
   require total.size == day.quarters
@@ -22,10 +22,10 @@ pub spec fn exact_margin(revenue: Int, total: [Int], costs: Costs) -> Int {
 }
 
 // The margin that a tariff gains in a year, or loses if it's negative.
-pub spec fn exact_gain(today: Today, tariff: Tariff, costs: Costs) -> Int {
+pub spec fn exact_change(today: Today, tariff: Tariff, costs: Costs) -> Int {
   old_revenue = today.bills.sum()
   demand = today.exact_demand(tariff)
-  exact_margin(old_revenue + today.exact_gain(tariff), demand, costs)
+  exact_margin(old_revenue + today.exact_revenue_change(tariff), demand, costs)
     - exact_margin(old_revenue, today.demand.total, costs)
 }
 
@@ -36,24 +36,26 @@ pub fn Margin.of(outcome: Outcome, costs: Costs) -> Margin {
   claim result.today == exact_margin(old_revenue, outcome.before.total, costs)
   claim result.today + result.change
     == exact_margin(old_revenue + result.revenue, outcome.after.total, costs)
-  claim result.power
+  claim result.power_cost
     == costs.exact_of_power(outcome.after.total) - costs.exact_of_power(outcome.before.total)
-  claim result.peak
+  claim result.peak_cost
     == costs.exact_of_peak(outcome.after.total) - costs.exact_of_peak(outcome.before.total)
 
   // A higher peak never passes for a saving, wherever in the day it falls.
-  claim if outcome.after.peak().watt_hours >= outcome.before.peak().watt_hours { result.peak >= 0 }
+  claim if outcome.after.peak().watt_hours >= outcome.before.peak().watt_hours {
+    result.peak_cost >= 0
+  }
 
   town = Tally.of(outcome.bills)
-  (old_power, old_peak) =
+  (old_power_cost, old_peak_cost) =
     (costs.of_power(outcome.before.total), costs.of_peak(outcome.before.total))
-  power = costs.of_power(outcome.after.total) - old_power
-  peak = costs.of_peak(outcome.after.total) - old_peak
+  power_cost = costs.of_power(outcome.after.total) - old_power_cost
+  peak_cost = costs.of_peak(outcome.after.total) - old_peak_cost
   Margin {
-    today: town.today - old_power - old_peak,
-    change: town.change - power - peak,
+    today: town.today - old_power_cost - old_peak_cost,
+    change: town.change - power_cost - peak_cost,
     revenue: town.change,
-    power,
-    peak,
+    power_cost,
+    peak_cost,
   }
 }

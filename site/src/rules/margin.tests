@@ -17,14 +17,14 @@ test "a margin is revenue, less a year of power, less the peak" {
   expect margin.today == 365 * (2_900_000 - 1_452_000) + 120 * euro - 192 * euro
 
   // The day's bill falls to €2.36, and the wash's power from 17c to 13c.
-  expect (margin.revenue, margin.power, margin.peak) == (365 * -540_000, 365 * -80_000, 0)
+  expect (margin.revenue, margin.power_cost, margin.peak_cost) == (365 * -540_000, 365 * -80_000, 0)
   expect margin.change == 365 * -460_000
 }
 
 test "the peak costs by the watt, whenever it falls" {
   var outcome = one_wash_moved()
   outcome.after.total[each(0, 40, 80, 95)] = 601
-  expect Margin.of(outcome, Costs { ..first_costs, peak: 500 }).peak == 2 * euro
+  expect Margin.of(outcome, Costs { ..first_costs, peak: 500 }).peak_cost == 2 * euro
 }
 
 test "a margin may be negative" {
@@ -34,4 +34,4 @@ test "a margin may be negative" {
 }
 
 expect Margin.of(Today([]).try_tariff(tariff.flat), first_costs)
-  == Margin { today: 0, change: 0, revenue: 0, power: 0, peak: 0 }
+  == Margin { today: 0, change: 0, revenue: 0, power_cost: 0, peak_cost: 0 }

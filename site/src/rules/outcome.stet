@@ -15,12 +15,12 @@ pub type Today {
   pub readonly bills: List<Int>,
 } where bills.size == homes.size
   claim @demand.is_drawn_by(@homes)
-  claim @bills == @homes.map(home => home.exact_bill(flat))
+  claim @bills == @homes.map(home => home.exact_uncapped_bill(flat))
 
 pub fn Today.new(take homes: List<Household>) -> Today {
   claim result.homes == old homes
 
-  (demand, bills) = (Demand.of(homes), yearly_bills(homes, flat))
+  (demand, bills) = (Demand.of(homes), uncapped_bills(homes, flat))
   Today { homes, demand, bills }
 }
 
@@ -34,26 +34,29 @@ pub fn Outcome.bills_of(self, group: Group) -> List<Bill> {
   @bills.filter(bill => bill.group == group)
 }
 
+// Today's flat price has no cap.
+spec fn bill_today(home: Household) -> Int { home.exact_uncapped_bill(flat) }
+
 // A household responds to the very prices and cap that it's then billed on.
 pub spec fn new_day(home: Household, tariff: Tariff) -> Household {
-  excess = capping.exact_excess(home, home.exact_bill(flat), tariff)
+  excess = capping.exact_excess(home, bill_today(home), tariff)
   response_to(home, tariff.quoted_rates(), excess)
 }
 
-spec fn uncapped_bill(home: Household, tariff: Tariff) -> Int {
-  new_day(home, tariff).exact_bill(tariff)
+spec fn new_uncapped_bill(home: Household, tariff: Tariff) -> Int {
+  new_day(home, tariff).exact_uncapped_bill(tariff)
 }
 
 pub spec fn new_bill(home: Household, tariff: Tariff) -> Int {
-  capping.exact_bill(uncapped_bill(home, tariff), home.exact_bill(flat), tariff.cap)
+  capping.exact_capped_bill(new_uncapped_bill(home, tariff), bill_today(home), tariff.cap)
 }
 
 spec fn unmoved_bill(home: Household, tariff: Tariff) -> Int {
-  capping.exact_bill(home.exact_bill(tariff), home.exact_bill(flat), tariff.cap)
+  capping.exact_capped_bill(home.exact_uncapped_bill(tariff), bill_today(home), tariff.cap)
 }
 
-pub spec fn exact_change(home: Household, tariff: Tariff) -> Int {
-  new_bill(home, tariff) - home.exact_bill(flat)
+pub spec fn exact_bill_change(home: Household, tariff: Tariff) -> Int {
+  new_bill(home, tariff) - bill_today(home)
 }
 
 // What the town draws at each time of day, once it has responded.
@@ -66,8 +69,8 @@ pub spec fn Today.exact_demand(self, tariff: Tariff) -> [Int] {
 }
 
 // The revenue that a tariff gains in a year, or loses if it's negative.
-pub spec fn Today.exact_gain(self, tariff: Tariff) -> Int {
-  @homes.sum(home => exact_change(home, tariff))
+pub spec fn Today.exact_revenue_change(self, tariff: Tariff) -> Int {
+  @homes.sum(home => exact_bill_change(home, tariff))
 }
 
 pub fn Today.try_tariff(self, tariff: Tariff) -> Outcome {
@@ -81,7 +84,7 @@ pub fn Today.try_tariff(self, tariff: Tariff) -> Outcome {
   // Each household has one bill, and their changes add up to the revenue.
   claim result.bills.size == @homes.size
   claim every index, home in @homes { is_bill_for(result.bills[index], home, tariff) }
-  claim result.bills.sum(bill => bill.change) == @exact_gain(tariff)
+  claim result.bills.sum(bill => bill.change) == @exact_revenue_change(tariff)
 
   // No bill rises by more than the cap, and with no cap nothing is taken off.
   claim every bill in result.bills { capping.is_within(bill.change, bill.today, tariff.cap) }
@@ -105,9 +108,9 @@ pub fn Today.try_tariff(self, tariff: Tariff) -> Outcome {
 
   shifted = @shift(tariff)
   var bills = List<Bill>(), runs_moved = 0
-  for index, uncapped in yearly_bills(shifted, tariff) {
+  for index, uncapped in uncapped_bills(shifted, tariff) {
     home = @homes[index]
-    bill = capping.bill(uncapped, @bills[index], tariff.cap)
+    bill = capping.capped_bill(uncapped, @bills[index], tariff.cap)
     bills.push(Bill {
       id: home.id,
       group: home.group,
@@ -142,20 +145,20 @@ fn count_moves(usual: Household, after: Household) -> Int {
 spec fn is_bill_for(bill: Bill, home: Household, tariff: Tariff) -> Bool {
   bill.id == home.id
     and bill.group == home.group
-    and bill.today == home.exact_bill(flat)
-    and bill.change == exact_change(home, tariff)
-    and bill.taken_off == uncapped_bill(home, tariff) - new_bill(home, tariff)
+    and bill.today == bill_today(home)
+    and bill.change == exact_bill_change(home, tariff)
+    and bill.taken_off == new_uncapped_bill(home, tariff) - new_bill(home, tariff)
 }
 
 // This is quicker than a whole outcome, since it doesn't add up the town's demand.
 pub fn Today.revenue_change(self, tariff: Tariff) -> Int {
-  claim result == @exact_gain(tariff)
+  claim result == @exact_revenue_change(tariff)
 
   var change = 0
-  for index, uncapped in yearly_bills(@shift(tariff), tariff) {
-    invariant change == @homes[..index].sum(home => exact_change(home, tariff))
+  for index, uncapped in uncapped_bills(@shift(tariff), tariff) {
+    invariant change == @homes[..index].sum(home => exact_bill_change(home, tariff))
 
-    change += capping.bill(uncapped, @bills[index], tariff.cap) - @bills[index]
+    change += capping.capped_bill(uncapped, @bills[index], tariff.cap) - @bills[index]
   }
 
   change
@@ -165,7 +168,8 @@ pub fn Today.revenue_change(self, tariff: Tariff) -> Int {
 // the bills, since without the cap other runs would move.
 pub fn Today.gain_from_cap(self, tariff: Tariff, outcome: Outcome) -> Int {
   claim result
-    == outcome.bills.sum(bill => bill.change) - @exact_gain(Tariff { ..tariff, cap: none })
+    == outcome.bills.sum(bill => bill.change)
+      - @exact_revenue_change(Tariff { ..tariff, cap: none })
 
   Tally.of(outcome.bills).change - @revenue_change(Tariff { ..tariff, cap: none })
 }
@@ -175,7 +179,7 @@ fn Today.shift(self, tariff: Tariff) -> List<Household> {
   claim result == @homes.map(home => new_day(home, tariff))
   claim every index, home in @homes {
     result[index] == home
-      or result[index].exact_bill(tariff)
+      or result[index].exact_uncapped_bill(tariff)
         <= unmoved_bill(home, tariff) - 365 * max(home.least_saving, 1)
   }
 
@@ -192,9 +196,9 @@ fn Today.shift(self, tariff: Tariff) -> List<Household> {
 }
 
 // These are before any cap.
-fn yearly_bills(homes: [Household], tariff: Tariff) -> List<Int> {
-  claim result == homes.map(home => home.exact_bill(tariff))
+fn uncapped_bills(homes: [Household], tariff: Tariff) -> List<Int> {
+  claim result == homes.map(home => home.exact_uncapped_bill(tariff))
 
   rates = tariff.rates()
-  homes.map(home => tariff.yearly_bill(home.daily_cost(rates)))
+  homes.map(home => tariff.uncapped_bill(home.daily_cost(rates)))
 }

@@ -9,7 +9,8 @@ import ./tally { Tally }
 import ./tariff { Tariff }
 import ./verdict { Verdict }
 
-// Sums of money are changes from today, for a year, in millionths of a euro.
+// Sums of money are changes from today, for a year, in millionths of a euro. `peak` is the day's
+// highest demand, in watt-hours.
 pub data Scorecard {
   name: Text,
   verdict: Verdict,
@@ -54,8 +55,8 @@ pub fn Scorecard.of(name: Str, outcome: Outcome, costs: Costs) -> Scorecard {
     peak_at: peak.at,
     revenue: margin.revenue,
     margin: margin.change,
-    power_cost: margin.power,
-    peak_cost: margin.peak,
+    power_cost: margin.power_cost,
+    peak_cost: margin.peak_cost,
     retirees: GroupScore.of(Tally.of(outcome.bills_of(:retirees))),
     families: GroupScore.of(Tally.of(outcome.bills_of(:families))),
     night_workers: GroupScore.of(Tally.of(outcome.bills_of(:night_workers))),
@@ -76,18 +77,20 @@ spec fn GroupScore.sums_up(self, bills: [Bill], group: Group) -> Bool {
 
 // Breaking even, the findings and the comparison each work out the revenue, and get one answer.
 pub proof fn revenues_agree(today: Today, tariff: Tariff, costs: Costs, name: Str) {
-  spec gain = today.exact_gain(tariff)
-  claim if today.revenue_change(tariff) returns change { change == gain }
-  claim if Tally.of(today.try_tariff(tariff).bills) returns tally { tally.change == gain }
-  claim if Scorecard.of(name, today.try_tariff(tariff), costs) returns card { card.revenue == gain }
+  spec exact = today.exact_revenue_change(tariff)
+  claim if today.revenue_change(tariff) returns change { change == exact }
+  claim if Tally.of(today.try_tariff(tariff).bills) returns tally { tally.change == exact }
+  claim if Scorecard.of(name, today.try_tariff(tariff), costs) returns card {
+    card.revenue == exact
+  }
 }
 
 // So do they for the margin.
 pub proof fn margins_agree(today: Today, tariff: Tariff, costs: Costs, name: Str) {
-  spec gain = margin.exact_gain(today, tariff, costs)
-  claim if Goal.margin(costs).gain(today, tariff) returns change { change == gain }
-  claim if Margin.of(today.try_tariff(tariff), costs) returns shown { shown.change == gain }
-  claim if Scorecard.of(name, today.try_tariff(tariff), costs) returns card { card.margin == gain }
+  spec exact = margin.exact_change(today, tariff, costs)
+  claim if Goal.margin(costs).change(today, tariff) returns change { change == exact }
+  claim if Margin.of(today.try_tariff(tariff), costs) returns shown { shown.change == exact }
+  claim if Scorecard.of(name, today.try_tariff(tariff), costs) returns card { card.margin == exact }
 }
 
 // What a cap is said to do to revenue is just what removing it would undo.

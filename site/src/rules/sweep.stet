@@ -6,24 +6,24 @@ import ./demand
 import ./goal { Goal }
 import ./household { Household }
 import ./lever { Lever }
-import ./outcome { Today, exact_change }
+import ./outcome { Today, exact_bill_change }
 import ./ramps { is_ramp }
 import ./run { Run }
 import ./shifting
 import ./tariff { Rates, Tariff, daily_cost, days_per_year, exact_cost, flat, micros_per_cent }
 
-pub spec fn gain_at(today: Today, goal: Goal, tariff: Tariff, lever: Lever, setting: Int) -> Int {
+pub spec fn change_at(today: Today, goal: Goal, tariff: Tariff, lever: Lever, setting: Int) -> Int {
   opaque
 
   require 0 <= setting <= lever.highest()
 
-  goal.exact_gain(today, lever.applied(tariff, setting))
+  goal.exact_change(today, lever.applied(tariff, setting))
 }
 
-pub fn gains(today: Today, goal: Goal, tariff: Tariff, lever: Lever) -> List<Int> {
+pub fn changes_along(today: Today, goal: Goal, tariff: Tariff, lever: Lever) -> List<Int> {
   require tariff.cap is none
   claim result.size == lever.highest() + 1
-  claim every setting, change in result { change == gain_at(today, goal, tariff, lever, setting) }
+  claim every setting, change in result { change == change_at(today, goal, tariff, lever, setting) }
 
   if lever is :fee {
     over_fees(today, goal, tariff)
@@ -37,19 +37,19 @@ fn over_fees(today: Today, goal: Goal, tariff: Tariff) -> List<Int> {
   require tariff.cap is none
   claim result.size == Lever.fee.highest() + 1
   claim every setting, change in result {
-    change == gain_at(today, goal, tariff, Lever.fee, setting)
+    change == change_at(today, goal, tariff, Lever.fee, setting)
   }
 
-  with_no_fee = goal.gain(today, Lever.fee.set_in(tariff, 0))
+  with_no_fee = goal.change(today, Lever.fee.set_in(tariff, 0))
   per_cent = today.homes.size * 12 * micros_per_cent
   prove every cents in 0..=Lever.fee.highest() {
-    gain_at(today, goal, tariff, :fee, cents) == with_no_fee + cents * per_cent
+    change_at(today, goal, tariff, :fee, cents) == with_no_fee + cents * per_cent
   } by {
-    gain_adds_up(today.homes, Lever.fee.applied(tariff, 0))
+    revenue_adds_up(today.homes, Lever.fee.applied(tariff, 0))
     demand_goes_by_rates(today, Lever.fee.applied(tariff, 0))
 
     // This sum differs from that one only in its fees.
-    gain_adds_up(today.homes, Lever.fee.applied(tariff, cents))
+    revenue_adds_up(today.homes, Lever.fee.applied(tariff, cents))
     demand_goes_by_rates(today, Lever.fee.applied(tariff, cents))
   }
 
@@ -59,22 +59,22 @@ fn over_fees(today: Today, goal: Goal, tariff: Tariff) -> List<Int> {
 fn over_prices(today: Today, goal: Goal, tariff: Tariff, lever: Lever) -> List<Int> {
   require lever is not :fee and tariff.cap is none
   claim result.size == lever.highest() + 1
-  claim every setting, change in result { change == gain_at(today, goal, tariff, lever, setting) }
+  claim every setting, change in result { change == change_at(today, goal, tariff, lever, setting) }
 
   ramp: List<Rates> =
     List.filled_by(lever.highest() + 1, price => lever.set_in(copy tariff, price).rates())
   at_today = today.bills.sum() - goal.deductions(today.demand.total)
-  fees = today.homes.size * tariff.yearly_bill(0)
+  fees = today.homes.size * tariff.uncapped_bill(0)
   proof prices_make_a_ramp(tariff, lever, ramp)
   demands = demands_along(today.homes, ramp)
   prove every price, rates in ramp {
-    gain_at(today, goal, tariff, lever, price)
+    change_at(today, goal, tariff, lever, price)
       == fees
         + 365 * exact_cost(demands[price], rates)
         - goal.exact_deductions(demands[price])
         - at_today
   } by {
-    gain_adds_up(today.homes, lever.applied(tariff, price))
+    revenue_adds_up(today.homes, lever.applied(tariff, price))
     demand_goes_by_rates(today, lever.applied(tariff, price))
     prove demands[price] == choices.town_demand(today.homes, rates)
     prove demands[price] == today.exact_demand(lever.applied(tariff, price))
@@ -215,14 +215,14 @@ proof fn demand_goes_by_rates(today: Today, tariff: Tariff) {
 }
 
 // The bills can be added up by the time of day, as well as household by household.
-proof fn gain_adds_up(homes: [Household], tariff: Tariff) {
+proof fn revenue_adds_up(homes: [Household], tariff: Tariff) {
   require tariff.cap is none
 
   spec rates = tariff.quoted_rates()
-  claim homes.sum(home => exact_change(home, tariff))
+  claim homes.sum(home => exact_bill_change(home, tariff))
     == 365 * day.all_quarters().sum(at => town_use(homes, rates, at) * rates[at])
       + homes.size * 120_000 * tariff.fee.units
-      - homes.sum(home => home.exact_bill(flat))
+      - homes.sum(home => home.exact_uncapped_bill(flat))
 
   bills_add_up(homes, tariff)
   days_add_up(homes, rates)
@@ -232,10 +232,10 @@ proof fn bills_add_up(homes: [Household], tariff: Tariff) {
   require tariff.cap is none
 
   spec rates = tariff.quoted_rates()
-  claim homes.sum(home => exact_change(home, tariff))
+  claim homes.sum(home => exact_bill_change(home, tariff))
     == 365 * homes.sum(home => moved_cost(home, rates))
       + homes.size * 120_000 * tariff.fee.units
-      - homes.sum(home => home.exact_bill(flat))
+      - homes.sum(home => home.exact_uncapped_bill(flat))
 
   if homes.size > 0 { bills_add_up(homes[..homes.size - 1], tariff) }
 }

@@ -11,8 +11,8 @@ test "each setting has the revenue and the margin that running the town gives, o
   homes = town.households(town.residents(), draw_assumptions(edit rng))
   today = Today(homes.filter(_ => rng.chance(0.02)))
   costs = draw_costs(edit rng)
-  changes = gains(today, :revenue, tariff, lever)
-  margins = gains(today, :margin(costs), tariff, lever)
+  changes = changes_along(today, :revenue, tariff, lever)
+  margins = changes_along(today, :margin(costs), tariff, lever)
   expect changes.size == lever.highest() + 1 and margins.size == changes.size
   for setting, change in changes {
     tried = lever.set_in(copy tariff, setting)
@@ -21,7 +21,7 @@ test "each setting has the revenue and the margin that running the town gives, o
   }
 }
 
-expect gains(
+expect changes_along(
   Today([]),
   each(Goal.revenue, :margin(first_costs)),
   tariff.flat,

@@ -95,6 +95,6 @@ pub fn daily_cost(readings: Readings, rates: Rates) -> Int {
 }
 
 // A year is the same day over and over, and twelve fees. This is before any cap.
-pub fn Tariff.yearly_bill(self, cost_per_day: Int) -> Int {
+pub fn Tariff.uncapped_bill(self, cost_per_day: Int) -> Int {
   cost_per_day * days_per_year + @fee.units * micros_per_cent * 12
 }

@@ -12,7 +12,7 @@ test "each reading is charged at the price of its own hour" {
   for quarter in [27, 28, 48, 87, 87] { readings[quarter] += 1000 }
   cost = daily_cost(readings, tariff.rates())
   expect cost == 1_275_000
-  expect tariff.yearly_bill(cost) == 555_375_000
+  expect tariff.uncapped_bill(cost) == 555_375_000
 }
 
 expect json.try_decode<Tariff>(json.encode(flat)) == flat

@@ -11,7 +11,7 @@ import ../words
 import ./plot { across, cut_at_midnight }
 
 pub view OneHome(usual: Household, tariff: Tariff) {
-  live today = usual.yearly_bill(flat)
+  live today = usual.uncapped_bill(flat)
   live response =
     shifting.respond(usual, tariff.rates(), excess: capping.excess(usual, @today, tariff))
 
@@ -88,9 +88,9 @@ fn explain(decision: Decision, before: Run, after: Run) -> Text {
 }
 
 view Bills(usual: Household, after: Household, today: Int, tariff: Tariff) {
-  unmoved = capping.bill(usual.yearly_bill(tariff), today, tariff.cap)
-  uncapped = after.yearly_bill(tariff)
-  final = capping.bill(uncapped, today, tariff.cap)
+  unmoved = capping.capped_bill(usual.uncapped_bill(tariff), today, tariff.cap)
+  uncapped = after.uncapped_bill(tariff)
+  final = capping.capped_bill(uncapped, today, tariff.cap)
 
   <dl>
     <div><dt>"A year today"</dt><dd>{words.euros(today)}</dd></div>

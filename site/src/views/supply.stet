@@ -85,8 +85,8 @@ fn quoted(entry: Str) -> Text {
 view Parts(margin: Margin) {
   <dl id="margin-parts">
     <div><dt>"Change in revenue"</dt><dd>{words.signed_euros(margin.revenue)}</dd></div>
-    <div><dt>"Change in power cost"</dt><dd>{words.signed_euros(margin.power)}</dd></div>
-    <div><dt>"Change in peak cost"</dt><dd>{words.signed_euros(margin.peak)}</dd></div>
+    <div><dt>"Change in power cost"</dt><dd>{words.signed_euros(margin.power_cost)}</dd></div>
+    <div><dt>"Change in peak cost"</dt><dd>{words.signed_euros(margin.peak_cost)}</dd></div>
     <div class="total"><dt>"Change in margin"</dt><dd>{words.signed_euros(margin.change)}</dd></div>
   </dl>
 }
