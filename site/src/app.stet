@@ -62,8 +62,7 @@ view Page() {
           <Findings
             outcome={workbench.outcome}
             margin={workbench.margin}
-            cap={workbench.tariff.cap}
-            cap_gain={workbench.cap_gain}
+            cap={workbench.cap_effect}
           />
           <DemandChart outcome={workbench.outcome} tariff={workbench.tariff}/>
         </section>

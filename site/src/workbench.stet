@@ -3,6 +3,7 @@ import json { Json }
 import storage
 import extra/undo
 import ./rules/balance { Balanced }
+import ./rules/cap_effect { CapEffect }
 import ./rules/costs { Costs, PeakCost, PowerCost, first_costs }
 import ./rules/day { Hour }
 import ./rules/dial { Band, Dial }
@@ -54,7 +55,7 @@ live balanced = match @draft.balancer {
 pub live tariff = @balanced.tariff
 pub live outcome = @today.try_tariff(@tariff)
 pub live margin = Margin.of(@outcome, @costs)
-pub live cap_gain = if @tariff.cap is none { 0 } else { @today.gain_from_cap(@tariff, @outcome) }
+pub live cap_effect = CapEffect.of(@today, @tariff, @outcome)
 pub live balancer = @draft.balancer
 pub live obstacle = @balanced.obstacle
 pub live is_dragging = @drag is not none

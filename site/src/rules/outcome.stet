@@ -5,7 +5,6 @@ import ./day
 import ./demand { Demand }
 import ./household { Group, Household }
 import ./shifting
-import ./tally { Tally }
 import ./tariff { Tariff, flat }
 
 // The town on today's flat price. It's worked out once, however many tariffs are tried.
@@ -162,16 +161,6 @@ pub fn Today.revenue_change(self, tariff: Tariff) -> Int {
   }
 
   change
-}
-
-// The revenue that a tariff gains by its cap, given its outcome. That isn't just what's taken off
-// the bills, since without the cap other runs would move.
-pub fn Today.gain_from_cap(self, tariff: Tariff, outcome: Outcome) -> Int {
-  claim result
-    == outcome.bills.sum(bill => bill.change)
-      - @exact_revenue_change(Tariff { ..tariff, cap: none })
-
-  Tally.of(outcome.bills).change - @revenue_change(Tariff { ..tariff, cap: none })
 }
 
 fn Today.shift(self, tariff: Tariff) -> List<Household> {

@@ -2,6 +2,7 @@ import ./demand { Peak }
 import ./sketches { home_with, night_from_23, run_of }
 import ./town
 import ./verdict { Verdict }
+import ./tally { Tally }
 
 // The family washes at 20:00, and will move that. The retiree charges then, and won't.
 fn hamlet() -> Today {
@@ -44,13 +45,13 @@ test "bills and revenue match a sum by hand" {
 
 test "a cap takes the top off a rise, and leaves a saving alone" {
   // The retiree would pay €45.90 more, and 2% of €1,178.50 is €23.57.
-  promise = Tariff { ..night_from_23, fee: 12, cap: 2 }
-  outcome = hamlet().try_tariff(promise)
+  capped = Tariff { ..night_from_23, fee: 12, cap: 2 }
+  outcome = hamlet().try_tariff(capped)
   expect outcome.bills.map(bill => (bill.change, bill.taken_off))
     == [(-173_100_000, 0), (23_570_000, 22_330_000)]
   tally = Tally.of(outcome.bills)
   expect (tally.capped, tally.taken_off, tally.change) == (1, 22_330_000, -149_530_000)
-  expect hamlet().revenue_change(promise) == -149_530_000
+  expect hamlet().revenue_change(capped) == -149_530_000
 }
 
 test "a bill that's just at the cap isn't capped" {

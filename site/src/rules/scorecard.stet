@@ -93,17 +93,6 @@ pub proof fn margins_agree(today: Today, tariff: Tariff, costs: Costs, name: Str
   claim if Scorecard.of(name, today.try_tariff(tariff), costs) returns card { card.margin == exact }
 }
 
-// What a cap is said to do to revenue is just what removing it would undo.
-pub proof fn removing_a_cap_undoes_its_gain(today: Today, tariff: Tariff) {
-  claim if today.gain_from_cap(tariff, today.try_tariff(tariff)) returns gain {
-    if Tally.of(today.try_tariff(tariff).bills) returns capped {
-      if Tally.of(today.try_tariff(Tariff { ..tariff, cap: none }).bills) returns uncapped {
-        uncapped.change == capped.change - gain
-      }
-    }
-  }
-}
-
 // The costs change nothing in the comparison but the margin and its two costs.
 pub proof fn costs_only_change_the_margin(name: Str, outcome: Outcome, one: Costs, other: Costs) {
   claim if Scorecard.of(name, outcome, one) returns first {

@@ -38,7 +38,7 @@ dt, dd { margin: 0; font-size: 0.82rem; color: var(--trend, var(--muted-foregrou
 
 /* It has its room even with no cap. A cap is set as its field is left, and mustn't move what's being
    clicked. */
-.promise { min-height: 1lh; margin-block: -0.5rem; font-size: 0.9rem; line-height: 1.125rem }
+.cap-line { min-height: 1lh; margin-block: -0.5rem; font-size: 0.9rem; line-height: 1.125rem }
 #capped { padding-left: 0.85rem; border-left: 2px solid var(--border); font-weight: 600 }
 
 /* However many rows there are, the margin stays beside revenue. */
@@ -46,13 +46,13 @@ dt, dd { margin: 0; font-size: 0.82rem; color: var(--trend, var(--muted-foregrou
   .figures { grid-template-columns: repeat(3, 1fr) }
   .figure { font-size: 1.35rem }
   #savers { grid-area: 1 / 3 }
-  .promise { min-height: 2lh }
+  .cap-line { min-height: 2lh }
 }
 
 @media (width < 600px), (900px <= width < 1100px) {
   .figures { grid-template-columns: 1fr 1fr }
   #savers { grid-area: auto / span 2 }
-  .promise { min-height: 3lh }
+  .cap-line { min-height: 3lh }
 }
 
 /* Its height is fixed, so that the sliders below it stay under the finger. */

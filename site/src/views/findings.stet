@@ -1,14 +1,14 @@
 // The answer in a sentence, and the five figures behind it, with what any cap does.
 import icons { Icon }
+import ../rules/cap_effect { CapEffect }
 import ../rules/margin { Margin }
 import ../rules/outcome { Outcome }
 import ../rules/tally { Tally }
-import ../rules/tariff { Cap }
 import ../rules/trend { peak_trend, trend_of }
 import ../rules/verdict { Verdict }
 import ../words
 
-pub view Findings(outcome: Outcome, margin: Margin, cap: Cap?, cap_gain: Int) {
+pub view Findings(outcome: Outcome, margin: Margin, cap: CapEffect?) {
   live old_peak = outcome.before.peak().watt_hours
   live old_evening = outcome.before.evening_peak().watt_hours
   live peak = outcome.after.peak()
@@ -55,25 +55,25 @@ pub view Findings(outcome: Outcome, margin: Margin, cap: Cap?, cap_gain: Int) {
       <dd>"{@town.paying_more.with_noun("pays", "pay")} more"</dd>
     </div>
   </dl>
-  <div class="promise">
-    if cap is some(percent) {
+  <div class="cap-line">
+    if cap is some(effect) {
       <p id="capped">
-        "Capped at +{percent}%: {describe_capped(@town)}. {describe_cap_gain(cap_gain)}"
+        "Capped at +{effect.percent}%: {who_is_capped(effect)}. {effect_on_revenue(effect)}"
       </p>
     }
   </div>
 }
 
-fn describe_capped(town: Tally) -> Text {
-  if town.capped == 0 { return "no households" }
-  "{town.capped.with_noun("household", "households")}, with {words.euros(town.taken_off)} a year taken off"
+fn who_is_capped(cap: CapEffect) -> Text {
+  if cap.households == 0 { return "no households" }
+  "{cap.households.with_noun("household", "households")}, with {words.euros(cap.taken_off)} a year taken off"
 }
 
-fn describe_cap_gain(gain: Int) -> Text {
-  match trend_of(gain) {
-    :up => "The cap raises revenue by {words.euros(gain)}."
+fn effect_on_revenue(cap: CapEffect) -> Text {
+  match trend_of(cap.on_revenue) {
+    :up => "The cap raises revenue by {words.euros(cap.on_revenue)}."
     :level => "The cap leaves revenue unchanged."
-    :down => "The cap lowers revenue by {words.euros(-gain)}."
+    :down => "The cap lowers revenue by {words.euros(-cap.on_revenue)}."
   }
 }
 
