@@ -69,7 +69,7 @@ view Page() {
         <TownControls/>
         <Supply/>
         <WhoSaves chosen={edit @chosen}/>
-        <OneHome usual={workbench.today.homes[@chosen]} tariff={workbench.tariff}/>
+        <OneHome id={@chosen}/>
       </div>
       <div class="results lower">
         <Comparison/>

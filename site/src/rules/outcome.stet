@@ -4,8 +4,8 @@ import ./choices { response_to }
 import ./day
 import ./demand { Demand }
 import ./household { Group, Household }
-import ./shifting
-import ./tariff { Tariff, flat }
+import ./shifting { Response }
+import ./tariff { Rates, Tariff, flat }
 
 // The town on today's flat price. It's worked out once, however many tariffs are tried.
 pub type Today {
@@ -26,6 +26,13 @@ pub fn Today.new(take homes: List<Household>) -> Today {
 // A household's bill for a year, in millionths of a euro. `change` is after any cap, and
 // `taken_off` is how much more it would be without one, for the same day.
 pub data Bill { key id: u16, group: Group, today: Int, change: Int, taken_off: Int }
+
+pub fn Bill.capped(self) -> Int { @today + @change }
+
+pub fn Bill.uncapped(self) -> Int { @capped() + @taken_off }
+
+// One household's part of an outcome, with its reasons, and its bill if it had moved nothing.
+pub data HomeOutcome { response: Response, bill: Bill, if_unmoved: Bill }
 
 pub data Outcome { before: Demand, after: Demand, bills: List<Bill>, runs: Int, runs_moved: Int }
 
@@ -108,17 +115,8 @@ pub fn Today.try_tariff(self, tariff: Tariff) -> Outcome {
   shifted = @shift(tariff)
   var bills = List<Bill>(), runs_moved = 0
   for index, uncapped in uncapped_bills(shifted, tariff) {
-    home = @homes[index]
-    bill = capping.capped_bill(uncapped, @bills[index], tariff.cap)
-    bills.push(Bill {
-      id: home.id,
-      group: home.group,
-      today: @bills[index],
-      change: bill - @bills[index],
-      taken_off: uncapped - bill,
-    })
-
-    runs_moved += count_moves(home, shifted[index])
+    bills.push(@bill(index, uncapped, tariff))
+    runs_moved += count_moves(@homes[index], shifted[index])
   }
 
   runs = @homes.sum(home => home.runs.size)
@@ -149,6 +147,20 @@ spec fn is_bill_for(bill: Bill, home: Household, tariff: Tariff) -> Bool {
     and bill.taken_off == new_uncapped_bill(home, tariff) - new_bill(home, tariff)
 }
 
+pub fn Today.try_on_home(self, index: Size, tariff: Tariff) -> HomeOutcome {
+  require index < @homes.size
+
+  // It has the same day and the same bill as it does in the whole town's outcome.
+  claim result.response.home == new_day(@homes[index], tariff)
+  claim is_bill_for(result.bill, @homes[index], tariff)
+  claim result.if_unmoved.today + result.if_unmoved.change == unmoved_bill(@homes[index], tariff)
+
+  response = @respond(index, tariff, tariff.rates())
+  bill = @bill(index, response.home.uncapped_bill(tariff), tariff)
+  if_unmoved = @bill(index, @homes[index].uncapped_bill(tariff), tariff)
+  HomeOutcome { response, bill, if_unmoved }
+}
+
 // This is quicker than a whole outcome, since it doesn't add up the town's demand.
 pub fn Today.revenue_change(self, tariff: Tariff) -> Int {
   claim result == @exact_revenue_change(tariff)
@@ -157,7 +169,7 @@ pub fn Today.revenue_change(self, tariff: Tariff) -> Int {
   for index, uncapped in uncapped_bills(@shift(tariff), tariff) {
     invariant change == @homes[..index].sum(home => exact_bill_change(home, tariff))
 
-    change += capping.capped_bill(uncapped, @bills[index], tariff.cap) - @bills[index]
+    change += @bill(index, uncapped, tariff).change
   }
 
   change
@@ -176,15 +188,29 @@ fn Today.shift(self, tariff: Tariff) -> List<Household> {
 
   rates = tariff.rates()
   var shifted = List<Household>()
-  for index, home in @homes {
-    excess = capping.excess(home, @bills[index], tariff)
-    shifted.push(shifting.respond(home, rates, excess: excess).home)
-  }
-
+  for index in 0..@homes.size { shifted.push(@respond(index, tariff, rates).home) }
   shifted
 }
 
-// These are before any cap.
+// `rates` are the tariff's, which are worked out once for the whole town.
+fn Today.respond(self, index: Size, tariff: Tariff, rates: Rates) -> Response {
+  home = @homes[index]
+  shifting.respond(home, rates, excess: capping.excess(home, @bills[index], tariff))
+}
+
+// `uncapped` is what the tariff's prices and fee come to for that household.
+fn Today.bill(self, index: Size, uncapped: Int, tariff: Tariff) -> Bill {
+  (home, today) = (@homes[index], @bills[index])
+  capped = capping.capped_bill(uncapped, today, tariff.cap)
+  Bill {
+    id: home.id,
+    group: home.group,
+    today,
+    change: capped - today,
+    taken_off: uncapped - capped,
+  }
+}
+
 fn uncapped_bills(homes: [Household], tariff: Tariff) -> List<Int> {
   claim result == homes.map(home => home.exact_uncapped_bill(tariff))
 

@@ -1,8 +1,8 @@
 import ./demand { Peak }
 import ./sketches { home_with, night_from_23, run_of }
+import ./tally { Tally }
 import ./town
 import ./verdict { Verdict }
-import ./tally { Tally }
 
 // The family washes at 20:00, and will move that. The retiree charges then, and won't.
 fn hamlet() -> Today {

@@ -1,45 +1,45 @@
 // One household's day: what it moved, what it didn't, and why.
-import ../rules/capping
 import ../rules/demand { Demand }
 import ../rules/household { Household }
+import ../rules/outcome { Bill }
 import ../rules/rounding { rounded }
 import ../rules/run { Run }
 import ../rules/shifting { Decision }
-import ../rules/tariff { Tariff, days_per_year, flat }
+import ../rules/tariff { days_per_year }
 import ../rules/trend { trend_of }
 import ../words
+import ../workbench
 import ./plot { across, cut_at_midnight }
 
-pub view OneHome(usual: Household, tariff: Tariff) {
-  live today = usual.uncapped_bill(flat)
-  live response =
-    shifting.respond(usual, tariff.rates(), excess: capping.excess(usual, @today, tariff))
+pub view OneHome(id: u16) {
+  live usual = workbench.today.homes[id]
+  live outcome = workbench.today.try_on_home(id, workbench.tariff)
 
   <section id="home" class="panel">
     <header>
-      <hgroup><h2>"{usual.name}'s day"</h2><p>{describe(usual)}</p></hgroup>
-      <Bills usual={usual} after={@response.home} today={@today} tariff={tariff}/>
+      <hgroup><h2>"{@usual.name}'s day"</h2><p>{describe(@usual)}</p></hgroup>
+      <Bills bill={@outcome.bill} if_unmoved={@outcome.if_unmoved}/>
     </header>
     <div class="meter">
-      <plot.Bands tariff={tariff}/>
-      <span class="limit">"{usual.contract_watts / 1000} kW limit"</span>
+      <plot.Bands tariff={workbench.tariff}/>
+      <span class="limit">"{@usual.contract_watts / 1000} kW limit"</span>
       <plot.Layers
-        before={usual.readings()}
-        after={Demand.of([@response.home])}
-        top={usual.limit()}
+        before={@usual.readings()}
+        after={Demand.of([@outcome.response.home])}
+        top={@usual.limit()}
         label="This household's meter readings"
       />
       <plot.TimeAxis/>
     </div>
     <ul class="runs">
-      for index, before in usual.runs key before.appliance {
-        after = @response.home.runs[index]
+      for index, before in @usual.runs key before.appliance {
+        after = @outcome.response.home.runs[index]
         <li class="load-{before.appliance.name}">
           <p>
             <strong>
               "{before.appliance.label}, {words.kilowatt_hours(after.program.sum(drawn => Int(drawn)))}. "
             </strong>
-            {explain(@response.decisions[index], before, after)}
+            {explain(@outcome.response.decisions[index], before, after)}
           </p>
           <div class="lane" aria-hidden="true">
             <Span
@@ -52,9 +52,9 @@ pub view OneHome(usual: Household, tariff: Tariff) {
           </div>
         </li>
       }
-      if usual.runs.is_empty() { <li><p>"This household has no runs to move."</p></li> }
+      if @usual.runs.is_empty() { <li><p>"This household has no runs to move."</p></li> }
     </ul>
-    if not usual.runs.is_empty() {
+    if not @usual.runs.is_empty() {
       <ul class="legend">
         <li class="allowed-key">"When it may run"</li>
         <li class="usual-key">"When it runs today"</li>
@@ -87,18 +87,15 @@ fn explain(decision: Decision, before: Run, after: Run) -> Text {
   }
 }
 
-view Bills(usual: Household, after: Household, today: Int, tariff: Tariff) {
-  unmoved = capping.capped_bill(usual.uncapped_bill(tariff), today, tariff.cap)
-  uncapped = after.uncapped_bill(tariff)
-  final = capping.capped_bill(uncapped, today, tariff.cap)
-
+view Bills(bill: Bill, if_unmoved: Bill) {
   <dl>
-    <div><dt>"A year today"</dt><dd>{words.euros(today)}</dd></div>
-    <div><dt>"If nothing moved"</dt><dd>{words.euros(unmoved)}</dd></div>
+    <div><dt>"A year today"</dt><dd>{words.euros(bill.today)}</dd></div>
+    <div><dt>"If nothing moved"</dt><dd>{words.euros(if_unmoved.capped())}</dd></div>
     <div>
-      <dt>"New bill"</dt><dd class="trend-{trend_of(final - today).name}">{words.euros(final)}</dd>
-      if final < uncapped {
-        <dd class="uncapped">"capped, from {words.euros(uncapped)}"</dd>
+      <dt>"New bill"</dt>
+      <dd class="trend-{trend_of(bill.change).name}">{words.euros(bill.capped())}</dd>
+      if bill.taken_off > 0 {
+        <dd class="uncapped">"capped, from {words.euros(bill.uncapped())}"</dd>
       }
     </div>
   </dl>

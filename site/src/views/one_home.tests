@@ -5,6 +5,7 @@ import ../reading { plotted }
 import ../rules/examples { cheap_nights }
 import ../rules/household { Group }
 import ../rules/sketches { tariff_of }
+import ../rules/tariff { Tariff, flat }
 
 with test_tabs
 
