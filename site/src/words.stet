@@ -1,8 +1,8 @@
 // How the page writes its numbers and its findings.
 import ./rules/day
-import ./rules/dial { Stretch }
 import ./rules/lever { Lever }
 import ./rules/outcome { Outcome }
+import ./rules/period { Period }
 import ./rules/rounding { rounded, whole_kilowatts }
 import ./rules/tariff { Cents, Euros, Tariff, micros_per_euro }
 import ./rules/verdict { Verdict }
@@ -12,9 +12,9 @@ pub fn time(quarters: Int) -> Text {
   "{(quarter / 4).zero_pad(2)}:{(quarter % 4 * 15).zero_pad(2)}"
 }
 
-pub fn hours(stretch: Stretch) -> Text {
-  if stretch.length == day.hours { return "all day" }
-  "{stretch.start.zero_pad(2)}–{stretch.end().zero_pad(2)}"
+pub fn hours(period: Period) -> Text {
+  if period.length == day.hours { return "all day" }
+  "{period.start.zero_pad(2)}–{period.end().zero_pad(2)}"
 }
 
 pub fn kilowatts(watt_hours: Int) -> Text { "{whole_kilowatts(watt_hours).with_commas()} kW" }

@@ -1,7 +1,7 @@
 // What the utility pays to supply the town. Like bills, costs are counted in millionths of a euro.
 import json { Json }
 import ./day { Hour, Readings }
-import ./dial { Band, Dial, Stretch }
+import ./period { Period, join_alike }
 import ./rounding { watt_hours_per_kilowatt }
 import ./tariff { Cents, Tariff, days_per_year, micros_per_euro }
 
@@ -65,18 +65,15 @@ pub fn Costs.of_peak(self, total: Readings) -> Int {
   highest * @peak * (micros_per_euro / watt_hours_per_kilowatt)
 }
 
-// The hours that a tariff sells below cost, by starting hour. A stretch here may cross the tariff's
-// bands, so its own band means nothing.
-pub fn Costs.stretches_above(self, charged: Tariff) -> List<Stretch> {
+// The hours that a tariff sells below cost, by starting hour. A period may cross the tariff's
+// bands.
+pub fn Costs.periods_below_cost(self, charged: Tariff) -> List<Period> {
   claim every hour: Hour {
-    (any stretch in result { stretch.covers(hour) })
+    (any loss in result { loss.covers(hour) })
       == (charged.quoted_rates()[hour * 4] < @power[hour].units)
   }
 
-  // A dial already joins hours that are alike, even past midnight, so they're marked on one.
-  marks = List.filled_by(day.hours, hour => {
-    if charged.price(charged.dial.bands[hour]) < @power[hour] { Band.peak } else { Band.day }
-  })
-
-  Dial { bands: marks }.stretches().filter(stretch => stretch.band is :peak)
+  is_below =
+    List.filled_by(day.hours, hour => charged.price(charged.dial.bands[hour]) < @power[hour])
+  join_alike(is_below).filter(alike => is_below[alike.start])
 }

@@ -2,10 +2,10 @@ import random
 import ./sketches { draw_costs, draw_tariff }
 
 fn named(costs: Costs, tariff: Tariff) -> List<(Int, Int)> {
-  costs.stretches_above(tariff).map(stretch => (Int(stretch.start), Int(stretch.length)))
+  costs.periods_below_cost(tariff).map(period => (Int(period.start), Int(period.length)))
 }
 
-test "a price that equals its cost isn't below it, and a stretch past midnight comes last" {
+test "a price that equals its cost isn't below it, and a period past midnight comes last" {
   var costs = Costs { power: List.filled(24, 25), peak: 500 }
   expect named(costs, tariff.flat).is_empty()
   for hour in [0, 1, 5, 23] { costs.power[hour] = 25.1 }
@@ -14,7 +14,7 @@ test "a price that equals its cost isn't below it, and a stretch past midnight c
   expect named(costs, tariff.flat) == [(0, 2), (5, 1)]
 }
 
-test "each stretch is as long as it can be, whatever its bands, and they go by starting hour" {
+test "each period is as long as it can be, whatever its bands, and they go by starting hour" {
   var rng = random.new(u64(each(0..200)))
   (costs, tariff) = (draw_costs(edit rng), draw_tariff(edit rng))
   two_days =

@@ -1,6 +1,7 @@
 // Which price band each hour of the day is in.
 import json { Json }
 import ./day { Hour }
+import ./period { Length, Period, join_alike }
 
 pub table Band | label: Str {
   peak         | "Peak"
@@ -15,14 +16,12 @@ pub Band is Json
 pub data Dial { bands: List<Band> } where bands.size == day.hours
 pub Dial is Json
 
-pub type Length = Int where 0 <= it <= day.hours
-
-// Some hours in a row that share a band. They may run past midnight.
+// A period whose hours share a band.
 pub data Stretch { band: Band, start: Hour, length: Length }
 
-pub fn Stretch.end(self) -> Hour { day.hour(@start + @length) }
+pub fn Stretch.period(self) -> Period { Period { start: @start, length: @length } }
 
-pub fn Stretch.covers(self, hour: Hour) -> Bool { day.hour(hour - @start) < @length }
+pub fn Stretch.covers(self, hour: Hour) -> Bool { @period().covers(hour) }
 
 pub fn Dial.all_day(band: Band) -> Dial { Dial { bands: List.filled(day.hours, band) } }
 
@@ -41,40 +40,8 @@ pub fn Dial.stretches(self) -> List<Stretch> {
     }
   }
 
-  first = @first_edge()
-  var stretches = List<Stretch>(), done = 0
-  while done < day.hours {
-    invariant every hour: Hour {
-      stretches.count(arc => arc.covers(hour)) == if day.hour(hour - first) < done { 1 } else { 0 }
-    }
-
-    stretch = @stretch_from(day.hour(first + done), day.hours - done)
-    stretches.push(stretch)
-    done += stretch.length
-  }
-
-  stretches
-}
-
-fn Dial.first_edge(self) -> Hour {
-  for hour in 0..day.hours {
-    if @has_edge(hour) { return hour }
-  }
-
-  0
-}
-
-fn Dial.stretch_from(self, start: Hour, longest: Length) -> Stretch {
-  require longest >= 1
-  claim result.start == start and 1 <= result.length <= longest
-  claim every hour: Hour {
-    if result.covers(hour) { result.band == @bands[hour] }
-  }
-
-  band = @bands[start]
-  var length = 1
-  while length < longest and @band_at(start + length) == band { length += 1 }
-  Stretch { band, start, length }
+  join_alike(@bands)
+    .map(alike => Stretch { band: @bands[alike.start], start: alike.start, length: alike.length })
 }
 
 pub fn Dial.painted(self, stretch: Stretch) -> Dial {
@@ -104,7 +71,7 @@ pub fn Dial.with_edge_moved(self, edge: Hour, hours: Int) -> Dial {
 
 // Carries a whole stretch round the clock. The band behind it fills the hours that it leaves.
 pub fn Dial.with_stretch_moved(self, stretch: Stretch, hours: Int) -> Dial {
-  trailing_edge = if hours > 0 { stretch.start } else { stretch.end() }
+  trailing_edge = if hours > 0 { stretch.start } else { stretch.period().end() }
   closed_up = @with_edge_moved(trailing_edge, hours.clamp(-stretch.length, stretch.length))
   closed_up.painted(Stretch { ..stretch, start: day.hour(stretch.start + hours) })
 }

@@ -163,7 +163,7 @@ view PaintButton(stroke: Stretch) {
     d={polar.wedge(stroke.start, ring_inside, ring_outside)}
     role="button"
     tabindex="0"
-    aria-label="Make {words.hours(stroke)} {stroke.band.label}"
+    aria-label="Make {words.hours(stroke.period())} {stroke.band.label}"
     on.keydown.enter={paint()}
     on.keydown.space.prevent={paint()}
   />

@@ -14,7 +14,7 @@ pub view CostChart(costs: Costs, tariff: Tariff) {
   live highest = (@prices + @power).max() else 0
   live grid_step = if @highest < 500 { 100 } else { 200 }
   live top = @highest.ceil_div(@grid_step) * @grid_step + @grid_step / 2
-  live losses = costs.stretches_above(tariff)
+  live losses = costs.periods_below_cost(tariff)
 
   <div id="cost-chart" class="chart">
     <plot.Bands tariff={tariff}/>

@@ -154,7 +154,7 @@ view CapRow(cap: Int?) {
 fn describe_hours(stretches: [Stretch]) -> Text {
   match stretches.size {
     0 => "no hours"
-    1..=2 => stretches.map(words.hours).join(", ")
+    1..=2 => stretches.map(stretch => words.hours(stretch.period())).join(", ")
     else => "{stretches.sum(stretch => stretch.length)} hours"
   }
 }
