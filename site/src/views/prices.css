@@ -27,23 +27,11 @@ small {
   white-space: nowrap;
 }
 
-input { width: 100%; min-width: 0; min-height: 1.9rem; margin: 0 }
-input[type="range"] { --ring: var(--band) }
-.amount { padding: 0 0.4rem; font-variant-numeric: tabular-nums; text-align: right }
-.amount:invalid { outline: 2px solid var(--destructive) }
+input[type="range"] { --ring: var(--band); width: 100%; min-width: 0; min-height: 1.9rem; margin: 0 }
 
 /* A press enters what's been typed, which moves the thumb. So it counts as a press on the track, even
    where the thumb still is. */
-.unentered:has(.amount:focus) input::-webkit-slider-thumb { pointer-events: none }
-
-/* The lever that breaks even can't be set by hand, but it's the one to watch. */
-.amount:disabled {
-  border-color: transparent;
-  color: var(--foreground);
-  background: var(--selected);
-  font-weight: 700;
-  opacity: 1;
-}
+.unentered:has(:global(input:focus:not([type="range"]))) input::-webkit-slider-thumb { pointer-events: none }
 
 .balancer { display: flex; align-items: center; gap: 0.75rem; white-space: nowrap }
 .balancer select { flex: 0 1 calc(100% - 10.1rem); min-width: 0; margin-left: auto }

@@ -1,14 +1,12 @@
 // A slider and a field for each band's price, and for the fixed fee, and a field for the cap.
-import browser
-import widgets/toasts
 import ../rules/balance { Obstacle }
 import ../rules/dial { Stretch }
 import ../rules/goal { Held }
 import ../rules/lever { Lever }
-import ../rules/tariff { Cap, Cents, Euros, max_cap }
+import ../rules/tariff { Cents, Euros, max_cap }
 import ../words
 import ../workbench
-import ./cents_field { allow_spare_zero }
+import ./number_field { NumberField }
 
 pub view Prices() {
   live has_cap = workbench.tariff.cap is not none
@@ -58,15 +56,8 @@ view LeverRow(lever: Lever) {
   live stretches = workbench.tariff.dial.stretches().filter(stretch => stretch.band == lever.band)
 
   fn enter(typed: Int) {
-    if 0 <= typed <= lever.highest() {
-      workbench.slide(lever, typed)
-      workbench.finish_gesture()
-    } else {
-      toasts.show(
-        "{lever.label} can be from 0 to {words.setting(lever, lever.highest())}.",
-        kind: :warning,
-      )
-    }
+    workbench.slide(lever, typed)
+    workbench.finish_gesture()
   }
 
   <div
@@ -99,52 +90,32 @@ view LeverRow(lever: Lever) {
       on.pointerup={workbench.finish_gesture()}
       on.pointercancel={workbench.finish_gesture()}
     />
-    if lever is not :fee {
-      <input
-        disabled={@is_following}
-        class="amount"
-        inputmode="decimal"
-        aria-label={lever.label}
-        value={Cents.units(@setting)}
-        on.mount={allow_spare_zero(element)}
-        on.change={enter(value.units)}
-      />
-      <small>"c/kWh"</small>
-    } else {
-      <input
-        disabled={@is_following}
-        class="amount"
-        inputmode="decimal"
-        aria-label={lever.label}
-        value={Euros.units(@setting)}
-        on.change={enter(value.units)}
-      />
-      <small>"€/month"</small>
-    }
+    <NumberField
+      is_disabled={@is_following}
+      label={lever.label}
+      amount={
+        if lever is :fee { :euros(Euros.units(@setting)) } else { :cents(Cents.units(@setting)) }
+      }
+      highest={lever.highest()}
+      on.enter={enter(value)}
+    />
+    <small>
+      if lever is :fee { "€/month" } else { "c/kWh" }
+    </small>
   </div>
 }
 
 view CapRow(cap: Int?) {
-  fn enter(typed: Int?) {
-    percent = typed else return workbench.set_cap(none)
-    if Cap.of(percent) is some(allowed) {
-      workbench.set_cap(allowed)
-    } else {
-      toasts.show("Cap on rises can be from 0 to {max_cap}%.", kind: :warning)
-    }
-  }
-
   <div class="cap">
     <div class="name">
       <strong>"Cap on rises"</strong><small>"in any household's yearly bill"</small>
     </div>
-    <input
-      class="amount"
-      inputmode="numeric"
-      aria-label="Cap on rises"
-      placeholder="none"
-      value={cap}
-      on.change={enter(value)}
+    <NumberField
+      label="Cap on rises"
+      amount={:percent(cap)}
+      highest={max_cap}
+      on.enter={workbench.set_cap(value)}
+      on.clear={workbench.set_cap(none)}
     />
     <small>"%"</small>
   </div>

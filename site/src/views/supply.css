@@ -8,23 +8,13 @@ fieldset { display: block; min-width: 0; margin: 0; padding: 0; border: 0 }
 legend { margin-bottom: 0.4rem; padding: 0; font-weight: 600 }
 .hours { display: grid; grid-template-columns: repeat(12, minmax(0, 1fr)); gap: 0.4rem }
 .hours label { gap: 0; text-align: center }
-
-.amount {
-  width: 100%;
-  min-width: 0;
-  min-height: 1.9rem;
-  padding: 0 0.2rem;
-  font-variant-numeric: tabular-nums;
-  text-align: center;
-}
-
-.amount:invalid { outline: 2px solid var(--destructive) }
+.hours, .peak { --amount-padding: 0.2rem; --amount-align: center }
 
 .paste { width: 100%; margin-top: 0.6rem }
 
 .peak { display: flex; align-items: center; gap: 0.6rem }
 .peak strong { white-space: nowrap }
-.peak .amount { flex: none; width: 3.6rem }
+.peak :global(input) { flex: none; width: 3.6rem }
 
 @media (width < 700px), (900px <= width < 1200px) {
   dl { grid-template-columns: 1fr 1fr }

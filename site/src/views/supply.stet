@@ -2,15 +2,15 @@
 import browser
 import widgets/dialog
 import widgets/toasts
-import ../rules/costs { PeakCost, PowerCost, first_costs, max_peak_cost, max_power_cost }
+import ../rules/costs { first_costs, max_peak_cost, max_power_cost }
 import ../rules/day { Hour }
 import ../rules/margin { Margin }
 import ../rules/pasting { Refusal }
 import ../rules/tariff { Cents }
 import ../words
 import ../workbench
-import ./cents_field { allow_spare_zero }
 import ./cost_chart { CostChart }
+import ./number_field { NumberField }
 
 pub view Supply() {
   <section id="costs" class="panel">
@@ -93,15 +93,6 @@ view Parts(margin: Margin) {
 
 view PowerField(hour: Hour, cost: Cents) {
   var pastes = 0
-  live name = "Cost at {words.time(hour * 4)}"
-
-  fn enter(typed: Cents) {
-    if PowerCost.of(typed) is some(allowed) {
-      workbench.set_power_cost(hour, allowed)
-    } else {
-      toasts.show("{@name} can be from 0 to {words.price(max_power_cost)}.", kind: :warning)
-    }
-  }
 
   // A new key replaces the field, or else what was half typed in it might outlast the paste.
   fn paste_if_several(event: TextEvent) {
@@ -111,39 +102,27 @@ view PowerField(hour: Hour, cost: Cents) {
     Window.focus("cost-{hour}")
   }
 
-  <label>
+  <label on.paste={paste_if_several(event)}>
     <small>{words.time(hour * 4)}</small>
-    <input
+    <NumberField
       id="cost-{hour}"
       key={@pastes}
-      class="amount"
-      inputmode="decimal"
-      aria-label={@name}
-      value={cost}
-      on.mount={allow_spare_zero(element)}
-      on.paste={paste_if_several(event)}
-      on.change={enter(value)}
+      label="Cost at {words.time(hour * 4)}"
+      amount={:cents(cost)}
+      highest={max_power_cost.units}
+      on.enter={workbench.set_power_cost(hour, Cents.units(value))}
     />
   </label>
 }
 
 view PeakField(cost: Int) {
-  fn enter(typed: Int) {
-    if PeakCost.of(typed) is some(allowed) {
-      workbench.set_peak_cost(allowed)
-    } else {
-      toasts.show("Peak cost can be from 0 to €{max_peak_cost}.", kind: :warning)
-    }
-  }
-
   <label class="peak">
     <strong>"Peak cost"</strong>
-    <input
-      class="amount"
-      inputmode="numeric"
-      aria-label="Peak cost"
-      value={cost}
-      on.change={enter(value)}
+    <NumberField
+      label="Peak cost"
+      amount={:whole_euros(cost)}
+      highest={max_peak_cost}
+      on.enter={workbench.set_peak_cost(value)}
     />
     <small>"€ a year for each kW of the day's peak"</small>
   </label>
