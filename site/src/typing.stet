@@ -36,3 +36,19 @@ fn pressed(event: Event, selector: Str) -> Element? {
 fn open_field() -> Element? {
   document.query_selector(`input:focus:not([type="range"], [type="checkbox"])`)
 }
+
+// Goes round a slider and a field that set the same number. A press on the slider takes what's been
+// typed, which moves the thumb away from the pointer. So until that number is taken, typing.css
+// makes a press on the thumb count as a press on the track, which sets the number that's there.
+pub view SliderWithField(children: view(), ...div) {
+  var is_unentered = false
+
+  <div
+    class.unentered={@is_unentered}
+    on.input={@is_unentered = true}
+    on.change={@is_unentered = false}
+    ...
+  >
+    children()
+  </div>
+}

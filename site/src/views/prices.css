@@ -29,10 +29,6 @@ small {
 
 input[type="range"] { --ring: var(--band); width: 100%; min-width: 0; min-height: 1.9rem; margin: 0 }
 
-/* A press enters what's been typed, which moves the thumb. So it counts as a press on the track, even
-   where the thumb still is. */
-.unentered:has(:global(input:focus:not([type="range"]))) input::-webkit-slider-thumb { pointer-events: none }
-
 .balancer { display: flex; align-items: center; gap: 0.75rem; white-space: nowrap }
 .balancer select { flex: 0 1 calc(100% - 10.1rem); min-width: 0; margin-left: auto }
 .balancer + .balancer { margin-top: -0.4rem }

@@ -4,6 +4,7 @@ import ../rules/dial { Stretch }
 import ../rules/goal { Held }
 import ../rules/lever { Lever }
 import ../rules/tariff { Cents, Euros, max_cap }
+import ../typing { SliderWithField }
 import ../words
 import ../workbench
 import ./number_field { NumberField }
@@ -49,8 +50,6 @@ fn explain(obstacle: Obstacle, lever: Lever, held: Held) -> Text {
 }
 
 view LeverRow(lever: Lever) {
-  var is_unentered = false
-
   live is_following = workbench.balancer == lever
   live setting = lever.setting(workbench.tariff)
   live stretches = workbench.tariff.dial.stretches().filter(stretch => stretch.band == lever.band)
@@ -60,13 +59,7 @@ view LeverRow(lever: Lever) {
     workbench.finish_gesture()
   }
 
-  <div
-    id="lever-{lever.name}"
-    class="lever band-{lever.name}"
-    class.unentered={@is_unentered}
-    on.input={@is_unentered = true}
-    on.change={@is_unentered = false}
-  >
+  <SliderWithField id="lever-{lever.name}" class="lever band-{lever.name}">
     <div class="name">
       if lever.band is some(band) {
         <strong>{band.label}</strong>
@@ -102,7 +95,7 @@ view LeverRow(lever: Lever) {
     <small>
       if lever is :fee { "€/month" } else { "c/kWh" }
     </small>
-  </div>
+  </SliderWithField>
 }
 
 view CapRow(cap: Int?) {
