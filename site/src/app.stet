@@ -5,9 +5,9 @@ import widgets/dialog
 import widgets/shortcuts { Command }
 import widgets/toasts
 import widgets/tooltips
-import ./library
 import ./rules/shelf { Shelf }
 import ./rules/tariff { flat }
+import ./shelf_store
 import ./typing
 import ./views/assumptions { TownControls }
 import ./views/clock { BandClock }
@@ -22,8 +22,8 @@ import ./views/who_saves { WhoSaves }
 import ./workbench
 
 // A saved tariff can't be brought back, so no handler deletes one without asking about it by name.
-claim before library.delete(name) { dialog.confirm(title: "Delete “{name}”?") returned true }
-claim never uses Shelf.remove except [library.delete]
+claim before shelf_store.delete(name) { dialog.confirm(title: "Delete “{name}”?") returned true }
+claim never uses Shelf.remove except [shelf_store.delete]
 
 // Nor can the team's own costs, so none replaces them all without a yes.
 claim before workbench.set_costs(_) {

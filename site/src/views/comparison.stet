@@ -8,9 +8,24 @@ import ../report
 import ../rules/scorecard { GroupScore, Scorecard }
 import ../rules/shelf { unsaved_label }
 import ../rules/trend { trend_of }
+import ../shelf_store
 import ../words
 import ../workbench
 import ./polar
+
+// The saved tariffs are tried by themselves, so that neither a drag nor a new cost runs them all
+// again.
+live saved_outcomes =
+  library.all.map(named => (named.name, workbench.today.try_tariff(named.tariff)))
+
+live saved_scorecards =
+  @saved_outcomes.map(((name, outcome)) => Scorecard.of(name, outcome, workbench.costs))
+
+live scorecards: List<Scorecard> = if library.open_name is none {
+  [Scorecard.of(library.no_name, workbench.outcome, workbench.costs)] + @saved_scorecards
+} else {
+  @saved_scorecards
+}
 
 pub view Comparison() {
   live columns = [
@@ -24,7 +39,7 @@ pub view Comparison() {
     data_table.actions_column("Actions"),
   ]
 
-  live table = data_table.table(library.scorecards, card => card.name, @columns)
+  live table = data_table.table(@scorecards, card => card.name, @columns)
 
   <section id="comparison" class="panel">
     <header>
@@ -40,9 +55,9 @@ pub view Comparison() {
       view cell(card, field) { <Cell card={card} field={field}/> }
     </data_table.Table>
     if @table.page_count > 1 { <data_table.Footer table={@table}/> }
-    if library.is_unreadable {
+    if shelf_store.is_unreadable {
       <p class="hint">"Your saved tariffs couldn't be read."</p>
-    } else if library.shelf.saved.is_empty() {
+    } else if shelf_store.shelf.saved.is_empty() {
       <p class="hint">"You haven't saved a tariff yet. When you do, it joins these examples."</p>
     }
   </section>
@@ -50,7 +65,7 @@ pub view Comparison() {
 
 fn download() {
   sheet = report.to_csv(
-    library.scorecards,
+    @scorecards,
     workbench.assumptions,
     workbench.costs,
     card => library.find(card.name) else panic("each scorecard has a tariff"),
@@ -80,7 +95,7 @@ view Cell(card: Scorecard, field: Str) {
     "retirees.average" => <GroupCell score={card.retirees}/>
     "families.average" => <GroupCell score={card.families}/>
     "night_workers.average" => <GroupCell score={card.night_workers}/>
-    else => if library.shelf.saved.any(named => named.name == card.name) {
+    else => if shelf_store.shelf.saved.any(named => named.name == card.name) {
       <DeleteButton name={card.name}/>
     }
   }
@@ -124,6 +139,6 @@ action ask_to_delete(name: Text) {
   skip if running
 
   if await dialog.confirm("Delete “{name}”?", accept: "Delete", is_destructive: true) {
-    library.delete(name)
+    shelf_store.delete(name)
   }
 }

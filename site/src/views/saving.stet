@@ -3,6 +3,7 @@ import widgets/dialog
 import widgets/toasts
 import ../library
 import ../rules/shelf { unsaved_label }
+import ../shelf_store
 import ../workbench
 
 pub view TariffPicker() {
@@ -26,7 +27,7 @@ pub view SaveButton() {
 view SaveDialog(on.close) {
   var name = ""
 
-  live name_use = library.shelf.use_of(@name)
+  live name_use = shelf_store.shelf.use_of(@name)
   live can_save = @name_use is :free | :already_saved
   live parts: Text = if workbench.tariff.cap is none {
     "bands, prices and fee"
