@@ -5,25 +5,20 @@ import ./rules/tariff { Tariff }
 import ./shelf_store
 import ./workbench
 
-// This stands for an unsaved tariff, since nothing can be saved under it.
-pub const no_name = ""
-
 // Two names may have the same tariff, and then this says which of them is meant.
-var last_opened = ""
+var last_opened: Text? = none
 
 pub live all: List<Named> = shelf_store.shelf.saved.reversed() + examples.all
 
 live matching = @all.filter(named => named.tariff == workbench.tariff).map(named => named.name)
 
 // The name of the tariff that's on the clock, or none if it isn't saved.
-pub live open_name: Text? = if @matching.has(@last_opened) {
-  @last_opened
-} else {
-  @matching.first()
-}
+pub live open_name: Text? =
+  @matching.first_where(name => name == @last_opened) else @matching.first()
 
-pub fn find(name: Str) -> Tariff? {
-  if name == no_name {
+// Here and in the comparison, a name that's none stands for the unsaved tariff on the clock.
+pub fn find(name: Str?) -> Tariff? {
+  if name is none {
     workbench.tariff
   } else {
     @all.first_where(named => named.name == name)?.tariff

@@ -31,7 +31,7 @@ type Cells = List<(Text, Text)>
 
 fn results(card: Scorecard) -> Cells {
   [
-    ("Tariff", if card.name.is_empty() { unsaved_label } else { card.name }),
+    ("Tariff", card.name else unsaved_label),
     ("Peak (kW)", "{whole_kilowatts(card.peak)}"),
     ("Peak at", words.time(card.peak_at)),
     ("Revenue change (€/year)", euros(card.revenue)),

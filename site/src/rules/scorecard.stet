@@ -12,7 +12,8 @@ import ./verdict { Verdict }
 // Sums of money are changes from today, for a year, in millionths of a euro. `peak` is the day's
 // highest demand, in watt-hours.
 pub data Scorecard {
-  name: Text,
+  // This is none for a tariff that isn't saved.
+  name: Text?,
   verdict: Verdict,
   verdict_at: Int,
   peak: Int,
@@ -31,7 +32,7 @@ pub Scorecard is fields.Fields
 pub data GroupScore { average: Int, saving: Int, households: Int }
 pub GroupScore is fields.Fields
 
-pub fn Scorecard.of(name: Str, outcome: Outcome, costs: Costs) -> Scorecard {
+pub fn Scorecard.of(name: Str?, outcome: Outcome, costs: Costs) -> Scorecard {
   claim result.name == name and result.verdict == Verdict.of(outcome)
   claim result.verdict_at == verdict.time_of(outcome)
   claim outcome.after.total.get(result.peak_at) == result.peak
@@ -76,7 +77,7 @@ spec fn GroupScore.sums_up(self, bills: [Bill], group: Group) -> Bool {
 }
 
 // Breaking even, the findings and the comparison each work out the revenue, and get one answer.
-pub proof fn revenues_agree(today: Today, tariff: Tariff, costs: Costs, name: Str) {
+pub proof fn revenues_agree(today: Today, tariff: Tariff, costs: Costs, name: Str?) {
   spec exact = today.exact_revenue_change(tariff)
   claim if today.revenue_change(tariff) returns change { change == exact }
   claim if Tally.of(today.try_tariff(tariff).bills) returns tally { tally.change == exact }
@@ -86,7 +87,7 @@ pub proof fn revenues_agree(today: Today, tariff: Tariff, costs: Costs, name: St
 }
 
 // So do they for the margin.
-pub proof fn margins_agree(today: Today, tariff: Tariff, costs: Costs, name: Str) {
+pub proof fn margins_agree(today: Today, tariff: Tariff, costs: Costs, name: Str?) {
   spec exact = margin.exact_change(today, tariff, costs)
   claim if Goal.margin(costs).change(today, tariff) returns change { change == exact }
   claim if Margin.of(today.try_tariff(tariff), costs) returns shown { shown.change == exact }
@@ -94,7 +95,7 @@ pub proof fn margins_agree(today: Today, tariff: Tariff, costs: Costs, name: Str
 }
 
 // The costs change nothing in the comparison but the margin and its two costs.
-pub proof fn costs_only_change_the_margin(name: Str, outcome: Outcome, one: Costs, other: Costs) {
+pub proof fn costs_only_change_the_margin(name: Str?, outcome: Outcome, one: Costs, other: Costs) {
   claim if Scorecard.of(name, outcome, one) returns first {
     if Scorecard.of(name, outcome, other) returns second {
       first == Scorecard {

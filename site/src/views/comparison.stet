@@ -22,7 +22,7 @@ live saved_scorecards =
   @saved_outcomes.map(((name, outcome)) => Scorecard.of(name, outcome, workbench.costs))
 
 live scorecards: List<Scorecard> = if library.open_name is none {
-  [Scorecard.of(library.no_name, workbench.outcome, workbench.costs)] + @saved_scorecards
+  [Scorecard.of(none, workbench.outcome, workbench.costs)] + @saved_scorecards
 } else {
   @saved_scorecards
 }
@@ -39,7 +39,8 @@ pub view Comparison() {
     data_table.actions_column("Actions"),
   ]
 
-  live table = data_table.table(@scorecards, card => card.name, @columns)
+  // The table needs text to tell its rows apart, and nothing can be saved under a blank name.
+  live table = data_table.table(@scorecards, card => card.name else "", @columns)
 
   <section id="comparison" class="panel">
     <header>
@@ -95,27 +96,29 @@ view Cell(card: Scorecard, field: Str) {
     "retirees.average" => <GroupCell score={card.retirees}/>
     "families.average" => <GroupCell score={card.families}/>
     "night_workers.average" => <GroupCell score={card.night_workers}/>
-    else => if shelf_store.shelf.saved.any(named => named.name == card.name) {
-      <DeleteButton name={card.name}/>
+    else => if card.name is some(name)
+        and shelf_store.shelf.saved.any(named => named.name == name) {
+      <DeleteButton name={name}/>
     }
   }
 }
 
-view Title(name: Str) {
-  is_unsaved = name == library.no_name
+view Title(name: Str?) {
   tariff = library.find(name) else return
 
-  <div class="title" class.is-open={is_unsaved or library.open_name == name}>
+  <div class="title" class.is-open={library.open_name == name}>
     <svg viewBox="-20 -20 40 40" aria-hidden="true">
       for hour, band in tariff.dial.bands key hour {
         <path class="band-{band.name}" d={polar.wedge(hour, 10.0, 19.0)}/>
       }
     </svg>
     <div class="pair">
-      if is_unsaved {
-        <em>{unsaved_label}</em>
+      if name is some(saved) {
+        <button class="link" aria-label="Open {saved}" on.click={library.open(saved)}>
+          {saved}
+        </button>
       } else {
-        <button class="link" aria-label="Open {name}" on.click={library.open(name)}>{name}</button>
+        <em>{unsaved_label}</em>
       }
       <small>{words.terms(tariff)}</small>
     </div>

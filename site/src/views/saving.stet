@@ -9,8 +9,8 @@ import ../workbench
 pub view TariffPicker() {
   <select
     aria-label="Open a tariff"
-    value={library.open_name else ""}
-    on.change={library.open(value)}
+    value={library.open_name}
+    on.change={if value is some(name) { library.open(name) }}
   >
     if library.open_name is none { <option value="">{unsaved_label}</option> }
     for named in library.all { <option value={named.name}>{named.name}</option> }

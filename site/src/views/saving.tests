@@ -323,6 +323,13 @@ test "no name that's listed, nor a blank one, can be added under another spellin
   expect tab.is_enabled("Save")
 }
 
+test "an invisible name that an earlier version allowed isn't taken for the unsaved tariff" {
+  name = "\u{200b}"
+  tab = open_after_upgrade([name])
+  tab.press_in("Open a tariff", "up")
+  expect tab.value("Open a tariff") == name and tab.value("Peak price") == "25.0"
+}
+
 test "names that only an earlier version allowed can be replaced and deleted, one at a time" {
   tab = open_after_upgrade(["Plan\u{200b}", "Plan", "Unsaved tariff"])
   tab.click("Delete Unsaved tariff")
