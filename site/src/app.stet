@@ -26,7 +26,7 @@ claim before shelf_store.delete(name) { dialog.confirm(title: "Delete â€œ{name}â
 claim never uses Shelf.remove except [shelf_store.delete]
 
 // Nor can the team's own costs, so none replaces them all without a yes.
-claim before workbench.set_costs(_) {
+claim before workbench.restore_first_costs() {
   dialog.confirm(title: "Restore the first costs?") returned true
 }
 

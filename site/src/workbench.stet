@@ -4,7 +4,7 @@ import storage
 import extra/undo
 import ./rules/balance { Balanced }
 import ./rules/cap_effect { CapEffect }
-import ./rules/costs { Costs, PeakCost, PowerCost, first_costs }
+import ./rules/costs { PeakCost, PowerCost, first_costs }
 import ./rules/day { Hour }
 import ./rules/dial { Band, Dial }
 import ./rules/examples
@@ -65,8 +65,6 @@ pub live can_redo = @history.can_redo()
 pub fn assume(chosen: Assumptions) { @stored_assumptions.set(chosen) }
 
 // The costs aren't part of the draft, so Undo leaves them alone.
-pub fn set_costs(chosen: Costs) { @stored_costs.set(chosen) }
-
 pub fn set_power_cost(hour: Hour, cost: PowerCost) {
   @stored_costs.change(it => it.power[hour] = cost)
 }
@@ -74,6 +72,9 @@ pub fn set_power_cost(hour: Hour, cost: PowerCost) {
 pub fn set_power_costs(power: List<PowerCost>) { @stored_costs.change(it => it.power = power) }
 
 pub fn set_peak_cost(cost: PeakCost) { @stored_costs.change(it => it.peak = cost) }
+
+// This loses the team's own costs for good, so app.stet claims that it's only called after a yes.
+pub fn restore_first_costs() { @stored_costs.set(first_costs) }
 
 pub fn set_dial(dial: Dial) {
   change_to(Draft { ..@draft, tariff: Tariff { ..@draft.tariff, dial } })
@@ -95,10 +96,12 @@ pub fn set_cap(cap: Cap?) {
 
 pub fn hold(chosen: Held) { change_to(Draft { ..@draft, held: chosen }) }
 
+// A drag or a slide may still be under way. It's finished first, so that each is its own step to
+// undo.
 fn change_to(take next: Draft) {
   finish_gesture()
   @draft = next
-  finish_gesture()
+  record_step()
 }
 
 pub fn slide(lever: Lever, setting: Int) { @draft.tariff = lever.set_in(@draft.tariff, setting) }
@@ -124,6 +127,11 @@ pub fn cancel_drag() {
 
 pub fn finish_gesture() {
   @drag = none
+  record_step()
+}
+
+// Makes whatever has changed since the last step into one step to undo, and stores it.
+fn record_step() {
   if @draft != @settled {
     @history.record(@settled)
     settle()

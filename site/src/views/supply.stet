@@ -53,7 +53,7 @@ action ask_to_restore() {
     accept: "Restore",
     is_destructive: true,
   )
-  if is_agreed { workbench.set_costs(first_costs) }
+  if is_agreed { workbench.restore_first_costs() }
 }
 
 fn paste(event: TextEvent) {
