@@ -151,9 +151,11 @@ pub fn Today.try_on_home(self, index: Size, tariff: Tariff) -> HomeOutcome {
   require index < @homes.size
 
   // It has the same day and the same bill as it does in the whole town's outcome.
-  claim result.response.home == new_day(@homes[index], tariff)
-  claim is_bill_for(result.bill, @homes[index], tariff)
-  claim result.if_unmoved.today + result.if_unmoved.change == unmoved_bill(@homes[index], tariff)
+  spec home = @homes[index]
+  claim result.response.home == new_day(home, tariff) and is_bill_for(result.bill, home, tariff)
+  claim result.bill.capped() == new_bill(home, tariff)
+  claim result.bill.uncapped() == new_uncapped_bill(home, tariff)
+  claim result.if_unmoved.capped() == unmoved_bill(home, tariff)
 
   response = @respond(index, tariff, tariff.rates())
   bill = @bill(index, response.home.uncapped_bill(tariff), tariff)
