@@ -3,7 +3,7 @@ import random
 import test_tabs { BrowserTab, css, open_tab }
 import ./driving { enter, open_with }
 import ./model
-import ./reading { figure, headline, margin_parts, open_row, plotted }
+import ./reading { figure, headline, margin_parts, open_row, plotted, row, rows }
 import ./rules/costs { Costs }
 import ./rules/examples
 import ./rules/household { Group, Household }
@@ -24,6 +24,24 @@ test "the first screen shows that cheap nights make a new peak" {
   expect tab.texts(css("#demand .flag")) == ["830 kW at 22:15"]
   expect tab.texts(css(".figures .trend-down")) == ["−32.2% on 687 kW"]
   expect tab.texts(css(".figures .trend-up")) == ["+20.8% on 687 kW"]
+}
+
+test "the example in README.md runs as it's shown" {
+  tab = open_tab("/")
+  tab.type("Open a tariff", "Gentle nudge")
+  expect figure(tab, "revenue")[1] == "−€3,239"
+  enter(tab, "Peak price", "30")
+  expect headline(tab) == "The evening peak falls, and nothing overtakes it."
+  expect figure(tab, "day-peak")[1..] == ["528 kW", "−23.2% on 687 kW"]
+  expect ["revenue", "margin", "savers"].map(id => figure(tab, id)[1])
+    == ["+€1,601", "+€33,305", "293 of 600"]
+  tab.click("Save tariff")
+  tab.type("Name", "Firmer nudge")
+  tab.click("Save")
+  top = rows(tab)[0]
+  expect (top.name, top.retirees.average, top.night_workers.average, top.families.average)
+    == ("Firmer nudge", "−€18", "−€22", "+€24")
+  expect row(tab, "Gentle nudge").families.average == "+€13"
 }
 
 test "a dear morning moves some runs, but none out of the evening" {
