@@ -181,7 +181,7 @@ fn expect_model(tariff: Tariff, assumptions: Assumptions, costs: Costs) {
   expect_peaks(tab, model.demand(homes))
   expect_bills(tab, usual, homes, tariff)
   expect_margin(tab, usual, homes, tariff, costs)
-  expect (headline(tab), open_row(tab).peak.1)
+  expect (headline(tab), open_row(tab).peak_note)
     == model.verdict(model.demand(usual), model.demand(homes), homes != usual)
 }
 

@@ -26,11 +26,12 @@ pub fn bands(tab: BrowserTab) -> Text {
 
 pub fn headline(tab: BrowserTab) -> Text { tab.texts(css("#verdict"))[0] }
 
-// What a row of the comparison shows. `peak` has the day's peak, and the note under it.
+// What a row of the comparison shows.
 pub data Row {
   name: Text,
   terms: Text,
-  peak: (Text, Text),
+  peak: Text,
+  peak_note: Text,
   revenue: Text,
   revenue_percent: Text,
   margin: Text,
@@ -44,13 +45,23 @@ pub data GroupCell { average: Text, savers: Text }
 // The comparison's rows, from the top. This is the one place that knows the order of their cells.
 pub fn rows(tab: BrowserTab) -> List<Row> {
   tab.texts(css("#comparison .pair > *")).chunks(13).map(cells => {
-    [name, terms, kilowatts, note, revenue, revenue_percent, margin, ..] =
+    [name, terms, peak, peak_note, revenue, revenue_percent, margin, ..] =
       cells else panic("a row is cut short")
     [retirees, families, night_workers] = cells[7..].chunks(2)
         .map(pair => GroupCell { average: pair[0], savers: pair[1] })[..]
       else panic("a row is cut short")
-    peak: (Text, Text) = (kilowatts, note)
-    Row { name, terms, peak, revenue, revenue_percent, margin, retirees, families, night_workers }
+    Row {
+      name,
+      terms,
+      peak,
+      peak_note,
+      revenue,
+      revenue_percent,
+      margin,
+      retirees,
+      families,
+      night_workers,
+    }
   })
 }
 

@@ -27,7 +27,7 @@ test "each example's figures match the model, on the town and the costs as they'
   for example in examples.all {
     homes = usual.map(home => model.shifted(home, example.tariff))
     shown = row(tab, example.name)
-    expect shown.peak.0 == words.kilowatts(model.demand(homes).max() else 0)
+    expect shown.peak == words.kilowatts(model.demand(homes).max() else 0)
     revenue = changes(usual, homes, example.tariff).sum()
     expect shown.revenue == words.signed_euros(revenue)
     expect shown.revenue_percent
@@ -53,11 +53,13 @@ test "each example's figures match the model, on the town and the costs as they'
 test "a row gives its tariff's terms, and says what became of the peak" {
   tab = open_tab("/")
   (cheap, today) = (row(tab, "Cheap nights"), row(tab, "Today's flat price"))
-  expect cheap.terms == "14c–36c, €10.00 fee" and cheap.peak == ("830 kW", "higher, 22:15")
+  expect cheap.terms == "14c–36c, €10.00 fee"
+  expect (cheap.peak, cheap.peak_note) == ("830 kW", "higher, 22:15")
   expect (cheap.revenue, cheap.revenue_percent) == ("−€17,693", "−3.1%")
-  expect today.terms == "25c, €10.00 fee" and today.peak == ("687 kW", "same, 20:30")
-  expect row(tab, "Solar noon").peak.1.starts_with("new, 22:")
-  expect row(tab, "Gentle nudge").peak.1.starts_with("lower, 20:")
+  expect today.terms == "25c, €10.00 fee"
+  expect (today.peak, today.peak_note) == ("687 kW", "same, 20:30")
+  expect row(tab, "Solar noon").peak_note.starts_with("new, 22:")
+  expect row(tab, "Gentle nudge").peak_note.starts_with("lower, 20:")
 }
 
 test "revenue is a percentage of what the town pays as it's now set" {
@@ -239,7 +241,7 @@ test "the download follows the town, and has the tariff that isn't saved yet" {
   enter(tab, "Peak price", "50.5")
   sheet = Sheet(downloaded(tab))
   expect sheet.column("Tariff")[0] == "Unsaved tariff"
-  expect "{sheet.cell("Unsaved tariff", "Peak (kW)")} kW" == open_row(tab).peak.0
+  expect "{sheet.cell("Unsaved tariff", "Peak (kW)")} kW" == open_row(tab).peak
   expect_cells(sheet, "Unsaved tariff", [
     ("Flexible (%)", "85"),
     ("With cars (%)", "25"),

@@ -9,10 +9,15 @@ with test_tabs
 
 fn staggered(flexible: Int) -> Assumptions { Assumptions { flexible, is_staggered: true } }
 
+fn peak_and_note(tab: BrowserTab) -> (Text, Text) {
+  shown = open_row(tab)
+  (shown.peak, shown.peak_note)
+}
+
 test "a noon that rises almost to the evening is a second peak" {
   tab = open_with(gentle_nudge, assumptions: staggered(100))
   expect headline(tab) == "The evening peak falls, but a second peak appears at 13:00."
-  expect open_row(tab).peak == ("421 kW", "second at 13:00")
+  expect peak_and_note(tab) == ("421 kW", "second at 13:00")
   expect tab.texts(css("#comparison small.warning")).has("second at 13:00")
 
   // The download still gives the time of the day's peak.
@@ -24,7 +29,7 @@ test "a noon that rises almost to the evening is a second peak" {
 test "a second peak may begin just as the evening ends" {
   tab = open_with(cheap_nights, assumptions: Assumptions { flexible: 20 })
   expect headline(tab) == "The evening peak falls, but a second peak appears at 22:00."
-  expect open_row(tab).peak == ("611 kW", "second at 22:00")
+  expect peak_and_note(tab) == ("611 kW", "second at 22:00")
 }
 
 test "a second peak has to reach four fifths of the evening's" {
@@ -39,20 +44,20 @@ test "a higher time that the tariff hardly raised isn't the second peak" {
   // 22:15 has 360 kW, but only rose by 54 kW. 23:00 went from 179 to 333 kW.
   tab = open_with(cheap_nights, assumptions: staggered(80))
   expect headline(tab) == "The evening peak falls, but a second peak appears at 23:00."
-  expect open_row(tab).peak == ("391 kW", "second at 23:00")
+  expect peak_and_note(tab) == ("391 kW", "second at 23:00")
 }
 
 test "a peak that shows as today's is neither higher nor lower" {
   tab = open_with(office_hours, assumptions: staggered(5))
   expect headline(tab) == "Some runs move, but the peak is as high as ever."
-  expect open_row(tab).peak == ("687 kW", "same, 20:30")
+  expect peak_and_note(tab) == ("687 kW", "same, 20:30")
   expect tab.count(css(".figures .trend-up, .figures .trend-down")) == 0
 }
 
 test "an evening peak that has only grown isn't new" {
   tab = open_with(office_hours)
   expect headline(tab) == "The evening peak grows."
-  expect open_row(tab).peak == ("802 kW", "higher, 20:15")
+  expect peak_and_note(tab) == ("802 kW", "higher, 20:15")
   expect tab.texts(css("#comparison small.danger")).has("higher, 20:15")
 }
 
@@ -66,7 +71,7 @@ test "a new peak is compared with today's in whole kilowatts" {
   ] {
     enter(tab, "Night price", price)
     expect headline(tab) == "A new peak appears at 22:15, {height} today's."
-    expect open_row(tab).peak == (kilowatts, "{note}, 22:15")
+    expect peak_and_note(tab) == (kilowatts, "{note}, 22:15")
     expect tab.texts(css(if note == "new" { "small.warning" } else { "small.danger" }))[0]
       == "{note}, 22:15"
     expect tab.count(css("#day-peak .trend-up")) == Int(height == "higher than")
